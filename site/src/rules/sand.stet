@@ -1,0 +1,126 @@
+// The sand, as a height for every grain. This is where later marks cover earlier ones.
+import ./mark { Mark }
+import ./spot { Across, Area, Down }
+
+// A bed of sand may be smaller than the enclosure, as the field guide's pictures are.
+pub type Width = Int where 0 <= it <= spot.width
+pub type Height = Int where 0 <= it <= spot.height
+
+// The height of a grain is whatever the last mark to cover it made it.
+spec fn surface(marks: [Mark], x: Across, y: Down) -> Int {
+  last = marks.last() else return 0
+  if last.covers(x, y) { last.height_at(x, y) } else { surface(marks[..marks.size - 1], x, y) }
+}
+
+pub type Sand {
+  pub readonly width: Width,
+  pub readonly rows: List<List<Int>>,
+  // What has been pressed into it, oldest first.
+  pub readonly marks: List<Mark>,
+}
+  claim @rows.size <= spot.height
+  claim every y in 0..@rows.size { @rows[y].size == @width }
+  claim every y in 0..@rows.size {
+    every x in 0..@width { @rows[y][x] == surface(@marks, x, y) }
+  }
+
+pub fn Sand.new(width: Width, height: Height) -> Sand {
+  claim result.marks.is_empty() and result.width == width and result.rows.size == height
+
+  Sand { width, rows: List.filled(height, List.filled(width, 0)), marks: [] }
+}
+
+pub fn Sand.area(self) -> Area { Area { left: 0, top: 0, right: @width, bottom: @rows.size } }
+
+// Makes the sand hold just these marks, and returns the area that has to be drawn again, if any.
+// It's quick when they go on from those that it has, as they do while a replay plays.
+pub fn Sand.show(edit self, marks: [Mark]) -> Area? {
+  claim @marks == marks
+
+  var changed: Area? = none
+  if @marks.size > marks.size or @marks != marks[..@marks.size] {
+    self = Sand(@width, @rows.size)
+    changed = @area()
+  }
+
+  for next in @marks.size..marks.size {
+    area = marks[next].area()
+    @press(marks[next])
+    changed = area.joined(changed else area)
+  }
+
+  changed
+}
+
+fn Sand.press(edit self, mark: Mark) {
+  claim @marks == old @marks + [mark]
+
+  area = mark.area()
+  for y in max(area.top, 0)..min(area.bottom, @rows.size) {
+    invariant every row in 0..@rows.size { @rows[row].size == @width }
+    invariant every row in 0..@rows.size {
+      every x in 0..@width {
+        @rows[row][x]
+          == if row < y and mark.covers(x, row) {
+            mark.height_at(x, row)
+          } else {
+            surface(@marks, x, row)
+          }
+      }
+    }
+
+    press_row(edit @rows[y], y, mark)
+  }
+
+  @marks.push(mark)
+  proof one_more_mark(old @marks, mark)
+}
+
+fn press_row(edit row: List<Int>, y: Down, mark: Mark) {
+  require row.size <= spot.width
+  claim row.size == old row.size
+  claim every x in 0..row.size {
+    row[x] == if mark.covers(x, y) { mark.height_at(x, y) } else { (old row)[x] }
+  }
+
+  area = mark.area()
+  for x in max(area.left, 0)..min(area.right, row.size) {
+    if mark.covers(x, y) { row[x] = mark.height_at(x, y) }
+  }
+}
+
+// Nothing of an earlier mark shows through the last one to cover a grain.
+pub proof fn later_marks_cover_earlier(sand: Sand, x: Across, y: Down, latest: Size) {
+  require x < sand.width and y < sand.rows.size and latest < sand.marks.size
+  require sand.marks[latest].covers(x, y)
+  require every later in latest + 1..sand.marks.size { not sand.marks[later].covers(x, y) }
+  claim sand.rows[y][x] == sand.marks[latest].height_at(x, y)
+
+  misses_change_nothing(sand.marks, x, y, latest + 1)
+}
+
+// No track appears where nothing has touched the sand.
+pub proof fn untouched_sand_is_level(sand: Sand, x: Across, y: Down) {
+  require x < sand.width and y < sand.rows.size
+  require every mark in sand.marks { not mark.covers(x, y) }
+  claim sand.rows[y][x] == 0
+
+  misses_change_nothing(sand.marks, x, y, 0)
+}
+
+proof fn misses_change_nothing(marks: [Mark], x: Across, y: Down, first: Size) {
+  require first <= marks.size
+  require every later in first..marks.size { not marks[later].covers(x, y) }
+  claim surface(marks, x, y) == surface(marks[..first], x, y)
+
+  if first < marks.size { misses_change_nothing(marks[..marks.size - 1], x, y, first) }
+}
+
+proof fn one_more_mark(marks: [Mark], mark: Mark) {
+  claim every x: Across {
+    every y: Down {
+      surface(marks + [mark], x, y)
+        == if mark.covers(x, y) { mark.height_at(x, y) } else { surface(marks, x, y) }
+    }
+  }
+}

@@ -1,0 +1,37 @@
+import ./spot { Spot }
+
+const across = Mark { from: Spot { x: 5, y: 20 }, to: Spot { x: 35, y: 20 }, radius: 5, depth: 300 }
+const down = Mark { from: Spot { x: 20, y: 5 }, to: Spot { x: 20, y: 35 }, radius: 5, depth: 100 }
+
+fn sand_with(marks: [Mark]) -> Sand {
+  var sand = Sand(40, 40)
+  _ = sand.show(marks)
+  sand
+}
+
+test "a mark is a hollow with a ridge on each side, and leaves the rest level" {
+  rows = sand_with([across]).rows
+  expect rows[20][10] == -300
+  expect rows[16][10] == 105 and rows[24][10] == 105
+  expect rows[15][10] == 0 and rows[20][4] == 0
+}
+
+test "where two marks cross, the later one shows, even if it's shallower" {
+  expect sand_with([across, down]).rows[20][20] == -100
+  expect sand_with([down, across]).rows[20][20] == -300
+}
+
+test "only what has changed needs to be drawn again" {
+  var sand = sand_with([across])
+  expect sand.show([across]) is none
+  expect sand.show([across, down]) == Area { left: 15, top: 0, right: 25, bottom: 40 }
+  expect sand.show([across]) == Area { left: 0, top: 0, right: 40, bottom: 40 }
+}
+
+test "winding back and forth leaves the same sand" (ends: List<(u8, u8)>, stops: List<u8>) {
+  marks = ends.map(((x, y)) => Mark { ..across, to: Spot.nearest(x % 50, y % 50) })
+  var sand = Sand(40, 40)
+  for stop in stops { _ = sand.show(marks[..Int(stop) % (marks.size + 1)]) }
+  _ = sand.show(marks)
+  expect sand.rows == sand_with(marks).rows
+}

@@ -1,0 +1,39 @@
+// Places in the enclosure. They're measured in grains, from its top left corner.
+import json { Json }
+
+pub const width = 1280
+pub const height = 800
+pub const millimeters_per_grain = 4
+
+pub type Across = Int where 0 <= it < width
+pub type Down = Int where 0 <= it < height
+
+// A Spot is always inside the walls, so nothing that has one can get out.
+pub data Spot { x: Across, y: Down }
+pub Spot is Json
+
+pub fn Spot.nearest(x: Int, y: Int) -> Spot {
+  Spot { x: x.clamp(0, width - 1), y: y.clamp(0, height - 1) }
+}
+
+pub fn Spot.distance_squared(self, other: Spot) -> Int {
+  (@x - other.x) * (@x - other.x) + (@y - other.y) * (@y - other.y)
+}
+
+pub fn Spot.is_within(self, reach: Int, other: Spot) -> Bool {
+  @distance_squared(other) < reach * reach
+}
+
+// A rectangle, which leaves out its right and bottom edges.
+pub data Area { left: Int, top: Int, right: Int, bottom: Int }
+
+pub fn Area.has(self, x: Int, y: Int) -> Bool { @left <= x < @right and @top <= y < @bottom }
+
+pub fn Area.joined(self, other: Area) -> Area {
+  Area {
+    left: min(@left, other.left),
+    top: min(@top, other.top),
+    right: max(@right, other.right),
+    bottom: max(@bottom, other.bottom),
+  }
+}
