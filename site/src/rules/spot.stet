@@ -37,3 +37,15 @@ pub fn Area.joined(self, other: Area) -> Area {
     bottom: max(@bottom, other.bottom),
   }
 }
+
+// Places all over the enclosure, `gap` apart and at least that far from the walls.
+pub fn grid(gap: Int) -> List<Spot> {
+  require gap > 0
+
+  var spots = List<Spot>()
+  for row in 1..height / gap {
+    for column in 1..width / gap { spots.push(Spot.nearest(column * gap, row * gap)) }
+  }
+
+  spots
+}
