@@ -1,5 +1,6 @@
 // Places in the enclosure. They're measured in grains, from its top left corner.
 import json { Json }
+import vectors { Vec2 }
 
 pub const width = 1280
 pub const height = 800
@@ -49,3 +50,20 @@ pub fn grid(gap: Int) -> List<Spot> {
 
   spots
 }
+
+// A place or a direction that's still being worked out, and so needn't be on a grain.
+pub type Point = Vec2<F64>
+
+pub fn point(x: F64, y: F64) -> Point { Vec2 { x, y } }
+
+pub fn Spot.point(self) -> Point { point(F64(@x), F64(@y)) }
+
+pub fn Spot.at(place: Point) -> Spot {
+  Spot.nearest(place.x.round().to_int_clamped(), place.y.round().to_int_clamped())
+}
+
+pub fn Spot.distance(self, other: Spot) -> Int { @distance_squared(other).isqrt() }
+
+pub fn direction(angle: F64) -> Point { point(angle.cos(), angle.sin()) }
+
+pub fn angle_of(way: Point) -> F64 { way.y.atan2(way.x) }
