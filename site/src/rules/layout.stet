@@ -14,8 +14,8 @@ pub const full_dish = 3
 // `cover` is how far a thing's protection reaches, and `stock` is how many the keeper owns.
 pub table Kind | label: Str     | radius: Int | cover: Int | stock: Int | is_hard: Bool {
   stone        | "Warm stone"   | 52          | 0          | 4          | true
-  shelter      | "Bark shelter" | 62          | 230        | 2          | false
-  brush        | "Brush"        | 48          | 190        | 4          | false
+  shelter      | "Bark shelter" | 62          | 195        | 2          | false
+  brush        | "Brush"        | 48          | 160        | 4          | false
   dish         | "Water dish"   | 38          | 0          | 1          | true
   mouse        | "Mouse"        | 22          | 0          | 1          | false
 }

@@ -1,0 +1,36 @@
+import ./layout { Kind }
+
+const stone = Thing(:stone, Spot { x: 600, y: 400 })
+const beside_stone = Spot { x: 690, y: 400 }
+const far_corner = Spot { x: 1200, y: 700 }
+
+fn cool_night(things: [Thing]) -> Habitat {
+  Habitat { layout: Layout(things), sky: Sky { weather: :cool, moon: :dark } }
+}
+
+test "a stone warms the air a little, and the sand beside it a lot" {
+  habitat = cool_night([stone])
+  expect habitat.temperature(far_corner) == 2100
+  expect habitat.temperature(Spot { x: 760, y: 400 }) == 2550
+  expect habitat.temperature(beside_stone) == 3000
+}
+
+test "cover that's too close shades a stone" {
+  expect cool_night([stone, Thing(:brush, Spot { x: 456, y: 400 })]).temperature(beside_stone)
+    == 2300
+  expect cool_night([stone, Thing(:brush, Spot { x: 455, y: 400 })]).temperature(beside_stone)
+    == 3000
+}
+
+test "bark and water cool the sand, and a dry dish doesn't" {
+  expect cool_night([Thing(each(Kind.shelter, Kind.dish), stone.spot)]).temperature(beside_stone)
+    == 1750
+  expect cool_night([Thing { kind: :dish, spot: stone.spot }]).temperature(beside_stone) == 2000
+}
+
+test "brush and the den give cover, and a stone doesn't" {
+  brush = Layout([Thing(:brush, stone.spot)])
+  expect [690, 760, 810].map(x => exposure(brush, Spot.nearest(x, 400))) == [0, 50, 100]
+  expect exposure(Layout([stone]), beside_stone) == 100
+  expect exposure(Layout([]), den) == 0
+}

@@ -1,0 +1,84 @@
+// How the snake feels, how that changes, and what it wants most.
+import json { Json }
+import ./act { Act }
+import ./habitat { Exposure }
+
+pub const too_cold = 2300
+pub const too_hot = 3200
+
+// The snake acts on a need that's at least this urgent.
+pub const pressing = 500
+
+const nervous = 300
+const panicked = 680
+
+pub table Need | sign: Act {
+  warmth       | :huddle
+  coolness     | :trench
+  water        | :search
+  food         | :ambush
+  cover        | :burrow
+}
+
+pub Need is Json
+
+pub type Heat = Int where 0 <= it <= 5000
+pub type Level = Int where 0 <= it <= 1000
+
+pub data Vitals { heat: Heat = 2600, thirst: Level = 0, hunger: Level = 0, fear: Level = 0 }
+pub Vitals is Json
+
+fn level(amount: Int) -> Level { amount.clamp(0, 1000) }
+
+pub fn Vitals.urgency(self, need: Need) -> Int {
+  match need {
+    :warmth => pressing + too_cold - @heat
+    :coolness => pressing + @heat - too_hot
+    :water => @thirst
+    :food => @hunger
+    :cover => @fear
+  }
+}
+
+// The most urgent need, leaving out the one that the snake has just failed to meet.
+pub fn Vitals.urge(self, given_up: Need?) -> Need? {
+  claim if result is some(urge) { @urgency(urge) >= pressing and given_up != urge }
+  claim every need: Need {
+    if given_up != need and @urgency(need) >= pressing {
+      result is some(urge) and @urgency(urge) >= @urgency(need)
+    }
+  }
+
+  Need.all.filter(it => given_up != it and @urgency(it) >= pressing).max_by(it => @urgency(it))
+}
+
+pub fn Vitals.gait(self) -> Act {
+  if @fear >= nervous { :dash } else if @heat <= too_cold { :creep } else { :glide }
+}
+
+pub fn Vitals.is_panicked(self) -> Bool { @fear >= panicked }
+
+// The snake after a minute on sand of this temperature, as exposed as this to the moon's glare.
+pub fn Vitals.after_minute(self, act: Act, ground: Int, exposure: Exposure, glare: u8) -> Vitals {
+  threat = exposure * Int(glare) / 100
+  calm = (100 - exposure) / 4
+  fright = if act == :burrow {
+    -25
+  } else if act.is_pause() {
+    threat / 8 - calm
+  } else {
+    threat - calm
+  }
+
+  Vitals {
+    heat: (@heat + (ground - @heat) / 24).clamp(0, 5000),
+    thirst: level(@thirst + (if act == :drink { -40 } else { 1 })),
+    hunger: level(@hunger - (if act == :feed { 40 } else { 0 })),
+    fear: level(@fear + fright),
+  }
+}
+
+// The den keeps an even temperature, so the snake wakes calm and comfortable, but emptier.
+pub fn Vitals.after_day(self) -> Vitals {
+  Vitals { thirst: level(@thirst + 120), hunger: level(@hunger + 180) }
+}

@@ -1,0 +1,16 @@
+expect Vitals {}.urge(none) is none
+expect Vitals { heat: 2300 }.urge(none) == :warmth
+expect Vitals { heat: 3200 }.urge(none) == :coolness
+expect Vitals { heat: 2200, thirst: 700, hunger: 650 }.urge(none) == :water
+expect Vitals { heat: 2200, thirst: 700, hunger: 650 }.urge(:water) == :food
+expect Vitals { heat: 2200, fear: 601 }.urge(none) == :cover
+
+expect Vitals {}.gait() == :glide
+expect Vitals { heat: 2000 }.gait() == :creep
+expect Vitals { heat: 2000, fear: 300 }.gait() == :dash
+
+test "open ground frightens it, and cover calms it" {
+  snake = Vitals { heat: 2600, fear: 100 }
+  expect snake.after_minute(:glide, 2120, 100, 62) == Vitals { heat: 2580, thirst: 1, fear: 162 }
+  expect snake.after_minute(:glide, 3080, 0, 62) == Vitals { heat: 2620, thirst: 1, fear: 75 }
+}
