@@ -4,6 +4,7 @@ import ./act { Act }
 import ./habitat { Exposure }
 
 pub const too_cold = 2300
+pub const easy_heat = 2600
 pub const too_hot = 3200
 
 // The snake acts on a need that's at least this urgent.
@@ -25,7 +26,7 @@ pub Need is Json
 pub type Heat = Int where 0 <= it <= 5000
 pub type Level = Int where 0 <= it <= 1000
 
-pub data Vitals { heat: Heat = 2600, thirst: Level = 0, hunger: Level = 0, fear: Level = 0 }
+pub data Vitals { heat: Heat = easy_heat, thirst: Level = 0, hunger: Level = 0, fear: Level = 0 }
 pub Vitals is Json
 
 fn level(amount: Int) -> Level { amount.clamp(0, 1000) }
