@@ -1,0 +1,107 @@
+// What the snake does about an urge, and where. If the enclosure can't meet the urge, it makes do,
+// and each way of making do leaves its own sign in the sand.
+import math { pi, tau }
+import random { Rng }
+import ./act { Act }
+import ./habitat { Habitat, exposure }
+import ./layout { Layout, Thing, den, den_radius }
+import ./spot { Spot, angle_of, direction }
+import ./vitals { Need, Vitals }
+
+const basking_heat = 2700
+const cooling_heat = 3000
+const digesting_heat = 2200
+
+// The snake won't stay for a meal that's more exposed than this.
+const riskiest_meal = 70
+
+// It would sooner not stop this close to where it has already been.
+const elbow_room = 150
+
+// `axis` is given if the body has to lie in a certain direction.
+pub data Errand { act: Act, spot: Spot, axis: F64? = none }
+
+// All that the snake knows when it makes up its mind.
+pub data Outlook { habitat: Habitat, snake: Vitals, here: Spot, visited: List<Spot> = [] }
+
+pub fn Outlook.errand(self, urge: Need?, edit rng: Rng) -> Errand {
+  ground = spot.grid(50).filter(it => is_roomy(it) and is_clear(@habitat.layout, it))
+  need = urge else return Errand { act: :lounge, spot: @wander(rng.sample(ground, 7)) }
+  match need {
+    :warmth => {
+      place = @best(ground, it => -3 * min(@habitat.temperature(it), basking_heat + 200))
+      Errand {
+        act: if @habitat.temperature(place) >= basking_heat { :bask } else { :huddle },
+        spot: place,
+      }
+    }
+    :coolness => {
+      place = @best(ground, it => 5 * max(@habitat.temperature(it), cooling_heat - 200))
+      Errand {
+        act: if @habitat.temperature(place) < cooling_heat { :lounge } else { :trench },
+        spot: place,
+      }
+    }
+    :water => @seek_water()
+    :food => @seek_food(rng.sample(ground, 40))
+    :cover => Errand { act: :lounge, spot: @best(ground, it => 20 * exposure(@habitat.layout, it)) }
+  }
+}
+
+// With nothing in the dish, it noses along the glass for dew.
+fn Outlook.seek_water(self) -> Errand {
+  if @habitat.layout.first(:dish) is some(dish) and dish.water > 0 { return @face(dish, :drink) }
+
+  along_glass = List.filled_by(
+    20,
+    i => Spot.nearest(190 + 100 * (i / 2), if i % 2 == 0 { 45 } else { spot.height - 45 }),
+  )
+  Errand { act: :search, spot: @best(along_glass, _ => 0), axis: pi }
+}
+
+// A cold snake can't digest, so it leaves a mouse alone, as it does one that's out in the open.
+fn Outlook.seek_food(self, ground: [Spot]) -> Errand {
+  if @habitat.layout.first(:mouse) is some(mouse) {
+    is_safe = exposure(@habitat.layout, mouse.spot) <= riskiest_meal
+    if is_safe and @snake.heat >= digesting_heat { return @face(mouse, :feed) }
+  }
+
+  Errand { act: :ambush, spot: @best(ground, _ => 0) }
+}
+
+// Lies with its head at a thing.
+fn Outlook.face(self, thing: Thing, act: Act) -> Errand {
+  reach = F64(thing.kind.radius) * 2.3
+  around =
+    List.filled_by(12, i => Spot.at(thing.spot.point() + direction(tau * F64(i) / 12.0) * reach))
+  place = @best(around.filter(is_roomy), _ => 0)
+  Errand { act, spot: place, axis: angle_of(place.point() - thing.spot.point()) }
+}
+
+// A snake that wants for nothing explores, and likes to go a fair way.
+fn Outlook.wander(self, places: [Spot]) -> Spot {
+  @best(places, it => -2 * min(it.distance(@here), 400))
+}
+
+// The place with the least `drawback`, favoring one that's near, hidden, clear and fresh.
+fn Outlook.best(self, places: [Spot], drawback: fn(Spot) -> Int) -> Spot {
+  places.min_by(it => drawback(it) + @bother(it)) else panic("there's always somewhere to go")
+}
+
+fn Outlook.bother(self, place: Spot) -> Int {
+  crowding = @visited.sum(it => max(elbow_room - it.distance(place), 0))
+  blocked = if is_clear(@habitat.layout, place) { 0 } else { 1500 }
+  place.distance(@here) + 4 * exposure(@habitat.layout, place) + 12 * crowding + blocked
+}
+
+fn is_roomy(place: Spot) -> Bool {
+  80 <= place.x <= spot.width - 80 and 80 <= place.y <= spot.height - 80
+}
+
+// Whether a pause here would be on bare sand, where the keeper could find it.
+pub fn is_clear(layout: Layout, place: Spot) -> Bool {
+  not place.is_within(den_radius + 70, den)
+    and not layout.things.any(
+      it => it.kind != :mouse and it.spot.is_within(it.kind.radius + 36, place)
+    )
+}

@@ -1,0 +1,41 @@
+import ./habitat { Sky, Weather }
+
+const middle = Spot { x: 640, y: 400 }
+const stone = Thing(:stone, middle)
+const brush = Thing(:brush, Spot { x: 1000, y: 600 })
+const bark = Thing(:shelter, Spot { x: 1000, y: 200 })
+
+fn errand(need: Need, things: [Thing], weather: Weather = :cool, heat: Int = 2600) -> Errand {
+  habitat = Habitat { layout: Layout(things), sky: Sky { weather, moon: :half } }
+  var rng = random.new(1)
+  Outlook { habitat, snake: Vitals { heat }, here: den }.errand(need, edit rng)
+}
+
+test "in a bare enclosure, each need leaves its own sign" {
+  need = each(Need.warmth, Need.coolness, Need.water, Need.food)
+  expect errand(need, [], weather: if need == :coolness { :hot } else { :cool }).act == need.sign
+}
+
+test "it basks by a sunlit stone, and a bitter night takes two" {
+  expect errand(:warmth, [stone]).act == :bask
+  expect errand(:warmth, [stone]).spot.is_within(130, middle)
+  expect errand(:warmth, [stone], weather: :bitter).act == :huddle
+  expect errand(:warmth, [stone, Thing(:stone, bark.spot)], weather: :bitter).act == :bask
+}
+
+test "bark is relief on a hot night, unless there are too many stones" {
+  expect errand(:coolness, [stone, bark], weather: :hot).act == :lounge
+  expect errand(:coolness, [stone, bark, Thing(:stone, brush.spot)], weather: :hot).act == :trench
+}
+
+test "it drinks only if there's water" {
+  expect errand(:water, [Thing(:dish, middle)]).act == :drink
+  expect errand(:water, [Thing { kind: :dish, spot: middle }]).act == :search
+}
+
+test "it eats only near cover, and only if it's warm" {
+  hidden = Thing(:mouse, Spot { x: 900, y: 600 })
+  expect errand(:food, [brush, hidden]).act == :feed
+  expect errand(:food, [brush, hidden], heat: 2100).act == :ambush
+  expect errand(:food, [brush, Thing(:mouse, middle)]).act == :ambush
+}
