@@ -63,7 +63,8 @@ pub fn Habitat.temperature(self, place: Spot) -> Int {
     glow = max(glow, 9 * charge * nearness / 120)
   }
 
-  air + glow - (if @layout.things.any(it => cools(it, place)) { 250 } else { 0 })
+  is_relieved = @sky.weather == :hot and @layout.things.any(it => cools(it, place))
+  air + glow - (if is_relieved { 250 } else { 0 })
 }
 
 fn cools(thing: Thing, place: Spot) -> Bool {

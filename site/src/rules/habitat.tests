@@ -22,10 +22,13 @@ test "cover that's too close shades a stone" {
     == 3000
 }
 
-test "bark and water cool the sand, and a dry dish doesn't" {
-  expect cool_night([Thing(each(Kind.shelter, Kind.dish), stone.spot)]).temperature(beside_stone)
-    == 1750
-  expect cool_night([Thing { kind: :dish, spot: stone.spot }]).temperature(beside_stone) == 2000
+test "bark and water cool the sand only on a hot night, and a dry dish never does" {
+  damp = Thing(each(Kind.shelter, Kind.dish), stone.spot)
+  dry = Thing { kind: :dish, spot: stone.spot }
+  sky = Sky { weather: :hot, moon: :dark }
+  expect Habitat { layout: Layout([damp]), sky }.temperature(beside_stone) == 2850
+  expect Habitat { layout: Layout([dry]), sky }.temperature(beside_stone) == 3100
+  expect cool_night([damp]).temperature(beside_stone) == 2000
 }
 
 test "brush and the den give cover, and a stone doesn't" {

@@ -7,6 +7,7 @@ import ./act { Act }
 import ./layout { Layout }
 import ./mark { Mark }
 import ./spot { Spot }
+import ./vitals { Vitals }
 
 pub const joint_count = 25
 pub const ticks_per_step = 12
@@ -17,7 +18,8 @@ const ticks_on_ground = ticks_per_step - ticks_in_air
 pub type JointNumber = Int where 0 <= it < joint_count
 pub type Pose = List<Spot> where it.size == joint_count
 
-pub data Step { pose: Pose, act: Act }
+// `minute` counts from dusk, and `snake` is how it felt by then.
+pub data Step { pose: Pose, act: Act, minute: Int = 0, snake: Vitals = Vitals {} }
 pub type Steps = List<Step> where it.size > 0
 
 // `step` is the one that the joint is lying in, or has just left.
@@ -68,7 +70,7 @@ spec fn lands_on_sand(steps: Steps, layout: Layout, tick: Size, joint: JointNumb
 }
 
 pub fn prints_of(steps: Steps, layout: Layout) -> List<Print> {
-  claim every print in result { is_real(print, steps) }
+  claim every print in result { is_real(print, steps) and print.tick <= last_tick(steps) }
   claim is_in_order(result)
   claim every tick in 1..=last_tick(steps) {
     every joint in 0..joint_count {

@@ -1,0 +1,70 @@
+// One night: what it started from, what the snake did, and the prints that it left.
+import json { Json }
+import ./act { Act }
+import ./habitat { Habitat }
+import ./layout { Layout }
+import ./mark { Mark }
+import ./motion { Print, Steps, is_in_order, is_real, last_tick }
+import ./prowl
+import ./vitals { Need, Vitals }
+
+// All that a night depends on. This is what's saved, and the night is worked out from it.
+pub data Evening { habitat: Habitat, snake: Vitals, seed: Int }
+pub Evening is Json
+
+pub type Night {
+  pub readonly evening: Evening,
+  pub readonly steps: Steps,
+  pub readonly prints: List<Print>,
+}
+  claim every print in @prints { is_real(print, @steps) and print.tick <= last_tick(@steps) }
+  claim is_in_order(@prints)
+
+pub fn Night.new(evening: Evening) -> Night {
+  steps = prowl.steps_of(evening.habitat, evening.snake, evening.seed)
+  Night { evening, steps, prints: motion.prints_of(steps, evening.habitat.layout) }
+}
+
+pub fn Night.end(self) -> Size { last_tick(@steps) }
+
+// What the keeper finds in the morning.
+pub fn Night.marks(self) -> List<Mark> { @prints.map(it => it.mark) }
+
+// What a replay shows at a tick.
+pub fn Night.marks_by(self, tick: Int) -> List<Mark> {
+  claim result.size <= @prints.size and result == @marks()[..result.size]
+  claim every index in 0..@prints.size { (index < result.size) == (@prints[index].tick <= tick) }
+  claim if tick >= @end() { result == @marks() }
+
+  made = @prints.find_where(it => it.tick > tick) else @prints.size
+  @prints[..made].map(it => it.mark)
+}
+
+// How many times the snake set about this.
+pub fn Night.times(self, act: Act) -> Int {
+  var times = 0
+  for step in 1..@steps.size {
+    if @steps[step].act == act and @steps[step - 1].act != act { times += 1 }
+  }
+
+  times
+}
+
+// One sign is a passing mood, but two of a kind are a need that went unmet.
+pub fn Night.unmet_needs(self) -> List<Need> { Need.all.filter(it => @times(it.sign) >= 2) }
+
+// The things as they stood at a tick. The mouse goes when it's eaten, and the water with the night.
+pub fn Night.layout_at(self, tick: Int) -> Layout {
+  var layout = @evening.habitat.layout
+  if tick >= @end() {
+    layout.change_water(-@evening.habitat.sky.weather.evaporation)
+  }
+
+  if @steps.find_where(it => it.act == :feed) is some(meal) and layout.find(:mouse) is some(mouse) {
+    if tick > (meal + 1) * motion.ticks_per_step { layout.remove(mouse) }
+  }
+
+  layout
+}
+
+pub fn Night.snake_at_dawn(self) -> Vitals { @steps[@steps.size - 1].snake }

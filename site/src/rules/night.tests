@@ -1,0 +1,65 @@
+import ./habitat { Moon, Sky, Weather }
+import ./layout { Kind, Thing, den, den_radius }
+import ./spot { Spot }
+
+const cover = [
+  Thing(:brush, Spot { x: 300, y: 400 }),
+  Thing(:shelter, Spot { x: 520, y: 210 }),
+  Thing(:shelter, Spot { x: 560, y: 590 }),
+  Thing(:brush, Spot { x: 800, y: 400 }),
+]
+
+const stone = Thing(:stone, Spot { x: 560, y: 400 })
+const dish = Thing(:dish, Spot { x: 340, y: 540 })
+const mouse = Thing(:mouse, Spot { x: 390, y: 290 })
+
+fn night(
+  things: [Thing],
+  weather: Weather,
+  seed: Int,
+  moon: Moon = :half,
+  hunger: Int = 0,
+) -> Night {
+  habitat = Habitat { layout: Layout(things), sky: Sky { weather, moon } }
+  Night(Evening { habitat, snake: Vitals { thirst: 400, hunger }, seed })
+}
+
+test "a well kept snake wants for nothing" {
+  kept =
+    night(cover + [stone, dish, mouse], each(Weather.cool, :mild, :hot), each(1..=4), hunger: 600)
+  expect kept.unmet_needs().is_empty()
+  expect kept.times(:feed) == 1 and kept.times(:drink) >= 1
+  expect kept.layout_at(0).find(:mouse) is not none
+  expect kept.layout_at(kept.end()).find(:mouse) is none
+}
+
+test "each thing that's left out shows in the sand" {
+  seed = each(1..=4)
+  spare_stone = Thing(:stone, Spot { x: 1000, y: 400 })
+  expect night(cover + [dish], :cool, seed).unmet_needs() == [:warmth]
+  expect night(cover + [dish, stone, spare_stone], :hot, seed).unmet_needs() == [:coolness]
+  expect night(cover + [stone], :mild, seed).unmet_needs() == [:water]
+  expect night(cover + [stone, dish], :mild, seed, hunger: 600).unmet_needs() == [:food]
+  expect night([stone, dish], :mild, seed, moon: :full).unmet_needs() == [:cover]
+}
+
+test "a cold snake creeps, and a warm one doesn't" {
+  expect night(cover + [dish], :bitter, 1).times(:creep) > 0
+  expect night(cover + [dish], :mild, 1).times(:creep) == 0
+}
+
+test "every night runs from the den to the den, and is the same once it's been saved" (
+  things: List<(Kind, Spot)>,
+  sky: Sky,
+  snake: Vitals,
+  seed: Int,
+) {
+  var layout = Layout([])
+  for (kind, place) in things { _ = layout.add(Thing(kind, place)) }
+  lived = Night(Evening { habitat: Habitat { layout, sky }, snake, seed })
+  for step in [0, lived.steps.size - 1] {
+    expect lived.steps[step].pose.all(it => it.is_within(den_radius / 2, den))
+  }
+
+  expect Night(json.decode<Evening>(json.encode(lived.evening))) == lived
+}

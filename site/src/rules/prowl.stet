@@ -1,0 +1,106 @@
+// The snake's night, lived one step at a time from the den and back.
+import random { Rng }
+import ./act { Act }
+import ./errand { Errand, Outlook, is_clear }
+import ./habitat { Habitat, exposure }
+import ./layout { den }
+import ./motion { Step, Steps }
+import ./route
+import ./spot { Spot }
+import ./stance { Stance, stride_length }
+import ./vitals { Need, Vitals }
+
+// It starts nothing new once this many minutes have passed.
+const bedtime = 450
+
+// A stride counts as one minute, and a pause passes in beats of this many.
+pub const minutes_per_beat = 10
+
+type Prowl {
+  habitat: Habitat,
+  snake: Vitals,
+  stance: Stance,
+  rng: Rng,
+  minute: Int = 0,
+  steps: List<Step> = [],
+  visited: List<Spot> = [],
+}
+
+pub fn steps_of(habitat: Habitat, snake: Vitals, seed: Int) -> Steps {
+  var prowl = Prowl {
+    habitat,
+    snake,
+    stance: Stance { middle: den.point(), axis: 0.0 },
+    rng: random.new(seed),
+  }
+
+  prowl.take_step(:sleep, 0)
+
+  var given_up: Need? = none
+  while prowl.minute < bedtime {
+    urge = prowl.snake.urge(given_up)
+    errand = prowl.outlook().errand(urge, edit prowl.rng)
+    prowl.run(errand)
+    given_up = if urge?.sign == errand.act { urge } else { none }
+  }
+
+  prowl.run(Errand { act: :sleep, spot: den })
+  prowl.steps
+}
+
+fn Prowl.here(self) -> Spot { Spot.at(@stance.middle) }
+
+fn Prowl.outlook(self) -> Outlook {
+  Outlook { habitat: @habitat, snake: @snake, here: @here(), visited: @visited }
+}
+
+fn Prowl.run(edit self, errand: Errand) {
+  routes = route.routes_between(@habitat.layout, @here(), errand.spot)
+  chosen = route.choose(routes, @snake, @habitat.sky.moon.glare)
+  for stop in chosen.stops { @travel(stop) }
+  @pause(errand)
+  if errand.act == :feed and @habitat.layout.find(:mouse) is some(mouse) {
+    @habitat.layout.remove(mouse)
+  }
+}
+
+// If its nerve breaks on the way, it buries itself until it can go on.
+fn Prowl.travel(edit self, goal: Spot) {
+  while (goal.point() - @stance.middle).length() > stride_length(@snake.gait()) + 30.0 {
+    gait = @snake.gait()
+    ahead = @stance.stride(goal.point(), gait)
+    if @snake.is_panicked() and is_clear(@habitat.layout, Spot.at(ahead.middle)) {
+      @pause(Errand { act: :burrow, spot: Spot.at(ahead.middle) })
+    } else {
+      @stance = ahead
+      @take_step(if ahead.curl > 0.0 { :shift } else { gait }, 1)
+    }
+  }
+}
+
+fn Prowl.pause(edit self, errand: Errand) {
+  settled = Stance {
+    middle: errand.spot.point(),
+    axis: errand.axis else @stance.axis,
+    side: @stance.side,
+    posture: errand.act,
+  }
+
+  @stance = @stance.toward(settled)
+  @take_step(:shift, 1)
+  @stance = settled
+  beats = if errand.act is :drink | :burrow | :sleep { 3 } else { 5 + @rng.below(3) }
+  for _ in 0..beats { @take_step(errand.act, minutes_per_beat) }
+  @visited.push(errand.spot)
+}
+
+fn Prowl.take_step(edit self, act: Act, minutes: Int) {
+  ground = @habitat.temperature(@here())
+  openness = exposure(@habitat.layout, @here())
+  for _ in 0..minutes {
+    @snake = @snake.after_minute(act, ground, openness, @habitat.sky.moon.glare)
+  }
+
+  @minute += minutes
+  @steps.push(Step { pose: @stance.pose(), act, minute: @minute, snake: @snake })
+}
