@@ -26,26 +26,32 @@ pub data Outlook { habitat: Habitat, snake: Vitals, here: Spot, visited: List<Sp
 
 pub fn Outlook.errand(self, urge: Need?, edit rng: Rng) -> Errand {
   ground = spot.grid(50).filter(it => is_roomy(it) and is_clear(@habitat.layout, it))
-  need = urge else return Errand { act: :lounge, spot: @wander(rng.sample(ground, 7)) }
+  need = urge else return Errand { act: :lounge, spot: @wander(rng.sample(ground, 10)) }
   match need {
-    :warmth => {
-      place = @best(ground, it => -3 * min(@habitat.temperature(it), basking_heat + 200))
-      Errand {
-        act: if @habitat.temperature(place) >= basking_heat { :bask } else { :huddle },
-        spot: place,
-      }
-    }
-    :coolness => {
-      place = @best(ground, it => 5 * max(@habitat.temperature(it), cooling_heat - 200))
-      Errand {
-        act: if @habitat.temperature(place) < cooling_heat { :lounge } else { :trench },
-        spot: place,
-      }
-    }
+    :warmth => @seek_warmth(ground)
+    :coolness => @seek_coolness(ground)
     :water => @seek_water()
     :food => @seek_food(rng.sample(ground, 40))
     :cover => Errand { act: :lounge, spot: @best(ground, it => 20 * exposure(@habitat.layout, it)) }
   }
+}
+
+fn Outlook.seek_warmth(self, ground: [Spot]) -> Errand {
+  warm = ground.filter(it => @habitat.temperature(it) >= basking_heat)
+  if warm.is_empty() {
+    return Errand { act: :huddle, spot: @best(ground, it => -@habitat.temperature(it)) }
+  }
+
+  Errand { act: :bask, spot: @best(warm, it => -@habitat.temperature(it)) }
+}
+
+fn Outlook.seek_coolness(self, ground: [Spot]) -> Errand {
+  cool = ground.filter(it => @habitat.temperature(it) < cooling_heat)
+  if cool.is_empty() {
+    return Errand { act: :trench, spot: @best(ground, it => 5 * @habitat.temperature(it)) }
+  }
+
+  Errand { act: :lounge, spot: @best(cool, _ => 0) }
 }
 
 // With nothing in the dish, it noses along the glass for dew.

@@ -39,3 +39,10 @@ test "it eats only near cover, and only if it's warm" {
   expect errand(:food, [brush, hidden], heat: 2100).act == :ambush
   expect errand(:food, [brush, Thing(:mouse, middle)]).act == :ambush
 }
+
+test "it goes back to a trampled stone, and doesn't huddle while there's warmth to be had" {
+  habitat = Habitat { layout: Layout([stone]), sky: Sky { weather: :cool, moon: :half } }
+  outlook = Outlook { habitat, snake: Vitals {}, here: den, visited: List.filled(30, middle) }
+  var rng = random.new(1)
+  expect outlook.errand(:warmth, edit rng).act == :bask
+}

@@ -6,10 +6,11 @@ import ./layout { Layout }
 import ./mark { Mark }
 import ./motion { Print, Steps, is_in_order, is_real, last_tick }
 import ./prowl
+import ./raking { Stroke }
 import ./vitals { Need, Vitals }
 
 // All that a night depends on. This is what's saved, and the night is worked out from it.
-pub data Evening { habitat: Habitat, snake: Vitals, seed: Int }
+pub data Evening { habitat: Habitat, raking: List<Stroke> = [], snake: Vitals, seed: Int }
 pub Evening is Json
 
 pub type Night {

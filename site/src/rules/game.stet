@@ -1,0 +1,142 @@
+// The keeper's days: reading the sand, tending the enclosure, and earning the snake's trust.
+import json { Json }
+import ./almanac
+import ./habitat { Habitat }
+import ./layout { Layout, Thing, full_dish }
+import ./night { Evening, Night }
+import ./raking { Stroke }
+import ./spot { Spot }
+import ./vitals { Need }
+
+pub const full_trust = 6
+
+pub type Trust = Int where 0 <= it <= full_trust
+
+// What the keeper made of a night, and the truth of it. A guess of none is "it needed nothing".
+pub data Reading { guess: Need?, note: Text, unmet: List<Need>, left_mouse: Bool }
+pub Reading is Json
+
+pub fn Reading.is_right(self) -> Bool {
+  if @guess is some(need) { @unmet.has(need) } else { @unmet.is_empty() }
+}
+
+// The snake can't read the notebook, so only the care counts.
+pub fn Reading.trust_earned(self) -> Int {
+  match @unmet.size {
+    0 => if @left_mouse { 1 } else { 2 }
+    1 => 0
+    else => -1
+  }
+}
+
+pub type Chore =
+  | add(Thing)
+  | move(index: Int, to: Spot)
+  | remove(index: Int)
+  | refill
+  | rake(Stroke)
+  | smooth
+
+pub type Game {
+  // Every night so far, and the readings of them, in the same order.
+  pub readonly evenings: List<Evening>,
+  pub readonly readings: List<Reading> = [],
+  // The enclosure as it stands today.
+  pub readonly layout: Layout,
+  pub readonly raking: List<Stroke> = [],
+  pub readonly trust: Trust = 0,
+  // How many nights, from the first, can be replayed.
+  pub readonly replays: Size = 0,
+}
+  // Only last night can be unread, and no night is replayed before it has been read.
+  claim @evenings.size > 0 and @evenings.size - 1 <= @readings.size <= @evenings.size
+  claim @replays <= @readings.size
+
+pub Game is Json
+
+pub fn Game.new(seed: Int) -> Game {
+  first = almanac.first_evening(seed)
+  Game { evenings: [first], layout: layout_after(first) }
+}
+
+fn layout_after(evening: Evening) -> Layout {
+  night = Night(evening)
+  night.layout_at(night.end())
+}
+
+pub fn Game.last_evening(self) -> Evening { @evenings[@evenings.size - 1] }
+
+pub fn Game.has_read(self) -> Bool { @readings.size == @evenings.size }
+
+pub fn Game.was_glimpsed_last_night(self) -> Bool {
+  0 < @replays and @replays == @evenings.size - 1
+}
+
+pub fn Game.tonight(self) -> Habitat {
+  Habitat { layout: @layout, sky: almanac.sky(@evenings.size) }
+}
+
+pub fn Game.write(edit self, guess: Need?, note: Str) {
+  claim @evenings == old @evenings and @replays == old @replays and @has_read()
+  claim if old @has_read() { identical(self, old self) }
+  claim @readings[..old @readings.size] == old @readings
+
+  // A night without want always brings a glimpse nearer, and no other night does.
+  claim if not old @has_read() and old @trust < full_trust {
+    (@trust > old @trust) == @readings[@readings.size - 1].unmet.is_empty()
+  }
+
+  if @has_read() { return }
+  unmet = Night(@last_evening()).unmet_needs()
+  reading = Reading { guess, note, unmet, left_mouse: @layout.find(:mouse) is not none }
+  @trust = (@trust + reading.trust_earned()).clamp(0, full_trust)
+  @readings.push(reading)
+}
+
+// Nothing can be touched until the sand has been read.
+pub fn Game.tend(edit self, chore: Chore) {
+  claim if not old @has_read() { identical(self, old self) }
+  claim identical(self, Game { ..old self, layout: @layout, raking: @raking })
+
+  if not @has_read() { return }
+  match chore {
+    :add(thing) => _ = @layout.add(thing)
+    :move(index, to) => @layout.move(index, to)
+    :remove(index) => @layout.remove(index)
+    :refill => @layout.change_water(full_dish)
+    :rake(stroke) => @raking.push(stroke)
+    :smooth => @raking.clear()
+  }
+}
+
+// Lets a night pass, and returns whether the snake showed itself at dusk.
+pub fn Game.leave(edit self) -> Bool {
+  claim result == (old @has_read() and old @trust == full_trust)
+  claim if result {
+    @replays == @readings.size
+  } else {
+    @replays == old @replays and @trust == old @trust
+  }
+
+  claim @evenings[..old @evenings.size] == old @evenings and @readings == old @readings
+  claim not @has_read()
+
+  if not @has_read() { return false }
+  evening = @next_evening()
+  is_glimpse = @trust == full_trust
+  if is_glimpse {
+    @replays = @readings.size
+    @trust = 0
+  }
+
+  @layout = layout_after(evening)
+  @raking.clear()
+  @evenings.push(evening)
+  is_glimpse
+}
+
+fn Game.next_evening(self) -> Evening {
+  last = @last_evening()
+  snake = Night(last).snake_at_dawn().after_day()
+  Evening { habitat: @tonight(), raking: @raking, snake, seed: last.seed +% 1 }
+}

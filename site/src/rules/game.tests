@@ -1,0 +1,70 @@
+import ./layout { Kind }
+
+// What a keeper who has learned the snake's ways sets out, on a given night.
+fn good_things(night: Size) -> List<Thing> {
+  var things: List<Thing> = [
+    Thing(:brush, Spot { x: 300, y: 400 }),
+    Thing(:shelter, Spot { x: 520, y: 210 }),
+    Thing(:shelter, Spot { x: 560, y: 590 }),
+    Thing(:brush, Spot { x: 800, y: 400 }),
+    Thing(:stone, Spot { x: 560, y: 400 }),
+    Thing(:dish, Spot { x: 340, y: 540 }),
+  ]
+  if almanac.sky(night).weather == :bitter { things.push(Thing(:stone, Spot { x: 740, y: 230 })) }
+  if night % 3 == 2 { things.push(Thing(:mouse, Spot { x: 390, y: 290 })) }
+  things
+}
+
+pub fn care_well(edit game: Game) {
+  for _ in 0..game.layout.things.size { game.tend(:remove(0)) }
+  for thing in good_things(game.evenings.size) { game.tend(:add(thing)) }
+}
+
+test "the first night is a cold one, and nothing else is wrong" (seed: Int) {
+  expect Night(almanac.first_evening(seed)).unmet_needs() == [:warmth]
+}
+
+test "good care earns a glimpse after every third night, in all weathers" {
+  var game = Game(each(1..=3) * 1000), glimpses = List<Int>()
+  for day in 1..=16 {
+    game.write(none, "")
+    care_well(edit game)
+    if game.leave() { glimpses.push(day) }
+  }
+
+  expect glimpses == [4, 7, 10, 13, 16] and game.replays == 16
+}
+
+test "neglect never earns one" {
+  var game = Game(each(1..=3) * 1000)
+  for _ in 1..=16 {
+    game.write(:warmth, "")
+    expect game.trust == 0 and not game.leave()
+  }
+}
+
+test "a mouse that it doesn't want halves a good night's trust" {
+  var game = Game(1)
+  game.write(none, "")
+  care_well(edit game)
+  game.tend(:add(Thing(Kind.mouse, Spot { x: 390, y: 290 })))
+  _ = game.leave()
+  game.write(none, "")
+  expect game.trust == 1
+}
+
+test "a guess is right if it names any unmet need, and two such needs cost trust" {
+  reading = Reading { guess: :food, note: "", unmet: [:water, :food], left_mouse: false }
+  expect reading.is_right() and reading.trust_earned() == -1
+  expect not Reading { ..reading, guess: each(none, some(Need.cover)) }.is_right()
+  expect Reading { ..reading, guess: none, unmet: [] }.is_right()
+}
+
+test "today's raking lies under tonight's tracks" {
+  stroke = Stroke { spots: [Spot { x: 100, y: 100 }, Spot { x: 200, y: 100 }] }
+  var game = Game(1)
+  game.write(none, "")
+  game.tend(:rake(stroke))
+  _ = game.leave()
+  expect game.last_evening().raking == [stroke] and game.raking.is_empty()
+}
