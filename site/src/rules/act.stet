@@ -2,7 +2,7 @@
 import ./mark { Radius, Texture }
 
 pub table Act | radius: Radius | depth: Int | texture: Texture {
-  creep       | 8              | 260        | :smooth
+  creep       | 7              | 260        | :smooth
   glide       | 8              | 240        | :smooth
   dash        | 7              | 220        | :smooth
   shift       | 6              | 70         | :smooth

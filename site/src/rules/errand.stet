@@ -84,9 +84,12 @@ fn Outlook.face(self, thing: Thing, act: Act) -> Errand {
   Errand { act, spot: place, axis: angle_of(place.point() - thing.spot.point()) }
 }
 
-// A snake that wants for nothing explores, and likes to go a fair way.
+// With nothing better to do it explores, and likes a hidden place that it hasn't seen tonight.
 fn Outlook.wander(self, places: [Spot]) -> Spot {
-  @best(places, it => -2 * min(it.distance(@here), 400))
+  @best(places, place => {
+    staleness = min(@visited.sum(it => max(300 - it.distance(place), 0)), 300)
+    staleness + 10 * exposure(@habitat.layout, place) - 2 * min(place.distance(@here), 400)
+  })
 }
 
 // The place with the least `drawback`, favoring one that's near, hidden, clear and fresh.

@@ -6,7 +6,7 @@ import ./habitat { Habitat, exposure }
 import ./layout { den }
 import ./motion { Step, Steps }
 import ./route
-import ./spot { Spot }
+import ./spot { Point, Spot, angle_of, direction }
 import ./stance { Stance, stride_length }
 import ./vitals { Need, Vitals }
 
@@ -15,6 +15,9 @@ const bedtime = 450
 
 // A stride counts as one minute, and a pause passes in beats of this many.
 pub const minutes_per_beat = 10
+
+// The angles by which a stride may miss its goal. Even the widest brings the goal nearer.
+const swerves = [0.0, -0.2, 0.2, -0.4, 0.4, -0.6, 0.6, -0.85, 0.85, -1.1, 1.1]
 
 type Prowl {
   habitat: Habitat,
@@ -68,7 +71,7 @@ fn Prowl.run(edit self, errand: Errand) {
 fn Prowl.travel(edit self, goal: Spot) {
   while (goal.point() - @stance.middle).length() > stride_length(@snake.gait()) + 30.0 {
     gait = @snake.gait()
-    ahead = @stance.stride(goal.point(), gait)
+    ahead = @stance.stride(@aim(goal), gait)
     if @snake.is_panicked() and is_clear(@habitat.layout, Spot.at(ahead.middle)) {
       @pause(Errand { act: :burrow, spot: Spot.at(ahead.middle) })
     } else {
@@ -76,6 +79,30 @@ fn Prowl.travel(edit self, goal: Spot) {
       @take_step(if ahead.curl > 0.0 { :shift } else { gait }, 1)
     }
   }
+}
+
+// Where to throw itself next. It wavers a little, and bends its way round whatever is ahead.
+fn Prowl.aim(self, goal: Spot) -> Point {
+  way = goal.point() - @stance.middle
+  waver = 0.25 * (F64(@minute) / 2.7).sin()
+  ahead = min(way.length(), 130.0)
+  swerve = swerves.min_by(swerve => {
+    heading = direction(angle_of(way) + swerve)
+    snags = [0.4, 0.7, 1.0].sum(it => @snag(Spot.at(@stance.middle + heading * ahead * it), goal))
+    snags + (50.0 * (swerve - waver).abs()).to_int_clamped()
+  }) else panic("there are swerves")
+
+  @stance.middle + direction(angle_of(way) + swerve)
+}
+
+// How much it would rather not cross a place, for the glass, a hard thing or one of its own
+// hollows.
+fn Prowl.snag(self, place: Spot, goal: Spot) -> Int {
+  wall = min(min(place.x, spot.width - place.x), min(place.y, spot.height - place.y))
+  hard = @habitat.layout.things.filter(it => it.kind.is_hard and not it.spot.is_within(130, goal))
+  4 * max(70 - wall, 0)
+    + hard.sum(it => max(it.kind.radius + 45 - it.spot.distance(place), 0))
+    + 2 * @visited.sum(it => max(105 - it.distance(place), 0))
 }
 
 fn Prowl.pause(edit self, errand: Errand) {

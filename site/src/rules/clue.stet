@@ -1,0 +1,86 @@
+// What the keeper can make out in the morning's sand. Whatever has been covered over is no clue.
+import ./act { Act }
+import ./layout { den, den_radius }
+import ./motion { Print }
+import ./night { Night }
+import ./spot { Spot }
+
+// A mark can be read if at least this many of its joints' prints still show.
+const fewest_prints = 10
+
+// How far from a mark the keeper may point, and still mean it.
+const pointing_reach = 40
+
+const strip_width = 16
+
+// A run of steps with one act, which is a pause or a stretch of trail. `spot` is where it shows.
+pub data Clue { act: Act, first: Size, last: Size, minutes: Int, spot: Spot }
+
+// The clues, in the order in which they were made, and the prints that nothing has covered.
+pub type Clues { pub readonly all: List<Clue>, showing: List<Print> }
+
+pub fn Clues.new(night: Night) -> Clues {
+  showing = showing_prints(night)
+  var all = List<Clue>(), first = 1
+  for last in 1..night.steps.size - 1 {
+    if night.steps[last + 1].act == night.steps[last].act { continue }
+    if clue_of(night, showing, first, last) is some(clue) { all.push(clue) }
+    first = last + 1
+  }
+
+  Clues { all, showing }
+}
+
+// This works back from dawn, and files the later prints by strip so that few have to be tried.
+fn showing_prints(night: Night) -> List<Print> {
+  var showing = List<Print>(), strips = Map<Int, List<Print>>()
+  for print in reverse night.prints {
+    place = print.mark.to
+    is_covered = strips.get(place.x / strip_width) is some(later)
+      and later.first_where(it => it.mark.covers(place.x, place.y)) is some(top)
+      and top.step != print.step
+    if not is_covered and not is_under_something(night, place) { showing.push(print) }
+
+    area = print.mark.area()
+    for strip in area.left / strip_width..=area.right / strip_width {
+      strips.get_or_insert(strip, []).push(print)
+    }
+  }
+
+  showing.reversed()
+}
+
+fn is_under_something(night: Night, place: Spot) -> Bool {
+  place.is_within(den_radius, den) or night.evening.habitat.layout.index_at(place) is not none
+}
+
+fn clue_of(night: Night, showing: [Print], first: Size, last: Size) -> Clue? {
+  act = night.steps[first].act
+  own = showing.filter(it => first <= it.step <= last)
+  if act is :shift | :sleep or own.size < fewest_prints { return none }
+
+  // A trail may curve, so it's pointed out by one track from its middle.
+  middle = own.filter(it => it.step == own[own.size / 2].step).map(it => it.mark.to)
+  place = Spot.nearest(
+    middle.sum(it => Int(it.x)) / middle.size,
+    middle.sum(it => Int(it.y)) / middle.size,
+  )
+  Clue {
+    act,
+    first,
+    last,
+    minutes: night.steps[last].minute - night.steps[first - 1].minute,
+    spot: place,
+  }
+}
+
+// The position in `all` of the clue that's nearest to a place.
+pub fn Clues.index_at(self, place: Spot) -> Int? {
+  near =
+    @showing.filter(it => it.mark.to.is_within(pointing_reach, place) and @index_of(it) is not none)
+  @index_of(try near.min_by(it => it.mark.to.distance_squared(place)))
+}
+
+fn Clues.index_of(self, print: Print) -> Int? {
+  @all.find_where(it => it.first <= print.step <= it.last)
+}

@@ -1,0 +1,31 @@
+import ./almanac
+
+const first_night = Night(almanac.first_evening(1))
+
+test "the clues tell the night in order" {
+  pauses = Clues(first_night).all.filter(it => it.act.is_pause())
+  expect pauses.map(it => it.act) == [:lounge, :huddle, :drink, :huddle, :lounge, :huddle, :lounge]
+  expect pauses[2].minutes == 30
+}
+
+test "pointing at a coil finds it, and pointing at bare sand finds nothing" {
+  clues = Clues(first_night)
+  index = clues.index_at(Spot { x: 950, y: 150 }) else panic("there's a coil")
+  expect clues.all[index].act == :huddle
+  expect clues.index_at(Spot { x: 300, y: 720 }) is none
+}
+
+test "the snake goes round its own hollows, so the first night's signs can all be found" {
+  night = Night(almanac.first_evening(each(1..=20)))
+  expect Clues(night).all.count(it => it.act == :huddle) == night.times(:huddle)
+}
+
+test "a print shows only if its own step was the last to touch that grain" {
+  plainly = first_night.prints.filter(print => {
+    place = print.mark.to
+    top = first_night.prints.last_where(it => it.mark.covers(place.x, place.y))
+    top?.step == print.step and not is_under_something(first_night, place)
+  })
+
+  expect showing_prints(first_night) == plainly and plainly.size < first_night.prints.size
+}
