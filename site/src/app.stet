@@ -1,14 +1,14 @@
 import browser
-import ./paint/relief { Relief }
+import ./paint/scene { Painter, Scene }
 import ./rules/almanac
 import ./rules/night { Night }
 import ./rules/spot
 
 fn paint(canvas: HTMLCanvasElement) {
   pen = canvas.get_context("2d") else return
-  var sand = Relief(spot.width, spot.height)
-  sand.show(Night(almanac.first_evening(1)).marks())
-  pen.draw_image(sand.picture, 0, 0)
+  var painter = Painter(pen)
+  first = Night(almanac.first_evening(1))
+  painter.paint(Scene { marks: first.marks(), things: first.layout_at(first.end()).things })
 }
 
 view Page() {

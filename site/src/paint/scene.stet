@@ -1,0 +1,23 @@
+// All that's to be seen in the enclosure at one moment, and the painter that draws it.
+import browser
+import ../rules/layout { Thing }
+import ../rules/mark { Mark }
+import ../rules/spot { height, width }
+import ./shapes { Pen }
+import ./relief { Relief }
+import ./sprites { Sprites }
+
+pub data Scene { marks: List<Mark>, things: List<Thing> }
+
+pub type Painter { pen: Pen, sand: Relief, sprites: Sprites }
+
+pub fn Painter.new(pen: Pen) -> Painter {
+  Painter { pen, sand: Relief(width, height), sprites: Sprites() }
+}
+
+pub fn Painter.paint(edit self, scene: Scene) {
+  @sand.show(scene.marks)
+  @pen.draw_image(@sand.picture, 0, 0)
+  for thing in scene.things { @sprites.draw(@pen, thing) }
+  @sprites.draw_den(@pen)
+}
