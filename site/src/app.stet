@@ -7,7 +7,7 @@ import ./rules/spot
 fn paint(canvas: HTMLCanvasElement) {
   pen = canvas.get_context("2d") else return
   var painter = Painter(pen)
-  first = Night(almanac.first_evening(1))
+  first = Night(almanac.first_evening())
   painter.paint(Scene { marks: first.marks(), things: first.layout_at(first.end()).things })
 }
 

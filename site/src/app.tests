@@ -2,7 +2,7 @@ import test_tabs { css, open_tab }
 
 test "the first night's last track is drawn as a hollow" with test_tabs {
   tab = open_tab("/")
-  last = Night(almanac.first_evening(1)).marks().last() else panic("it left tracks")
+  last = Night(almanac.first_evening()).marks().last() else panic("it left tracks")
   expect tab.color_at(css("canvas"), F64(last.to.x), F64(last.to.y)).g < 180
   expect tab.color_at(css("canvas"), 1270.0, 5.0).g >= 180
 }

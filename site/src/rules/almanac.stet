@@ -17,8 +17,8 @@ pub fn sky(night: Size) -> Sky {
   Sky { weather: weathers[night % weathers.size], moon: moons[night % moons.size] }
 }
 
-// The last keeper left the only stone in the shade, so the first night is a cold one.
-pub fn first_evening(seed: Int) -> Evening {
+// The last keeper left the only stone in the shade, so every game opens on the same cold night.
+pub fn first_evening() -> Evening {
   layout = Layout([
     Thing(:brush, Spot { x: 450, y: 230 }),
     Thing(:shelter, Spot { x: 660, y: 570 }),
@@ -29,6 +29,6 @@ pub fn first_evening(seed: Int) -> Evening {
   Evening {
     habitat: Habitat { layout, sky: sky(0) },
     snake: Vitals { thirst: 420, hunger: 200 },
-    seed,
+    seed: 1,
   }
 }

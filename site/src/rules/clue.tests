@@ -1,6 +1,7 @@
 import ./almanac
+import ./night { Evening }
 
-const first_night = Night(almanac.first_evening(1))
+const first_night = Night(almanac.first_evening())
 
 test "the clues tell the night in order" {
   pauses = Clues(first_night).all.filter(it => it.act.is_pause())
@@ -15,8 +16,8 @@ test "pointing at a coil finds it, and pointing at bare sand finds nothing" {
   expect clues.index_at(Spot { x: 300, y: 720 }) is none
 }
 
-test "the snake goes round its own hollows, so the first night's signs can all be found" {
-  night = Night(almanac.first_evening(each(1..=20)))
+test "the snake goes round its own hollows, so a cold night's signs can all be found" {
+  night = Night(Evening { ..almanac.first_evening(), seed: each(1..=20) })
   expect Clues(night).all.count(it => it.act == :huddle) == night.times(:huddle)
 }
 

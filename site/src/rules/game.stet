@@ -54,8 +54,8 @@ pub type Game {
 
 pub Game is Json
 
-pub fn Game.new(seed: Int) -> Game {
-  first = almanac.first_evening(seed)
+pub fn Game.new() -> Game {
+  first = almanac.first_evening()
   Game { evenings: [first], layout: layout_after(first) }
 }
 
@@ -110,7 +110,7 @@ pub fn Game.tend(edit self, chore: Chore) {
 }
 
 // Lets a night pass, and returns whether the snake showed itself at dusk.
-pub fn Game.leave(edit self) -> Bool {
+pub fn Game.leave(edit self, seed: Int) -> Bool {
   claim result == (old @has_read() and old @trust == full_trust)
   claim if result {
     @replays == @readings.size
@@ -122,7 +122,7 @@ pub fn Game.leave(edit self) -> Bool {
   claim not @has_read()
 
   if not @has_read() { return false }
-  evening = @next_evening()
+  evening = @next_evening(seed)
   is_glimpse = @trust == full_trust
   if is_glimpse {
     @replays = @readings.size
@@ -135,8 +135,7 @@ pub fn Game.leave(edit self) -> Bool {
   is_glimpse
 }
 
-fn Game.next_evening(self) -> Evening {
-  last = @last_evening()
-  snake = Night(last).snake_at_dawn().after_day()
-  Evening { habitat: @tonight(), raking: @raking, snake, seed: last.seed +% 1 }
+fn Game.next_evening(self, seed: Int) -> Evening {
+  snake = Night(@last_evening()).snake_at_dawn().after_day()
+  Evening { habitat: @tonight(), raking: @raking, snake, seed }
 }

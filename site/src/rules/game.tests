@@ -20,35 +20,37 @@ pub fn care_well(edit game: Game) {
   for thing in good_things(game.evenings.size) { game.tend(:add(thing)) }
 }
 
-test "the first night is a cold one, and nothing else is wrong" (seed: Int) {
-  expect Night(almanac.first_evening(seed)).unmet_needs() == [:warmth]
+test "the first night is a cold one, and nothing else is wrong" {
+  expect Night(almanac.first_evening()).unmet_needs() == [:warmth]
 }
 
 test "good care earns a glimpse after every third night, in all weathers" {
-  var game = Game(each(1..=3) * 1000), glimpses = List<Int>()
+  seed = each(1..=3) * 1000
+  var game = Game(), glimpses = List<Int>()
   for day in 1..=16 {
     game.write(none, "")
     care_well(edit game)
-    if game.leave() { glimpses.push(day) }
+    if game.leave(seed + day) { glimpses.push(day) }
   }
 
   expect glimpses == [4, 7, 10, 13, 16] and game.replays == 16
 }
 
 test "neglect never earns one" {
-  var game = Game(each(1..=3) * 1000)
-  for _ in 1..=16 {
+  seed = each(1..=3) * 1000
+  var game = Game()
+  for day in 1..=16 {
     game.write(:warmth, "")
-    expect game.trust == 0 and not game.leave()
+    expect game.trust == 0 and not game.leave(seed + day)
   }
 }
 
 test "a mouse that it doesn't want halves a good night's trust" {
-  var game = Game(1)
+  var game = Game()
   game.write(none, "")
   care_well(edit game)
   game.tend(:add(Thing(Kind.mouse, Spot { x: 390, y: 290 })))
-  _ = game.leave()
+  _ = game.leave(2)
   game.write(none, "")
   expect game.trust == 1
 }
@@ -62,9 +64,9 @@ test "a guess is right if it names any unmet need, and two such needs cost trust
 
 test "today's raking lies under tonight's tracks" {
   stroke = Stroke { spots: [Spot { x: 100, y: 100 }, Spot { x: 200, y: 100 }] }
-  var game = Game(1)
+  var game = Game()
   game.write(none, "")
   game.tend(:rake(stroke))
-  _ = game.leave()
+  _ = game.leave(2)
   expect game.last_evening().raking == [stroke] and game.raking.is_empty()
 }
