@@ -1,22 +1,19 @@
-import browser
-import ./paint/scene { Painter, Scene }
-import ./rules/almanac
-import ./rules/night { Night }
-import ./rules/spot
-
-fn paint(canvas: HTMLCanvasElement) {
-  pen = canvas.get_context("2d") else return
-  var painter = Painter(pen)
-  first = Night(almanac.first_evening())
-  painter.paint(Scene { marks: first.marks(), things: first.layout_at(first.end()).things })
-}
+// Tracks of a Shy Snake. The rules are in rules/, and the drawing is in paint/.
+import ./enclosure { Enclosure }
+import ./keeper
+import ./reading { ClueBar }
 
 view Page() {
-  <canvas
-    width={spot.width}
-    height={spot.height}
-    role="img"
-    aria-label="The enclosure"
-    on.mount={paint(element)}
-  ></canvas>
+  <main class="dark">
+    <header>
+      <h1>"Tracks of a Shy Snake"</h1>
+    </header>
+    <section class="stage" aria-label="The sand">
+      <Enclosure/>
+      <ClueBar/>
+    </section>
+    <aside class="notebook light">
+      <h2>"Morning {keeper.day}"</h2>
+    </aside>
+  </main>
 }

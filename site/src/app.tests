@@ -1,14 +1,36 @@
-import test_tabs { css, open_tab }
+import test_tabs { open_tab }
+import ./helpers { caption, click_at, color_at }
 
-test "the first night's last track is drawn as a hollow" with test_tabs {
+with test_tabs
+
+test "the tracks, the stone and the water are drawn where they are" {
   tab = open_tab("/")
-  last = Night(almanac.first_evening()).marks().last() else panic("it left tracks")
-  expect tab.color_at(css("canvas"), F64(last.to.x), F64(last.to.y)).g < 180
-  expect tab.color_at(css("canvas"), 1270.0, 5.0).g >= 180
+  expect color_at(tab, 933, 143).g < color_at(tab, 933, 60).g - 25
+  water = color_at(tab, 900, 610)
+  expect water.b > water.r and color_at(tab, 1030, 190).g < 120
 }
 
-test "the stone and the water are drawn where they stand" with test_tabs {
+test "picking a mark describes it, and picking it again or bare sand puts the lens away" {
   tab = open_tab("/")
-  water = tab.color_at(css("canvas"), 900.0, 610.0)
-  expect water.b > water.r and tab.color_at(css("canvas"), 1030.0, 190.0).g < 110
+  unread = caption(tab)
+  for (x, y) in [(950, 150), (300, 720)] {
+    click_at(tab, 950, 150)
+    expect caption(tab)[0].starts_with("Tight spiral")
+    click_at(tab, x, y)
+    expect caption(tab) == unread
+  }
+}
+
+test "the trail can be followed from the den, in either direction" {
+  tab = open_tab("/")
+  tab.click("Follow the trail")
+  expect caption(tab) == [
+    "Even strides mark 1 of 15",
+    "The tracks are clean and regular, each with its hook. 12 strides of 17 cm.",
+  ]
+  tab.click("Follow the trail")
+  expect caption(tab)[0] == "Loose S mark 2 of 15"
+  tab.click("Previous mark")
+  tab.click("Previous mark")
+  expect caption(tab)[0] == "Cramped strides mark 15 of 15"
 }

@@ -2,12 +2,14 @@
 import browser
 import ../rules/layout { Thing }
 import ../rules/mark { Mark }
-import ../rules/spot { height, width }
+import ../rules/spot { Spot, height, width }
 import ./shapes { Pen }
+import ./lens
+import ./light
 import ./relief { Relief }
 import ./sprites { Sprites }
 
-pub data Scene { marks: List<Mark>, things: List<Thing> }
+pub data Scene { marks: List<Mark>, things: List<Thing>, lens: Spot? = none }
 
 pub type Painter { pen: Pen, sand: Relief, sprites: Sprites }
 
@@ -17,6 +19,12 @@ pub fn Painter.new(pen: Pen) -> Painter {
 
 pub fn Painter.paint(edit self, scene: Scene) {
   @sand.show(scene.marks)
+  @paint_world(scene)
+  light.sunshine(@pen)
+  if scene.lens is some(place) { lens.draw(@pen, place, () => @paint_world(scene)) }
+}
+
+fn Painter.paint_world(self, scene: Scene) {
   @pen.draw_image(@sand.picture, 0, 0)
   for thing in scene.things { @sprites.draw(@pen, thing) }
   @sprites.draw_den(@pen)

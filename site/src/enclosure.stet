@@ -1,0 +1,43 @@
+// The canvas. It shows whatever the keeper is doing, and passes the pointer on to that.
+import browser
+import ./keeper
+import ./paint/scene { Painter, Scene }
+import ./reading
+import ./rules/spot { Spot }
+
+live shown = Scene {
+  marks: keeper.last_night.marks(),
+  things: keeper.current.layout.things,
+  lens: reading.examined?.spot,
+}
+
+fn keep_painted(canvas: HTMLCanvasElement) {
+  sharpness =
+    (F64(canvas.client_width) * window.device_pixel_ratio / F64(spot.width)).clamp(1.0, 2.0)
+  canvas.width = (F64(spot.width) * sharpness).to_int_clamped()
+  canvas.height = (F64(spot.height) * sharpness).to_int_clamped()
+  pen = canvas.get_context("2d") else return
+  pen.scale(sharpness, sharpness)
+
+  var painter = Painter(pen)
+  loop {
+    painted = @shown
+    painter.paint(painted)
+    await until @shown != painted
+  }
+}
+
+fn place_of(event: PointerEvent) -> Spot {
+  Spot.at(spot.point(event.x, event.y) * F64(spot.width) / event.width)
+}
+
+pub view Enclosure() {
+  <div class="enclosure">
+    <canvas
+      role="img"
+      aria-label="The enclosure"
+      on.mount={await keep_painted(element)}
+      on.click={reading.examine(place_of(event))}
+    ></canvas>
+  </div>
+}

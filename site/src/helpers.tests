@@ -1,0 +1,25 @@
+// Steps that the page tests share. Places are given in grains, whatever the canvas's size.
+import test_tabs { BrowserTab, TestColor, css }
+import ./rules/spot
+
+pub const sand = "The enclosure"
+
+pub fn pixels_per_grain(tab: BrowserTab) -> F64 { tab.bounding_box(sand).width / F64(spot.width) }
+
+pub fn point_at(tab: BrowserTab, x: Int, y: Int) {
+  scale = pixels_per_grain(tab)
+  tab.point_at(sand, F64(x) * scale, F64(y) * scale)
+}
+
+pub fn click_at(tab: BrowserTab, x: Int, y: Int) {
+  point_at(tab, x, y)
+  tab.pointer_down()
+  tab.pointer_up()
+}
+
+pub fn color_at(tab: BrowserTab, x: Int, y: Int) -> TestColor {
+  scale = pixels_per_grain(tab)
+  tab.color_at(sand, (F64(x) + 0.5) * scale, (F64(y) + 0.5) * scale)
+}
+
+pub fn caption(tab: BrowserTab) -> List<Text> { tab.texts(css(".caption > *")) }

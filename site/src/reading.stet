@@ -1,0 +1,53 @@
+// Going over the morning's marks with a hand lens.
+import icons { Icon }
+import ./keeper
+import ./paint/lens
+import ./rules/clue { Clue, Clues }
+import ./rules/spot { Spot }
+import ./words
+
+// The day is kept with the choice, so that it lapses when the next morning comes.
+var chosen: (Int, Int)? = none
+
+live clues = Clues(keeper.last_night)
+live position: Int? = if @chosen is some((day, index)) and day == keeper.day { index } else { none }
+pub live examined: Clue? = if @position is some(index) { @clues.all.get(index) } else { none }
+
+fn choose(index: Int?) { @chosen = index.map(it => (keeper.day, it)) }
+
+// Pointing at the mark that's already under the lens puts the lens away.
+pub fn examine(place: Spot) {
+  pointed = if @examined is some(found) { lens.seen_at(found.spot, place) } else { place }
+  index = @clues.index_at(pointed)
+  choose(if index == @position { none } else { index })
+}
+
+fn follow(by: Int) {
+  if @clues.all.is_empty() { return }
+  from = @position else (if by > 0 { -1 } else { 0 })
+  choose((from + by).floor_mod(@clues.all.size))
+}
+
+pub view ClueBar() {
+  <div class="bar">
+    <div class="caption" role="status">
+      if @examined is some(found) and @position is some(index) {
+        <h2>
+          {words.mark_name(found.act)} " " <small>"mark {index + 1} of {@clues.all.size}"</small>
+        </h2>
+        <p>{words.describe(found)}</p>
+      } else {
+        <h2>"It came out in the night"</h2>
+        <p>
+          "Now it's asleep under the ledge. Pick any mark for a closer look, or follow the trail."
+        </p>
+      }
+    </div>
+    <div class="row">
+      <button class="icon" aria-label="Previous mark" on.click={follow(-1)}>
+        <Icon name={icons.chevron_left}/>
+      </button>
+      <button on.click={follow(1)}>"Follow the trail" <Icon name={icons.chevron_right}/></button>
+    </div>
+  </div>
+}

@@ -1,0 +1,48 @@
+// How the page puts things into words.
+import ./rules/act { Act }
+import ./rules/clue { Clue }
+import ./rules/spot { millimeters_per_grain }
+import ./rules/stance { stride_length }
+
+// What a mark is called. The name gives its shape, and leaves its meaning to the keeper.
+pub table mark_name(act: Act) -> Str {
+  :creep            => "Cramped strides"
+  :glide            => "Even strides"
+  :dash             => "Flung strides"
+  :shift            => "Scuff"
+  :bask             => "Crescent"
+  :lounge           => "Loose S"
+  :drink            => "Reach"
+  :feed             => "Scuffle"
+  :huddle or :sleep => "Tight spiral"
+  :trench           => "Trench"
+  :search           => "Zigzag"
+  :ambush           => "Ring"
+  :burrow           => "Burrow"
+}
+
+table appearance(act: Act) -> Str {
+  :creep            => "The tracks crowd together, and hardly slant."
+  :glide            => "The tracks are clean and regular, each with its hook."
+  :dash             => "The tracks are light, far apart and steeply slanted."
+  :shift            => "The sand is barely brushed."
+  :bask             => "The body lay flat and wide, in an open curve."
+  :lounge           => "The body lay in two slack bends."
+  :drink            => "The body stretched out, with its chin at the dish."
+  :feed             => "The sand is kicked up where the mouse lay."
+  :huddle or :sleep => "The body was wound so tightly that no gap shows."
+  :trench           => "The top sand is plowed aside along the whole body."
+  :search           => "The body kinked back and forth beside the glass."
+  :ambush           => "The body was sunk in one neat circle, quite still."
+  :burrow           => "The sand was thrown out of a round pit in a hurry."
+}
+
+pub fn describe(found: Clue) -> Text {
+  if not found.act.is_travel() {
+    return "{appearance(found.act)} It stayed about {found.minutes} minutes."
+  }
+
+  strides = (found.last - found.first + 1).with_noun("stride", "strides")
+  centimeters = stride_length(found.act) * F64(millimeters_per_grain) / 10.0
+  "{appearance(found.act)} {strides} of {centimeters.to_fixed(0)} cm."
+}
