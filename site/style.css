@@ -32,6 +32,14 @@ main {
 main > header { display: flex; flex-wrap: wrap; align-items: center; justify-content: space-between; gap: 0.25rem 1rem }
 h1 { margin: 0; font-size: 2rem; font-style: italic; font-weight: 400; letter-spacing: 0 }
 
+.trust { display: flex; align-items: center; gap: 0.75rem; margin: 0; font-style: italic }
+.rattle { display: flex; align-items: center; gap: 2px }
+.rattle i { width: 15px; height: 26px; border: 1px solid #ecd0a466; border-radius: 5px 10px 10px 5px; transition: background-color 1s }
+.rattle i:nth-child(n + 3) { height: 23px }
+.rattle i:nth-child(5) { height: 19px }
+.rattle i:nth-child(6) { height: 14px }
+.rattle .earned { background-color: var(--gold); box-shadow: inset -3px -2px 4px #7a452699 }
+
 .stage { grid-row: 2 }
 
 .enclosure {
@@ -62,6 +70,32 @@ h1 { margin: 0; font-size: 2rem; font-style: italic; font-weight: 400; letter-sp
   box-shadow: 0 18px 40px #0008;
   color: #35261c;
 }
+
+.notebook [role=tablist] { flex: none; margin: 0.5rem 1.5rem 0 }
+.notebook [role=tabpanel] { display: flex; flex: 1; flex-direction: column; gap: 0.75rem; margin: 0; padding: 1rem 1.5rem 1.25rem; overflow-y: auto }
+.notebook [role=tabpanel] > * { flex: none }
+.notebook :is(h2, h3, p, ul) { margin: 0 }
+.notebook h2 { font-size: 1.6rem; font-style: italic; font-weight: 400 }
+.notebook :is(h3, legend) { font-size: 1rem; font-weight: 700 }
+.notebook p { line-height: 1.35 }
+.notebook ul { display: grid; gap: 0.75rem; padding: 0; list-style: none }
+.notebook li { margin: 0 }
+.notebook button.primary { width: 100%; min-height: 2.75rem }
+.notebook textarea { min-height: 4rem; border-color: var(--rule); background: #fffaf0; font-style: italic }
+
+.sky { display: flex; flex-wrap: wrap; gap: 0 0.6rem; color: #6d5843; font-size: 0.92rem }
+.sky span { display: inline-flex; align-items: center; gap: 0.25rem }
+.moon { width: 0.85rem; height: 0.85rem; border: 1px solid; border-radius: 50%; background: #fffdf5 }
+.moon-dark { background: currentColor }
+.moon-half { background: linear-gradient(90deg, currentColor 50%, #fffdf5 50%) }
+
+.guesses { display: grid; grid-template-columns: 1fr 1fr; gap: 0.5rem }
+.guesses label { width: auto; padding: 0.6rem 0.7rem; border: 1px solid var(--rule); border-radius: 8px; cursor: pointer }
+.guesses label:has(:checked) { border-color: var(--primary); background: #fffaf0 }
+
+.guide li { display: grid; grid-template-columns: 6rem 1fr; align-items: start; gap: 0.85rem }
+.guide p { font-size: 0.92rem; line-height: 1.25 }
+.specimen { width: 6rem; height: 6rem; border-radius: 8px; box-shadow: 0 1px 3px #0004 }
 
 @media (width < 60rem) {
   main { display: flex; flex-direction: column; justify-content: start; padding: 0.75rem 0.5rem }

@@ -1,19 +1,32 @@
 // Tracks of a Shy Snake. The rules are in rules/, and the drawing is in paint/.
 import ./enclosure { Enclosure }
 import ./keeper
+import ./notebook { Notebook }
 import ./reading { ClueBar }
+import ./rules/game { full_trust }
 
 view Page() {
   <main class="dark">
     <header>
       <h1>"Tracks of a Shy Snake"</h1>
+      <TrustMeter/>
     </header>
     <section class="stage" aria-label="The sand">
       <Enclosure/>
       <ClueBar/>
     </section>
-    <aside class="notebook light">
-      <h2>"Morning {keeper.day}"</h2>
-    </aside>
+    <Notebook/>
   </main>
+}
+
+// Trust grows as a rattle does, a segment at a time.
+view TrustMeter() {
+  live trust = keeper.current.trust
+
+  <p class="trust">
+    "Trust {@trust} of {full_trust}"
+    <span class="rattle" aria-hidden="true">
+      for segment in 0..full_trust { <i class.earned={segment < @trust}></i> }
+    </span>
+  </p>
 }

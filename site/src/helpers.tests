@@ -23,3 +23,8 @@ pub fn color_at(tab: BrowserTab, x: Int, y: Int) -> TestColor {
 }
 
 pub fn caption(tab: BrowserTab) -> List<Text> { tab.texts(css(".caption > *")) }
+
+pub fn guess(tab: BrowserTab, need: Str) {
+  tab.click(need)
+  tab.click("Write it down")
+}

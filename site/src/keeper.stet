@@ -2,11 +2,15 @@
 import storage
 import ./rules/game { Game }
 import ./rules/night { Night }
+import ./rules/vitals { Need }
 
 live saved = storage.slot("shy-snake", Game())
 
 pub live current = @saved.value
 pub live day = @current.evenings.size
+pub live has_read = @current.has_read()
 
 live last_evening = @current.last_evening()
 pub live last_night = Night(@last_evening)
+
+pub fn write(guess: Need?, note: Str) { @saved.change(it => it.write(guess, note)) }

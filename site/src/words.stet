@@ -3,6 +3,16 @@ import ./rules/act { Act }
 import ./rules/clue { Clue }
 import ./rules/spot { millimeters_per_grain }
 import ./rules/stance { stride_length }
+import ./rules/vitals { Need }
+
+pub table need_name(need: Need?) -> Str {
+  some(:warmth)   => "Warmth"
+  some(:coolness) => "Cooler sand"
+  some(:water)    => "Water"
+  some(:food)     => "Food"
+  some(:cover)    => "Cover"
+  none            => "Nothing"
+}
 
 // What a mark is called. The name gives its shape, and leaves its meaning to the keeper.
 pub table mark_name(act: Act) -> Str {

@@ -5,8 +5,8 @@ import ./shapes { Pen }
 
 // The sun is off the top left corner, so the walls on those sides cast a shadow.
 pub fn sunshine(pen: Pen) {
-  pen.global_composite_operation = :overlay
-  wash(pen, width, height, "rgb(255 246 225 / 0.3)", "rgb(60 25 30 / 0.35)")
+  pen.global_composite_operation = :multiply
+  wash(pen, width, height, "white", "#ead9d6")
   pen.global_composite_operation = :source_over
   wash(pen, 26, 0, shapes.shadow, "rgb(70 35 25 / 0)")
   wash(pen, 0, 26, shapes.shadow, "rgb(70 35 25 / 0)")

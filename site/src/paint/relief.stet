@@ -45,9 +45,9 @@ fn pixels(sand: Sand, area: Area) -> List<u8> {
     for x in area.left..area.right {
       var light = sunlight(sand, x, y) + speckle(x, y)
       if sand.rows[y][x] == 0 { light += ripple[(y + drift[x]) % ripple.size] }
-      bytes[at] = channel(226.0 + 120.0 * light)
-      bytes[at + 1] = channel(190.0 + 138.0 * light)
-      bytes[at + 2] = channel(140.0 + 104.0 * light)
+      bytes[at] = channel(233.0 + 132.0 * light)
+      bytes[at + 1] = channel(200.0 + 154.0 * light)
+      bytes[at + 2] = channel(151.0 + 122.0 * light)
       at += 4
     }
   }

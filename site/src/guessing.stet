@@ -1,0 +1,60 @@
+// The morning's page of the notebook, where the keeper writes down a guess.
+import ./keeper
+import ./rules/vitals { Need }
+import ./sky { SkyLine }
+import ./words
+
+// A guess may be that nothing was needed, which isn't the same as not having guessed.
+type Draft = blank | guessed(Need?)
+
+// These outlast the form, so that a look at the field guide doesn't lose them.
+var draft = Draft.blank
+var note = ""
+
+task turn_the_page {
+  restart on keeper.day, keeper.has_read
+
+  @draft = :blank
+  @note = ""
+}
+
+pub view GuessForm(on.consult) {
+  <h2>"Morning {keeper.day}"</h2>
+  <SkyLine when="Last night" sky={keeper.last_night.evening.habitat.sky}/>
+  <p>
+    if keeper.day == 1 {
+      "A sidewinder lives here, though you've never seen it. Care for it well, and you may. "
+    }
+    "Match its marks with the "
+    <button class="link" on.click={on.consult()}>"field guide"</button>
+    ", and look for a sign that repeats."
+  </p>
+  <form on.submit={if @draft is :guessed(guess) { keeper.write(guess, @note.trim()) }}>
+    <fieldset class="guesses">
+      <legend>"I think it needs…"</legend>
+      for need in Need.all { <Choice guess={need}/> }
+      <Choice guess={none}/>
+    </fieldset>
+    <label>
+      "Because…"
+      <textarea
+        rows="2"
+        placeholder="What did you notice? (optional)"
+        value={edit @note}
+      ></textarea>
+    </label>
+    <button class="primary" disabled={@draft == :blank}>"Write it down"</button>
+  </form>
+}
+
+view Choice(guess: Need?) {
+  <label>
+    <input
+      type="radio"
+      name="guess"
+      checked={@draft == :guessed(guess)}
+      on.change={@draft = :guessed(guess)}
+    />
+    {words.need_name(guess)}
+  </label>
+}

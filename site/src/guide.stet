@@ -1,0 +1,88 @@
+// The field guide. Its pictures are pressed by the same body, in the same sand, as the real marks.
+import browser
+import ./paint/relief { Relief }
+import ./rules/act { Act }
+import ./rules/layout { Layout }
+import ./rules/mark { Mark }
+import ./rules/motion { Step }
+import ./rules/spot { point }
+import ./rules/stance { Stance }
+import ./words
+
+// How many grains across a mark's picture is.
+table side(act: Act) -> Int {
+  :huddle or :ambush                     => 100
+  :search or :burrow or :bask or :lounge => 124
+  else                                   => 190
+}
+
+table meaning(act: Act) -> Str {
+  :huddle          => "Cold, with nowhere to warm up. A stone right beside brush or bark is shaded, and stays cool. A bitter night takes two in the sun."
+  :trench          => "Too hot, and digging for cool sand. Every stone heats the whole enclosure. Bark and water give some relief."
+  :search          => "Thirsty, and nosing along the glass for dew. A dish lasts three nights, or less in the heat."
+  :ambush          => "Hungry, and lying in wait. It eats every few nights, but only near cover, and only when it's warm."
+  :burrow          => "It lost its nerve in the open, and buried itself. Join up the cover, above all under a full moon."
+  :bask            => "Basking by a stone that's warm enough."
+  :lounge          => "Resting between errands. It does this on good nights and bad."
+  :drink           => "A long drink."
+  :feed            => "A meal."
+  :creep           => "A cold body can't throw itself far."
+  :glide           => "Unhurried. Each hook points the way that it went."
+  :dash            => "Nervous, and hurrying over open ground."
+  :shift or :sleep => "Settling down."
+}
+
+pub view FieldGuide() {
+  <h2>"Signs of want"</h2>
+  <p>"One is a passing mood. Two of a kind are a need."</p>
+  <Entries acts={[:huddle, :trench, :search, :ambush, :burrow]}/>
+  <h2>"Everyday marks"</h2>
+  <Entries acts={[:bask, :lounge, :drink, :feed]}/>
+  <h2>"Strides"</h2>
+  <p>"Where two trails cross, the unbroken one came later."</p>
+  <Entries acts={[:creep, :glide, :dash]}/>
+}
+
+view Entries(acts: [Act]) {
+  <ul class="guide">
+    for kind in acts {
+      <li>
+        <Specimen act={kind}/>
+        <div><h3>{words.mark_name(kind)}</h3><p>{meaning(kind)}</p></div>
+      </li>
+    }
+  </ul>
+}
+
+view Specimen(act: Act) {
+  <canvas
+    class="specimen"
+    width={side(act)}
+    height={side(act)}
+    aria-hidden="true"
+    on.mount={paint(element, act)}
+  ></canvas>
+}
+
+fn paint(canvas: HTMLCanvasElement, act: Act) {
+  pen = canvas.get_context("2d") else return
+  var sand = Relief(side(act), side(act))
+  sand.show(marks_of(act))
+  pen.draw_image(sand.picture, 0, 0)
+}
+
+fn marks_of(act: Act) -> List<Mark> {
+  middle = point(0.5, 0.5) * F64(side(act))
+  var body = Stance { middle: point(0.0, middle.y), axis: -1.0, curl: 0.0 }
+  var steps: List<Step> = [Step { pose: body.pose(), act }]
+  if act.is_travel() {
+    while body.middle.x < 115.0 {
+      body = body.stride(point(1000.0, middle.y), act)
+      steps.push(Step { pose: body.pose(), act })
+    }
+  } else {
+    steps.push(Step { pose: Stance { middle, axis: -0.7, posture: act }.pose(), act })
+  }
+
+  motion.prints_of(steps, Layout([])).map(it => it.mark)
+}
