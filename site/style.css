@@ -49,7 +49,9 @@ h1 { margin: 0; font-size: 2rem; font-style: italic; font-weight: 400; letter-sp
   box-shadow: inset 0 1px 0 #ffffff38, 0 18px 40px #0008;
 }
 
-.enclosure canvas { display: block; width: 100%; aspect-ratio: 8 / 5; border-radius: 4px; cursor: zoom-in }
+.enclosure canvas { display: block; width: 100%; aspect-ratio: 8 / 5; border-radius: 4px; outline: none; cursor: zoom-in }
+.enclosure .tending { cursor: grab; touch-action: none }
+.enclosure .tending:active { cursor: grabbing }
 
 .bar { display: flex; flex-wrap: wrap; align-items: start; gap: 0.75rem 1.25rem; padding: 1rem 0.5rem 0 }
 .bar button { border-color: #ecd0a440; background: #ecd0a412; color: var(--sand) }
@@ -92,6 +94,12 @@ h1 { margin: 0; font-size: 2rem; font-style: italic; font-weight: 400; letter-sp
 .guesses { display: grid; grid-template-columns: 1fr 1fr; gap: 0.5rem }
 .guesses label { width: auto; padding: 0.6rem 0.7rem; border: 1px solid var(--rule); border-radius: 8px; cursor: pointer }
 .guesses label:has(:checked) { border-color: var(--primary); background: #fffaf0 }
+
+.written { padding: 0.6rem 0.8rem; border-radius: 8px; background: #ecdfc3 }
+.notebook .stock { gap: 0 }
+.stock li { display: flex; align-items: center; justify-content: space-between; padding: 0.45rem 0; border-bottom: 1px solid var(--rule); line-height: 1.2 }
+.stock small { display: block; color: #6d5843; font-size: 0.88rem }
+.stock button { min-width: 5rem; border-color: var(--rule); background: #fffaf0 }
 
 .guide li { display: grid; grid-template-columns: 6rem 1fr; align-items: start; gap: 0.85rem }
 .guide p { font-size: 0.92rem; line-height: 1.25 }

@@ -4,6 +4,7 @@ import ./keeper
 import ./notebook { Notebook }
 import ./reading { ClueBar }
 import ./rules/game { full_trust }
+import ./tending { TendingBar }
 
 view Page() {
   <main class="dark">
@@ -11,9 +12,9 @@ view Page() {
       <h1>"Tracks of a Shy Snake"</h1>
       <TrustMeter/>
     </header>
-    <section class="stage" aria-label="The sand">
+    <section class="stage" aria-label="The sand" on.keydown={tending.press_key(event)}>
       <Enclosure/>
-      <ClueBar/>
+      if keeper.has_read { <TendingBar/> } else { <ClueBar/> }
     </section>
     <Notebook/>
   </main>

@@ -1,14 +1,28 @@
 // The canvas. It shows whatever the keeper is doing, and passes the pointer on to that.
 import browser
+import ./hands
 import ./keeper
 import ./paint/scene { Painter, Scene }
 import ./reading
 import ./rules/spot { Spot }
 
-live shown = Scene {
-  marks: keeper.last_night.marks(),
-  things: keeper.current.layout.things,
-  lens: reading.examined?.spot,
+live shown = if keeper.has_read { afternoon() } else { morning() }
+
+fn morning() -> Scene {
+  Scene {
+    marks: keeper.last_night.marks(),
+    things: keeper.current.layout,
+    lens: reading.examined?.spot,
+  }
+}
+
+fn afternoon() -> Scene {
+  Scene {
+    marks: keeper.last_night.marks(),
+    things: hands.arranged,
+    has_tags: true,
+    selected: hands.selected,
+  }
 }
 
 fn keep_painted(canvas: HTMLCanvasElement) {
@@ -34,10 +48,19 @@ fn place_of(event: PointerEvent) -> Spot {
 pub view Enclosure() {
   <div class="enclosure">
     <canvas
+      id="sand"
       role="img"
+      tabindex="-1"
+      class.tending={keeper.has_read}
       aria-label="The enclosure"
       on.mount={await keep_painted(element)}
-      on.click={reading.examine(place_of(event))}
+      on.click={if not keeper.has_read { reading.examine(place_of(event)) }}
+      on.pointerdown={
+        if keeper.has_read and event.button == 0 { hands.press(place_of(event), event.id) }
+      }
+      on.pointermove={hands.drag(place_of(event), event.id)}
+      on.pointerup={hands.release(event.id)}
+      on.pointercancel={hands.cancel()}
     ></canvas>
   </div>
 }

@@ -1,6 +1,6 @@
-import json
 import test_tabs { css, open_tab }
-import ./rules/game { Game, Reading }
+import ./helpers { saved_game }
+import ./rules/game { Reading }
 
 with test_tabs
 
@@ -14,9 +14,7 @@ test "a half written guess outlasts a look at the field guide, and is saved as i
   tab.click("Today")
   expect tab.is_checked("Food")
   tab.click("Write it down")
-
-  saved = json.decode<Game>(tab.stored(:local, "shy-snake") else "")
-  expect saved.readings
+  expect saved_game(tab).readings
     == [Reading { guess: :food, note: "three coils", unmet: [:warmth], left_mouse: false }]
   expect tab.texts(css(".trust")) == ["Trust 0 of 6"]
 }

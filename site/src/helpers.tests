@@ -1,5 +1,7 @@
 // Steps that the page tests share. Places are given in grains, whatever the canvas's size.
-import test_tabs { BrowserTab, TestColor, css }
+import json
+import test_tabs { BrowserTab, TestColor, css, open_tab }
+import ./rules/game { Game }
 import ./rules/spot
 
 pub const sand = "The enclosure"
@@ -27,4 +29,21 @@ pub fn caption(tab: BrowserTab) -> List<Text> { tab.texts(css(".caption > *")) }
 pub fn guess(tab: BrowserTab, need: Str) {
   tab.click(need)
   tab.click("Write it down")
+}
+
+pub fn open_afternoon() -> BrowserTab {
+  tab = open_tab("/")
+  guess(tab, "Warmth")
+  tab
+}
+
+pub fn drag(tab: BrowserTab, from: (Int, Int), to: (Int, Int)) {
+  point_at(tab, from.0, from.1)
+  tab.pointer_down()
+  point_at(tab, to.0, to.1)
+  tab.pointer_up()
+}
+
+pub fn saved_game(tab: BrowserTab) -> Game {
+  json.decode<Game>(tab.stored(:local, "shy-snake") else "")
 }

@@ -1,6 +1,6 @@
 // The game that's being played, which is saved after every change.
 import storage
-import ./rules/game { Game }
+import ./rules/game { Chore, Game }
 import ./rules/night { Night }
 import ./rules/vitals { Need }
 
@@ -14,3 +14,5 @@ live last_evening = @current.last_evening()
 pub live last_night = Night(@last_evening)
 
 pub fn write(guess: Need?, note: Str) { @saved.change(it => it.write(guess, note)) }
+
+pub fn tend(chore: Chore) { @saved.change(it => it.tend(chore)) }

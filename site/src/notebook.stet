@@ -3,6 +3,7 @@ import widgets/tabs
 import ./guessing { GuessForm }
 import ./guide { FieldGuide }
 import ./keeper
+import ./tending { Chores }
 
 table Section | title: Str {
   today       | "Today"
@@ -24,7 +25,7 @@ pub view Notebook() {
     </tabs.Tabs>
     <tabs.Panel id="notebook" key={@open}>
       match @open {
-        :today => if not keeper.has_read { <GuessForm on.consult={@open = :guide}/> }
+        :today => if keeper.has_read { <Chores/> } else { <GuessForm on.consult={@open = :guide}/> }
         :guide => <FieldGuide/>
       }
     </tabs.Panel>

@@ -1,6 +1,8 @@
 // How the page puts things into words.
 import ./rules/act { Act }
 import ./rules/clue { Clue }
+import ./rules/habitat { is_covered, is_shaded }
+import ./rules/layout { Layout, Thing }
 import ./rules/spot { millimeters_per_grain }
 import ./rules/stance { stride_length }
 import ./rules/vitals { Need }
@@ -55,4 +57,22 @@ pub fn describe(found: Clue) -> Text {
   strides = (found.last - found.first + 1).with_noun("stride", "strides")
   centimeters = stride_length(found.act) * F64(millimeters_per_grain) / 10.0
   "{appearance(found.act)} {strides} of {centimeters.to_fixed(0)} cm."
+}
+
+pub fn water_left(water: Int) -> Str { ["Dry", "A third full", "Two thirds full", "Full"][water] }
+
+// What a thing is good for, where it stands.
+pub fn appraise(thing: Thing, among: Layout) -> Str {
+  match thing.kind {
+    :stone if is_shaded(among, thing) =>
+      "It's shaded by the cover beside it, and will hold little heat."
+    :stone => "It gets the sun all day here, and will stay warm all night."
+    :shelter => "It gives wide cover, and cool sand on a hot night."
+    :brush => "The snake feels safe inside the dotted rings."
+    :dish if is_covered(among, thing.spot) => "It's near cover, so the snake can drink in peace."
+    :dish => "It's in the open, so a drink will take some nerve."
+    :mouse if is_covered(among, thing.spot) =>
+      "It's near cover. A snake that's warm and hungry will take it."
+    :mouse => "It's in the open, where the snake won't dare to eat."
+  }
 }

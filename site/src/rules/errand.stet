@@ -3,7 +3,7 @@
 import math { pi, tau }
 import random { Rng }
 import ./act { Act }
-import ./habitat { Habitat, exposure }
+import ./habitat { Habitat, exposure, is_covered }
 import ./layout { Layout, Thing, den, den_radius }
 import ./spot { Spot, angle_of, direction }
 import ./vitals { Need, Vitals }
@@ -11,9 +11,6 @@ import ./vitals { Need, Vitals }
 const basking_heat = 2700
 const cooling_heat = 3000
 const digesting_heat = 2200
-
-// The snake won't stay for a meal that's more exposed than this.
-const riskiest_meal = 70
 
 // It would sooner not stop this close to where it has already been.
 const elbow_room = 150
@@ -68,7 +65,7 @@ fn Outlook.seek_water(self) -> Errand {
 // A cold snake can't digest, so it leaves a mouse alone, as it does one that's out in the open.
 fn Outlook.seek_food(self, ground: [Spot]) -> Errand {
   if @habitat.layout.first(:mouse) is some(mouse) {
-    is_safe = exposure(@habitat.layout, mouse.spot) <= riskiest_meal
+    is_safe = is_covered(@habitat.layout, mouse.spot)
     if is_safe and @snake.heat >= digesting_heat { return @face(mouse, :feed) }
   }
 

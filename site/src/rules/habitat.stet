@@ -45,6 +45,8 @@ pub fn exposure(layout: Layout, place: Spot) -> Exposure {
   (beyond + 50).clamp(0, 100)
 }
 
+pub fn is_covered(layout: Layout, place: Spot) -> Bool { exposure(layout, place) <= 50 }
+
 pub fn is_shaded(layout: Layout, stone: Thing) -> Bool {
   reach = stone.kind.radius + shadow_length
   layout.things.any(

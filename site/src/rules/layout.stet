@@ -38,6 +38,13 @@ fn Thing.is_in_bounds(self) -> Bool {
     and not @spot.is_within(den_radius + @kind.radius, den)
 }
 
+pub fn off_the_walls(place: Spot) -> Spot {
+  Spot {
+    x: place.x.clamp(wall_gap, spot.width - wall_gap),
+    y: place.y.clamp(wall_gap, spot.height - wall_gap),
+  }
+}
+
 fn Thing.touches(self, other: Thing) -> Bool {
   @spot.is_within(@kind.radius + other.kind.radius, other.spot)
 }
@@ -107,6 +114,12 @@ pub fn Layout.first(self, kind: Kind) -> Thing? { @things.first_where(it => it.k
 
 pub fn Layout.index_at(self, place: Spot) -> Int? {
   @things.find_where(it => it.spot.is_within(it.kind.radius, place))
+}
+
+// This is kinder than `index_at` to a finger that just misses something small.
+pub fn Layout.index_near(self, place: Spot) -> Int? {
+  if @index_at(place) is some(index) { return index }
+  @things.find_where(it => it.spot.is_within(56, place))
 }
 
 // Stone and pottery take no tracks.

@@ -1,0 +1,90 @@
+// What the keeper is doing in the enclosure. Nothing is saved until a gesture ends.
+import ./keeper
+import ./rules/layout { Kind, Layout, Thing }
+import ./rules/spot { Point, Spot }
+
+// `grip` is the way from the pointer to the thing's middle, and `to` the last place where it fit.
+type Hand = empty | carrying(index: Int, grip: Point, to: Spot)
+
+var hand = Hand.empty
+var pointer = 0
+var selection: Int? = none
+
+// The enclosure as it would be if the keeper let go now.
+pub live arranged = with_carried(keeper.current.layout, @hand)
+
+pub live selected: Thing? = if @selection is some(index) {
+  @arranged.things.get(index)
+} else {
+  none
+}
+
+fn with_carried(take things: Layout, held: Hand) -> Layout {
+  if held is :carrying(index, _, to) { things.move(index, to) }
+  things
+}
+
+// If the things change under the keeper's hand, as by a key or another tab, its index is stale.
+task drop_what_changed {
+  restart on keeper.current.layout, keeper.has_read
+
+  @hand = :empty
+}
+
+task begin_each_day_afresh {
+  restart on keeper.has_read
+
+  @selection = none
+}
+
+pub fn press(place: Spot, pointer_id: Int) {
+  if @hand != :empty and pointer_id != @pointer { return }
+  standing = keeper.current.layout
+  @pointer = pointer_id
+  @selection = standing.index_near(place)
+  index = @selection else return
+  middle = standing.things[index].spot
+  @hand = :carrying(index, middle.point() - place.point(), middle)
+}
+
+pub fn drag(place: Spot, pointer_id: Int) {
+  if pointer_id != @pointer { return }
+  if @hand is :carrying(index, grip, _) {
+    to = layout.off_the_walls(Spot.at(place.point() + grip))
+    moved = Thing { ..@arranged.things[index], spot: to }
+    if @arranged.has_room(moved, except: index) { @hand = :carrying(index, grip, to) }
+  }
+}
+
+pub fn release(pointer_id: Int) {
+  if pointer_id != @pointer { return }
+  if @hand is :carrying(index, _, to) { keeper.tend(:move(index, to)) }
+  @hand = :empty
+}
+
+pub fn cancel() {
+  @hand = :empty
+  @selection = none
+}
+
+pub fn add(kind: Kind) {
+  place = keeper.current.layout.free_spot(kind) else return
+  keeper.tend(:add(Thing(kind, place)))
+  @selection = keeper.current.layout.index_at(place)
+}
+
+pub fn put_away() {
+  if @selection is some(index) { keeper.tend(:remove(index)) }
+  cancel()
+}
+
+pub fn select_next() {
+  count = @arranged.things.size
+  if count > 0 { @selection = ((@selection else -1) + 1) % count }
+}
+
+pub fn nudge(across: Int, down: Int) {
+  if @selection is some(index) and @selected is some(thing) {
+    keeper.tend(:move(index, Spot.nearest(thing.spot.x + across, thing.spot.y + down)))
+  }
+}

@@ -1,0 +1,104 @@
+// The afternoon's page of the notebook, and the controls under the enclosure.
+import icons { Icon }
+import widgets/shortcuts { Command }
+import ./hands
+import ./keeper
+import ./rules/game { Reading, full_trust }
+import ./rules/layout { Kind, full_dish }
+import ./sky { SkyLine }
+import ./words
+
+const nudge = 20
+
+type Key = move(across: Int, down: Int) | put_away | cancel
+
+const commands: List<Command<Key>> = [
+  Command { id: :move(-nudge, 0), label: "Move left", keys: "left" },
+  Command { id: :move(nudge, 0), label: "Move right", keys: "right" },
+  Command { id: :move(0, -nudge), label: "Move up", keys: "up" },
+  Command { id: :move(0, nudge), label: "Move down", keys: "down" },
+  Command { id: :put_away, label: "Put away", keys: "delete" },
+  Command { id: :cancel, label: "Let go", keys: "escape" },
+]
+
+var listener = shortcuts.Listener()
+
+pub fn press_key(event: KeyEvent) {
+  if hands.selected is none { return }
+  match @listener.press(event, commands) {
+    some(:move(across, down)) => hands.nudge(across, down)
+    some(:put_away) => hands.put_away()
+    some(:cancel) => hands.cancel()
+    none => return
+  }
+}
+
+pub view Chores() {
+  <h2>"Afternoon {keeper.day}"</h2>
+  <SkyLine when="Tonight" sky={keeper.current.tonight().sky}/>
+  if keeper.current.readings.last() is some(written) {
+    <p class="written" role="status">
+      "You wrote: " <b>{words.need_name(written.guess)}</b> ". {news(written)}"
+    </p>
+  }
+  <ul class="stock">
+    for kind in Kind.all { <Stock kind={kind}/> }
+  </ul>
+}
+
+// This tells how the night went, but never whether the guess was right.
+fn news(written: Reading) -> Str {
+  if keeper.current.trust == full_trust {
+    return "It's used to you now. Keep still at dusk, and watch the ledge."
+  }
+
+  match written.trust_earned() {
+    2 => "It had an easy night, and trusts you more."
+    1 => "It had an easy night, but the mouse that it left bothered it."
+    0 => "Something was amiss, and it's no bolder today."
+    else => "More than one thing was amiss, which makes it wary."
+  }
+}
+
+view Stock(kind: Kind) {
+  live spare = keeper.current.layout.spare(kind)
+
+  <li>
+    if kind == :dish and keeper.current.layout.first(:dish) is some(dish) {
+      <div><b>{kind.label}</b> " " <small>{words.water_left(dish.water)}</small></div>
+      <button disabled={dish.water == full_dish} on.click={keeper.tend(:refill)}>
+        <Icon name={icons.droplet}/>"Fill"
+      </button>
+    } else {
+      <div><b>{kind.label}</b> " " <small>"{kind.stock - @spare} out, {@spare} spare"</small></div>
+      <button
+        aria-label="Add {kind.label.lower_ascii()}"
+        disabled={@spare <= 0}
+        on.click={
+          hands.add(kind)
+          Window.focus("sand")
+        }
+      >
+        <Icon name={icons.plus}/>"Add"
+      </button>
+    }
+  </li>
+}
+
+pub view TendingBar() {
+  <div class="bar">
+    <div class="caption" role="status">
+      if hands.selected is some(thing) {
+        <h2>{thing.kind.label}</h2>
+        <p>{words.appraise(thing, hands.arranged)}</p>
+      } else {
+        <h2>"Make ready for tonight"</h2>
+        <p>"Drag a thing to move it, or select it and use the arrow keys."</p>
+      }
+    </div>
+    <div class="row">
+      <button disabled={hands.selected is none} on.click={hands.put_away()}>"Put away"</button>
+      <button on.click={hands.select_next()}>"Select next"</button>
+    </div>
+  </div>
+}
