@@ -1,6 +1,7 @@
 // Tracks of a Shy Snake. The rules are in rules/, and the drawing is in paint/.
 import ./enclosure { Enclosure }
 import ./keeper
+import ./nightfall { NightBar }
 import ./notebook { Notebook }
 import ./reading { ClueBar }
 import ./rules/game { full_trust }
@@ -14,7 +15,13 @@ view Page() {
     </header>
     <section class="stage" aria-label="The sand" on.keydown={tending.press_key(event)}>
       <Enclosure/>
-      if keeper.has_read { <TendingBar/> } else { <ClueBar/> }
+      if nightfall.hour != :day {
+        <NightBar/>
+      } else if keeper.has_read {
+        <TendingBar/>
+      } else {
+        <ClueBar/>
+      }
     </section>
     <Notebook/>
   </main>

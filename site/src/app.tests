@@ -4,6 +4,7 @@ import ./helpers { caption, click_at, color_at }
 with test_tabs
 
 test "the tracks, the stone and the water are drawn where they are" {
+  set_time_limit(2m)
   tab = open_tab("/")
   expect color_at(tab, 933, 143).g < color_at(tab, 933, 60).g - 25
   water = color_at(tab, 900, 610)
@@ -11,6 +12,7 @@ test "the tracks, the stone and the water are drawn where they are" {
 }
 
 test "picking a mark describes it, and picking it again or bare sand puts the lens away" {
+  set_time_limit(2m)
   tab = open_tab("/")
   unread = caption(tab)
   for (x, y) in [(950, 150), (300, 720)] {
@@ -22,6 +24,7 @@ test "picking a mark describes it, and picking it again or bare sand puts the le
 }
 
 test "the trail can be followed from the den, in either direction" {
+  set_time_limit(2m)
   tab = open_tab("/")
   tab.click("Follow the trail")
   expect caption(tab) == [

@@ -2,23 +2,28 @@
 import browser
 import ./hands
 import ./keeper
+import ./nightfall
 import ./paint/scene { Painter, Scene }
 import ./reading
+import ./rules/raking
 import ./rules/spot { Spot }
 
-live shown = if keeper.has_read { afternoon() } else { morning() }
+live shown = if nightfall.hour != :day {
+  nightfall.picture()
+} else if keeper.has_read {
+  afternoon()
+} else {
+  morning()
+}
 
 fn morning() -> Scene {
-  Scene {
-    marks: keeper.last_night.marks(),
-    things: keeper.current.layout,
-    lens: reading.examined?.spot,
-  }
+  Scene { marks: keeper.morning_sand, things: keeper.current.layout, lens: reading.examined?.spot }
 }
 
 fn afternoon() -> Scene {
   Scene {
-    marks: keeper.last_night.marks(),
+    marks: keeper.morning_sand + raking.marks_of(keeper.current.raking) + hands.raked,
+    rake: hands.raked.last(),
     things: hands.arranged,
     has_tags: true,
     selected: hands.selected,

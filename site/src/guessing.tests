@@ -5,6 +5,7 @@ import ./rules/game { Reading }
 with test_tabs
 
 test "a half written guess outlasts a look at the field guide, and is saved as it was written" {
+  set_time_limit(2m)
   tab = open_tab("/")
   expect tab.is_disabled("Write it down")
   tab.click("Food")

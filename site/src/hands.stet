@@ -1,10 +1,12 @@
 // What the keeper is doing in the enclosure. Nothing is saved until a gesture ends.
 import ./keeper
 import ./rules/layout { Kind, Layout, Thing }
+import ./rules/mark { Mark }
+import ./rules/raking { Stroke }
 import ./rules/spot { Point, Spot }
 
 // `grip` is the way from the pointer to the thing's middle, and `to` the last place where it fit.
-type Hand = empty | carrying(index: Int, grip: Point, to: Spot)
+type Hand = empty | carrying(index: Int, grip: Point, to: Spot) | raking(Stroke)
 
 var hand = Hand.empty
 var pointer = 0
@@ -18,6 +20,9 @@ pub live selected: Thing? = if @selection is some(index) {
 } else {
   none
 }
+
+// The marks of the stroke that's being raked.
+pub live raked: List<Mark> = if @hand is :raking(stroke) { stroke.marks() } else { [] }
 
 fn with_carried(take things: Layout, held: Hand) -> Layout {
   if held is :carrying(index, _, to) { things.move(index, to) }
@@ -42,13 +47,17 @@ pub fn press(place: Spot, pointer_id: Int) {
   standing = keeper.current.layout
   @pointer = pointer_id
   @selection = standing.index_near(place)
-  index = @selection else return
-  middle = standing.things[index].spot
-  @hand = :carrying(index, middle.point() - place.point(), middle)
+  if @selection is some(index) {
+    middle = standing.things[index].spot
+    @hand = :carrying(index, middle.point() - place.point(), middle)
+  } else {
+    @hand = :raking(Stroke { spots: [place] })
+  }
 }
 
 pub fn drag(place: Spot, pointer_id: Int) {
   if pointer_id != @pointer { return }
+  if edit @hand is :raking(stroke) { stroke.pull(place) }
   if @hand is :carrying(index, grip, _) {
     to = layout.off_the_walls(Spot.at(place.point() + grip))
     moved = Thing { ..@arranged.things[index], spot: to }
@@ -59,6 +68,7 @@ pub fn drag(place: Spot, pointer_id: Int) {
 pub fn release(pointer_id: Int) {
   if pointer_id != @pointer { return }
   if @hand is :carrying(index, _, to) { keeper.tend(:move(index, to)) }
+  if @hand is :raking(stroke) and stroke.spots.size > 1 { keeper.tend(:rake(stroke)) }
   @hand = :empty
 }
 

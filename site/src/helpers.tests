@@ -1,6 +1,6 @@
 // Steps that the page tests share. Places are given in grains, whatever the canvas's size.
 import json
-import test_tabs { BrowserTab, TestColor, css, open_tab }
+import test_tabs { BrowserTab, TestColor, css, open_tab, wait }
 import ./rules/game { Game }
 import ./rules/spot
 
@@ -46,4 +46,10 @@ pub fn drag(tab: BrowserTab, from: (Int, Int), to: (Int, Int)) {
 
 pub fn saved_game(tab: BrowserTab) -> Game {
   json.decode<Game>(tab.stored(:local, "shy-snake") else "")
+}
+
+pub fn pass_the_night(tab: BrowserTab) {
+  tab.set_frame_rate(2)
+  tab.click("Leave for the night")
+  wait(8s)
 }

@@ -12,7 +12,14 @@ pub live has_read = @current.has_read()
 
 live last_evening = @current.last_evening()
 pub live last_night = Night(@last_evening)
+pub live morning_sand = @last_night.sand_at(@last_night.end())
 
 pub fn write(guess: Need?, note: Str) { @saved.change(it => it.write(guess, note)) }
 
 pub fn tend(chore: Chore) { @saved.change(it => it.tend(chore)) }
+
+// Returns whether the snake shows itself.
+pub fn leave() -> Bool {
+  seed = Random.below(1_000_000_000)
+  @saved.change(it => it.leave(seed))
+}

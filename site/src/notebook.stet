@@ -3,6 +3,7 @@ import widgets/tabs
 import ./guessing { GuessForm }
 import ./guide { FieldGuide }
 import ./keeper
+import ./nightfall
 import ./tending { Chores }
 
 table Section | title: Str {
@@ -25,6 +26,7 @@ pub view Notebook() {
     </tabs.Tabs>
     <tabs.Panel id="notebook" key={@open}>
       match @open {
+        :today if nightfall.hour != :day => <h2>"Night {keeper.day}"</h2>
         :today => if keeper.has_read { <Chores/> } else { <GuessForm on.consult={@open = :guide}/> }
         :guide => <FieldGuide/>
       }

@@ -3,6 +3,7 @@ import icons { Icon }
 import widgets/shortcuts { Command }
 import ./hands
 import ./keeper
+import ./nightfall
 import ./rules/game { Reading, full_trust }
 import ./rules/layout { Kind, full_dish }
 import ./sky { SkyLine }
@@ -44,6 +45,12 @@ pub view Chores() {
   <ul class="stock">
     for kind in Kind.all { <Stock kind={kind}/> }
   </ul>
+  <p>
+    "Rake any pattern that you like. It'll lie under tonight's tracks, and the rest is leveled as you go."
+  </p>
+  <button class="primary" on.click={nightfall.leave()}>
+    <Icon name={icons.moon}/>"Leave for the night"
+  </button>
 }
 
 // This tells how the night went, but never whether the guess was right.
@@ -93,11 +100,17 @@ pub view TendingBar() {
         <p>{words.appraise(thing, hands.arranged)}</p>
       } else {
         <h2>"Make ready for tonight"</h2>
-        <p>"Drag a thing to move it, or select it and use the arrow keys."</p>
+        <p>"Drag things to move them, or use the arrow keys. Drag over the sand to rake it."</p>
       }
     </div>
     <div class="row">
-      <button disabled={hands.selected is none} on.click={hands.put_away()}>"Put away"</button>
+      if hands.selected is none {
+        <button disabled={keeper.current.raking.is_empty()} on.click={keeper.tend(:undo_raking)}>
+          "Undo raking"
+        </button>
+      } else {
+        <button on.click={hands.put_away()}>"Put away"</button>
+      }
       <button on.click={hands.select_next()}>"Select next"</button>
     </div>
   </div>

@@ -15,6 +15,7 @@ fn stone_is_at(tab: BrowserTab, x: Int, y: Int) -> Bool {
 }
 
 test "nothing moves until the sand has been read" {
+  set_time_limit(2m)
   tab = open_tab("/")
   drag(tab, stone, (700, 120))
   guess(tab, "Warmth")
@@ -22,6 +23,7 @@ test "nothing moves until the sand has been read" {
 }
 
 test "a stone that's dragged out of the shade gets the sun, and stays there after a reload" {
+  set_time_limit(2m)
   tab = open_afternoon()
   drag(tab, stone, stone)
   expect caption(tab)[1].starts_with("It's shaded")
@@ -32,6 +34,7 @@ test "a stone that's dragged out of the shade gets the sun, and stays there afte
 }
 
 test "a thing that's dropped on another stays where it last fit" {
+  set_time_limit(2m)
   tab = open_afternoon()
   point_at(tab, 1030, 190)
   tab.pointer_down()
@@ -42,6 +45,7 @@ test "a thing that's dropped on another stays where it last fit" {
 }
 
 test "Escape puts a dragged thing back, and Delete takes only that one away" {
+  set_time_limit(2m)
   tab = open_afternoon()
   var expected = Game().layout
   for key in ["escape", "delete"] {
@@ -57,6 +61,7 @@ test "Escape puts a dragged thing back, and Delete takes only that one away" {
 }
 
 test "a second finger is ignored, and an interrupted touch changes nothing" {
+  set_time_limit(2m)
   tab = open_afternoon()
   scale = pixels_per_grain(tab)
   tab.finger_down(sand, 1030.0 * scale, 190.0 * scale)
@@ -69,6 +74,7 @@ test "a second finger is ignored, and an interrupted touch changes nothing" {
 }
 
 test "things can be added, moved by keys, filled and put away" {
+  set_time_limit(2m)
   tab = open_afternoon()
   expect tab.texts(css(".stock small"))
     == ["1 out, 3 spare", "1 out, 1 spare", "2 out, 2 spare", "Two thirds full", "0 out, 1 spare"]

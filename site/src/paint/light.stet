@@ -1,12 +1,29 @@
 // The light over the whole enclosure.
 import browser
+import vectors { Vec3 }
 import ../rules/spot { height, width }
 import ./shapes { Pen }
 
+// The red, green and blue of a light, each from 0 to 255.
+pub type Tint = Vec3<F64>
+
+pub const noon = tint(255.0, 255.0, 255.0)
+pub const sunset = tint(255.0, 205.0, 175.0)
+pub const pitch_dark = tint(4.0, 5.0, 18.0)
+const first_light = tint(165.0, 135.0, 190.0)
+
+fn tint(red: F64, green: F64, blue: F64) -> Tint { Vec3 { x: red, y: green, z: blue } }
+
+fn color(light: Tint) -> Text { "rgb({light.x} {light.y} {light.z})" }
+
+pub fn daybreak(progress: F64) -> Tint {
+  pitch_dark.mix(first_light, progress).mix(first_light.mix(noon, progress), progress)
+}
+
 // The sun is off the top left corner, so the walls on those sides cast a shadow.
-pub fn sunshine(pen: Pen) {
+pub fn shine(pen: Pen, light: Tint) {
   pen.global_composite_operation = :multiply
-  wash(pen, width, height, "white", "#ead9d6")
+  wash(pen, width, height, color(light), color(light.times(tint(0.92, 0.85, 0.84))))
   pen.global_composite_operation = :source_over
   wash(pen, 26, 0, shapes.shadow, "rgb(70 35 25 / 0)")
   wash(pen, 0, 26, shapes.shadow, "rgb(70 35 25 / 0)")

@@ -5,37 +5,63 @@ import ../rules/mark { Mark }
 import ../rules/spot { Spot, height, width }
 import ./shapes { Pen }
 import ./lens
-import ./light
+import ./light { Tint }
 import ./plan
+import ./rake
 import ./relief { Relief }
 import ./sprites { Sprites }
 
 pub data Scene {
   marks: List<Mark>,
   things: Layout,
+  tint: Tint = light.noon,
   lens: Spot? = none,
   has_tags: Bool = false,
   selected: Thing? = none,
+  // The mark that the rake is making.
+  rake: Mark? = none,
+  // How far the board has come, from 0 to 1. Ahead of it, the sand is as it was last painted.
+  swept: F64? = none,
 }
 
-pub type Painter { pen: Pen, sand: Relief, sprites: Sprites }
+pub type Painter { pen: Pen, sand: Relief, sprites: Sprites, unswept: HTMLCanvasElement? = none }
 
 pub fn Painter.new(pen: Pen) -> Painter {
   Painter { pen, sand: Relief(width, height), sprites: Sprites() }
 }
 
 pub fn Painter.paint(edit self, scene: Scene) {
+  if scene.swept is none {
+    @unswept = none
+  } else if @unswept is none {
+    copier = shapes.spare(width, height)
+    copier.draw_image(@sand.picture, 0, 0)
+    @unswept = copier.canvas
+  }
+
   @sand.show(scene.marks)
   @paint_world(scene)
-  light.sunshine(@pen)
-  if scene.has_tags { plan.draw_tags(@pen, scene.things) }
-  if scene.selected is some(thing) { plan.draw_selection(@pen, thing) }
-  if scene.lens is some(place) { lens.draw(@pen, place, () => @paint_world(scene)) }
+  light.shine(@pen, scene.tint)
+  @paint_tools(scene)
 }
 
 fn Painter.paint_world(self, scene: Scene) {
   @pen.draw_image(@sand.picture, 0, 0)
+  if scene.swept is some(share) { @paint_sweep(share * F64(width + 40)) }
   if scene.selected is not none { plan.draw_reaches(@pen, scene.things) }
   for thing in scene.things.things { @sprites.draw(@pen, thing) }
   @sprites.draw_den(@pen)
+}
+
+fn Painter.paint_sweep(self, x: F64) {
+  before = @unswept else return
+  @pen.draw_image(before, x, 0, width, height, x, 0, width, height)
+  rake.draw_board(@pen, x)
+}
+
+fn Painter.paint_tools(self, scene: Scene) {
+  if scene.has_tags { plan.draw_tags(@pen, scene.things) }
+  if scene.selected is some(thing) { plan.draw_selection(@pen, thing) }
+  if scene.rake is some(pull) { rake.draw(@pen, pull) }
+  if scene.lens is some(place) { lens.draw(@pen, place, () => @paint_world(scene)) }
 }

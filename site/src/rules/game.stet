@@ -35,7 +35,7 @@ pub type Chore =
   | remove(index: Int)
   | refill
   | rake(Stroke)
-  | smooth
+  | undo_raking
 
 pub type Game {
   // Every night so far, and the readings of them, in the same order.
@@ -105,7 +105,7 @@ pub fn Game.tend(edit self, chore: Chore) {
     :remove(index) => @layout.remove(index)
     :refill => @layout.change_water(full_dish)
     :rake(stroke) => @raking.push(stroke)
-    :smooth => @raking.clear()
+    :undo_raking => _ = @raking.pop()
   }
 }
 

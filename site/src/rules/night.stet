@@ -28,10 +28,9 @@ pub fn Night.new(evening: Evening) -> Night {
 
 pub fn Night.end(self) -> Size { last_tick(@steps) }
 
-// What the keeper finds in the morning.
 pub fn Night.marks(self) -> List<Mark> { @prints.map(it => it.mark) }
 
-// What a replay shows at a tick.
+// The marks that the snake had made by a tick.
 pub fn Night.marks_by(self, tick: Int) -> List<Mark> {
   claim result.size <= @prints.size and result == @marks()[..result.size]
   claim every index in 0..@prints.size { (index < result.size) == (@prints[index].tick <= tick) }
@@ -39,6 +38,12 @@ pub fn Night.marks_by(self, tick: Int) -> List<Mark> {
 
   made = @prints.find_where(it => it.tick > tick) else @prints.size
   @prints[..made].map(it => it.mark)
+}
+
+// The evening's raking, with the snake's marks on top. A replay shows this tick by tick, and the
+// morning shows it at the night's end.
+pub fn Night.sand_at(self, tick: Int) -> List<Mark> {
+  raking.marks_of(@evening.raking) + @marks_by(tick)
 }
 
 // How many times the snake set about this.

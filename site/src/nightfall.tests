@@ -1,0 +1,43 @@
+import test_tabs { css, open_tab, wait }
+import ./helpers { color_at, drag, guess, open_afternoon, pass_the_night, saved_game }
+
+with test_tabs
+
+test "the rake covers a track, and can be undone" {
+  set_time_limit(2m)
+  tab = open_afternoon()
+  coil = color_at(tab, 933, 143)
+  drag(tab, (760, 137), (960, 137))
+  expect color_at(tab, 933, 143).g > coil.g + 20
+  tab.click("Undo raking")
+  expect color_at(tab, 933, 143) == coil and tab.is_disabled("Undo raking")
+}
+
+test "a night with the stone in the sun brings a fresh page, and earns trust" {
+  set_time_limit(2m)
+  tab = open_afternoon()
+  expect tab.texts(css(".written"))
+    == ["You wrote: Warmth. Something was amiss, and it's no bolder today."]
+  drag(tab, (1030, 190), (690, 330))
+  drag(tab, (100, 740), (400, 740))
+  pass_the_night(tab)
+  expect tab.is_visible("Morning 2") and tab.is_disabled("Write it down")
+  expect tab.texts(css(".sky")) == ["Last night: Cool, 20 °C No moon"]
+  expect saved_game(tab).last_evening().raking.size == 1
+
+  guess(tab, "Nothing")
+  expect tab.texts(css(".trust")) == ["Trust 2 of 6"] and tab.count(css(".rattle .earned")) == 2
+  expect tab.texts(css(".sky")) == ["Tonight: Cool, 20 °C Half moon"]
+  expect tab.is_visible("A third full")
+}
+
+test "a reload in the night, or a second tab, wakes to the same morning" {
+  set_time_limit(2m)
+  tab = open_afternoon()
+  other = open_tab("/")
+  tab.set_frame_rate(2)
+  tab.click("Leave for the night")
+  wait(500ms)
+  tab.reload()
+  expect tab.is_visible("Morning 2") and other.is_visible("Morning 2")
+}
