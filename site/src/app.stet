@@ -29,7 +29,7 @@ view Page() {
 
 // Trust grows as a rattle does, a segment at a time.
 view TrustMeter() {
-  live trust = keeper.current.trust
+  live trust: Int = if nightfall.is_glimpse_night { full_trust } else { keeper.current.trust }
 
   <p class="trust">
     "Trust {@trust} of {full_trust}"

@@ -1,5 +1,6 @@
 // The morning's page of the notebook, where the keeper writes down a guess.
 import ./keeper
+import ./nightfall
 import ./rules/vitals { Need }
 import ./sky { SkyLine }
 import ./words
@@ -21,6 +22,12 @@ task turn_the_page {
 pub view GuessForm(on.consult) {
   <h2>"Morning {keeper.day}"</h2>
   <SkyLine when="Last night" sky={keeper.last_night.evening.habitat.sky}/>
+  if keeper.current.was_glimpsed_last_night() {
+    <p class="written">
+      "You saw it at dusk. "
+      <button class="link" on.click={nightfall.recall_glimpse()}>"See that again"</button>
+    </p>
+  }
   <p>
     if keeper.day == 1 {
       "A sidewinder lives here, though you've never seen it. Care for it well, and you may. "

@@ -1,54 +1,123 @@
-// The passage from one day to the next. The night is already saved, so this is only for show.
+// The passage from one day to the next, and the glimpse that may come with it. The night is
+// already saved by then, so all of this is for show.
+import ./frames
 import ./keeper
+import ./paint/film
 import ./paint/light
 import ./paint/scene { Scene }
+import ./rules/motion { joint_count, ticks_per_step }
 
-pub type Hour = day | sweeping | dusk | dawn
+const glimpse_ticks_per_second = 13.0
+const glimpse_zoom = 3.2
+const fewest_steps = 18
+
+// How long the keeper watches the ledge before anything stirs.
+const hush_seconds = 2.0
+
+pub type Hour = day | sweeping | glimpse | dusk | dawn
 
 pub var hour = Hour.day
 
 // How far through the hour it is, from 0 to 1.
 var progress = 0.0
 
+// How many seconds of the glimpse have been seen, if there's one tonight.
+var watched: F64? = none
+
+// A glimpse is the real start of the night, and ends at a pause once the snake has come a fair way.
+live extra_steps =
+  keeper.last_night.steps[fewest_steps..].find_where(it => it.act.is_pause()) else 0
+
+live last_tick = F64((fewest_steps + @extra_steps) * ticks_per_step + joint_count)
+live tick = (((@watched else 0.0) - hush_seconds) * glimpse_ticks_per_second).clamp(0.0, @last_tick)
+
+pub live is_glimpse_night = @hour != :day and keeper.current.was_glimpsed_last_night()
+
 pub action leave() {
   skip if running
 
-  _ = keeper.leave()
+  is_glimpse = keeper.leave()
+  Window.focus("sand")
   await pass(:sweeping, 1.5)
+  if is_glimpse { await watch() }
+  await sleep_until_morning()
+}
+
+pub action recall_glimpse() {
+  skip if running
+
+  Window.focus("sand")
+  await watch()
+  await sleep_until_morning()
+}
+
+fn watch() {
+  @hour = :glimpse
+  @watched = 0.0
+  await frames.animate(seconds => {
+    @watched = (@watched else 0.0) + seconds
+    @hour == :glimpse
+  })
+}
+
+fn sleep_until_morning() {
   await pass(:dusk, 1.2)
+  @watched = none
   await pass(:dawn, 1.4)
   @hour = :day
 }
 
-fn pass(next: Hour, seconds: F64) {
+fn pass(next: Hour, duration: F64) {
   @hour = next
   @progress = 0.0
-  var last_frame = await Window.next_frame()
-  while @progress < 1.0 {
-    now = await Window.next_frame()
+  await frames.animate(seconds => {
+    @progress = min(@progress + seconds / duration, 1.0)
+    @progress < 1.0
+  })
 
-    // A hidden tab gets no frames, so a long gap counts as a short one.
-    @progress = min(@progress + min(now - last_frame, 500.0) / 1000.0 / seconds, 1.0)
-    last_frame = now
-  }
+  @progress = 0.0
 }
 
 pub fn picture() -> Scene {
-  night = keeper.last_night
-  tick = if @hour == :dawn { night.end() } else { 0 }
-  still = Scene { marks: night.sand_at(tick), things: night.layout_at(tick) }
   match @hour {
-    :sweeping => Scene { ..still, swept: @progress, tint: light.noon.mix(light.sunset, @progress) }
-    :dusk => Scene { ..still, tint: light.sunset.mix(light.pitch_dark, @progress) }
-    :dawn | :day => Scene { ..still, tint: light.daybreak(@progress) }
+    :sweeping => Scene {
+      ..evening(),
+      swept: @progress,
+      tint: light.noon.mix(light.sunset, @progress),
+    }
+    :glimpse | :dusk => Scene { ..evening(), tint: light.sunset.mix(light.pitch_dark, @progress) }
+    :dawn | :day => Scene {
+      marks: keeper.morning_sand,
+      things: keeper.current.layout,
+      tint: light.daybreak(@progress),
+    }
   }
+}
+
+fn evening() -> Scene {
+  seconds = @watched else 0.0
+  closeness = 1.0 - (1.0 - min(seconds / hush_seconds, 1.0)).powi(2)
+  shown = film.frame(keeper.last_night, @tick, tongue: film.tongue_at(seconds))
+  Scene { ..shown, zoom: 1.0 + (glimpse_zoom - 1.0) * closeness }
 }
 
 pub view NightBar() {
   <div class="bar">
     <div class="caption" role="status">
-      <h2>"Night {keeper.day}"</h2>
-      <p>"You level the last of the tracks, and leave it the dark."</p>
+      if @hour != :glimpse {
+        <h2>"Lights out"</h2>
+        <p>"You close the door softly, and leave the sand to the snake."</p>
+      } else if @tick < 20.0 {
+        <h2>"Keep still"</h2>
+        <p>"Something is moving under the ledge."</p>
+      } else if @tick < @last_tick {
+        <h2>"There it is"</h2>
+        <p>"It knows that you're here, and it has come out anyway."</p>
+      } else {
+        <h2>"It settles in front of you"</h2>
+        <p>"Stay as long as you like. You'll find these very tracks in the morning."</p>
+      }
     </div>
+    if @hour == :glimpse { <button on.click={@hour = :dusk}>"Slip away"</button> }
   </div>
 }

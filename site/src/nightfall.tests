@@ -1,5 +1,8 @@
 import test_tabs { css, open_tab, wait }
-import ./helpers { color_at, drag, guess, open_afternoon, pass_the_night, saved_game }
+import ./helpers {
+  caption, open_game, trusting_game, color_at, drag, guess, open_afternoon, pass_the_night,
+  saved_game,
+}
 
 with test_tabs
 
@@ -40,4 +43,18 @@ test "a reload in the night, or a second tab, wakes to the same morning" {
   wait(500ms)
   tab.reload()
   expect tab.is_visible("Morning 2") and other.is_visible("Morning 2")
+}
+
+test "full trust brings a glimpse, which lasts until you slip away, and isn't lost by a reload" {
+  set_time_limit(3m)
+  tab = open_game(trusting_game())
+  expect tab.texts(css(".trust")) == ["Trust 6 of 6"]
+  pass_the_night(tab)
+  expect caption(tab)[0] == "There it is"
+  tab.reload()
+  tab.click("See that again")
+  expect caption(tab)[0] == "Keep still"
+  tab.click("Slip away")
+  wait(6s)
+  expect tab.is_visible("Morning 5") and tab.texts(css(".trust")) == ["Trust 0 of 6"]
 }

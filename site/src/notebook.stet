@@ -4,6 +4,7 @@ import ./guessing { GuessForm }
 import ./guide { FieldGuide }
 import ./keeper
 import ./nightfall
+import ./sky { SkyLine }
 import ./tending { Chores }
 
 table Section | title: Str {
@@ -26,10 +27,21 @@ pub view Notebook() {
     </tabs.Tabs>
     <tabs.Panel id="notebook" key={@open}>
       match @open {
-        :today if nightfall.hour != :day => <h2>"Night {keeper.day}"</h2>
+        :today if nightfall.hour != :day => <Tonight/>
         :today => if keeper.has_read { <Chores/> } else { <GuessForm on.consult={@open = :guide}/> }
         :guide => <FieldGuide/>
       }
     </tabs.Panel>
   </aside>
+}
+
+view Tonight() {
+  <h2>"Night {keeper.day}"</h2>
+  <SkyLine when="Tonight" sky={keeper.last_night.evening.habitat.sky}/>
+  if nightfall.hour == :glimpse {
+    <p class="written">
+      <i>"Crotalus cerastes."</i>
+      " About as long as my arm, and the color of the sand, with a small horn over each eye. It never slides. It lifts itself from one track and lays itself down in the next."
+    </p>
+  }
 }

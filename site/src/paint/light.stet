@@ -8,7 +8,7 @@ import ./shapes { Pen }
 pub type Tint = Vec3<F64>
 
 pub const noon = tint(255.0, 255.0, 255.0)
-pub const sunset = tint(255.0, 205.0, 175.0)
+pub const sunset = tint(243.0, 212.0, 214.0)
 pub const pitch_dark = tint(4.0, 5.0, 18.0)
 const first_light = tint(165.0, 135.0, 190.0)
 

@@ -2,19 +2,23 @@
 import browser
 import ../rules/layout { Layout, Thing }
 import ../rules/mark { Mark }
-import ../rules/spot { Spot, height, width }
+import ../rules/spot { Point, Spot, height, point, width }
 import ./shapes { Pen }
 import ./lens
 import ./light { Tint }
 import ./plan
 import ./rake
 import ./relief { Relief }
+import ./snake { Snake }
 import ./sprites { Sprites }
 
 pub data Scene {
   marks: List<Mark>,
   things: Layout,
   tint: Tint = light.noon,
+  snake: Snake? = none,
+  // Above 1, the view closes in on the snake.
+  zoom: F64 = 1.0,
   lens: Spot? = none,
   has_tags: Bool = false,
   selected: Thing? = none,
@@ -40,17 +44,41 @@ pub fn Painter.paint(edit self, scene: Scene) {
   }
 
   @sand.show(scene.marks)
+  @pen.save()
+  if scene.snake is some(body) { @close_in(body.middle(), scene.zoom) }
   @paint_world(scene)
   light.shine(@pen, scene.tint)
   @paint_tools(scene)
+  @pen.restore()
+}
+
+// Centers the view on a place, as nearly as it can without looking past the walls.
+fn Painter.close_in(self, place: Point, zoom: F64) {
+  whole = point(F64(width), F64(height))
+  corner = (place - whole / zoom / 2.0).max(point(0.0, 0.0)).min(whole - whole / zoom)
+  @pen.scale(zoom, zoom)
+  @pen.translate(-corner.x, -corner.y)
 }
 
 fn Painter.paint_world(self, scene: Scene) {
   @pen.draw_image(@sand.picture, 0, 0)
   if scene.swept is some(share) { @paint_sweep(share * F64(width + 40)) }
   if scene.selected is not none { plan.draw_reaches(@pen, scene.things) }
-  for thing in scene.things.things { @sprites.draw(@pen, thing) }
+  for thing in scene.things.things.filter(it => it.kind.cover == 0) { @sprites.draw(@pen, thing) }
+  if scene.snake is some(body) { body.draw(@pen) }
+  for thing in scene.things.things.filter(it => it.kind.cover > 0) {
+    @pen.global_alpha = opacity(thing, scene.snake)
+    @sprites.draw(@pen, thing)
+  }
+
+  @pen.global_alpha = 1
   @sprites.draw_den(@pen)
+}
+
+// Cover fades while the snake passes under it.
+fn opacity(cover: Thing, passing: Snake?) -> F64 {
+  body = passing else return 1.0
+  ((body.middle() - cover.spot.point()).length() / 110.0).clamp(0.45, 1.0)
 }
 
 fn Painter.paint_sweep(self, x: F64) {

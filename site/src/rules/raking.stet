@@ -20,7 +20,7 @@ pub fn Stroke.marks(self) -> List<Mark> {
     from: @spots[i],
     to: @spots[i + 1],
     radius: rake_radius,
-    depth: 50,
+    depth: 70,
     texture: :combed,
   })
 }
