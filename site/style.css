@@ -20,7 +20,7 @@ html, body { background: var(--night) }
 /* The enclosure is as large as the window allows, with the notebook beside it. */
 main {
   display: grid;
-  grid-template: auto 1fr / minmax(0, max(38rem, calc((100dvh - 14rem) * 1.6))) 22.5rem;
+  grid-template: auto 1fr / minmax(0, max(38rem, calc((100dvh - 14.5rem) * 1.6))) 22.5rem;
   gap: 0.75rem 1.5rem;
   justify-content: center;
   min-height: 100dvh;
@@ -49,7 +49,8 @@ h1 { margin: 0; font-size: 2rem; font-style: italic; font-weight: 400; letter-sp
   box-shadow: inset 0 1px 0 #ffffff38, 0 18px 40px #0008;
 }
 
-.enclosure canvas { display: block; width: 100%; aspect-ratio: 8 / 5; border-radius: 4px; outline: none; cursor: zoom-in }
+.enclosure canvas { display: block; width: 100%; aspect-ratio: 8 / 5; border-radius: 4px; outline: none }
+.enclosure .reading { cursor: zoom-in }
 .enclosure .tending { cursor: grab; touch-action: none }
 .enclosure .tending:active { cursor: grabbing }
 
@@ -60,6 +61,16 @@ h1 { margin: 0; font-size: 2rem; font-style: italic; font-weight: 400; letter-sp
 .caption h2 { margin: 0; color: #fff3de; font-size: 1.25rem; font-weight: 400 }
 .caption small { margin-left: 0.4rem; color: #c2a583; font-size: 0.9rem; font-style: italic }
 .caption p { margin: 0.15rem 0 0 }
+
+.bar button[aria-pressed=true] { background: var(--sand); color: var(--night) }
+.transport { flex: 1 0 100% }
+.transport input { flex: 1 1 14rem; width: auto; accent-color: var(--gold) }
+.replay .caption { flex-basis: 13rem; min-height: 0 }
+.gauges { display: grid; flex: 0 1 22rem; grid-template-columns: repeat(4, 1fr); gap: 1rem; margin: 0 }
+.gauges dt { color: #c2a583; font-size: 0.9rem; font-style: italic }
+.gauges dd { margin: 0; white-space: nowrap }
+.gauges :is(i, b) { display: block; height: 4px; border-radius: 2px; background: #ecd0a428 }
+.gauges i b { background: var(--gold) }
 
 .notebook {
   display: flex;
@@ -100,6 +111,17 @@ h1 { margin: 0; font-size: 2rem; font-style: italic; font-weight: 400; letter-sp
 .stock li { display: flex; align-items: center; justify-content: space-between; padding: 0.45rem 0; border-bottom: 1px solid var(--rule); line-height: 1.2 }
 .stock small { display: block; color: #6d5843; font-size: 0.88rem }
 .stock button { min-width: 5rem; border-color: var(--rule); background: #fffaf0 }
+
+.notebook .journal { gap: 0 }
+.journal li { position: relative; padding: 0.7rem 0; border-bottom: 1px solid var(--rule) }
+.journal .sky span:first-child { color: #35261c; font-weight: 700 }
+.journal :is(q, .verdict) { display: block; padding-right: 2.75rem }
+.journal q { font-style: italic; overflow-wrap: anywhere; white-space: pre-line }
+.journal button { position: absolute; right: 0; bottom: 0.7rem; border-radius: 50%; background: #ecdfc3 }
+.journal .playing button { background: var(--primary); color: white }
+.verdict { color: #96401f }
+.verdict.right { color: #41602a }
+.verdict.sealed { color: #6d5843; font-size: 0.92rem }
 
 .guide li { display: grid; grid-template-columns: 6rem 1fr; align-items: start; gap: 0.85rem }
 .guide p { font-size: 0.92rem; line-height: 1.25 }

@@ -1,9 +1,12 @@
 // Tracks of a Shy Snake. The rules are in rules/, and the drawing is in paint/.
+import widgets/dialog
+import ./activity
 import ./enclosure { Enclosure }
 import ./keeper
 import ./nightfall { NightBar }
 import ./notebook { Notebook }
 import ./reading { ClueBar }
+import ./replay { ReplayBar }
 import ./rules/game { full_trust }
 import ./tending { TendingBar }
 
@@ -13,17 +16,21 @@ view Page() {
       <h1>"Tracks of a Shy Snake"</h1>
       <TrustMeter/>
     </header>
-    <section class="stage" aria-label="The sand" on.keydown={tending.press_key(event)}>
+    <section
+      class="stage"
+      aria-label="The sand"
+      on.keydown={if activity.now == :tending { tending.press_key(event) }}
+    >
       <Enclosure/>
-      if nightfall.hour != :day {
-        <NightBar/>
-      } else if keeper.has_read {
-        <TendingBar/>
-      } else {
-        <ClueBar/>
+      match activity.now {
+        :reading => <ClueBar/>
+        :tending => <TendingBar/>
+        :leaving => <NightBar/>
+        :replaying => if replay.watched is some(lived) { <ReplayBar lived={lived}/> }
       }
     </section>
     <Notebook/>
+    <dialog.ConfirmDialog/>
   </main>
 }
 

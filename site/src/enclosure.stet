@@ -1,19 +1,20 @@
 // The canvas. It shows whatever the keeper is doing, and passes the pointer on to that.
 import browser
+import ./activity
 import ./hands
 import ./keeper
 import ./nightfall
 import ./paint/scene { Painter, Scene }
 import ./reading
+import ./replay
 import ./rules/raking
 import ./rules/spot { Spot }
 
-live shown = if nightfall.hour != :day {
-  nightfall.picture()
-} else if keeper.has_read {
-  afternoon()
-} else {
-  morning()
+live shown = match activity.now {
+  :reading => morning()
+  :tending => afternoon()
+  :leaving => nightfall.picture()
+  :replaying => replay.picture()
 }
 
 fn morning() -> Scene {
@@ -56,12 +57,12 @@ pub view Enclosure() {
       id="sand"
       role="img"
       tabindex="-1"
-      class.tending={keeper.has_read}
+      class="{activity.now.name}"
       aria-label="The enclosure"
       on.mount={await keep_painted(element)}
-      on.click={if not keeper.has_read { reading.examine(place_of(event)) }}
+      on.click={if activity.now == :reading { reading.examine(place_of(event)) }}
       on.pointerdown={
-        if keeper.has_read and event.button == 0 { hands.press(place_of(event), event.id) }
+        if activity.now == :tending and event.button == 0 { hands.press(place_of(event), event.id) }
       }
       on.pointermove={hands.drag(place_of(event), event.id)}
       on.pointerup={hands.release(event.id)}

@@ -19,13 +19,16 @@ task turn_the_page {
   @note = ""
 }
 
-pub view GuessForm(on.consult) {
+pub view GuessForm(on.consult, on.review) {
   <h2>"Morning {keeper.day}"</h2>
   <SkyLine when="Last night" sky={keeper.last_night.evening.habitat.sky}/>
   if keeper.current.was_glimpsed_last_night() {
     <p class="written">
-      "You saw it at dusk. "
-      <button class="link" on.click={nightfall.recall_glimpse()}>"See that again"</button>
+      "You saw it at dusk, and now you can "
+      <button class="link" on.click={on.review()}>"replay the nights"</button>
+      " that you've read, or "
+      <button class="link" on.click={nightfall.recall_glimpse()}>"see the glimpse again"</button>
+      "."
     </p>
   }
   <p>

@@ -23,3 +23,5 @@ pub fn leave() -> Bool {
   seed = Random.below(1_000_000_000)
   @saved.change(it => it.leave(seed))
 }
+
+pub fn start_over() { @saved.set(Game()) }

@@ -52,7 +52,7 @@ test "full trust brings a glimpse, which lasts until you slip away, and isn't lo
   pass_the_night(tab)
   expect caption(tab)[0] == "There it is"
   tab.reload()
-  tab.click("See that again")
+  tab.click("see the glimpse again")
   expect caption(tab)[0] == "Keep still"
   tab.click("Slip away")
   wait(6s)

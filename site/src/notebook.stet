@@ -2,18 +2,26 @@
 import widgets/tabs
 import ./guessing { GuessForm }
 import ./guide { FieldGuide }
+import ./journal { Journal }
 import ./keeper
 import ./nightfall
+import ./replay
 import ./sky { SkyLine }
 import ./tending { Chores }
 
 table Section | title: Str {
   today       | "Today"
   guide       | "Field guide"
+  journal     | "Journal"
 }
 
 pub view Notebook() {
   var open = Section.today
+
+  fn turn_to(section: Section) {
+    @open = section
+    if section == :today { replay.close() }
+  }
 
   <aside class="notebook light" aria-label="Notebook">
     <tabs.Tabs
@@ -21,15 +29,20 @@ pub view Notebook() {
       aria-label="Sections"
       items={Section.all}
       selected={@open}
-      on.select={@open = value}
+      on.select={turn_to(value)}
     >
       view label(section) { {section.title} }
     </tabs.Tabs>
     <tabs.Panel id="notebook" key={@open}>
       match @open {
         :today if nightfall.hour != :day => <Tonight/>
-        :today => if keeper.has_read { <Chores/> } else { <GuessForm on.consult={@open = :guide}/> }
+        :today => if keeper.has_read {
+          <Chores/>
+        } else {
+          <GuessForm on.consult={turn_to(:guide)} on.review={turn_to(:journal)}/>
+        }
         :guide => <FieldGuide/>
+        :journal => <Journal on.restart={turn_to(:today)}/>
       }
     </tabs.Panel>
   </aside>

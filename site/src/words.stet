@@ -76,3 +76,35 @@ pub fn appraise(thing: Thing, among: Layout) -> Str {
     :mouse => "It's in the open, where the snake won't dare to eat."
   }
 }
+
+pub table doing(act: Act) -> Str {
+  :creep  => "Creeping, stiff with cold"
+  :glide  => "Traveling easily"
+  :dash   => "Hurrying, and nervous"
+  :shift  => "Shifting its coils"
+  :bask   => "Basking by a stone"
+  :lounge => "Resting"
+  :drink  => "Drinking"
+  :feed   => "Swallowing the mouse"
+  :huddle => "Huddling against the cold"
+  :trench => "Digging for cooler sand"
+  :search => "Searching the glass for dew"
+  :ambush => "Lying in wait for food"
+  :burrow => "Hiding under the sand"
+  :sleep  => "Asleep under the ledge"
+}
+
+// The time of night, which begins at eight in the evening.
+pub fn clock(minute: Int) -> Text {
+  hour = (20 + minute / 60) % 24
+  "{(hour + 11) % 12 + 1}:{(minute % 60).zero_pad(2)} {if hour < 12 { "am" } else { "pm" }}"
+}
+
+expect [0, 239, 240, 545].map(clock) == ["8:00 pm", "11:59 pm", "12:00 am", "5:05 am"]
+
+pub fn truth(unmet: [Need]) -> Text {
+  if unmet.is_empty() { return "It needed nothing." }
+  "It needed {unmet.map(it => need_name(it).lower_ascii()).join(" and ")}."
+}
+
+expect truth([:coolness, :water]) == "It needed cooler sand and water."

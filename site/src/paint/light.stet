@@ -1,6 +1,7 @@
 // The light over the whole enclosure.
 import browser
 import vectors { Vec3 }
+import ../rules/habitat { Moon }
 import ../rules/spot { height, width }
 import ./shapes { Pen }
 
@@ -15,6 +16,14 @@ const first_light = tint(165.0, 135.0, 190.0)
 fn tint(red: F64, green: F64, blue: F64) -> Tint { Vec3 { x: red, y: green, z: blue } }
 
 fn color(light: Tint) -> Text { "rgb({light.x} {light.y} {light.z})" }
+
+pub fn moonlight(moon: Moon) -> Tint {
+  match moon {
+    :dark => tint(104.0, 126.0, 215.0)
+    :half => tint(122.0, 150.0, 238.0)
+    :full => tint(146.0, 178.0, 255.0)
+  }
+}
 
 pub fn daybreak(progress: F64) -> Tint {
   pitch_dark.mix(first_light, progress).mix(first_light.mix(noon, progress), progress)

@@ -37,7 +37,10 @@ fn rounded(links: [Link]) -> List<Link> {
   for next in 1..links.size {
     (from, to) = (links[next - 1], links[next])
     for share in [0.25, 0.75] {
-      finer.push(Link { place: from.place.mix(to.place, share), lift: from.lift + (to.lift - from.lift) * share })
+      finer.push(Link {
+        place: from.place.mix(to.place, share),
+        lift: from.lift + (to.lift - from.lift) * share,
+      })
     }
   }
 
@@ -98,7 +101,11 @@ fn draw_head(pen: Pen, place: Point, angle: F64, tongue: F64) {
   pen.translate(place.x, place.y)
   pen.rotate(angle)
   for side in [-1.0, 1.0] {
-    fork = [point(7.0, 0.0), point(7.0 + 7.0 * tongue, 0.0), point(7.0 + 10.5 * tongue, 2.0 * side * tongue)]
+    fork = [
+      point(7.0, 0.0),
+      point(7.0 + 7.0 * tongue, 0.0),
+      point(7.0 + 10.5 * tongue, 2.0 * side * tongue),
+    ]
     line(pen, fork, 0.7, "#3a1420")
   }
 
@@ -112,6 +119,7 @@ fn draw_head(pen: Pen, place: Point, angle: F64, tongue: F64) {
     oval(pen, point(-3.0, 1.8 * side), 1.7, 0.8, -0.4 * side, blotch)
     disc(pen, point(4.2, 3.7 * side), 1.35, "#d9a52f")
     oval(pen, point(4.2, 3.7 * side), 0.45, 1.2, 0.0, "#1c120c")
+
     // A horn stands over each eye.
     line(pen, [point(3.8, 2.0 * side), point(1.6, 5.0 * side), point(1.6, 2.2 * side)], 0.9, edge)
     pen.fill_style = "#f8eed6"

@@ -76,6 +76,17 @@ pub fn Game.tonight(self) -> Habitat {
   Habitat { layout: @layout, sky: almanac.sky(@evenings.size) }
 }
 
+// The evening from which to replay a night, if that has been earned.
+pub fn Game.replay(self, index: Int) -> Evening? {
+  claim (result is not none) == (0 <= index < @replays)
+  claim if result is some(evening) { index < @readings.size and evening == @evenings[index] }
+
+  if 0 <= index < @replays { @evenings[index] } else { none }
+}
+
+// Sealed nights aren't counted, since that would give them away.
+pub fn Game.right_guesses(self) -> Int { @readings[..@replays].count(it => it.is_right()) }
+
 pub fn Game.write(edit self, guess: Need?, note: Str) {
   claim @evenings == old @evenings and @replays == old @replays and @has_read()
   claim if old @has_read() { identical(self, old self) }

@@ -1,0 +1,111 @@
+import json
+import test_tabs { BrowserTab, TestColor, css, wait }
+import ./helpers { caption, color_at, drag, guess, open_game, saved_game, trusting_game }
+import ./rules/game { Game }
+
+with test_tabs
+
+fn after_glimpse() -> Game {
+  var played = trusting_game()
+  _ = played.leave(4)
+  played
+}
+
+// The colors along a line that crosses three trails and a coil of the first night.
+fn transect(tab: BrowserTab) -> List<TestColor> {
+  List.filled_by(24, i => color_at(tab, 545, 140 + 15 * i))
+}
+
+test "before a glimpse, the journal gives nothing away" {
+  set_time_limit(2m)
+  tab = open_game(trusting_game())
+  tab.click("Journal")
+  expect tab.texts(css(".verdict")) == List.filled(4, "Sealed until a glimpse")
+  expect tab.count(css(".journal button")) == 0
+}
+
+test "a glimpse opens the nights before it, and no later one" {
+  set_time_limit(2m)
+  tab = open_game(after_glimpse())
+  guess(tab, "Nothing")
+  tab.click("Journal")
+  expect tab.texts(css(".written")) == ["You read 3 of 4 nights right."]
+  expect tab.texts(css(".journal li")) == [
+    "Night 5: Hot, 31 °C Full moon You wrote: Nothing Sealed until a glimpse",
+    "Night 4: Mild, 24 °C Half moon You wrote: Nothing Well read. It needed nothing.",
+    "Night 3: Cool, 20 °C Half moon You wrote: Water Misread. It needed nothing.",
+    "Night 2: Cool, 20 °C No moon You wrote: Nothing Well read. It needed nothing.",
+    "Night 1: Cool, 20 °C No moon You wrote: Warmth Three tight coils Well read. It needed warmth.",
+  ]
+  expect tab.count(css(".journal button")) == 4
+}
+
+test "a replay ends on the very sand that was read, however it's wound, and whatever has moved since" {
+  set_time_limit(3m)
+  tab = open_game(Game())
+  morning = transect(tab)
+  tab.store(:local, "shy-snake", json.encode(after_glimpse()))
+  expect transect(tab) != morning
+
+  tab.click("replay the nights")
+  tab.click("Replay night 1")
+  last = tab.attribute("Time", "max") else panic("the slider has an end")
+  tab.type("Time", last)
+  expect transect(tab) == morning
+  tab.type("Time", "300")
+  expect transect(tab) != morning
+  tab.type("Time", last)
+  expect transect(tab) == morning
+}
+
+test "a replay tells the time, and how the snake felt" {
+  set_time_limit(2m)
+  tab = open_game(after_glimpse())
+  tab.click("Journal")
+  tab.click("Replay night 1")
+  tab.type("Time", "1")
+  expect caption(tab) == ["Night 1 8:00 pm", "Asleep under the ledge"]
+  expect tab.texts(css(".gauges dd")) == ["26.0 °C", "42%", "20%", "0%"]
+
+  // After ten strides on sand at 20.3 °C, the body is at 20.3 + 5.7 * (23 / 24) ^ 10.
+  tab.type("Time", "120")
+  expect caption(tab) == ["Night 1 8:10 pm", "Traveling easily"]
+  expect tab.texts(css(".gauges dd"))[..3] == ["24.1 °C", "43%", "20%"]
+}
+
+test "a replay plays, pauses and stops at dawn, and the enclosure can't be changed meanwhile" {
+  set_time_limit(3m)
+  var played = after_glimpse()
+  played.write(none, "")
+  tab = open_game(played)
+  tab.click("Journal")
+  tab.click("Replay night 2")
+  wait(2s)
+  tab.click("Pause")
+  paused = tab.value("Time")
+  drag(tab, (560, 400), (1000, 600))
+  wait(1s)
+  expect paused != "0" and tab.value("Time") == paused and saved_game(tab) == played
+
+  last = Night(played.evenings[1]).end()
+  tab.type("Time", "{last - 60}")
+  tab.click("Faster")
+  tab.click("Play")
+  wait(2s)
+  expect tab.value("Time") == "{last}" and tab.is_visible("Play")
+  tab.click("Today")
+  expect caption(tab)[0] == "Make ready for tonight"
+}
+
+test "starting over asks first, and closes a replay" {
+  set_time_limit(2m)
+  tab = open_game(after_glimpse())
+  tab.click("Journal")
+  tab.click("Replay night 3")
+  tab.click("Start over")
+  tab.press("escape")
+  expect saved_game(tab) == after_glimpse()
+  tab.click("Start over")
+  tab.click("Erase it all")
+  expect tab.is_visible("Morning 1") and caption(tab)[0] == "It came out in the night"
+}
