@@ -1,5 +1,5 @@
 // The shape that one touch of the snake or the rake leaves. Heights are in hundredths of a grain.
-import math { pi, tau }
+import math { tau }
 import ./spot { Across, Area, Down, Spot }
 
 const tine_spacing = 12.0
@@ -51,12 +51,13 @@ pub fn Mark.height_at(self, x: Across, y: Down) -> Int {
     :combed => -(distance * tau / tine_spacing).cos()
   }
 
-  (shape * F64(@depth)).to_int_clamped(-9999, 9999)
+  (shape * F64(@depth)).round().to_int_clamped(-9999, 9999)
 }
 
 fn groove(share: F64) -> F64 {
-  if share < hollow_share { return -(share / hollow_share * pi / 2.0).cos() }
-  0.35 * ((share - hollow_share) / (1.0 - hollow_share) * pi).sin()
+  if share < hollow_share { return share * share / (hollow_share * hollow_share) - 1.0 }
+  across_ridge = (share - hollow_share) / (1.0 - hollow_share)
+  1.4 * across_ridge * (1.0 - across_ridge)
 }
 
 fn clods(x: F64, y: F64) -> F64 {

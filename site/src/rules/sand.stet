@@ -37,19 +37,26 @@ pub fn Sand.area(self) -> Area { Area { left: 0, top: 0, right: @width, bottom: 
 pub fn Sand.show(edit self, marks: [Mark]) -> Area? {
   claim @marks == marks
 
-  var changed: Area? = none
-  if @marks.size > marks.size or @marks != marks[..@marks.size] {
-    self = Sand(@width, @rows.size)
-    changed = @area()
-  }
-
-  for next in @marks.size..marks.size {
-    area = marks[next].area()
-    @press(marks[next])
-    changed = area.joined(changed else area)
-  }
-
+  shared = shared_start(@marks, marks)
+  changed = area_of(@marks[shared..] + marks[shared..])
+  if shared < @marks.size { self = Sand(@width, @rows.size) }
+  for next in @marks.size..marks.size { @press(marks[next]) }
   changed
+}
+
+// How many marks two lists begin with alike.
+fn shared_start(ours: [Mark], theirs: [Mark]) -> Size {
+  claim result <= min(ours.size, theirs.size) and ours[..result] == theirs[..result]
+
+  var shared = 0
+  while shared < min(ours.size, theirs.size) and ours[shared] == theirs[shared] { shared += 1 }
+  shared
+}
+
+fn area_of(marks: [Mark]) -> Area? {
+  var area = (try marks.first()).area()
+  for mark in marks { area = area.joined(mark.area()) }
+  area
 }
 
 fn Sand.press(edit self, mark: Mark) {

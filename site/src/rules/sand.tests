@@ -25,7 +25,7 @@ test "only what has changed needs to be drawn again" {
   var sand = sand_with([across])
   expect sand.show([across]) is none
   expect sand.show([across, down]) == Area { left: 15, top: 0, right: 25, bottom: 40 }
-  expect sand.show([across]) == Area { left: 0, top: 0, right: 40, bottom: 40 }
+  expect sand.show([across]) == Area { left: 15, top: 0, right: 25, bottom: 40 }
 }
 
 test "winding back and forth leaves the same sand" (ends: List<(u8, u8)>, stops: List<u8>) {
