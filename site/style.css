@@ -131,5 +131,6 @@ h1 { margin: 0; font-size: 2rem; font-style: italic; font-weight: 400; letter-sp
   main { display: flex; flex-direction: column; justify-content: start; padding: 0.75rem 0.5rem }
   h1 { font-size: 1.5rem }
   .enclosure { padding: 5px; border-radius: 8px }
+  .transport input { flex-basis: calc(100% - 4rem) }
   .notebook { height: auto; min-height: 0 }
 }

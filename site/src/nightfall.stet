@@ -98,7 +98,7 @@ fn evening() -> Scene {
   seconds = @watched else 0.0
   closeness = 1.0 - (1.0 - min(seconds / hush_seconds, 1.0)).powi(2)
   shown = film.frame(keeper.last_night, @tick, tongue: film.tongue_at(seconds))
-  Scene { ..shown, zoom: 1.0 + (glimpse_zoom - 1.0) * closeness }
+  Scene { ..shown, gloom: 0.7 * closeness, zoom: 1.0 + (glimpse_zoom - 1.0) * closeness }
 }
 
 pub view NightBar() {

@@ -66,6 +66,7 @@ pub fn picture() -> Scene {
   Scene {
     ..film.frame(lived, @time, tongue: film.tongue_at(@time / ticks_per_second)),
     tint: light.moonlight(lived.evening.habitat.sky.moon).mix(light.noon, dawn),
+    gloom: 1.0 - dawn,
     zoom: if @is_close { close_zoom + (1.0 - close_zoom) * dawn } else { 1.0 },
   }
 }

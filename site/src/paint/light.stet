@@ -2,7 +2,7 @@
 import browser
 import vectors { Vec3 }
 import ../rules/habitat { Moon }
-import ../rules/spot { height, width }
+import ../rules/spot { Point, height, width }
 import ./shapes { Pen }
 
 // The red, green and blue of a light, each from 0 to 255.
@@ -19,9 +19,9 @@ fn color(light: Tint) -> Text { "rgb({light.x} {light.y} {light.z})" }
 
 pub fn moonlight(moon: Moon) -> Tint {
   match moon {
-    :dark => tint(104.0, 126.0, 215.0)
-    :half => tint(122.0, 150.0, 238.0)
-    :full => tint(146.0, 178.0, 255.0)
+    :dark => tint(160.0, 188.0, 255.0)
+    :half => tint(176.0, 206.0, 255.0)
+    :full => tint(196.0, 226.0, 255.0)
   }
 }
 
@@ -36,6 +36,18 @@ pub fn shine(pen: Pen, light: Tint) {
   pen.global_composite_operation = :source_over
   wash(pen, 26, 0, shapes.shadow, "rgb(70 35 25 / 0)")
   wash(pen, 0, 26, shapes.shadow, "rgb(70 35 25 / 0)")
+}
+
+// Darkens all but a pool of light round the snake, by an amount from 0 to 1.
+pub fn gloom(pen: Pen, pool: Point, amount: F64) {
+  pen.global_composite_operation = :multiply
+  fade = pen.create_radial_gradient(pool.x, pool.y, 60, pool.x, pool.y, 520)
+  fade.add_color_stop(0, "rgb(255 255 255 / {amount})")
+  fade.add_color_stop(0.3, "rgb(130 150 225 / {amount})")
+  fade.add_color_stop(1, "rgb(72 92 180 / {amount})")
+  pen.fill_style = fade
+  pen.fill_rect(0, 0, width, height)
+  pen.global_composite_operation = :source_over
 }
 
 // Tints everything, from one color at the top left corner to another at (x, y).

@@ -16,6 +16,7 @@ pub data Scene {
   marks: List<Mark>,
   things: Layout,
   tint: Tint = light.noon,
+  gloom: F64 = 0.0,
   snake: Snake? = none,
   // Above 1, the view closes in on the snake.
   zoom: F64 = 1.0,
@@ -48,6 +49,10 @@ pub fn Painter.paint(edit self, scene: Scene) {
   if scene.snake is some(body) { @close_in(body.middle(), scene.zoom) }
   @paint_world(scene)
   light.shine(@pen, scene.tint)
+  if scene.gloom > 0.0 and scene.snake is some(body) {
+    light.gloom(@pen, body.middle(), scene.gloom)
+  }
+
   @paint_tools(scene)
   @pen.restore()
 }
