@@ -108,7 +108,10 @@ h1 { margin: 0; font-size: 2rem; font-style: italic; font-weight: 400; letter-sp
 
 .written { padding: 0.6rem 0.8rem; border-radius: 8px; background: #ecdfc3 }
 .notebook .stock { gap: 0 }
-.stock li { display: flex; align-items: center; justify-content: space-between; padding: 0.45rem 0; border-bottom: 1px solid var(--rule); line-height: 1.2 }
+.stock li { display: flex; align-items: center; gap: 0.75rem; padding: 0.45rem 0; border-bottom: 1px solid var(--rule); line-height: 1.2 }
+.stock li > svg { width: 1.5rem; height: 1.5rem; color: var(--primary); stroke-width: 1.5 }
+.stock div { flex: 1 }
+.leave { margin-top: auto }
 .stock small { display: block; color: #6d5843; font-size: 0.88rem }
 .stock button { min-width: 5rem; border-color: var(--rule); background: #fffaf0 }
 

@@ -1,5 +1,5 @@
-import test_tabs { open_tab }
-import ./helpers { caption, click_at, color_at }
+import test_tabs { css, open_tab, role }
+import ./helpers { caption, click_at, color_at, guess, saved_game }
 
 with test_tabs
 
@@ -36,4 +36,45 @@ test "the trail can be followed from the den, in either direction" {
   tab.click("Previous mark")
   tab.click("Previous mark")
   expect caption(tab)[0] == "Cramped strides mark 15 of 15"
+}
+
+test "a double click on the guess doesn't also end the day" {
+  set_time_limit(2m)
+  tab = open_tab("/")
+  tab.resize(1280, 660)
+  tab.click("Warmth")
+  write = tab.bounding_box("Write it down")
+  tab.double_click("Write it down")
+  expect tab.bounding_box("Leave for the night").overlaps(write)
+  expect saved_game(tab).evenings.size == 1
+}
+
+test "a save that breaks the rules is set aside, and the page says so" {
+  set_time_limit(2m)
+  tab = open_tab("/")
+  tab.store(:local, "shy-snake", `{"evenings": [], "layout": {"things": []}}`)
+  tab.reload()
+  expect tab.texts(role(:alert)) == ["Your saved game couldn't be read, so this is a new one."]
+  guess(tab, "Warmth")
+  expect tab.is_visible("Afternoon 1")
+}
+
+test "it fits a phone, where a mark can still be picked" {
+  set_time_limit(2m)
+  tab = open_tab("/")
+  tab.resize(360, 740)
+  click_at(tab, 950, 150)
+  expect caption(tab)[0].starts_with("Tight spiral")
+  guess(tab, "Warmth")
+  for section in ["Today", "Field guide", "Journal"] {
+    tab.click(section)
+    expect not tab.overflows_horizontally(css("html"))
+  }
+}
+
+test "random use doesn't break it" {
+  set_time_limit(5m)
+  tab = open_tab("/")
+  tab.set_frame_rate(2)
+  tab.run_random_steps(60)
 }

@@ -51,6 +51,11 @@ fn place_of(event: PointerEvent) -> Spot {
   Spot.at(spot.point(event.x, event.y) * F64(spot.width) / event.width)
 }
 
+fn release(event: PointerEvent) {
+  hands.release(event.id)
+  if activity.now == :reading and event.button == 0 { reading.examine(place_of(event)) }
+}
+
 pub view Enclosure() {
   <div class="enclosure">
     <canvas
@@ -60,12 +65,11 @@ pub view Enclosure() {
       class="{activity.now.name}"
       aria-label="The enclosure"
       on.mount={await keep_painted(element)}
-      on.click={if activity.now == :reading { reading.examine(place_of(event)) }}
       on.pointerdown={
         if activity.now == :tending and event.button == 0 { hands.press(place_of(event), event.id) }
       }
       on.pointermove={hands.drag(place_of(event), event.id)}
-      on.pointerup={hands.release(event.id)}
+      on.pointerup={release(event)}
       on.pointercancel={hands.cancel()}
     ></canvas>
   </div>

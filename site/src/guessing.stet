@@ -22,6 +22,9 @@ task turn_the_page {
 pub view GuessForm(on.consult, on.review) {
   <h2>"Morning {keeper.day}"</h2>
   <SkyLine when="Last night" sky={keeper.last_night.evening.habitat.sky}/>
+  if keeper.is_save_lost {
+    <p class="written" role="alert">"Your saved game couldn't be read, so this is a new one."</p>
+  }
   if keeper.current.was_glimpsed_last_night() {
     <p class="written">
       "You saw it at dusk, and now you can "

@@ -20,7 +20,7 @@ table meaning(act: Act) -> Str {
   :huddle          => "Cold, with nowhere to warm up. A stone right beside brush or bark is shaded, and stays cool. A bitter night takes two in the sun."
   :trench          => "Too hot, and digging for cool sand. Every stone heats the whole enclosure. Bark and water give some relief."
   :search          => "Thirsty, and nosing along the glass for dew. A dish lasts three nights, or less in the heat."
-  :ambush          => "Hungry, and lying in wait. It eats every few nights, but only near cover, and only when it's warm."
+  :ambush          => "Hungry, and lying in wait. It takes a mouse every few nights, if it's warm and near cover. One that it doesn't want bothers it."
   :burrow          => "It lost its nerve in the open, and buried itself. Join up the cover, above all under a full moon."
   :bask            => "Basking by a stone that's warm enough."
   :lounge          => "Resting between errands. It does this on good nights and bad."

@@ -7,6 +7,7 @@ import ./rules/vitals { Need }
 live saved = storage.slot("shy-snake", Game())
 
 pub live current = @saved.value
+pub live is_save_lost = @saved.is_unreadable
 pub live day = @current.evenings.size
 pub live has_read = @current.has_read()
 

@@ -6,26 +6,29 @@ import ./rules/clue { Clue, Clues }
 import ./rules/spot { Spot }
 import ./words
 
-// The day is kept with the choice, so that it lapses when the next morning comes.
-var chosen: (Int, Int)? = none
+// Which of the clues is under the lens.
+var position: Int? = none
 
 live clues = Clues(keeper.last_night)
-live position: Int? = if @chosen is some((day, index)) and day == keeper.day { index } else { none }
 pub live examined: Clue? = if @position is some(index) { @clues.all.get(index) } else { none }
 
-fn choose(index: Int?) { @chosen = index.map(it => (keeper.day, it)) }
+task put_the_lens_away {
+  restart on keeper.day, keeper.has_read
+
+  @position = none
+}
 
 // Pointing at the mark that's already under the lens puts the lens away.
 pub fn examine(place: Spot) {
   pointed = if @examined is some(found) { lens.seen_at(found.spot, place) } else { place }
   index = @clues.index_at(pointed)
-  choose(if index == @position { none } else { index })
+  @position = if index == @position { none } else { index }
 }
 
 fn follow(by: Int) {
   if @clues.all.is_empty() { return }
   from = @position else (if by > 0 { -1 } else { 0 })
-  choose((from + by).floor_mod(@clues.all.size))
+  @position = (from + by).floor_mod(@clues.all.size)
 }
 
 pub view ClueBar() {

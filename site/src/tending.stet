@@ -19,6 +19,7 @@ const commands: List<Command<Key>> = [
   Command { id: :move(0, -nudge), label: "Move up", keys: "up" },
   Command { id: :move(0, nudge), label: "Move down", keys: "down" },
   Command { id: :put_away, label: "Put away", keys: "delete" },
+  Command { id: :put_away, label: "Put away", keys: "backspace" },
   Command { id: :cancel, label: "Let go", keys: "escape" },
 ]
 
@@ -48,9 +49,14 @@ pub view Chores() {
   <p>
     "Rake any pattern that you like. It'll lie under tonight's tracks, and the rest is leveled as you go."
   </p>
-  <button class="primary" on.click={nightfall.leave()}>
+  <button class="primary leave" on.click={leave(event)}>
     <Icon name={icons.moon}/>"Leave for the night"
   </button>
+}
+
+// This button takes the place of "Write it down", so a double click on that mustn't end the day.
+fn leave(event: PointerEvent) {
+  if event.click_count < 2 { nightfall.leave() }
 }
 
 // This tells how the night went, but never whether the guess was right.
@@ -67,10 +73,19 @@ fn news(written: Reading) -> Str {
   }
 }
 
+table icon_of(kind: Kind) -> icons.Drawing {
+  :stone   => icons.sun
+  :shelter => icons.tent
+  :brush   => icons.shrub
+  :dish    => icons.droplets
+  :mouse   => icons.rat
+}
+
 view Stock(kind: Kind) {
   live spare = keeper.current.layout.spare(kind)
 
   <li>
+    <Icon name={icon_of(kind)}/>
     if kind == :dish and keeper.current.layout.first(:dish) is some(dish) {
       <div><b>{kind.label}</b> " " <small>{words.water_left(dish.water)}</small></div>
       <button disabled={dish.water == full_dish} on.click={keeper.tend(:refill)}>
