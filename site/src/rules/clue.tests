@@ -1,4 +1,5 @@
 import ./almanac
+import ./game { Game }
 import ./night { Evening }
 
 const first_night = Night(almanac.first_evening())
@@ -29,4 +30,18 @@ test "a print shows only if its own step was the last to touch that grain" {
   })
 
   expect showing_prints(first_night) == plainly and plainly.size < first_night.prints.size
+}
+
+test "through a fortnight of neglect, every unmet need can be read from the sand" {
+  set_time_limit(2m)
+  seed = each(1..=4) * 1000
+  var played = Game()
+  for day in 1..=14 {
+    lived = Night(played.last_evening())
+    clues = Clues(lived).all
+    for need in lived.unmet_needs() { expect clues.count(it => it.act == need.sign) >= 2 }
+    played.write(none, "")
+    if day % 4 == 0 { played.tend(:remove(0)) }
+    _ = played.leave(seed + day)
+  }
 }

@@ -72,13 +72,17 @@ fn Prowl.travel(edit self, goal: Spot) {
   while (goal.point() - @stance.middle).length() > stride_length(@snake.gait()) + 30.0 {
     gait = @snake.gait()
     ahead = @stance.stride(@aim(goal), gait)
-    if @snake.is_panicked() and is_clear(@habitat.layout, Spot.at(ahead.middle)) {
+    if @snake.is_panicked() and @can_dig(Spot.at(ahead.middle)) {
       @pause(Errand { act: :burrow, spot: Spot.at(ahead.middle) })
     } else {
       @stance = ahead
       @take_step(if ahead.curl > 0.0 { :shift } else { gait }, 1)
     }
   }
+}
+
+fn Prowl.can_dig(self, place: Spot) -> Bool {
+  is_clear(@habitat.layout, place) and not @visited.any(it => it.is_within(100, place))
 }
 
 // Where to throw itself next. It wavers a little, and bends its way round whatever is ahead.
