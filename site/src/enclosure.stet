@@ -18,14 +18,14 @@ live shown = match activity.now {
 }
 
 fn morning() -> Scene {
-  Scene { marks: keeper.morning_sand, things: keeper.current.layout, lens: reading.examined?.spot }
+  Scene { marks: keeper.morning_sand, layout: keeper.current.layout, lens: reading.examined?.spot }
 }
 
 fn afternoon() -> Scene {
   Scene {
     marks: keeper.morning_sand + raking.marks_of(keeper.current.raking) + hands.raked,
     rake: hands.raked.last(),
-    things: hands.arranged,
+    layout: hands.arranged,
     has_tags: true,
     selected: hands.selected,
   }

@@ -19,7 +19,7 @@ pub view Journal(on.restart) {
       if @opened == 0 {
         "Earn a glimpse, and you can replay these nights to see whether you read them right."
       } else {
-        "You read {keeper.current.right_guesses()} of {@opened} nights right."
+        "You read {keeper.current.right_guesses()} of {@opened} nights right. Each glimpse opens more."
       }
     </p>
     <ul class="journal">

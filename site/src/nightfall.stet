@@ -88,7 +88,7 @@ pub fn picture() -> Scene {
     :glimpse | :dusk => Scene { ..evening(), tint: light.sunset.mix(light.pitch_dark, @progress) }
     :dawn | :day => Scene {
       marks: keeper.morning_sand,
-      things: keeper.current.layout,
+      layout: keeper.current.layout,
       tint: light.daybreak(@progress),
     }
   }

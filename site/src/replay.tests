@@ -29,7 +29,7 @@ test "a glimpse opens the nights before it, and no later one" {
   tab = open_game(after_glimpse())
   guess(tab, "Nothing")
   tab.click("Journal")
-  expect tab.texts(css(".written")) == ["You read 3 of 4 nights right."]
+  expect tab.texts(css(".written")) == ["You read 3 of 4 nights right. Each glimpse opens more."]
   expect tab.texts(css(".journal li")) == [
     "Night 5: Hot, 31 °C Full moon You wrote: Nothing Sealed until a glimpse",
     "Night 4: Mild, 24 °C Half moon You wrote: Nothing Well read. It needed nothing.",

@@ -49,14 +49,9 @@ pub view Chores() {
   <p>
     "Rake any pattern that you like. It'll lie under tonight's tracks, and the rest is leveled as you go."
   </p>
-  <button class="primary leave" on.click={leave(event)}>
+  <button class="primary leave" on.click={nightfall.leave()}>
     <Icon name={icons.moon}/>"Leave for the night"
   </button>
-}
-
-// This button takes the place of "Write it down", so a double click on that mustn't end the day.
-fn leave(event: PointerEvent) {
-  if event.click_count < 2 { nightfall.leave() }
 }
 
 // This tells how the night went, but never whether the guess was right.
@@ -115,7 +110,9 @@ pub view TendingBar() {
         <p>{words.appraise(thing, hands.arranged)}</p>
       } else {
         <h2>"Make ready for tonight"</h2>
-        <p>"Drag things to move them, or use the arrow keys. Drag over the sand to rake it."</p>
+        <p>
+          "Drag a thing to move it, or select it and use the arrow keys. Drag over the sand to rake it."
+        </p>
       }
     </div>
     <div class="row">

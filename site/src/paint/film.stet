@@ -1,4 +1,5 @@
 // A moment of a night, as a scene. The glimpse and the replays both come from here.
+import math { tau }
 import ../rules/motion { JointNumber, joint_at, joint_count }
 import ../rules/night { Night }
 import ./scene { Scene }
@@ -13,7 +14,7 @@ pub fn frame(lived: Night, time: F64, tongue: F64 = 0.0) -> Scene {
   buried = F64(acts.count(it => it == :burrow)) / F64(joint_count)
   Scene {
     marks: lived.sand_at(tick),
-    things: lived.layout_at(tick),
+    layout: lived.layout_at(tick),
     snake: Snake { links, tongue, buried },
   }
 }
@@ -27,5 +28,5 @@ fn link(lived: Night, tick: Size, share: F64, joint: JointNumber) -> Link {
 // The tongue flicks twice, every two seconds or so.
 pub fn tongue_at(seconds: F64) -> F64 {
   phase = seconds.floor_mod(2.2) * 10.0
-  if phase < 6.28 { phase.sin().abs() } else { 0.0 }
+  if phase < tau { phase.sin().abs() } else { 0.0 }
 }

@@ -5,12 +5,12 @@ import ../rules/layout { Layout, Thing, den }
 import ../rules/spot { Spot }
 import ./shapes { Pen, circle, halo, outline }
 
-pub fn draw_reaches(pen: Pen, things: Layout) {
+pub fn draw_reaches(pen: Pen, layout: Layout) {
   cover(pen, den, den_cover)
-  for thing in things.things {
+  for thing in layout.things {
     if thing.kind.cover > 0 { cover(pen, thing.spot, thing.kind.cover) }
     if thing.kind == :stone {
-      glow = if is_shaded(things, thing) { 0.12 } else { 0.42 }
+      glow = if is_shaded(layout, thing) { 0.12 } else { 0.42 }
       halo(
         pen,
         thing.spot.point(),
@@ -43,9 +43,9 @@ pub fn draw_selection(pen: Pen, thing: Thing) {
   outline(pen, 3.5, "#fffaf0")
 }
 
-pub fn draw_tags(pen: Pen, things: Layout) {
-  for thing in things.things {
-    if thing.kind == :stone and is_shaded(things, thing) { tag(pen, thing.spot, "shaded") }
+pub fn draw_tags(pen: Pen, layout: Layout) {
+  for thing in layout.things {
+    if thing.kind == :stone and is_shaded(layout, thing) { tag(pen, thing.spot, "shaded") }
     if thing.kind == :dish and thing.water == 0 { tag(pen, thing.spot, "dry") }
   }
 }

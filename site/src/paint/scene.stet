@@ -14,7 +14,7 @@ import ./sprites { Sprites }
 
 pub data Scene {
   marks: List<Mark>,
-  things: Layout,
+  layout: Layout,
   tint: Tint = light.noon,
   gloom: F64 = 0.0,
   snake: Snake? = none,
@@ -68,10 +68,10 @@ fn Painter.close_in(self, place: Point, zoom: F64) {
 fn Painter.paint_world(self, scene: Scene) {
   @pen.draw_image(@sand.picture, 0, 0)
   if scene.swept is some(share) { @paint_sweep(share * F64(width + 40)) }
-  if scene.selected is not none { plan.draw_reaches(@pen, scene.things) }
-  for thing in scene.things.things.filter(it => it.kind.cover == 0) { @sprites.draw(@pen, thing) }
+  if scene.selected is not none { plan.draw_reaches(@pen, scene.layout) }
+  for thing in scene.layout.things.filter(it => it.kind.cover == 0) { @sprites.draw(@pen, thing) }
   if scene.snake is some(body) { body.draw(@pen) }
-  for thing in scene.things.things.filter(it => it.kind.cover > 0) {
+  for thing in scene.layout.things.filter(it => it.kind.cover > 0) {
     @pen.global_alpha = opacity(thing, scene.snake)
     @sprites.draw(@pen, thing)
   }
@@ -88,12 +88,16 @@ fn opacity(cover: Thing, passing: Snake?) -> F64 {
 
 fn Painter.paint_sweep(self, x: F64) {
   before = @unswept else return
-  @pen.draw_image(before, x, 0, width, height, x, 0, width, height)
+  rest = F64(width) - x
+  if rest > 0.0 {
+    @pen.draw_image(before, x, 0, rest, height, x, 0, rest, height)
+  }
+
   rake.draw_board(@pen, x)
 }
 
 fn Painter.paint_tools(self, scene: Scene) {
-  if scene.has_tags { plan.draw_tags(@pen, scene.things) }
+  if scene.has_tags { plan.draw_tags(@pen, scene.layout) }
   if scene.selected is some(thing) { plan.draw_selection(@pen, thing) }
   if scene.rake is some(pull) { rake.draw(@pen, pull) }
   if scene.lens is some(place) { lens.draw(@pen, place, () => @paint_world(scene)) }

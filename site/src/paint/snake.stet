@@ -1,5 +1,6 @@
 // The sidewinder itself, from its horns to its rattle.
 import browser
+import math { tau }
 import ../rules/spot { Point, angle_of, point }
 import ./shapes { Pen, blob, disc, line, outline, oval }
 
@@ -20,7 +21,7 @@ pub fn Snake.middle(self) -> Point {
 }
 
 pub fn Snake.draw(self, pen: Pen) {
-  spine = rounded(rounded(@links))
+  spine = rounded(rounded(relaxed(@links)))
   pen.global_alpha = 1.0 - 0.88 * @buried
   draw_shadow(pen, spine)
   draw_tube(pen, spine, 1.0, 0.0, edge)
@@ -29,6 +30,14 @@ pub fn Snake.draw(self, pen: Pen) {
   draw_markings(pen, spine)
   draw_head(pen, spine[0].place, angle_of(spine[0].place - spine[7].place), @tongue)
   pen.global_alpha = 1
+}
+
+// Eases the kinks where the body leaves the ground, by a grain or two.
+fn relaxed(links: [Link]) -> List<Link> {
+  List.filled_by(links.size, i => {
+    between = links[max(i - 1, 0)].place.mix(links[min(i + 1, links.size - 1)].place, 0.5)
+    Link { ..links[i], place: links[i].place.mix(between, 0.6) }
+  })
 }
 
 // Cuts each corner off a chain, which doubles its links.
@@ -57,7 +66,7 @@ fn trace_body(pen: Pen, spine: [Link], scale: F64, shift: fn(Link) -> F64) {
   for index, link in spine {
     place = link.place + point(1.0, 1.0) * shift(link)
     pen.move_to(place.x, place.y)
-    pen.arc(place.x, place.y, girth(F64(index) / F64(spine.size)) * scale, 0, 7)
+    pen.arc(place.x, place.y, girth(F64(index) / F64(spine.size)) * scale, 0, tau)
   }
 }
 
