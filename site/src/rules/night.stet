@@ -22,6 +22,9 @@ pub type Night {
   claim is_in_order(@prints)
 
 pub fn Night.new(evening: Evening) -> Night {
+  claim result.evening == evening
+  claim result.prints == motion.prints_of(result.steps, evening.habitat.layout)
+
   steps = prowl.steps_of(evening.habitat, evening.snake, evening.seed)
   Night { evening, steps, prints: motion.prints_of(steps, evening.habitat.layout) }
 }
@@ -43,6 +46,8 @@ pub fn Night.marks_by(self, tick: Int) -> List<Mark> {
 // The evening's raking, with the snake's marks on top. A replay shows this tick by tick, and the
 // morning shows it at the night's end.
 pub fn Night.sand_at(self, tick: Int) -> List<Mark> {
+  claim if tick >= @end() { result == raking.marks_of(@evening.raking) + @marks() }
+
   raking.marks_of(@evening.raking) + @marks_by(tick)
 }
 

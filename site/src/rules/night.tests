@@ -1,3 +1,4 @@
+import ./almanac
 import ./habitat { Moon, Sky, Weather }
 import ./layout { Kind, Thing, den, den_radius }
 import ./spot { Spot }
@@ -62,4 +63,12 @@ test "every night runs from the den to the den, and is the same once it's been s
   }
 
   expect Night(json.decode<Evening>(json.encode(lived.evening))) == lived
+}
+
+// A saved night is worked out again for its replay. So a change that fails this would also change
+// the nights in people's journals, and needs a new key for the saved game.
+test "the first night's prints stay where they are" {
+  prints = Night(almanac.first_evening()).prints
+  expect (prints.size, prints.sum(it => it.tick * (it.mark.to.x + it.mark.to.y)))
+    == (2622, 1908125467)
 }
