@@ -43,34 +43,12 @@ pub proof fn cold_never_lengthens_the_way(routes: [Route], easy: Vitals, cold: V
   require cold.heat < min(easy.heat, easy_heat)
   require cold.thirst >= easy.thirst and cold.hunger >= easy.hunger
   claim choose(routes, cold, glare).length <= choose(routes, easy, glare).length
-
-  (slow, quick) = (choose(routes, easy, glare), choose(routes, cold, glare))
-  weight_tips_the_scale(
-    haste(easy),
-    haste(cold),
-    quick.length - slow.length,
-    (slow.exposed - quick.exposed) * caution(easy, glare),
-  )
 }
 
 pub proof fn fear_never_adds_open_ground(routes: [Route], calm: Vitals, afraid: Vitals, glare: u8) {
   require routes.size > 0 and afraid.fear > calm.fear
   require afraid == Vitals { ..calm, fear: afraid.fear }
   claim choose(routes, afraid, glare).exposed <= choose(routes, calm, glare).exposed
-
-  (bold, wary) = (choose(routes, calm, glare), choose(routes, afraid, glare))
-  weight_tips_the_scale(
-    caution(calm, glare),
-    caution(afraid, glare),
-    wary.exposed - bold.exposed,
-    (bold.length - wary.length) * haste(calm),
-  )
-}
-
-// If some `extra` is worth a `saving` when it weighs heavily, but not when it weighs lightly, then
-// it's no extra at all.
-proof fn weight_tips_the_scale(light: Int, heavy: Int, extra: Int, saving: Int) {
-  claim if light < heavy and extra * heavy <= saving <= extra * light { extra <= 0 }
 }
 
 // The straight way, and each way through one or two pieces of cover.

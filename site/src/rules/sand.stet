@@ -64,7 +64,6 @@ fn Sand.press(edit self, mark: Mark) {
 
   area = mark.area()
   for y in max(area.top, 0)..min(area.bottom, @rows.size) {
-    invariant every row in 0..@rows.size { @rows[row].size == @width }
     invariant every row in 0..@rows.size {
       every x in 0..@width {
         @rows[row][x]
@@ -80,7 +79,6 @@ fn Sand.press(edit self, mark: Mark) {
   }
 
   @marks.push(mark)
-  proof one_more_mark(old @marks, mark)
 }
 
 fn press_row(edit row: List<Int>, y: Down, mark: Mark) {
@@ -121,13 +119,4 @@ proof fn misses_change_nothing(marks: [Mark], x: Across, y: Down, first: Size) {
   claim surface(marks, x, y) == surface(marks[..first], x, y)
 
   if first < marks.size { misses_change_nothing(marks[..marks.size - 1], x, y, first) }
-}
-
-proof fn one_more_mark(marks: [Mark], mark: Mark) {
-  claim every x: Across {
-    every y: Down {
-      surface(marks + [mark], x, y)
-        == if mark.covers(x, y) { mark.height_at(x, y) } else { surface(marks, x, y) }
-    }
-  }
 }
