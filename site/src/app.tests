@@ -18,8 +18,11 @@ test "picking a mark describes it, and picking it again or bare sand puts the le
   for (x, y) in [(950, 150), (300, 720)] {
     click_at(tab, 950, 150)
     expect caption(tab)[0].starts_with("Tight spiral")
+
+    // The lens magnifies the coil, which pushes the edge of the stone beside it out of the way.
+    expect color_at(tab, 992, 185).g > 130
     click_at(tab, x, y)
-    expect caption(tab) == unread
+    expect caption(tab) == unread and color_at(tab, 992, 185).g < 130
   }
 }
 

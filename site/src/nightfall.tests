@@ -1,10 +1,14 @@
-import test_tabs { css, open_tab, wait }
+import test_tabs { BrowserTab, TestColor, css, open_tab, wait }
 import ./helpers {
   caption, open_game, trusting_game, color_at, drag, guess, open_afternoon, pass_the_night,
   saved_game,
 }
 
 with test_tabs
+
+fn across_the_raking(tab: BrowserTab) -> List<TestColor> {
+  List.filled_by(6, i => color_at(tab, 1200, 760 + 3 * i))
+}
 
 test "the rake covers a track, and can be undone" {
   set_time_limit(2m)
@@ -22,8 +26,11 @@ test "a night with the stone in the sun brings a fresh page, and earns trust" {
   expect tab.texts(css(".written"))
     == ["You wrote: Warmth. Something was amiss, and it's no bolder today."]
   drag(tab, (1030, 190), (690, 330))
-  drag(tab, (100, 740), (400, 740))
+  level = across_the_raking(tab)
+  drag(tab, (1000, 750), (1250, 750))
+  raked = across_the_raking(tab)
   pass_the_night(tab)
+  expect raked != level and across_the_raking(tab) == raked
   expect tab.is_visible("Morning 2") and tab.is_disabled("Write it down")
   expect tab.texts(css(".sky")) == ["Last night: Cool, 20 °C No moon"]
   expect saved_game(tab).last_evening().raking.size == 1

@@ -73,6 +73,22 @@ test "a replay tells the time, and how the snake felt" {
   expect tab.texts(css(".gauges dd"))[..3] == ["24.1 °C", "43%", "20%"]
 }
 
+test "a replay draws the snake where it was" {
+  set_time_limit(2m)
+  tab = open_game(after_glimpse())
+  tab.click("Journal")
+  tab.click("Replay night 1")
+  steps = Night(Game().last_evening()).steps
+  drink = steps.find_where(it => it.act == :drink) else panic("it drank")
+  head = steps[drink].pose[0]
+
+  // Its pale head hides the water, where two steps earlier it didn't.
+  tab.type("Time", "{12 * drink - 12}")
+  water = color_at(tab, head.x, head.y)
+  tab.type("Time", "{12 * drink + 12}")
+  expect color_at(tab, head.x, head.y).r > water.r + 50
+}
+
 test "a replay plays, pauses and stops at dawn, and the enclosure can't be changed meanwhile" {
   set_time_limit(3m)
   var played = after_glimpse()
