@@ -1,4 +1,7 @@
 import ../rules/almanac
+import ../rules/night { Evening }
+import ../rules/raking { Stroke }
+import ../rules/spot { Spot }
 
 test "each mark appears under the snake that's drawn, in the frame in which it's made" {
   lived = Night(almanac.first_evening())
@@ -14,4 +17,13 @@ test "each mark appears under the snake that's drawn, in the frame in which it's
   }
 
   expect made == lived.prints.size
+}
+
+test "every frame has the raking at the bottom, and then the prints so far" {
+  stroke = Stroke { spots: [Spot { x: 300, y: 100 }, Spot { x: 300, y: 700 }] }
+  lived = Night(Evening { ..almanac.first_evening(), raking: [stroke] })
+  for tick in 0..=lived.end() {
+    made = lived.prints.filter(it => it.tick <= tick).map(it => it.mark)
+    expect frame(lived, F64(tick) + 0.75).marks == stroke.marks() + made
+  }
 }

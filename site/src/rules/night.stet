@@ -7,6 +7,8 @@ import ./mark { Mark }
 import ./motion { Print, Steps, is_in_order, is_real, last_tick }
 import ./prowl
 import ./raking { Stroke }
+import ./sand { Sand, later_marks_cover_earlier }
+import ./spot { Across, Down }
 import ./vitals { Need, Vitals }
 
 // All that a night depends on. This is what's saved, and the night is worked out from it.
@@ -46,9 +48,39 @@ pub fn Night.marks_by(self, tick: Int) -> List<Mark> {
 // The evening's raking, with the snake's marks on top. A replay shows this tick by tick, and the
 // morning shows it at the night's end.
 pub fn Night.sand_at(self, tick: Int) -> List<Mark> {
-  claim if tick >= @end() { result == raking.marks_of(@evening.raking) + @marks() }
+  spec raked = raking.marks_of(@evening.raking)
+  claim result == raked + @marks_by(tick)
+  claim if tick >= @end() { result == raked + @marks() }
 
   raking.marks_of(@evening.raking) + @marks_by(tick)
+}
+
+// At no moment of a replay does the raking, or an older print, show through the newest print.
+pub proof fn the_newest_print_is_on_top(
+  night: Night,
+  tick: Int,
+  shown: Sand,
+  x: Across,
+  y: Down,
+  newest: Size,
+) {
+  require shown.marks == night.sand_at(tick) and x < shown.width and y < shown.rows.size
+  require newest < night.prints.size and night.prints[newest].tick <= tick
+  require night.prints[newest].mark.covers(x, y)
+  require every later in newest + 1..night.prints.size {
+    night.prints[later].tick > tick or not night.prints[later].mark.covers(x, y)
+  }
+  claim shown.rows[y][x] == night.prints[newest].mark.height_at(x, y)
+
+  later_marks_cover_earlier(shown, x, y, raking.marks_of(night.evening.raking).size + newest)
+}
+
+// As a replay goes on, marks are only added on top. None is taken away, or slipped underneath.
+pub proof fn the_sand_only_gains_marks(night: Night, earlier: Int, later: Int) {
+  require earlier <= later
+  spec before = night.sand_at(earlier)
+  spec after = night.sand_at(later)
+  claim before.size <= after.size and after[..before.size] == before
 }
 
 // How many times the snake set about this.
