@@ -1,0 +1,33 @@
+// A fixed spread of nights, in enclosures from bare to crowded, with snakes from fed to starved.
+import random { Rng }
+import ./habitat { Habitat, Moon, Sky, Weather }
+import ./layout { Kind, Layout, Thing, off_the_walls }
+import ./night { Evening, Night }
+import ./raking { Stroke }
+import ./spot { Spot }
+import ./vitals { Vitals }
+
+const nights_per_sky = 24
+
+pub fn sample_nights(weather: Weather, moon: Moon) -> List<Night> {
+  var rng = random.new(10 * Int(weather) + Int(moon)), nights = List<Night>()
+  for tries in 0..nights_per_sky {
+    var things = Layout([])
+    for _ in 0..tries {
+      kind = Kind.all[rng.below(5)]
+      _ = things.add(Thing(kind, off_the_walls(anywhere(edit rng))))
+    }
+
+    things.change_water(-i8(rng.below(4)))
+    nights.push(Night(Evening {
+      habitat: Habitat { layout: things, sky: Sky { weather, moon } },
+      raking: [Stroke { spots: [anywhere(edit rng), anywhere(edit rng), anywhere(edit rng)] }],
+      snake: Vitals { thirst: rng.below(1001), hunger: rng.below(1001) },
+      seed: rng.below(1_000_000_000),
+    }))
+  }
+
+  nights
+}
+
+fn anywhere(edit rng: Rng) -> Spot { Spot.nearest(rng.below(spot.width), rng.below(spot.height)) }
