@@ -30,6 +30,13 @@ type Prowl {
 }
 
 pub fn steps_of(habitat: Habitat, snake: Vitals, seed: Int) -> Steps {
+  // All night long, it's this night's moon that the snake feels and plans by.
+  claim before route.choose(_, _, glare) { glare == habitat.sky.moon.glare }
+  claim before Vitals.after_minute(_, _, _, _, glare) { glare == habitat.sky.moon.glare }
+
+  // Each errand is for the urge that it feels at that moment.
+  claim before Outlook.errand(outlook, urge, _) { last Vitals.urge(outlook.snake) returned urge }
+
   var prowl = Prowl {
     habitat,
     snake,
@@ -58,6 +65,12 @@ fn Prowl.outlook(self) -> Outlook {
 }
 
 fn Prowl.run(edit self, errand: Errand) {
+  // It goes by each stop of the route that suits it now, under tonight's moon, and by no other.
+  spec ways = route.routes_between(old @habitat.layout, old @here(), errand.spot)
+  spec stops = route.choose(ways, old @snake, old @habitat.sky.moon.glare).stops
+  claim before Prowl.travel(_, goal) { stops.get(Prowl.travel.calls.size) == goal }
+  claim Prowl.travel.calls.size == stops.size
+
   routes = route.routes_between(@habitat.layout, @here(), errand.spot)
   chosen = route.choose(routes, @snake, @habitat.sky.moon.glare)
   for stop in chosen.stops { @travel(stop) }

@@ -40,7 +40,7 @@ pub fn choose(routes: [Route], snake: Vitals, glare: u8) -> Route {
 
 pub proof fn cold_never_lengthens_the_way(routes: [Route], easy: Vitals, cold: Vitals, glare: u8) {
   require routes.size > 0 and cold.fear == easy.fear
-  require cold.heat < min(easy.heat, easy_heat)
+  require cold.heat <= easy.heat
   require cold.thirst >= easy.thirst and cold.hunger >= easy.hunger
   claim choose(routes, cold, glare).length <= choose(routes, easy, glare).length
 }
@@ -51,8 +51,16 @@ pub proof fn fear_never_adds_open_ground(routes: [Route], calm: Vitals, afraid: 
   claim choose(routes, afraid, glare).exposed <= choose(routes, calm, glare).exposed
 }
 
+pub proof fn moonlight_never_adds_open_ground(routes: [Route], snake: Vitals, dim: u8, bright: u8) {
+  require routes.size > 0 and bright > dim
+  claim choose(routes, snake, bright).exposed <= choose(routes, snake, dim).exposed
+}
+
 // The straight way, and each way through one or two pieces of cover.
 pub fn routes_between(layout: Layout, from: Spot, to: Spot) -> List<Route> {
+  claim result.size > 0 and result[0].stops == [to]
+  claim every way in result { way.stops.last() == to }
+
   covers = layout.things.filter(it => it.kind.cover > 0).map(it => it.spot)
   var routes: List<Route> = [measured(layout, from, [to])]
   for first in covers {
