@@ -1,6 +1,8 @@
 import ../rules/almanac
+import ../rules/habitat { Weather }
 import ../rules/night { Evening }
 import ../rules/raking { Stroke }
+import ../rules/sample_nights { sample_nights }
 import ../rules/spot { Spot }
 
 test "each mark appears under the snake that's drawn, in the frame in which it's made" {
@@ -26,4 +28,27 @@ test "every frame has the raking at the bottom, and then the prints so far" {
     made = lived.prints.filter(it => it.tick <= tick).map(it => it.mark)
     expect frame(lived, F64(tick) + 0.75).marks == stroke.marks() + made
   }
+}
+
+test "a mouse is drawn until the snake's head is on it, and only a meal stills its hunger" {
+  set_time_limit(2m)
+  var meals = 0, left = 0
+  for lived in sample_nights(each(Weather.cool, :mild, :hot), :half) {
+    mouse = lived.evening.habitat.layout.first(:mouse) else continue
+    is_there = List.filled_by(lived.end() + 1, tick => lived.layout_at(tick).things.has(mouse))
+    expect is_there.has(false) == (lived.snake_at_dawn().hunger < lived.evening.snake.hunger)
+    gone = is_there.find(false) else {
+      left += 1
+      continue
+    }
+
+    meals += 1
+    (before, after) = (frame(lived, F64(gone - 1)), frame(lived, F64(gone)))
+    expect before.layout.things.has(mouse) and not after.layout.things.has(mouse)
+    expect not is_there[gone..].has(true)
+    head = (before.snake else panic("every frame has the snake")).links[0]
+    expect head.lift == 0.0 and Spot.at(head.place).is_within(mouse.kind.radius, mouse.spot)
+  }
+
+  expect meals > 0 and left > 0
 }

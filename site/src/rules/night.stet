@@ -4,7 +4,7 @@ import ./act { Act }
 import ./habitat { Habitat }
 import ./layout { Layout }
 import ./mark { Mark }
-import ./motion { Print, Steps, is_in_order, is_real, last_tick }
+import ./motion { Print, Steps, is_in_order, is_real, joint_at, last_tick }
 import ./prowl
 import ./raking { Stroke }
 import ./sand { Sand, later_marks_cover_earlier }
@@ -70,6 +70,7 @@ pub proof fn the_newest_print_is_on_top(
   require every later in newest + 1..night.prints.size {
     night.prints[later].tick > tick or not night.prints[later].mark.covers(x, y)
   }
+
   claim shown.rows[y][x] == night.prints[newest].mark.height_at(x, y)
 
   later_marks_cover_earlier(shown, x, y, raking.marks_of(night.evening.raking).size + newest)
@@ -78,6 +79,7 @@ pub proof fn the_newest_print_is_on_top(
 // As a replay goes on, marks are only added on top. None is taken away, or slipped underneath.
 pub proof fn the_sand_only_gains_marks(night: Night, earlier: Int, later: Int) {
   require earlier <= later
+
   spec before = night.sand_at(earlier)
   spec after = night.sand_at(later)
   claim before.size <= after.size and after[..before.size] == before
@@ -97,7 +99,24 @@ pub fn Night.times(self, act: Act) -> Int {
 pub fn Night.unmet_needs(self) -> List<Need> { Need.all.filter(it => @times(it.sign) >= 2) }
 
 // The things as they stood at a tick. The mouse goes when it's eaten, and the water with the night.
-pub fn Night.layout_at(self, tick: Int) -> Layout {
+pub fn Night.layout_at(self, tick: Size) -> Layout {
+  spec dusk = @evening.habitat.layout
+  spec dried = if tick < @end() { 0 } else { Int(@evening.habitat.sky.weather.evaporation) }
+  spec eaten = if @has_fed_by(tick) { dusk.find(:mouse) } else { none }
+  claim result.things.size == dusk.things.size - (if eaten is none { 0 } else { 1 })
+  claim every index in 0..result.things.size {
+    place = if eaten is some(mouse) and index >= mouse { index + 1 } else { index }
+    (was, now) = (dusk.things[place], result.things[index])
+    now.kind == was.kind
+      and now.spot == was.spot
+      and now.water == if dusk.find(:dish) == place { max(was.water - dried, 0) } else { was.water }
+  }
+
+  // Nothing vanishes until the head has come down to feed.
+  claim if result.things.size < dusk.things.size {
+    any step in 0..=joint_at(@steps, tick, 0).step { @steps[step].act == :feed }
+  }
+
   var layout = @evening.habitat.layout
   if tick >= @end() {
     layout.change_water(-@evening.habitat.sky.weather.evaporation)
@@ -108,6 +127,13 @@ pub fn Night.layout_at(self, tick: Int) -> Layout {
   }
 
   layout
+}
+
+// Swallowing takes one whole step.
+spec fn Night.has_fed_by(self, tick: Int) -> Bool {
+  any step in 0..@steps.size {
+    @steps[step].act == :feed and tick - step * motion.ticks_per_step > motion.ticks_per_step
+  }
 }
 
 pub fn Night.snake_at_dawn(self) -> Vitals { @steps[@steps.size - 1].snake }

@@ -44,6 +44,14 @@ test "each thing that's left out shows in the sand" {
   expect night([stone, dish], :mild, seed, moon: :full).unmet_needs() == [:cover]
 }
 
+test "the dish loses a night's water at dawn, or two nights' in the heat" {
+  (weather, left) =
+    each((Weather.bitter, 2), (Weather.cool, 2), (Weather.mild, 2), (Weather.hot, 1))
+  lived = night([dish], weather, 1)
+  expect lived.layout_at(lived.end() - 1).things == [dish]
+  expect lived.layout_at(lived.end()).things == [Thing { ..dish, water: left }]
+}
+
 test "a cold snake creeps, and a warm one doesn't" {
   expect night(cover + [dish], :bitter, 1).times(:creep) > 0
   expect night(cover + [dish], :mild, 1).times(:creep) == 0
