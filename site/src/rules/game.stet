@@ -51,6 +51,14 @@ pub type Game {
   // Only last night can be unread, and no night is replayed before it has been read.
   claim @evenings.size > 0 and @evenings.size - 1 <= @readings.size <= @evenings.size
   claim @replays <= @readings.size
+  // No move, not even one that's added later, rewrites the journal or closes a replay.
+  claim every pub method {
+    @evenings.size >= old @evenings.size
+      and @evenings[..old @evenings.size] == old @evenings
+      and @readings.size >= old @readings.size
+      and @readings[..old @readings.size] == old @readings
+      and @replays >= old @replays
+  }
 
 pub Game is Json
 
@@ -97,6 +105,27 @@ pub fn Game.write(edit self, guess: Need?, note: Str) {
     (@trust > old @trust) == @readings[@readings.size - 1].unmet.is_empty()
   }
 
+  // The journal gets the keeper's own words, beside the truth of last night.
+  claim if not old @has_read() {
+    written = @readings[@readings.size - 1]
+    written.guess == guess
+      and written.note == note
+      and written.unmet == Night(@evenings[@evenings.size - 1]).unmet_needs()
+      and written.left_mouse == any thing in @layout.things { thing.kind == :mouse }
+  }
+
+  // Trust follows the care alone, whatever the guess.
+  claim if not old @has_read() {
+    written = @readings[@readings.size - 1]
+    @trust == match written.unmet.size {
+      0 => min(old @trust + (if written.left_mouse { 1 } else { 2 }), full_trust)
+      1 => old @trust
+      else => max(old @trust - 1, 0)
+    }
+  }
+
+  claim @layout == old @layout and @raking == old @raking
+
   if @has_read() { return }
   unmet = Night(@last_evening()).unmet_needs()
   reading = Reading { guess, note, unmet, left_mouse: @layout.find(:mouse) is not none }
@@ -124,13 +153,32 @@ pub fn Game.tend(edit self, chore: Chore) {
 pub fn Game.leave(edit self, seed: Int) -> Bool {
   claim result == (old @has_read() and old @trust == full_trust)
   claim if result {
-    @replays == @readings.size
+    @replays == @readings.size and @trust == 0
   } else {
     @replays == old @replays and @trust == old @trust
   }
 
   claim @evenings[..old @evenings.size] == old @evenings and @readings == old @readings
   claim not @has_read()
+  claim if not old @has_read() { identical(self, old self) }
+
+  // One evening is added. It has today's enclosure, raking and sky, and last night's snake.
+  spec nights = old @evenings.size
+  claim if old @has_read() {
+    added = @evenings[@evenings.size - 1]
+    @evenings.size == nights + 1
+      and added.habitat.layout == old @layout
+      and added.habitat.sky == almanac.sky(nights)
+      and added.raking == old @raking
+      and added.snake == Night(@evenings[nights - 1]).snake_at_dawn().after_day()
+      and added.seed == seed
+  }
+
+  // The morning finds the things as that night's replay leaves them.
+  claim if old @has_read() {
+    lived = Night(@evenings[@evenings.size - 1])
+    @layout == lived.layout_at(lived.end()) and @raking.is_empty()
+  }
 
   if not @has_read() { return false }
   evening = @next_evening(seed)

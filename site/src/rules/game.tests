@@ -1,5 +1,6 @@
 import ./good_care { care_well }
 import ./layout { Kind }
+import ./vitals { Vitals }
 
 test "the first night is a cold one, and nothing else is wrong" {
   expect Night(almanac.first_evening()).unmet_needs() == [:warmth]
@@ -50,4 +51,15 @@ test "today's raking lies under tonight's tracks" {
   game.tend(:rake(stroke))
   _ = game.leave(2)
   expect game.last_evening().raking == [stroke] and game.raking.is_empty()
+}
+
+test "the snake wakes calm and warm, and a day emptier than it went to bed" {
+  var game = Game()
+  for day in 1..=3 {
+    bedtime = Night(game.last_evening()).steps.last() else panic("a night has steps")
+    game.write(none, "")
+    _ = game.leave(day)
+    expect game.last_evening().snake
+      == Vitals { heat: 2600, thirst: bedtime.snake.thirst + 120, hunger: 200 + 180 * day, fear: 0 }
+  }
 }

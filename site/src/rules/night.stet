@@ -25,6 +25,7 @@ pub type Night {
 
 pub fn Night.new(evening: Evening) -> Night {
   claim result.evening == evening
+  claim result.steps == prowl.steps_of(evening.habitat, evening.snake, evening.seed)
   claim result.prints == motion.prints_of(result.steps, evening.habitat.layout)
 
   steps = prowl.steps_of(evening.habitat, evening.snake, evening.seed)
@@ -87,6 +88,8 @@ pub proof fn the_sand_only_gains_marks(night: Night, earlier: Int, later: Int) {
 
 // How many times the snake set about this.
 pub fn Night.times(self, act: Act) -> Int {
+  claim result == range_list(1, @steps.size).count(step => @steps[step].act == act and @steps[step - 1].act != act)
+
   var times = 0
   for step in 1..@steps.size {
     if @steps[step].act == act and @steps[step - 1].act != act { times += 1 }
@@ -96,7 +99,11 @@ pub fn Night.times(self, act: Act) -> Int {
 }
 
 // One sign is a passing mood, but two of a kind are a need that went unmet.
-pub fn Night.unmet_needs(self) -> List<Need> { Need.all.filter(it => @times(it.sign) >= 2) }
+pub fn Night.unmet_needs(self) -> List<Need> {
+  claim every need: Need { result.has(need) == (@times(need.sign) >= 2) }
+
+  Need.all.filter(it => @times(it.sign) >= 2)
+}
 
 // The things as they stood at a tick. The mouse goes when it's eaten, and the water with the night.
 pub fn Night.layout_at(self, tick: Size) -> Layout {
