@@ -14,13 +14,25 @@ pub const ticks_per_step = 12
 const ticks_in_air = 8
 const ticks_on_ground = ticks_per_step - ticks_in_air
 
+// The middle of the body is thrown at most 68 grains, and no joint is more than 72 from it. So
+// even a dash that swung the body end for end would keep within this.
+pub const longest_throw = 216
+
 // The head is joint 0.
 pub type JointNumber = Int where 0 <= it < joint_count
 pub type Pose = List<Spot> where it.size == joint_count
 
 // `minute` counts from dusk, and `snake` is how it felt by then.
 pub data Step { pose: Pose, act: Act, minute: Int = 0, snake: Vitals = Vitals {} }
-pub type Steps = List<Step> where it.size > 0
+
+// Poses come from sines and cosines, which the prover can't follow. So each night's throws are
+// checked as it's worked out, and the proofs start from there.
+pub type Steps = List<Step>
+  where it.size > 0 and every step in 1..it.size { is_one_throw(it[step - 1].pose, it[step].pose) }
+
+fn is_one_throw(from: Pose, to: Pose) -> Bool {
+  every joint in 0..joint_count { from[joint].is_within(longest_throw, to[joint]) }
+}
 
 // `step` is the one that the joint is lying in, or has just left.
 pub data Joint { spot: Spot, is_lifted: Bool, step: Size }
@@ -130,4 +142,40 @@ pub proof fn the_body_never_slides(steps: Steps, tick: u32, joint: JointNumber) 
   spec before = joint_at(steps, tick, joint)
   spec after = joint_at(steps, Int(tick) + 1, joint)
   claim before.is_lifted or after.is_lifted or before.spot == after.spot
+}
+
+// No joint flies past a step. It comes down in each, within one throw of where it last lay, and
+// unless it has stayed put or is on something hard, it leaves a print there.
+pub proof fn the_trail_has_no_gap(steps: Steps, layout: Layout, step: Size, joint: JointNumber) {
+  require 0 < step < steps.size
+
+  spec (from, to) = (steps[step - 1].pose[joint], steps[step].pose[joint])
+  spec landing = step * ticks_per_step + joint
+  claim joint_at(steps, landing - ticks_per_step, joint).lies_at(from)
+  claim joint_at(steps, landing, joint).lies_at(to) and from.is_within(longest_throw, to)
+  claim if from != to and layout.is_sand(to) {
+    any print in prints_of(steps, layout) { print.tick == landing and print.mark.to == to }
+  }
+
+  prove if from != to and layout.is_sand(to) { lands_on_sand(steps, layout, landing, joint) }
+}
+
+// Nor does a replay ever show a joint leap from one tick to the next.
+pub proof fn the_body_never_jumps(steps: Steps, tick: u32, joint: JointNumber) {
+  spec before = joint_at(steps, tick, joint).spot
+  spec after = joint_at(steps, Int(tick) + 1, joint).spot
+  claim (after.x - before.x).abs() <= 27 and (after.y - before.y).abs() <= 27
+
+  spec own_tick = max(Int(tick) - joint, 0)
+  spec step = min(own_tick / ticks_per_step, steps.size - 1)
+  spec (from, to) = (steps[step].pose[joint], steps[min(step + 1, steps.size - 1)].pose[joint])
+  prove from.is_within(longest_throw, to)
+  a_throw_is_short_both_ways(from, to)
+  prove (after.x - before.x).abs() <= 27 by { cases own_tick % ticks_per_step }
+  prove (after.y - before.y).abs() <= 27 by { cases own_tick % ticks_per_step }
+}
+
+proof fn a_throw_is_short_both_ways(from: Spot, to: Spot) {
+  require from.is_within(longest_throw, to)
+  claim (to.x - from.x).abs() < longest_throw and (to.y - from.y).abs() < longest_throw
 }

@@ -35,3 +35,11 @@ test "a stone takes no prints" {
   prints = prints_of([upright(500), upright(540)], layout)
   expect prints.size == 16 and prints[0].mark.to == Spot { x: 540, y: 354 }
 }
+
+test "a throw is too long if even one joint goes 216 grains" {
+  expect is_one_throw(upright(500).pose, upright(715).pose)
+  (from, joint) = (upright(500).pose, each(0, 12, 24))
+  var to = copy from
+  to[joint].x = 716
+  expect not is_one_throw(from, to)
+}

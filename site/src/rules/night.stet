@@ -88,7 +88,8 @@ pub proof fn the_sand_only_gains_marks(night: Night, earlier: Int, later: Int) {
 
 // How many times the snake set about this.
 pub fn Night.times(self, act: Act) -> Int {
-  claim result == range_list(1, @steps.size).count(step => @steps[step].act == act and @steps[step - 1].act != act)
+  claim result == range_list(1, @steps.size)
+    .count(step => @steps[step].act == act and @steps[step - 1].act != act)
 
   var times = 0
   for step in 1..@steps.size {

@@ -1,6 +1,8 @@
 import ./almanac
 import ./habitat { Moon, Sky, Weather }
 import ./layout { Kind, Thing, den, den_radius }
+import ./motion { Pose, joint_count }
+import ./sample_nights { sample_nights }
 import ./spot { Spot }
 
 const cover = [
@@ -57,7 +59,35 @@ test "a cold snake creeps, and a warm one doesn't" {
   expect night(cover + [dish], :mild, 1).times(:creep) == 0
 }
 
-test "every night runs from the den to the den, and is the same once it's been saved" (
+// How far the middle of the body may go in one step, with two grains for rounding.
+table longest_step(act: Act) -> Int {
+  :creep => 26
+  :glide => 44
+  :dash  => 70
+  :shift => 58
+  else   => 46
+}
+
+fn middle_of(pose: Pose) -> Spot {
+  Spot.nearest(pose.sum(it => Int(it.x)) / joint_count, pose.sum(it => Int(it.y)) / joint_count)
+}
+
+fn expect_short_steps(lived: Night) {
+  for next in 1..lived.steps.size {
+    (from, to) = (lived.steps[next - 1], lived.steps[next])
+    expect middle_of(from.pose).distance(middle_of(to.pose)) <= longest_step(to.act)
+  }
+
+  // The body is never stretched, so no print is longer than the gap between two joints.
+  expect lived.prints.all(it => it.mark.from.is_within(8, it.mark.to))
+}
+
+test "no step carries the snake further than one stride" {
+  set_time_limit(2m)
+  for lived in sample_nights(each(Weather.all), each(Moon.all)) { expect_short_steps(lived) }
+}
+
+test "every night runs from the den to the den in short steps, and is the same once it's been saved" (
   things: List<(Kind, Spot)>,
   sky: Sky,
   snake: Vitals,
@@ -70,6 +100,7 @@ test "every night runs from the den to the den, and is the same once it's been s
     expect lived.steps[step].pose.all(it => it.is_within(den_radius / 2, den))
   }
 
+  expect_short_steps(lived)
   expect Night(json.decode<Evening>(json.encode(lived.evening))) == lived
 }
 
