@@ -81,8 +81,18 @@ spec fn lands_on_sand(steps: Steps, layout: Layout, tick: Size, joint: JointNumb
     and layout.is_sand(now.spot)
 }
 
+// The print was made by a landing on sand, and has the shape of what the snake was doing then.
+spec fn tells_the_truth(print: Print, steps: Steps, layout: Layout) -> Bool {
+  step = joint_at(steps, print.tick, print.joint).step
+  (mark, act) = (print.mark, steps[step].act)
+  lands_on_sand(steps, layout, print.tick, print.joint)
+    and print.step == step
+    and (mark.radius, mark.depth, mark.texture) == (act.radius, act.depth, act.texture)
+}
+
 pub fn prints_of(steps: Steps, layout: Layout) -> List<Print> {
   claim every print in result { is_real(print, steps) and print.tick <= last_tick(steps) }
+  claim every print in result { tells_the_truth(print, steps, layout) }
   claim is_in_order(result)
   claim every tick in 1..=last_tick(steps) {
     every joint in 0..joint_count {
@@ -105,6 +115,7 @@ pub fn prints_of(steps: Steps, layout: Layout) -> List<Print> {
 fn prints_at(steps: Steps, layout: Layout, tick: Size) -> List<Print> {
   require tick > 0
   claim every print in result { print.tick == tick and is_real(print, steps) }
+  claim every print in result { tells_the_truth(print, steps, layout) }
   claim every joint in 0..joint_count {
     if lands_on_sand(steps, layout, tick, joint) {
       any print in result { print.joint == joint }
@@ -122,6 +133,7 @@ fn prints_at(steps: Steps, layout: Layout, tick: Size) -> List<Print> {
 fn print_at(steps: Steps, layout: Layout, tick: Size, joint: JointNumber) -> Print? {
   require tick > 0
   claim (result is not none) == lands_on_sand(steps, layout, tick, joint)
+  claim if result is some(print) { tells_the_truth(print, steps, layout) }
   claim if result is some(print) {
     print.tick == tick and print.joint == joint and is_real(print, steps)
   }
