@@ -24,15 +24,19 @@ pub fn Relief.show(edit self, marks: [Mark]) {
 
 fn Relief.redraw(self, changed: Area) {
   pen = @picture.get_context("2d") else return
-  area = Area {
-    left: max(changed.left - 1, 0),
-    top: max(changed.top - 1, 0),
-    right: min(changed.right + shadow_reach, @sand.width),
-    bottom: min(changed.bottom + shadow_reach, @sand.rows.size),
-  }
-
+  area = relit_by(@sand, changed)
   image = ImageData(Uint8ClampedArray(pixels(@sand, area)), area.right - area.left)
   pen.put_image_data(image, area.left, area.top)
+}
+
+// A grain's light depends on its neighbors, so a change shows a little beyond its own area.
+fn relit_by(sand: Sand, changed: Area) -> Area {
+  Area {
+    left: max(changed.left - 1, 0),
+    top: max(changed.top - 1, 0),
+    right: min(changed.right + shadow_reach, sand.width),
+    bottom: min(changed.bottom + shadow_reach, sand.rows.size),
+  }
 }
 
 fn pixels(sand: Sand, area: Area) -> List<u8> {

@@ -35,10 +35,28 @@ pub fn Sand.area(self) -> Area { Area { left: 0, top: 0, right: @width, bottom: 
 // Makes the sand hold just these marks, and returns the area that has to be drawn again, if any.
 // It's quick when they go on from those that it has, as they do while a replay plays.
 pub fn Sand.show(edit self, marks: [Mark]) -> Area? {
-  claim @marks == marks
+  claim @marks == marks and @width == old @width and @rows.size == old @rows.size
+
+  // No grain changes outside that area, so none is left stale in the picture.
+  claim every y in 0..@rows.size {
+    every x in 0..@width {
+      (result is some(area) and area.has(x, y)) or surface(marks, x, y) == surface(old @marks, x, y)
+    }
+  }
 
   shared = shared_start(@marks, marks)
   changed = area_of(@marks[shared..] + marks[shared..])
+  prove every y in 0..@rows.size {
+    every x in 0..@width {
+      (changed is some(area) and area.has(x, y)) or surface(marks, x, y) == surface(@marks, x, y)
+    }
+  } by {
+    if not (changed is some(area) and area.has(x, y)) {
+      misses_change_nothing(@marks, x, y, shared)
+      misses_change_nothing(marks, x, y, shared)
+    }
+  }
+
   if shared < @marks.size { self = Sand(@width, @rows.size) }
   for next in @marks.size..marks.size { @press(marks[next]) }
   changed
@@ -54,6 +72,8 @@ fn shared_start(ours: [Mark], theirs: [Mark]) -> Size {
 }
 
 fn area_of(marks: [Mark]) -> Area? {
+  claim every mark in marks { result is some(area) and area.joined(mark.area()) == area }
+
   var area = (try marks.first()).area()
   for mark in marks { area = area.joined(mark.area()) }
   area
