@@ -22,6 +22,20 @@ pub data Errand { act: Act, spot: Spot, axis: F64? = none }
 pub data Outlook { habitat: Habitat, snake: Vitals, here: Spot, visited: List<Spot> = [] }
 
 pub fn Outlook.errand(self, urge: Need?, edit rng: Rng) -> Errand {
+  // The sand never sends the keeper after a need that the snake didn't feel.
+  claim every need: Need {
+    if result.act == need.sign { urge == need }
+  }
+
+  // It drinks and eats whenever it wants to and can, and never from nothing.
+  claim (result.act == :drink)
+    == (urge == :water and @habitat.layout.first(:dish) is some(dish) and dish.water > 0)
+  claim (result.act == :feed)
+    == (urge == :food
+      and @snake.heat >= digesting_heat
+      and @habitat.layout.first(:mouse) is some(mouse)
+      and is_covered(@habitat.layout, mouse.spot))
+
   ground = spot.grid(50).filter(it => is_roomy(it) and is_clear(@habitat.layout, it))
   need = urge else return Errand { act: :lounge, spot: @wander(rng.sample(ground, 10)) }
   match need {
