@@ -10,6 +10,9 @@ import ./replay { ReplayBar }
 import ./rules/game { full_trust }
 import ./tending { TendingBar }
 
+// Starting over erases the journal, so no handler may do that without asking.
+claim before keeper.start_over() { dialog.confirm returned true }
+
 view Page() {
   <main class="dark">
     <header>

@@ -1,7 +1,7 @@
 import test_tabs { BrowserTab, TestColor, css, open_tab, wait }
 import ./helpers {
   caption, open_game, trusting_game, color_at, drag, guess, open_afternoon, pass_the_night,
-  saved_game,
+  point_at, saved_game,
 }
 
 with test_tabs
@@ -50,6 +50,28 @@ test "a reload in the night, or a second tab, wakes to the same morning" {
   wait(500ms)
   tab.reload()
   expect tab.is_visible("Morning 2") and other.is_visible("Morning 2")
+}
+
+test "two tabs that tend at once both count, and a drag that outlasts the day changes nothing" {
+  set_time_limit(2m)
+  tab = open_afternoon()
+  other = open_tab("/")
+  point_at(tab, 1000, 750)
+  tab.pointer_down()
+  point_at(tab, 1250, 750)
+  drag(other, (200, 60), (400, 60))
+  tab.pointer_up()
+  other.click("Add mouse")
+  var expected = saved_game(tab)
+  expect expected.raking.size == 2 and expected.layout.things.size == 6
+
+  point_at(tab, 1030, 190)
+  tab.pointer_down()
+  point_at(tab, 700, 120)
+  pass_the_night(other)
+  tab.pointer_up()
+  _ = expected.leave(saved_game(tab).last_evening().seed)
+  expect saved_game(tab) == expected and tab.is_visible("Morning 2")
 }
 
 test "full trust brings a glimpse, which lasts until you slip away, and isn't lost by a reload" {

@@ -138,6 +138,15 @@ pub fn Game.tend(edit self, chore: Chore) {
   claim if not old @has_read() { identical(self, old self) }
   claim identical(self, Game { ..old self, layout: @layout, raking: @raking })
 
+  // A new stroke goes on top of the others, and is the first to be undone.
+  claim if old @has_read() {
+    match chore {
+      :rake(stroke) => @raking == old @raking + [stroke]
+      :undo_raking => @raking == (old @raking)[..max(old @raking.size - 1, 0)]
+      else => @raking == old @raking
+    }
+  }
+
   if not @has_read() { return }
   match chore {
     :add(thing) => _ = @layout.add(thing)
