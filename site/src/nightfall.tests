@@ -1,8 +1,11 @@
-import test_tabs { BrowserTab, TestColor, css, open_tab, wait }
+import json
+import test_tabs { BrowserTab, TestColor, becomes_true, css, open_tab, wait }
 import ./helpers {
   caption, open_game, trusting_game, color_at, drag, guess, open_afternoon, pass_the_night,
   point_at, saved_game,
 }
+import ./rules/game { Game }
+import ./rules/night { Evening }
 
 with test_tabs
 
@@ -86,4 +89,29 @@ test "full trust brings a glimpse, which lasts until you slip away, and isn't lo
   tab.click("Slip away")
   wait(6s)
   expect tab.is_visible("Morning 5") and tab.texts(css(".trust")) == ["Trust 0 of 6"]
+}
+
+// The colors across the middle of the close view, once the snake has settled there.
+fn glimpse_in(played: Game) -> List<TestColor> {
+  tab = open_game(played)
+  tab.click("see the glimpse again")
+  expect becomes_true(1m, () => caption(tab)[0] == "It settles in front of you")
+  colors = List.filled_by(25, i => color_at(tab, 560 + 40 * (i % 5), 320 + 40 * (i / 5)))
+  tab.close()
+  colors
+}
+
+fn with_seed_changed(played: Game, index: Size) -> Game {
+  evening = played.evenings[index]
+  changed = json.encode(Evening { ..evening, seed: 99 })
+  json.decode<Game>(json.encode(played).replace(json.encode(evening), changed))
+}
+
+test "the glimpse is of the night that's beginning, and not of the one before" {
+  set_time_limit(3m)
+  var played = trusting_game()
+  _ = played.leave(4)
+  seen = glimpse_in(played)
+  expect glimpse_in(with_seed_changed(played, 3)) == seen
+  expect glimpse_in(with_seed_changed(played, 4)) != seen
 }

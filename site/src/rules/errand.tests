@@ -46,3 +46,14 @@ test "it goes back to a trampled stone, and doesn't huddle while there's warmth 
   var rng = random.new(1)
   expect outlook.errand(:warmth, edit rng).act == :bask
 }
+
+// Saved nights depend on these edges too, though none of the pinned ones comes close to them.
+test "it digests from 22 °C, and stops no nearer than 80 grains to the glass" {
+  hidden = Thing(:mouse, Spot { x: 900, y: 600 })
+  expect errand(:food, [brush, hidden], heat: 2200).act == :feed
+  expect errand(:food, [brush, hidden], heat: 2199).act == :ambush
+  expect is_roomy(Spot { x: 80, y: 80 }) and is_roomy(Spot { x: 1200, y: 720 })
+  for (x, y) in [(79, 80), (80, 79), (1201, 720), (1200, 721)] {
+    expect not is_roomy(Spot { x, y })
+  }
+}

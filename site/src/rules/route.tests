@@ -30,3 +30,10 @@ test "fear or a bright moon sends even a cold snake round" {
   expect way(Vitals { heat: 2200, fear: 600 }, Moon.dark.glare) == [bark, east]
   expect way(Vitals { heat: 2200 }, Moon.full.glare) == [bark, east]
 }
+
+// A small change here would turn only a rare saved night, so the pinned ones could miss it.
+test "a route costs its length times haste, and its open ground times caution" {
+  snake = Vitals { heat: 2500, thirst: 30, hunger: 20, fear: 10 }
+  expect Route { stops: [east], length: 800, exposed: 300 }.cost(snake, 40)
+    == 800 * 1430 + 300 * 1460
+}
