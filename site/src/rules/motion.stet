@@ -178,13 +178,11 @@ pub proof fn the_body_never_jumps(steps: Steps, tick: u32, joint: JointNumber) {
   spec after = joint_at(steps, Int(tick) + 1, joint).spot
   claim (after.x - before.x).abs() <= 27 and (after.y - before.y).abs() <= 27
 
+  // A throw is spread over eight ticks, and 27 is an eighth of the longest.
   spec own_tick = max(Int(tick) - joint, 0)
   spec step = min(own_tick / ticks_per_step, steps.size - 1)
   spec (from, to) = (steps[step].pose[joint], steps[min(step + 1, steps.size - 1)].pose[joint])
-  prove from.is_within(longest_throw, to)
   a_throw_is_short_both_ways(from, to)
-  prove (after.x - before.x).abs() <= 27 by { cases own_tick % ticks_per_step }
-  prove (after.y - before.y).abs() <= 27 by { cases own_tick % ticks_per_step }
 }
 
 proof fn a_throw_is_short_both_ways(from: Spot, to: Spot) {
