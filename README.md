@@ -17,28 +17,32 @@ A night with no unmet need earns 2 trust, or 1 if a mouse was left uneaten. A ni
 
 ## The rules that it keeps
 
-The rules are in site/src/rules/, the drawing is in site/src/paint/, and the state and views are in site/src/. No proof covers the drawing or the views. Page tests read back their words, figures and some of their pixels.
+The rules are in site/src/rules/, the drawing is in site/src/paint/, and the state and views are in site/src/. No proof covers what's drawn, or which night a view asks for. Page tests read back the words, the figures and some of the pixels. The proofs are about nights that get worked out to the end, and it's only tested that every night does. Distances are in grains: the snake is 144 long, and the enclosure 1,280 wide.
 
 **Every track comes from the snake's real movement** (motion.stet, night.stet).
-- Proved: both ends of every print are places where the body lay on the ground at that moment. Each joint that comes down on sand leaves a print, and no joint slides. Sand that no mark covers is level.
-- Tested: each print appears under the body that's given to the painter, in the frame in which it's made. The painter then rounds the body's corners a little.
+- Proved: both ends of every print are places where the body lay on the ground at that moment. A joint leaves a print when it comes down on sand, and at no other time, with the width, depth and texture of what the snake was doing. No joint slides. Sand that no mark covers is level.
+- Checked at run time, on every night: no joint is thrown as far as 216 grains in one step. A night that broke this would panic, and not be shown. It isn't proved, because the prover can't follow the sines that make a pose.
+- Proved from that check: every joint comes down in every step, within one throw of where it last lay, and leaves a print there unless it stayed put or is on a stone or the dish. None moves more than 27 grains across or down in one tick.
+- Tested: the tighter limit, that the middle of the body goes no further than its stride, and never more than 70 grains. Also which places are sand, and that each print appears under the body that's given to the painter, in the frame in which it's made. The painter then rounds the body's corners a little.
 
 **Later marks always cover earlier ones** (sand.stet, night.stet).
-- Proved: a night's prints are in order of time, and come after that evening's raking. Each grain has the height that the last mark to cover it gave it, however a replay is wound back and forth.
-- Tested: a mark's shape, which part of the picture is redrawn, and that the lens finds only what still shows.
+- Proved: a night's prints are in order of time, and at every tick they lie on top of that evening's raking. As a night goes on, marks are only added on top. Each grain has the height that the last mark to cover it gave it, however a replay is wound back and forth. No grain changes outside the area that the painter is told to redraw.
+- Tested: a mark's shape, the order of the rake's own marks, that the afternoon's raking covers the tracks, the margin that's redrawn for shadows, and that the lens finds only what still shows.
 
-**The snake chooses a route by its temperature, its needs and nearby cover** (vitals.stet, route.stet).
-- Proved: its urge is its most urgent pressing need, apart from one that it has just failed to meet. Of the routes that it considers, it never picks one that another beats on length or open ground without losing on the other. With all else equal, being colder never makes it pick a longer one, and being more afraid never a more exposed one.
-- Tested: where each urge sends it, finding and measuring the routes, and following one. It considers the straight way, and those through one or two pieces of cover.
+**The snake chooses a route by its temperature, its needs and nearby cover** (vitals.stet, errand.stet, route.stet, prowl.stet).
+- Proved: its urge is its most urgent pressing need, apart from one that it has given up on, and each errand is for the urge of that moment. No errand ends in the sign of another need. It sets out to drink exactly when that's its urge and the dish has water, and to eat exactly when that's its urge, it's warm enough and the mouse is under cover.
+- Proved: it picks each route by how it feels at that moment and by that night's moon, and heads for each of its stops in turn. The routes that it considers include the straight way, and all end at its goal. It never picks one that another beats on length or open ground without losing on the other. With all else equal, being colder never makes it pick a longer one, and more fear or moonlight never a more exposed one.
+- Tested: how urgent each need is, how its feelings change, what counts as warm or covered, where each urge sends it, measuring the routes, and that the body gets to the stops. Beside the straight way, it considers those through one or two pieces of cover. It gives up on a need that it has just failed to meet. Only whole nights test those last two.
 
 **A replay shows exactly the night that made the tracks** (night.stet, game.stet). The morning, the glimpse and the replay are all worked out from one saved evening, by one function.
-- Proved: guessing, tending and leaving never change a past evening or guess, and a replay is given that night's own evening. At each moment it has just the prints made so far, and at its end it has them all.
-- Tested: a night is the same after it's saved and loaded, and a replay's last frame matches the morning's pixels along a line across the trails.
-- Changing how the snake behaves would change saved nights too, so it needs a new storage key. A test pins the first night as a reminder.
+- Proved: leaving adds one evening, with today's layout, raking and sky, and last night's snake a day later. Guessing, tending and leaving never change a past evening or guess, or close a replay, and a replay is given that night's own evening. At each moment it has just the prints made so far, and at its end it has them all.
+- Proved: the mouse goes one step after the head comes down to feed, and no sooner. The water drops at dawn, nothing else changes, and the morning finds the things as the replay leaves them. The page starts a game over only after the keeper has confirmed.
+- Tested: what a day does to the snake, and that its head is on the mouse when that goes. A night is the same after it's saved and loaded, and the glimpse is of the night that's beginning. A replay's last frame matches the morning's pixels along a line across the trails, on a level night and a raked one. Two tabs can tend the same game.
+- Changing how the snake behaves would change saved nights too, so it needs a new storage key. Tests pin the first night and 288 others, under every sky and with everything that the snake does (saved_nights.tests). A change that alters none of those could still alter a rare night.
 
-**Good care earns a glimpse** (game.stet).
-- Proved: until trust is full, it rises after a night that's recorded with no unmet need, and after no other. Leaving with full trust brings a glimpse and opens the replays, and leaving with less doesn't. No night can be replayed before it has been read.
-- Tested: finding the unmet needs; that one good arrangement earns glimpses in all weathers, and neglect never does; and that unmet needs can be read from the sand. The snake steers round its own hollows, but now and then a later track wipes one out, as the second rule demands.
+**Good care earns a glimpse** (game.stet, night.stet).
+- Proved: the journal records the guess and the note as they were given, beside last night's unmet needs, which are those whose sign the snake made twice or more. Trust changes as How to play says, whatever the guess. Leaving with full trust brings a glimpse, opens the replays and sets trust to 0, and leaving with less does none of that. No night can be replayed before it has been read.
+- Tested: that leaving a thing out makes its sign appear; that one good arrangement earns glimpses in all weathers, and neglect never does; the journal's verdicts; and that unmet needs can be read from the sand. The snake steers round its own hollows, but now and then a later track wipes one out, as the second rule demands. In 1,000 random enclosures, 6 of 1,118 unmet needs had only one sign left to see.
 
 ## Stet's parts
 
