@@ -27,6 +27,22 @@ test "neglect never earns one" {
   }
 }
 
+test "two stones in the sun see it through a bitter night, wherever they stand" {
+  var game = Game()
+  game.write(none, "")
+  while game.tonight().sky.weather != :bitter {
+    care_well(edit game)
+    _ = game.leave(1)
+    game.write(none, "")
+  }
+
+  for _ in 0..game.layout.things.size { game.tend(:remove(0)) }
+  for (x, y) in [(628, 119), (421, 578)] { game.tend(:add(Thing(Kind.stone, Spot { x, y }))) }
+  _ = game.leave(1)
+  lived = Night(game.last_evening())
+  expect lived.times(:huddle) == 0 and lived.times(:bask) > 0
+}
+
 test "a mouse that it doesn't want halves a good night's trust" {
   var game = Game()
   game.write(none, "")
