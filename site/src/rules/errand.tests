@@ -1,4 +1,5 @@
-import ./habitat { Sky, Weather }
+import ./habitat { Sky, Weather, is_shaded }
+import ./layout { Kind, off_the_walls }
 
 const middle = Spot { x: 640, y: 400 }
 const stone = Thing(:stone, middle)
@@ -21,6 +22,38 @@ test "it basks by a sunlit stone, and a bitter night takes two" {
   expect errand(:warmth, [stone]).spot.is_within(130, middle)
   expect errand(:warmth, [stone], weather: :bitter).act == :huddle
   expect errand(:warmth, [stone, Thing(:stone, bark.spot)], weather: :bitter).act == :bask
+}
+
+// Up to two things of one kind, and whatever else fits close round them, anywhere in the enclosure.
+fn cluster(kind: Kind, edit rng: Rng) -> Layout {
+  var things = Layout([])
+  (x, y) = (rng.below(spot.width), rng.below(spot.height))
+  for next in [kind, kind, :dish, :mouse, :brush, :shelter][..2 + rng.below(5)] {
+    place = Spot.nearest(x + rng.below(500) - 250, y + rng.below(500) - 250)
+    _ = things.add(Thing(next, off_the_walls(place)))
+  }
+
+  things
+}
+
+test "what the field guide prescribes is enough, wherever it stands" (seed: Int) {
+  var rng = random.new(seed)
+  for _ in 0..40 {
+    stones = cluster(:stone, edit rng)
+    sunny = stones.things.count(it => it.kind == :stone and not is_shaded(stones, it))
+    if sunny >= 1 {
+      expect errand(:warmth, stones.things, weather: :cool).act == :bask
+    }
+
+    if sunny >= 2 {
+      expect errand(:warmth, stones.things, weather: :bitter).act == :bask
+    }
+
+    shelters = cluster(:shelter, edit rng)
+    if shelters.find(:shelter) is not none {
+      expect errand(:coolness, shelters.things, weather: :hot).act == :lounge
+    }
+  }
 }
 
 test "bark is relief on a hot night, unless there are too many stones" {
