@@ -32,13 +32,13 @@ The rules are in site/src/rules/, the drawing is in site/src/paint/, and the sta
 **The snake chooses a route by its temperature, its needs and nearby cover** (vitals.stet, errand.stet, route.stet, prowl.stet).
 - Proved: its urge is its most urgent pressing need, apart from one that it has given up on, and each errand is for the urge of that moment. No errand ends in the sign of another need. It sets out to drink exactly when that's its urge and the dish has water, and to eat exactly when that's its urge, it's warm enough and the mouse is under cover.
 - Proved: it picks each route by how it feels at that moment and by that night's moon, and heads for each of its stops in turn. The routes that it considers include the straight way, and all end at its goal. It never picks one that another beats on length or open ground without losing on the other. With all else equal, being colder never makes it pick a longer one, and more fear or moonlight never a more exposed one.
-- Tested: how urgent each need is, how its feelings change, what counts as warm or covered, where each urge sends it, measuring the routes, and that the body gets to the stops. Beside the straight way, it considers those through one or two pieces of cover. It gives up on a need that it has just failed to meet. Only whole nights test those last two.
+- Tested: that sunny stones and bark do what the field guide says, wherever they stand. Also how urgent each need is, how its feelings change, what counts as warm or covered, where each urge sends it, measuring the routes, and that the body gets to the stops. Beside the straight way, it considers those through one or two pieces of cover. It gives up on a need that it has just failed to meet. Only whole nights test those last two.
 
 **A replay shows exactly the night that made the tracks** (night.stet, game.stet). The morning, the glimpse and the replay are all worked out from one saved evening, by one function.
 - Proved: leaving adds one evening, with today's layout, raking and sky, and last night's snake a day later. Guessing, tending and leaving never change a past evening or guess, or close a replay, and a replay is given that night's own evening. At each moment it has just the prints made so far, and at its end it has them all.
 - Proved: the mouse goes one step after the head comes down to feed, and no sooner. The water drops at dawn, nothing else changes, and the morning finds the things as the replay leaves them. The page starts a game over only after the keeper has confirmed.
 - Tested: what a day does to the snake, and that its head is on the mouse when that goes. A night is the same after it's saved and loaded, and the glimpse is of the night that's beginning. A replay's last frame matches the morning's pixels along a line across the trails, on a level night and a raked one. Two tabs can tend the same game.
-- Changing how the snake behaves would change saved nights too, so it needs a new storage key. Tests pin the first night and 288 others, under every sky and with everything that the snake does (saved_nights.tests). A change that alters none of those could still alter a rare night.
+- Changing how the snake behaves would change saved nights too, so each evening records the edition of its habits, and a change needs a new one (edition.stet). Tests pin the first night and 288 others in each edition, under every sky and with everything that the snake does (saved_nights.tests). A change that alters none of those could still alter a rare night.
 
 **Good care earns a glimpse** (game.stet, night.stet).
 - Proved: the journal records the guess and the note as they were given, beside last night's unmet needs, which are those whose sign the snake made twice or more. Trust changes as How to play says, whatever the guess. Leaving with full trust brings a glimpse, opens the replays and sets trust to 0, and leaving with less does none of that. No night can be replayed before it has been read.

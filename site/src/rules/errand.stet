@@ -3,6 +3,7 @@
 import math { pi, tau }
 import random { Rng }
 import ./act { Act }
+import ./edition { Edition, latest_edition }
 import ./habitat { Habitat, exposure, is_covered }
 import ./layout { Layout, Thing, den, den_radius }
 import ./spot { Spot, angle_of, direction }
@@ -15,11 +16,20 @@ const digesting_heat = 2200
 // It would sooner not stop this close to where it has already been.
 const elbow_room = 150
 
+// This far from a thing's edge, the sand is clear of it and still has all its warmth or shade.
+const close_by = 42
+
 // `axis` is given if the body has to lie in a certain direction.
 pub data Errand { act: Act, spot: Spot, axis: F64? = none }
 
 // All that the snake knows when it makes up its mind.
-pub data Outlook { habitat: Habitat, snake: Vitals, here: Spot, visited: List<Spot> = [] }
+pub data Outlook {
+  habitat: Habitat,
+  snake: Vitals,
+  here: Spot,
+  visited: List<Spot> = [],
+  edition: Edition = latest_edition,
+}
 
 pub fn Outlook.errand(self, urge: Need?, edit rng: Rng) -> Errand {
   // The sand never sends the keeper after a need that the snake didn't feel.
@@ -48,7 +58,7 @@ pub fn Outlook.errand(self, urge: Need?, edit rng: Rng) -> Errand {
 }
 
 fn Outlook.seek_warmth(self, ground: [Spot]) -> Errand {
-  warm = ground.filter(it => @habitat.temperature(it) >= basking_heat)
+  warm = @places_at(ground, heat => heat >= basking_heat)
   if warm.is_empty() {
     return Errand { act: :huddle, spot: @best(ground, it => -@habitat.temperature(it)) }
   }
@@ -57,12 +67,22 @@ fn Outlook.seek_warmth(self, ground: [Spot]) -> Errand {
 }
 
 fn Outlook.seek_coolness(self, ground: [Spot]) -> Errand {
-  cool = ground.filter(it => @habitat.temperature(it) < cooling_heat)
+  cool = @places_at(ground, heat => heat < cooling_heat)
   if cool.is_empty() {
     return Errand { act: :trench, spot: @best(ground, it => 5 * @habitat.temperature(it)) }
   }
 
   Errand { act: :lounge, spot: @best(cool, _ => 0) }
+}
+
+// The places whose temperature suits it. The right sand may be a thin ring round something, or be
+// hemmed in by other things, so before giving up it tries close beside each of them.
+fn Outlook.places_at(self, ground: [Spot], suits: fn(Int) -> Bool) -> List<Spot> {
+  found = ground.filter(it => suits(@habitat.temperature(it)))
+  if not found.is_empty() or not @edition.circles_things { return found }
+
+  beside = @habitat.layout.things.flat_map(it => ring(it.spot, F64(it.kind.radius + close_by), 48))
+  beside.filter(it => is_roomy(it) and suits(@habitat.temperature(it)))
 }
 
 // With nothing in the dish, it noses along the glass for dew.
@@ -88,11 +108,16 @@ fn Outlook.seek_food(self, ground: [Spot]) -> Errand {
 
 // Lies with its head at a thing.
 fn Outlook.face(self, thing: Thing, act: Act) -> Errand {
-  reach = F64(thing.kind.radius) * 2.3
-  around =
-    List.filled_by(12, i => Spot.at(thing.spot.point() + direction(tau * F64(i) / 12.0) * reach))
+  around = ring(thing.spot, F64(thing.kind.radius) * 2.3, 12)
   place = @best(around.filter(is_roomy), _ => 0)
   Errand { act, spot: place, axis: angle_of(place.point() - thing.spot.point()) }
+}
+
+fn ring(middle: Spot, radius: F64, count: Size) -> List<Spot> {
+  List.filled_by(
+    count,
+    i => Spot.at(middle.point() + direction(tau * F64(i) / F64(count)) * radius),
+  )
 }
 
 // With nothing better to do it explores, and likes a hidden place that it hasn't seen tonight.

@@ -56,6 +56,19 @@ test "what the field guide prescribes is enough, wherever it stands" (seed: Int)
   }
 }
 
+test "it squeezes in beside a stone or bark that's hemmed into a corner" {
+  corner = Thing(:stone, Spot { x: 1190, y: 114 })
+  fence = [Thing(:dish, Spot { x: 1090, y: 150 }), Thing(:brush, Spot { x: 1190, y: 266 })]
+  expect errand(:warmth, fence + [corner]).act == :bask
+
+  hemmed = [
+    Thing(:shelter, Spot { x: 124, y: 710 }),
+    Thing(:dish, Spot { x: 90, y: 576 }),
+    Thing(:brush, Spot { x: 213, y: 632 }),
+  ]
+  expect errand(:coolness, hemmed, weather: :hot).act == :lounge
+}
+
 test "bark is relief on a hot night, unless there are too many stones" {
   expect errand(:coolness, [stone, bark], weather: :hot).act == :lounge
   expect errand(:coolness, [stone, bark, Thing(:stone, brush.spot)], weather: :hot).act == :trench

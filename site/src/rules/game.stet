@@ -1,6 +1,7 @@
 // The keeper's days: reading the sand, tending the enclosure, and earning the snake's trust.
 import json { Json }
 import ./almanac
+import ./edition { latest_edition }
 import ./habitat { Habitat }
 import ./layout { Layout, Thing, full_dish }
 import ./night { Evening, Night }
@@ -181,6 +182,7 @@ pub fn Game.leave(edit self, seed: Int) -> Bool {
       and added.raking == old @raking
       and added.snake == Night(@evenings[nights - 1]).snake_at_dawn().after_day()
       and added.seed == seed
+      and added.edition == latest_edition
   }
 
   // The morning finds the things as that night's replay leaves them.
@@ -205,5 +207,5 @@ pub fn Game.leave(edit self, seed: Int) -> Bool {
 
 fn Game.next_evening(self, seed: Int) -> Evening {
   snake = Night(@last_evening()).snake_at_dawn().after_day()
-  Evening { habitat: @tonight(), raking: @raking, snake, seed }
+  Evening { habitat: @tonight(), raking: @raking, snake, seed, edition: latest_edition }
 }

@@ -1,6 +1,7 @@
 // One night: what it started from, what the snake did, and the prints that it left.
 import json { Json }
 import ./act { Act }
+import ./edition { Edition }
 import ./habitat { Habitat }
 import ./layout { Layout }
 import ./mark { Mark }
@@ -12,7 +13,15 @@ import ./spot { Across, Down }
 import ./vitals { Need, Vitals }
 
 // All that a night depends on. This is what's saved, and the night is worked out from it.
-pub data Evening { habitat: Habitat, raking: List<Stroke> = [], snake: Vitals, seed: Int }
+pub data Evening {
+  habitat: Habitat,
+  raking: List<Stroke> = [],
+  snake: Vitals,
+  seed: Int,
+  // The oldest saves don't name one.
+  edition: Edition = :first,
+}
+
 pub Evening is Json
 
 pub type Night {
@@ -25,10 +34,11 @@ pub type Night {
 
 pub fn Night.new(evening: Evening) -> Night {
   claim result.evening == evening
-  claim result.steps == prowl.steps_of(evening.habitat, evening.snake, evening.seed)
+  claim result.steps
+    == prowl.steps_of(evening.habitat, evening.snake, evening.seed, evening.edition)
   claim result.prints == motion.prints_of(result.steps, evening.habitat.layout)
 
-  steps = prowl.steps_of(evening.habitat, evening.snake, evening.seed)
+  steps = prowl.steps_of(evening.habitat, evening.snake, evening.seed, evening.edition)
   Night { evening, steps, prints: motion.prints_of(steps, evening.habitat.layout) }
 }
 

@@ -1,4 +1,5 @@
 import ./almanac
+import ./edition { Edition, latest_edition }
 import ./habitat { Moon, Sky, Weather }
 import ./layout { Kind, Thing, den, den_radius }
 import ./motion { Pose, joint_count }
@@ -24,7 +25,7 @@ fn night(
   hunger: Int = 0,
 ) -> Night {
   habitat = Habitat { layout: Layout(things), sky: Sky { weather, moon } }
-  Night(Evening { habitat, snake: Vitals { thirst: 400, hunger }, seed })
+  Night(Evening { habitat, snake: Vitals { thirst: 400, hunger }, seed, edition: latest_edition })
 }
 
 test "a well kept snake wants for nothing" {
@@ -92,10 +93,11 @@ test "every night runs from the den to the den in short steps, and is the same o
   sky: Sky,
   snake: Vitals,
   seed: Int,
+  edition: Edition,
 ) {
   var layout = Layout([])
   for (kind, place) in things { _ = layout.add(Thing(kind, place)) }
-  lived = Night(Evening { habitat: Habitat { layout, sky }, snake, seed })
+  lived = Night(Evening { habitat: Habitat { layout, sky }, snake, seed, edition })
   for step in [0, lived.steps.size - 1] {
     expect lived.steps[step].pose.all(it => it.is_within(den_radius / 2, den))
   }
@@ -105,7 +107,7 @@ test "every night runs from the den to the den in short steps, and is the same o
 }
 
 // A saved night is worked out again for its replay. So a change that fails this would also change
-// the nights in people's journals, and needs a new key for the saved game.
+// the nights in people's journals, and needs a new edition.
 test "the first night's prints stay where they are" {
   prints = Night(almanac.first_evening()).prints
   expect (prints.size, prints.sum(it => it.tick * (it.mark.to.x + it.mark.to.y)))

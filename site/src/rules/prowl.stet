@@ -1,6 +1,7 @@
 // The snake's night, lived one step at a time from the den and back.
 import random { Rng }
 import ./act { Act }
+import ./edition { Edition, latest_edition }
 import ./errand { Errand, Outlook, is_clear }
 import ./habitat { Habitat, exposure }
 import ./layout { den }
@@ -24,12 +25,13 @@ type Prowl {
   snake: Vitals,
   stance: Stance,
   rng: Rng,
+  edition: Edition = latest_edition,
   minute: Int = 0,
   steps: List<Step> = [],
   visited: List<Spot> = [],
 }
 
-pub fn steps_of(habitat: Habitat, snake: Vitals, seed: Int) -> Steps {
+pub fn steps_of(habitat: Habitat, snake: Vitals, seed: Int, edition: Edition) -> Steps {
   // All night long, it's this night's moon that the snake feels and plans by.
   claim before route.choose(_, _, glare) { glare == habitat.sky.moon.glare }
   claim before Vitals.after_minute(_, _, _, _, glare) { glare == habitat.sky.moon.glare }
@@ -42,6 +44,7 @@ pub fn steps_of(habitat: Habitat, snake: Vitals, seed: Int) -> Steps {
     snake,
     stance: Stance { middle: den.point(), axis: 0.0 },
     rng: random.new(seed),
+    edition,
   }
 
   prowl.take_step(:sleep, 0)
@@ -61,7 +64,7 @@ pub fn steps_of(habitat: Habitat, snake: Vitals, seed: Int) -> Steps {
 fn Prowl.here(self) -> Spot { Spot.at(@stance.middle) }
 
 fn Prowl.outlook(self) -> Outlook {
-  Outlook { habitat: @habitat, snake: @snake, here: @here(), visited: @visited }
+  Outlook { habitat: @habitat, snake: @snake, here: @here(), visited: @visited, edition: @edition }
 }
 
 fn Prowl.run(edit self, errand: Errand) {

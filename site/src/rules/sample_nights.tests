@@ -1,5 +1,6 @@
 // A fixed spread of nights, in enclosures from bare to crowded, with snakes from fed to starved.
 import random { Rng }
+import ./edition { Edition, latest_edition }
 import ./habitat { Habitat, Moon, Sky, Weather }
 import ./layout { Kind, Layout, Thing, off_the_walls }
 import ./night { Evening, Night }
@@ -9,7 +10,11 @@ import ./vitals { Vitals }
 
 const nights_per_sky = 24
 
-pub fn sample_nights(weather: Weather, moon: Moon) -> List<Night> {
+pub fn sample_nights(
+  weather: Weather,
+  moon: Moon,
+  edition: Edition = latest_edition,
+) -> List<Night> {
   var rng = random.new(10 * Int(weather) + Int(moon)), nights = List<Night>()
   for tries in 0..nights_per_sky {
     var things = Layout([])
@@ -24,6 +29,7 @@ pub fn sample_nights(weather: Weather, moon: Moon) -> List<Night> {
       raking: [Stroke { spots: [anywhere(edit rng), anywhere(edit rng), anywhere(edit rng)] }],
       snake: Vitals { thirst: rng.below(1001), hunger: rng.below(1001) },
       seed: rng.below(1_000_000_000),
+      edition,
     }))
   }
 

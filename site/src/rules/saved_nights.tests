@@ -1,8 +1,10 @@
 // A saved night is worked out again for its replay. So a change that fails one of these would also
-// rewrite the nights in people's journals. Give the saved game a new key before changing a number.
+// rewrite the nights in people's journals. Make it in a new edition, and add rows for that.
+import json
 import ./act { Act }
+import ./edition { Edition }
 import ./habitat { Moon, Weather }
-import ./night { Night }
+import ./night { Evening, Night }
 import ./sample_nights { sample_nights }
 
 // All that a replay shows of a night: the body, the gauges, the things and the sand.
@@ -24,28 +26,44 @@ fn facts_of(lived: Night) -> List<Int> {
   facts
 }
 
-fn checksum(weather: Weather, moon: Moon) -> Int {
+fn checksum_of(nights: [Night]) -> Int {
   var sum = 0
-  for lived in sample_nights(weather, moon) {
+  for lived in nights {
     for fact in facts_of(lived) { sum = (sum * 8191 + fact) % 1_000_000_007 }
   }
 
   sum
 }
 
+fn checksum(edition: Edition, weather: Weather, moon: Moon) -> Int {
+  checksum_of(sample_nights(weather, moon, edition: edition))
+}
+
 test checksum {
-  :bitter, :dark => 177559335
-  :bitter, :half => 899130149
-  :bitter, :full => 71077538
-  :cool, :dark   => 329214888
-  :cool, :half   => 609886176
-  :cool, :full   => 855088528
-  :mild, :dark   => 273370142
-  :mild, :half   => 931463327
-  :mild, :full   => 302040741
-  :hot, :dark    => 829437541
-  :hot, :half    => 40434544
-  :hot, :full    => 193155342
+  :first, :bitter, :dark  => 177559335
+  :first, :bitter, :half  => 899130149
+  :first, :bitter, :full  => 71077538
+  :first, :cool, :dark    => 329214888
+  :first, :cool, :half    => 609886176
+  :first, :cool, :full    => 855088528
+  :first, :mild, :dark    => 273370142
+  :first, :mild, :half    => 931463327
+  :first, :mild, :full    => 302040741
+  :first, :hot, :dark     => 829437541
+  :first, :hot, :half     => 40434544
+  :first, :hot, :full     => 193155342
+  :second, :bitter, :dark => 177559335
+  :second, :bitter, :half => 899130149
+  :second, :bitter, :full => 71077538
+  :second, :cool, :dark   => 329214888
+  :second, :cool, :half   => 609886176
+  :second, :cool, :full   => 855088528
+  :second, :mild, :dark   => 273370142
+  :second, :mild, :half   => 931463327
+  :second, :mild, :full   => 302040741
+  :second, :hot, :dark    => 829437541
+  :second, :hot, :half    => 40434544
+  :second, :hot, :full    => 193155342
 }
 
 test "the pinned nights have each thing that the snake can do, many times over" {
@@ -58,4 +76,16 @@ test "the pinned nights have each thing that the snake can do, many times over" 
   }
 
   expect nights_with.all(it => it >= 5)
+}
+
+// This was saved before evenings had an edition. The first missed the warm sand by these stones.
+const old_save = `{"habitat": {"sky": {"weather": "bitter", "moon": "dark"}, "layout": {"things": [`
+  + `{"kind": "stone", "spot": {"x": 628, "y": 119}, "water": 0}, `
+  + `{"kind": "stone", "spot": {"x": 421, "y": 578}, "water": 0}]}}, "raking": [], `
+  + `"snake": {"heat": 2600, "thirst": 0, "hunger": 0, "fear": 0}, "seed": 1}`
+
+test "a night that was saved by an earlier edition is replayed by that one" {
+  saved = json.decode<Evening>(old_save)
+  expect Night(saved).unmet_needs().has(:warmth) and checksum_of([Night(saved)]) == 139908709
+  expect checksum_of([Night(Evening { ..saved, edition: :second })]) == 85476367
 }
