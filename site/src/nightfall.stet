@@ -5,11 +5,10 @@ import ./keeper
 import ./paint/film
 import ./paint/light
 import ./paint/scene { Scene }
-import ./rules/motion { joint_count, ticks_per_step }
+import ./rules/glimpse
 
 const glimpse_ticks_per_second = 13.0
 const glimpse_zoom = 3.2
-const fewest_steps = 18
 
 // How long the keeper watches the ledge before anything stirs.
 const hush_seconds = 2.0
@@ -24,11 +23,7 @@ var progress = 0.0
 // How many seconds of the glimpse have been seen, if there's one tonight.
 var watched: F64? = none
 
-// A glimpse is the real start of the night, and ends at a pause once the snake has come a fair way.
-live extra_steps =
-  keeper.last_night.steps[fewest_steps..].find_where(it => it.act.is_pause()) else 0
-
-live last_tick = F64((fewest_steps + @extra_steps) * ticks_per_step + joint_count)
+live last_tick = F64(glimpse.last_tick(keeper.last_night.steps))
 live tick = (((@watched else 0.0) - hush_seconds) * glimpse_ticks_per_second).clamp(0.0, @last_tick)
 
 pub live is_glimpse_night = @hour != :day and keeper.current.was_glimpsed_last_night()
