@@ -40,8 +40,8 @@ The rules are in site/src/rules/, the drawing is in site/src/paint/, and the sta
 - Tested: what a day does to the snake, and that its head is on the mouse when that goes. A night is the same after it's saved and loaded, and the glimpse is of the night that's beginning. A replay's last frame matches the morning's pixels along a line across the trails, on a level night and a raked one. Two tabs can tend the same game.
 - Changing how the snake behaves would change saved nights too, so each evening records the edition of its habits, and a change needs a new one (edition.stet). Tests pin the first night and 288 others in each edition, under every sky and with everything that the snake does (saved_nights.tests). A change that alters none of those could still alter a rare night.
 
-**Good care earns a glimpse** (game.stet, night.stet).
-- Proved: the journal records the guess and the note as they were given, beside last night's unmet needs, which are those whose sign the snake made twice or more. Trust changes as How to play says, whatever the guess. Leaving with full trust brings a glimpse, opens the replays and sets trust to 0, and leaving with less does none of that. No night can be replayed before it has been read.
+**Good care earns a glimpse** (game.stet, night.stet, glimpse.stet).
+- Proved: the journal records the guess and the note as they were given, beside last night's unmet needs, which are those whose sign the snake made twice or more. Trust changes as How to play says, whatever the guess. Leaving with full trust brings a glimpse, opens the replays and sets trust to 0, and leaving with less does none of that. No night can be replayed before it has been read. A glimpse ends with the whole body lying in a pause, though it's only tested that each night has such a pause.
 - Tested: that leaving a thing out makes its sign appear; that one good arrangement earns glimpses in all weathers, and neglect never does; the journal's verdicts; and that unmet needs can be read from the sand. The snake steers round its own hollows, but now and then a later track wipes one out, as the second rule demands. In 1,000 random enclosures, 6 of 1,118 unmet needs had only one sign left to see.
 
 ## Stet's parts

@@ -13,6 +13,15 @@ pub fn last_tick(steps: Steps) -> Size {
 
   claim result >= fewest_steps * ticks_per_step
 
-  extra_steps = steps[fewest_steps..].find_where(it => it.act.is_pause()) else 0
-  (fewest_steps + extra_steps) * ticks_per_step + joint_count
+  // The tail lands two steps after the head, so the pause has to last for two more.
+  for step in fewest_steps..steps.size - 2 {
+    if stays(steps, step) and stays(steps, step + 1) { return step * ticks_per_step + joint_count }
+  }
+
+  panic("a night has several errands, and each ends in a pause")
+}
+
+fn stays(steps: Steps, step: Size) -> Bool {
+  (now, next) = (steps[step], steps[step + 1])
+  now.act.is_pause() and next.act.is_pause() and now.pose == next.pose
 }

@@ -1,7 +1,8 @@
 import ./game { Game }
 import ./good_care { care_well }
-import ./motion { joint_at }
+import ./habitat { Moon, Weather }
 import ./night { Night }
+import ./sample_nights { sample_nights }
 
 test "a snake that's just leaving a pause is watched until its next one" {
   var played = Game()
@@ -15,5 +16,12 @@ test "a snake that's just leaving a pause is watched until its next one" {
   expect played.was_glimpsed_last_night() and steps[fewest_steps].act.is_pause()
   for joint in 0..joint_count {
     expect not joint_at(steps, last_tick(steps), joint).is_lifted
+  }
+}
+
+test "any night has a glimpse, which ends in its first half" {
+  set_time_limit(2m)
+  for lived in sample_nights(each(Weather.all), each(Moon.all)) {
+    expect lived.steps[joint_at(lived.steps, last_tick(lived.steps), 0).step].minute < 225
   }
 }
