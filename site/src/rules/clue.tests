@@ -1,6 +1,9 @@
 import ./almanac
 import ./game { Game }
+import ./habitat { Habitat, Sky }
+import ./layout { Layout, Thing }
 import ./night { Evening }
+import ./vitals { Vitals }
 
 const first_night = Night(almanac.first_evening())
 
@@ -15,6 +18,19 @@ test "pointing at a coil finds it, and pointing at bare sand finds nothing" {
   index = clues.index_at(Spot { x: 950, y: 150 }) else panic("there's a coil")
   expect clues.all[index].act == :huddle
   expect clues.index_at(Spot { x: 300, y: 720 }) is none
+}
+
+test "a mouse that has been eaten doesn't hide the marks of the meal" {
+  mouse = Thing(:mouse, Spot { x: 599, y: 637 })
+  layout =
+    Layout([mouse, Thing(:stone, Spot { x: 284, y: 243 }), Thing(:brush, Spot { x: 654, y: 530 })])
+  clues = Clues(Night(Evening {
+    habitat: Habitat { layout, sky: Sky { weather: :bitter, moon: :full } },
+    snake: Vitals { thirst: 621, hunger: 860 },
+    seed: 4318,
+  }))
+
+  expect clues.index_at(mouse.spot).map(it => clues.all[it].act) == :feed
 }
 
 test "the snake goes round its own hollows, so a cold night's signs can all be found" {
