@@ -1,6 +1,6 @@
 // What the keeper can make out in the morning's sand. Whatever has been covered over is no clue.
 import ./act { Act }
-import ./layout { den, den_radius }
+import ./layout { Layout, den, den_radius }
 import ./motion { Print }
 import ./night { Night }
 import ./spot { Spot }
@@ -33,13 +33,14 @@ pub fn Clues.new(night: Night) -> Clues {
 
 // This works back from dawn, and files the later prints by strip so that few have to be tried.
 fn showing_prints(night: Night) -> List<Print> {
+  morning = night.layout_at(night.end())
   var showing = List<Print>(), strips = Map<Int, List<Print>>()
   for print in reverse night.prints {
     place = print.mark.to
     is_covered = strips.get(place.x / strip_width) is some(later)
       and later.first_where(it => it.mark.covers(place.x, place.y)) is some(top)
       and top.step != print.step
-    if not is_covered and not is_under_something(night, place) { showing.push(print) }
+    if not is_covered and not is_under_something(morning, place) { showing.push(print) }
 
     area = print.mark.area()
     for strip in area.left / strip_width..=area.right / strip_width {
@@ -50,8 +51,8 @@ fn showing_prints(night: Night) -> List<Print> {
   showing.reversed()
 }
 
-fn is_under_something(night: Night, place: Spot) -> Bool {
-  place.is_within(den_radius, den) or night.evening.habitat.layout.index_at(place) is not none
+fn is_under_something(things: Layout, place: Spot) -> Bool {
+  place.is_within(den_radius, den) or things.index_at(place) is not none
 }
 
 fn clue_of(night: Night, showing: [Print], first: Size, last: Size) -> Clue? {

@@ -39,10 +39,11 @@ test "the snake goes round its own hollows, so a cold night's signs can all be f
 }
 
 test "a print shows only if its own step was the last to touch that grain" {
+  morning = Game().layout
   plainly = first_night.prints.filter(print => {
     place = print.mark.to
     top = first_night.prints.last_where(it => it.mark.covers(place.x, place.y))
-    top?.step == print.step and not is_under_something(first_night, place)
+    top?.step == print.step and not is_under_something(morning, place)
   })
 
   expect showing_prints(first_night) == plainly and plainly.size < first_night.prints.size
