@@ -70,6 +70,12 @@ pub fn trusting_game() -> Game {
   played
 }
 
+pub fn after_glimpse() -> Game {
+  var played = trusting_game()
+  _ = played.leave(4)
+  played
+}
+
 pub fn open_game(played: Game) -> BrowserTab {
   tab = open_blank_tab()
   tab.store(:local, "shy-snake", json.encode(played))

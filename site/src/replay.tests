@@ -1,18 +1,12 @@
 import json
 import test_tabs { BrowserTab, TestColor, css, wait }
-import ./helpers { caption, color_at, drag, guess, open_game, saved_game, trusting_game }
+import ./helpers { after_glimpse, caption, color_at, drag, guess, open_game, saved_game, trusting_game }
 import ./rules/game { Game }
 import ./rules/good_care { care_well }
 import ./rules/raking { Stroke }
 import ./rules/spot { Spot }
 
 with test_tabs
-
-fn after_glimpse() -> Game {
-  var played = trusting_game()
-  _ = played.leave(4)
-  played
-}
 
 // The colors along a line that crosses three trails and a coil of the first night.
 fn transect(tab: BrowserTab) -> List<TestColor> {
