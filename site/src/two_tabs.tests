@@ -1,7 +1,9 @@
 // What one tab does when the game changes in another.
 import json
 import test_tabs { BrowserTab }
-import ./helpers { after_glimpse, caption, click_at, open_afternoon, open_game, saved_game }
+import ./helpers {
+  after_glimpse, caption, click_at, open_afternoon, open_game, saved_game, trusting_game,
+}
 import ./rules/game { Game }
 
 with test_tabs
@@ -40,4 +42,40 @@ test "a glimpse doesn't go on into a night that hasn't earned one" {
   _ = played.leave(5)
   save_elsewhere(tab, played)
   expect caption(tab)[0] == "It came out in the night" and tab.is_visible("Morning 6")
+}
+
+type Opened = lens | selection | replay | glimpse
+
+// The same time of day, after a different night. That's either the next, or one in another game.
+fn after_another_night(played: Game, is_same_game: Bool) -> Game {
+  var other = if is_same_game { copy played } else { trusting_game() }
+  other.write(none, "")
+  _ = other.leave(77)
+  if played.has_read() { other.write(none, "") }
+  other
+}
+
+test "whatever is open is put away when the night that it belongs to is replaced" {
+  set_time_limit(5m)
+  opened = each(Opened.all)
+  var played = after_glimpse()
+  if opened == :selection { played.write(none, "") }
+  tab = open_game(played)
+  at_rest = caption(tab)
+  for is_same_game in [true, false] {
+    save_elsewhere(tab, played)
+    match opened {
+      :lens => tab.click("Follow the trail")
+      :selection => tab.click("Select next")
+      :glimpse => tab.click("see the glimpse again")
+      :replay => {
+        tab.click("Journal")
+        tab.click("Replay night 2")
+      }
+    }
+
+    expect caption(tab) != at_rest
+    save_elsewhere(tab, after_another_night(played, is_same_game))
+    expect caption(tab) == at_rest
+  }
 }
