@@ -10,12 +10,15 @@ type Hand = empty | carrying(index: Int, grip: Point, to: Spot) | raking(Stroke)
 
 var hand = Hand.empty
 var pointer = 0
-var selection: Int? = none
+
+// The selected thing is known by where it stands, since another tab can change its index.
+var selection: Spot? = none
+live selected_index = keeper.current.layout.things.find_where(it => it.spot == @selection)
 
 // The enclosure as it would be if the keeper let go now.
 pub live arranged = with_carried(keeper.current.layout, @hand)
 
-pub live selected: Thing? = if @selection is some(index) {
+pub live selected: Thing? = if @selected_index is some(index) {
   @arranged.things.get(index)
 } else {
   none
@@ -31,13 +34,13 @@ fn with_carried(take things: Layout, held: Hand) -> Layout {
 
 // If the things change under the keeper's hand, as by a key or another tab, its index is stale.
 task drop_what_changed {
-  restart on keeper.current.layout, keeper.has_read
+  restart on keeper.current.layout, keeper.last_evening, keeper.has_read
 
   @hand = :empty
 }
 
 task begin_each_day_afresh {
-  restart on keeper.has_read
+  restart on keeper.last_evening, keeper.has_read
 
   @selection = none
 }
@@ -46,11 +49,12 @@ pub fn press(place: Spot, pointer_id: Int) {
   if @hand != :empty and pointer_id != @pointer { return }
   standing = keeper.current.layout
   @pointer = pointer_id
-  @selection = standing.index_near(place)
-  if @selection is some(index) {
+  if standing.index_near(place) is some(index) {
     middle = standing.things[index].spot
+    @selection = middle
     @hand = :carrying(index, middle.point() - place.point(), middle)
   } else {
+    @selection = none
     @hand = :raking(Stroke { spots: [place] })
   }
 }
@@ -67,7 +71,7 @@ pub fn drag(place: Spot, pointer_id: Int) {
 
 pub fn release(pointer_id: Int) {
   if pointer_id != @pointer { return }
-  if @hand is :carrying(index, _, to) { keeper.tend(:move(index, to)) }
+  if @hand is :carrying(index, _, to) { move(index, to) }
   if @hand is :raking(stroke) and stroke.spots.size > 1 { keeper.tend(:rake(stroke)) }
   @hand = :empty
 }
@@ -80,21 +84,27 @@ pub fn cancel() {
 pub fn add(kind: Kind) {
   place = keeper.current.layout.free_spot(kind) else return
   keeper.tend(:add(Thing(kind, place)))
-  @selection = keeper.current.layout.index_at(place)
+  @selection = place
 }
 
 pub fn put_away() {
-  if @selection is some(index) { keeper.tend(:remove(index)) }
+  if @selected_index is some(index) { keeper.tend(:remove(index)) }
   cancel()
 }
 
 pub fn select_next() {
-  count = @arranged.things.size
-  if count > 0 { @selection = ((@selection else -1) + 1) % count }
+  things = keeper.current.layout.things
+  if things.size > 0 { @selection = things[((@selected_index else -1) + 1) % things.size].spot }
 }
 
 pub fn nudge(across: Int, down: Int) {
-  if @selection is some(index) and @selected is some(thing) {
-    keeper.tend(:move(index, Spot.nearest(thing.spot.x + across, thing.spot.y + down)))
+  if @selected_index is some(index) and @selected is some(thing) {
+    move(index, Spot.nearest(thing.spot.x + across, thing.spot.y + down))
   }
+}
+
+// The selection goes with the thing, if there was room for it.
+fn move(index: Int, to: Spot) {
+  keeper.tend(:move(index, to))
+  if keeper.current.layout.things.get(index)?.spot == to { @selection = to }
 }

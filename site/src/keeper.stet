@@ -11,7 +11,8 @@ pub live is_save_lost = @saved.is_unreadable
 pub live day = @current.evenings.size
 pub live has_read = @current.has_read()
 
-live last_evening = @current.last_evening()
+// Another tab may replace this at any time, and whatever was opened for it then has to close.
+pub live last_evening = @current.last_evening()
 pub live last_night = Night(@last_evening)
 pub live morning_sand = @last_night.sand_at(@last_night.end())
 

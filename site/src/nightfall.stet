@@ -6,6 +6,7 @@ import ./paint/film
 import ./paint/light
 import ./paint/scene { Scene }
 import ./rules/glimpse
+import ./rules/night { Evening }
 
 const glimpse_ticks_per_second = 13.0
 const glimpse_zoom = 3.2
@@ -16,6 +17,9 @@ const hush_seconds = 2.0
 pub type Hour = day | sweeping | glimpse | dusk | dawn
 
 pub var hour = Hour.day
+
+// The night that's passing.
+var passing: Evening? = none
 
 // How far through the hour it is, from 0 to 1.
 var progress = 0.0
@@ -32,6 +36,7 @@ pub action leave() {
   skip if running
 
   is_glimpse = keeper.leave()
+  @passing = keeper.last_evening
   Window.focus("sand")
   await pass(:sweeping, 1.5)
   if is_glimpse { await watch() }
@@ -41,9 +46,20 @@ pub action leave() {
 pub action recall_glimpse() {
   skip if running
 
+  @passing = keeper.last_evening
   Window.focus("sand")
   await watch()
   await sleep_until_morning()
+}
+
+task wake_when_another_tab_moves_on {
+  run while @hour != :day and @passing != keeper.last_evening
+
+  leave.stop()
+  recall_glimpse.stop()
+  @progress = 0.0
+  @watched = none
+  @hour = :day
 }
 
 fn watch() {

@@ -13,7 +13,7 @@ live clues = Clues(keeper.last_night)
 pub live examined: Clue? = if @position is some(index) { @clues.all.get(index) } else { none }
 
 task put_the_lens_away {
-  restart on keeper.day, keeper.has_read
+  restart on keeper.last_evening, keeper.has_read
 
   @position = none
 }

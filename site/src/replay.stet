@@ -38,6 +38,12 @@ pub fn open(index: Int) {
 
 pub fn close() { @chosen = none }
 
+task close_with_its_game {
+  restart on keeper.last_evening
+
+  close()
+}
+
 task play {
   run while @is_playing and @watched is not none
 

@@ -1,6 +1,8 @@
 import json
 import test_tabs { BrowserTab, TestColor, css, wait }
-import ./helpers { after_glimpse, caption, color_at, drag, guess, open_game, saved_game, trusting_game }
+import ./helpers {
+  after_glimpse, caption, color_at, drag, guess, open_game, saved_game, trusting_game,
+}
 import ./rules/game { Game }
 import ./rules/good_care { care_well }
 import ./rules/raking { Stroke }
