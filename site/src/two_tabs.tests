@@ -79,3 +79,17 @@ test "whatever is open is put away when the night that it belongs to is replaced
     expect caption(tab) == at_rest
   }
 }
+
+// A tab that's frozen in the background doesn't hear of what's saved meanwhile.
+fn save_unheard(tab: BrowserTab, played: Game) {
+  tab.store(:local, "shy-snake", json.encode(played), is_heard: false)
+}
+
+test "a tab that has fallen behind doesn't file its guess under a night that it never showed" {
+  set_time_limit(2m)
+  tab = open_game(Game())
+  tab.click("Warmth")
+  save_unheard(tab, after_glimpse())
+  tab.click("Write it down")
+  expect saved_game(tab) == after_glimpse() and tab.is_visible("Morning 5")
+}
