@@ -5,6 +5,8 @@ import ./helpers {
   after_glimpse, caption, click_at, open_afternoon, open_game, saved_game, trusting_game,
 }
 import ./rules/game { Game }
+import ./rules/raking { Stroke }
+import ./rules/spot { Spot }
 
 with test_tabs
 
@@ -92,4 +94,21 @@ test "a tab that has fallen behind doesn't file its guess under a night that it 
   save_unheard(tab, after_glimpse())
   tab.click("Write it down")
   expect saved_game(tab) == after_glimpse() and tab.is_visible("Morning 5")
+}
+
+test "any chore from a tab that has fallen behind only brings it up to date" {
+  set_time_limit(5m)
+  chore = each("Put away", "Undo raking", "Add mouse", "Leave for the night")
+  stroke = Stroke { spots: [Spot { x: 900, y: 700 }, Spot { x: 1000, y: 700 }] }
+  var played = Game()
+  played.write(none, "")
+  played.tend(:rake(stroke))
+  tab = open_game(played)
+  if chore == "Put away" { tab.click("Select next") }
+
+  var later = after_another_night(played, is_same_game: true)
+  later.tend(:rake(stroke))
+  save_unheard(tab, later)
+  tab.click(chore)
+  expect saved_game(tab) == later and tab.is_visible("Afternoon 2")
 }
