@@ -62,6 +62,18 @@ test "a save that breaks the rules is set aside, and the page says so" {
   expect tab.is_visible("Afternoon 1")
 }
 
+test "a game goes on while it can't be saved, and is saved in full once it can" {
+  set_time_limit(2m)
+  tab = open_tab("/")
+  tab.set_storage_full(true)
+  guess(tab, "Warmth")
+  tab.click("Add mouse")
+  expect tab.has_text(css("body"), "Your changes couldn't be saved")
+  tab.set_storage_full(false)
+  tab.click("Fill")
+  expect saved_game(tab).readings.size == 1 and saved_game(tab).layout.things.size == 6
+}
+
 test "it fits a phone, where a mark can still be picked" {
   set_time_limit(2m)
   tab = open_tab("/")

@@ -16,14 +16,25 @@ pub live last_evening = @current.last_evening()
 pub live last_night = Night(@last_evening)
 pub live morning_sand = @last_night.sand_at(@last_night.end())
 
-pub fn write(guess: Need?, note: Str) { @saved.change(it => it.write(guess, note)) }
+pub fn write(guess: Need?, note: Str) { _ = play(it => it.write(guess, note)) }
 
-pub fn tend(chore: Chore) { @saved.change(it => it.tend(chore)) }
+pub fn tend(chore: Chore) { _ = play(it => it.tend(chore)) }
 
-// Returns whether the snake shows itself.
+// Returns whether the keeper left.
 pub fn leave() -> Bool {
   seed = Random.below(1_000_000_000)
-  @saved.change(it => it.leave(seed))
+  play(it => { _ = it.leave(seed) })
+}
+
+// A move is meant for the game that's on the screen. A tab that has slept through another's saves
+// only catches up, and returns false.
+fn play(move: pure fn(edit Game)) -> Bool {
+  seen = @current
+  @saved.change(newest => {
+    if newest != seen { return false }
+    move(edit newest)
+    true
+  })
 }
 
 pub fn start_over() { @saved.set(Game()) }

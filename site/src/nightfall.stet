@@ -35,11 +35,11 @@ pub live is_glimpse_night = @hour != :day and keeper.current.was_glimpsed_last_n
 pub action leave() {
   skip if running
 
-  is_glimpse = keeper.leave()
+  if not keeper.leave() { return }
   @passing = keeper.last_evening
   Window.focus("sand")
   await pass(:sweeping, 1.5)
-  if is_glimpse { await watch() }
+  if keeper.current.was_glimpsed_last_night() { await watch() }
   await sleep_until_morning()
 }
 
