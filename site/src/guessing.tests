@@ -1,5 +1,5 @@
 import test_tabs { css, open_tab }
-import ./helpers { saved_game }
+import ./helpers { pass_the_night, saved_game }
 import ./rules/game { Reading }
 
 with test_tabs
@@ -18,4 +18,32 @@ test "a half written guess outlasts a look at the field guide, and is saved as i
   expect saved_game(tab).readings
     == [Reading { guess: :food, note: "three coils", unmet: [:warmth], left_mouse: false }]
   expect tab.texts(css(".trust")) == ["Trust 0 of 6"]
+}
+
+test "a half written guess outlasts a reload and a closed tab, but not its own morning" {
+  set_time_limit(2m)
+  closed = open_tab("/")
+  closed.click("Nothing")
+  closed.type("Because…", "three coils")
+  closed.reload()
+  expect closed.is_checked("Nothing") and closed.value("Because…") == "three coils"
+  closed.close()
+
+  tab = open_tab("/")
+  tab.click("Write it down")
+  expect saved_game(tab).readings.map(it => (it.guess, it.note)) == [(none, "three coils")]
+  pass_the_night(tab)
+  expect tab.is_disabled("Write it down") and tab.value("Because…") == ""
+}
+
+test "a new game's first morning has a clean page" {
+  set_time_limit(2m)
+  tab = open_tab("/")
+  tab.click("Food")
+  tab.type("Because…", "three coils")
+  tab.click("Write it down")
+  tab.click("Journal")
+  tab.click("Start over")
+  tab.click("Erase it all")
+  expect tab.is_disabled("Write it down") and tab.value("Because…") == ""
 }
