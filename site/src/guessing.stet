@@ -1,4 +1,6 @@
 // The morning's page of the notebook, where the keeper writes down a guess.
+import json { Json }
+import storage
 import ./keeper
 import ./nightfall
 import ./rules/vitals { Need }
@@ -6,17 +8,19 @@ import ./sky { SkyLine }
 import ./words
 
 // A guess may be that nothing was needed, which isn't the same as not having guessed.
-type Draft = blank | guessed(Need?)
+type Guess = blank | guessed(Need?)
+Guess is Json
 
-// These outlast the form, so that a look at the field guide doesn't lose them.
-var draft = Draft.blank
-var note = ""
+// What the keeper has written so far, on the morning of `day`.
+data Draft { day: Int, guess: Guess = :blank, note: Text = "" }
+Draft is Json
 
-task turn_the_page {
-  restart on keeper.day, keeper.has_read
+live saved = storage.slot("shy-snake-draft", Draft { day: 0 })
+live draft = if @saved.value.day == keeper.day { @saved.value } else { Draft { day: keeper.day } }
 
-  @draft = :blank
-  @note = ""
+fn write_down() {
+  :guessed(guess) = @draft.guess else return
+  if keeper.write(guess, @draft.note.trim()) { @saved.set(Draft { day: 0 }) }
 }
 
 pub view GuessForm(on.consult, on.review) {
@@ -42,7 +46,7 @@ pub view GuessForm(on.consult, on.review) {
     <button class="link" on.click={on.consult()}>"field guide"</button>
     ", and look for a sign that repeats."
   </p>
-  <form on.submit={if @draft is :guessed(guess) { keeper.write(guess, @note.trim()) }}>
+  <form on.submit={write_down()}>
     <fieldset class="guesses">
       <legend>"I think it needs…"</legend>
       for need in Need.all { <Choice guess={need}/> }
@@ -53,10 +57,11 @@ pub view GuessForm(on.consult, on.review) {
       <textarea
         rows="2"
         placeholder="What did you notice? (optional)"
-        value={edit @note}
+        value={@draft.note}
+        on.input={@saved.set(Draft { ..@draft, note: value })}
       ></textarea>
     </label>
-    <button class="primary" disabled={@draft == :blank}>"Write it down"</button>
+    <button class="primary" disabled={@draft.guess == :blank}>"Write it down"</button>
   </form>
 }
 
@@ -65,8 +70,8 @@ view Choice(guess: Need?) {
     <input
       type="radio"
       name="guess"
-      checked={@draft == :guessed(guess)}
-      on.change={@draft = :guessed(guess)}
+      checked={@draft.guess == :guessed(guess)}
+      on.change={@saved.set(Draft { ..@draft, guess: :guessed(guess) })}
     />
     {words.need_name(guess)}
   </label>

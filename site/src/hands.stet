@@ -94,7 +94,9 @@ pub fn put_away() {
 
 pub fn select_next() {
   things = keeper.current.layout.things
-  if things.size > 0 { @selection = things[((@selected_index else -1) + 1) % things.size].spot }
+  if things.size > 0 {
+    @selection = things[((@selected_index else -1) + 1) % things.size].spot
+  }
 }
 
 pub fn nudge(across: Int, down: Int) {

@@ -16,7 +16,8 @@ pub live last_evening = @current.last_evening()
 pub live last_night = Night(@last_evening)
 pub live morning_sand = @last_night.sand_at(@last_night.end())
 
-pub fn write(guess: Need?, note: Str) { _ = play(it => it.write(guess, note)) }
+// Returns whether it was written.
+pub fn write(guess: Need?, note: Str) -> Bool { play(it => it.write(guess, note)) }
 
 pub fn tend(chore: Chore) { _ = play(it => it.tend(chore)) }
 
