@@ -8,9 +8,9 @@ Care for a sidewinder that you almost never see, by reading the marks that it le
 
 ## How to play
 
-1. **Read the sand.** Pick a mark to put the lens on it, or follow the trail, and look it up in the field guide. One sign is a passing mood, and two of a kind are a need.
+1. **Read the sand.** Pick a mark to put the lens on it, or follow the trail, and look it up in the field guide. Escape puts the lens away. One sign is a passing mood, and two of a kind are a need.
 2. **Write down a guess,** with a note if you like. You're told how the night went, but not what was wrong.
-3. **Rearrange and rake.** Drag things, or select one and use the arrow keys. Delete puts it away, and Escape lets go. Drag over the sand to rake it. Mind tonight's weather and moon.
+3. **Rearrange and rake.** Drag things, or select one and use the arrow keys. Delete puts it away, and Escape lets go. Drag over the sand to rake it, or press Rake and use the arrow keys, with Shift held to pull it. Mind tonight's weather and moon.
 4. **Leave for the night.** Your raking stays under the new tracks, and the rest of the sand is leveled.
 
 A night with no unmet need earns 2 trust, or 1 if a mouse was left uneaten. A night with several costs 1. Your guess doesn't count. At 6, the snake comes out at dusk while you watch, the journal shows the truth and a replay of each night that you've read, and trust starts again from 0. The snake can't die, and the game has no end. It's saved in the browser.

@@ -22,7 +22,10 @@ view Page() {
     <section
       class="stage"
       aria-label="The sand"
-      on.keydown={if activity.now == :tending { tending.press_key(event) }}
+      on.keydown={
+        if activity.now == :reading { reading.press_key(event) }
+        if activity.now == :tending { tending.press_key(event) }
+      }
     >
       <Enclosure/>
       match activity.now {

@@ -24,7 +24,7 @@ fn morning() -> Scene {
 fn afternoon() -> Scene {
   Scene {
     marks: keeper.morning_sand + raking.marks_of(keeper.current.raking) + hands.raked,
-    rake: hands.raked.last(),
+    rake: hands.rake,
     layout: hands.arranged,
     has_tags: true,
     selected: hands.selected,

@@ -2,18 +2,21 @@
 import ./keeper
 import ./rules/layout { Kind, Layout, Thing }
 import ./rules/mark { Mark }
-import ./rules/raking { Stroke }
+import ./rules/raking { Stroke, mark_between }
 import ./rules/spot { Point, Spot }
 
 // `grip` is the way from the pointer to the thing's middle, and `to` the last place where it fit.
 type Hand = empty | carrying(index: Int, grip: Point, to: Spot) | raking(Stroke)
 
+// What the arrow keys move. A thing is known by where it stands, since another tab can change its
+// index. The rake faces the way that it last went.
+type Selection = nothing | thing(Spot) | rake(from: Spot, to: Spot)
+
 var hand = Hand.empty
 var pointer = 0
+var selection = Selection.nothing
 
-// The selected thing is known by where it stands, since another tab can change its index.
-var selection: Spot? = none
-live selected_index = keeper.current.layout.things.find_where(it => it.spot == @selection)
+live selected_index = keeper.current.layout.things.find_where(it => @selection == :thing(it.spot))
 
 // The enclosure as it would be if the keeper let go now.
 pub live arranged = with_carried(keeper.current.layout, @hand)
@@ -26,6 +29,11 @@ pub live selected: Thing? = if @selected_index is some(index) {
 
 // The marks of the stroke that's being raked.
 pub live raked: List<Mark> = if @hand is :raking(stroke) { stroke.marks() } else { [] }
+
+pub live is_rake_selected = @selection is :rake(_, _)
+
+// The last pull of the rake, if that's out.
+pub live rake: Mark? = if @selection is :rake(from, to) { mark_between(from, to) } else { @raked.last() }
 
 fn with_carried(take things: Layout, held: Hand) -> Layout {
   if held is :carrying(index, _, to) { things.move(index, to) }
@@ -42,7 +50,7 @@ task drop_what_changed {
 task begin_each_day_afresh {
   restart on keeper.last_evening, keeper.has_read
 
-  @selection = none
+  @selection = :nothing
 }
 
 pub fn press(place: Spot, pointer_id: Int) {
@@ -51,10 +59,10 @@ pub fn press(place: Spot, pointer_id: Int) {
   @pointer = pointer_id
   if standing.index_near(place) is some(index) {
     middle = standing.things[index].spot
-    @selection = middle
+    @selection = :thing(middle)
     @hand = :carrying(index, middle.point() - place.point(), middle)
   } else {
-    @selection = none
+    @selection = :nothing
     @hand = :raking(Stroke { spots: [place] })
   }
 }
@@ -78,13 +86,13 @@ pub fn release(pointer_id: Int) {
 
 pub fn cancel() {
   @hand = :empty
-  @selection = none
+  @selection = :nothing
 }
 
 pub fn add(kind: Kind) {
   place = keeper.current.layout.free_spot(kind) else return
   keeper.tend(:add(Thing(kind, place)))
-  @selection = place
+  @selection = :thing(place)
 }
 
 pub fn put_away() {
@@ -95,7 +103,7 @@ pub fn put_away() {
 pub fn select_next() {
   things = keeper.current.layout.things
   if things.size > 0 {
-    @selection = things[((@selected_index else -1) + 1) % things.size].spot
+    @selection = :thing(things[((@selected_index else -1) + 1) % things.size].spot)
   }
 }
 
@@ -105,8 +113,21 @@ pub fn nudge(across: Int, down: Int) {
   }
 }
 
+pub fn take_or_leave_rake() {
+  @selection = if @is_rake_selected { :nothing } else { :rake(Spot { x: 600, y: 400 }, Spot { x: 640, y: 400 }) }
+}
+
+// Each pull is saved as it's made, so there's never an unfinished stroke to lose.
+pub fn nudge_rake(across: Int, down: Int, is_pulled: Bool = false) {
+  :rake(_, from) = copy @selection else return
+  to = Spot.nearest(from.x + across, from.y + down)
+  if to == from { return }
+  @selection = :rake(from, to)
+  if is_pulled { keeper.tend(:rake(Stroke { spots: [from, to] })) }
+}
+
 // The selection goes with the thing, if there was room for it.
 fn move(index: Int, to: Spot) {
   keeper.tend(:move(index, to))
-  if keeper.current.layout.things.get(index)?.spot == to { @selection = to }
+  if keeper.current.layout.things.get(index)?.spot == to { @selection = :thing(to) }
 }

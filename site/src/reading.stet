@@ -25,6 +25,10 @@ pub fn examine(place: Spot) {
   @position = if index == @position { none } else { index }
 }
 
+pub fn press_key(event: KeyEvent) {
+  if event.key == "Escape" { @position = none }
+}
+
 fn follow(by: Int) {
   if @clues.all.is_empty() { return }
   from = @position else (if by > 0 { -1 } else { 0 })

@@ -10,14 +10,19 @@ import ./sky { SkyLine }
 import ./words
 
 const nudge = 20
+const rake_nudge = 40
 
-type Key = move(across: Int, down: Int) | put_away | cancel
+type Key = move(across: Int, down: Int) | pull(across: Int, down: Int) | put_away | cancel
 
 const commands: List<Command<Key>> = [
-  Command { id: :move(-nudge, 0), label: "Move left", keys: "left" },
-  Command { id: :move(nudge, 0), label: "Move right", keys: "right" },
-  Command { id: :move(0, -nudge), label: "Move up", keys: "up" },
-  Command { id: :move(0, nudge), label: "Move down", keys: "down" },
+  Command { id: :move(-1, 0), label: "Move left", keys: "left" },
+  Command { id: :move(1, 0), label: "Move right", keys: "right" },
+  Command { id: :move(0, -1), label: "Move up", keys: "up" },
+  Command { id: :move(0, 1), label: "Move down", keys: "down" },
+  Command { id: :pull(-1, 0), label: "Rake left", keys: "shift+left" },
+  Command { id: :pull(1, 0), label: "Rake right", keys: "shift+right" },
+  Command { id: :pull(0, -1), label: "Rake up", keys: "shift+up" },
+  Command { id: :pull(0, 1), label: "Rake down", keys: "shift+down" },
   Command { id: :put_away, label: "Put away", keys: "delete" },
   Command { id: :put_away, label: "Put away", keys: "backspace" },
   Command { id: :cancel, label: "Let go", keys: "escape" },
@@ -26,9 +31,13 @@ const commands: List<Command<Key>> = [
 var listener = shortcuts.Listener()
 
 pub fn press_key(event: KeyEvent) {
-  if hands.selected is none { return }
+  if hands.selected is none and not hands.is_rake_selected { return }
   match @listener.press(event, commands) {
-    some(:move(across, down)) => hands.nudge(across, down)
+    some(:move(across, down)) if hands.is_rake_selected =>
+      hands.nudge_rake(across * rake_nudge, down * rake_nudge)
+    some(:move(across, down)) => hands.nudge(across * nudge, down * nudge)
+    some(:pull(across, down)) =>
+      hands.nudge_rake(across * rake_nudge, down * rake_nudge, is_pulled: true)
     some(:put_away) => hands.put_away()
     some(:cancel) => hands.cancel()
     none => return
@@ -108,6 +117,9 @@ pub view TendingBar() {
       if hands.selected is some(thing) {
         <h2>{thing.kind.label}</h2>
         <p>{words.appraise(thing, hands.arranged)}</p>
+      } else if hands.is_rake_selected {
+        <h2>"The rake"</h2>
+        <p>"Drag over the sand, or move it with the arrow keys and hold Shift to pull it."</p>
       } else {
         <h2>"Make ready for tonight"</h2>
         <p>
@@ -123,6 +135,9 @@ pub view TendingBar() {
       } else {
         <button on.click={hands.put_away()}>"Put away"</button>
       }
+      <button aria-pressed={hands.is_rake_selected} on.click={hands.take_or_leave_rake()}>
+        "Rake"
+      </button>
       <button on.click={hands.select_next()}>"Select next"</button>
     </div>
   </div>

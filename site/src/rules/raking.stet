@@ -16,13 +16,11 @@ pub fn Stroke.pull(edit self, to: Spot) {
 }
 
 pub fn Stroke.marks(self) -> List<Mark> {
-  List.filled_by(max(@spots.size - 1, 0), i => Mark {
-    from: @spots[i],
-    to: @spots[i + 1],
-    radius: rake_radius,
-    depth: 70,
-    texture: :combed,
-  })
+  List.filled_by(max(@spots.size - 1, 0), i => mark_between(@spots[i], @spots[i + 1]))
+}
+
+pub fn mark_between(from: Spot, to: Spot) -> Mark {
+  Mark { from, to, radius: rake_radius, depth: 70, texture: :combed }
 }
 
 pub fn marks_of(strokes: [Stroke]) -> List<Mark> { strokes.flat_map(it => it.marks()) }
