@@ -1,3 +1,4 @@
+import ./raking { Stroke, mark_between, marks_of }
 import ./spot { Spot }
 
 const across = Mark { from: Spot { x: 5, y: 20 }, to: Spot { x: 35, y: 20 }, radius: 5, depth: 300 }
@@ -34,4 +35,25 @@ test "winding back and forth leaves the same sand" (ends: List<(u8, u8)>, stops:
   for stop in stops { _ = sand.show(marks[..Int(stop) % (marks.size + 1)]) }
   _ = sand.show(marks)
   expect sand.rows == sand_with(marks).rows
+}
+
+fn raked_all_over() -> List<Mark> {
+  marks_of(List.filled_by(9, row => Stroke {
+    spots: List.filled_by(64, i => Spot.nearest(20 * i, 40 + 90 * row)),
+  }))
+}
+
+// This takes a second or so, and would take minutes if the whole bed were pressed again each time.
+test "undoing a pull of the rake is quick, however much else has been raked" {
+  set_time_limit(30s)
+  raked = raked_all_over()
+  var sand = Sand(spot.width, spot.height)
+  _ = sand.show(raked)
+  before = copy sand.rows
+  for _ in 0..600 {
+    _ = sand.show(raked + [mark_between(Spot { x: 640, y: 400 }, Spot { x: 640, y: 440 })])
+    _ = sand.show(raked)
+  }
+
+  expect sand.rows == before
 }
