@@ -44,6 +44,14 @@ pub fn Sand.show(edit self, marks: [Mark]) -> Area? {
     }
   }
 
+  // Winding back works out no grain again but those that lay under the marks that go.
+  spec held = old @marks
+  claim before Mark.height_at(_, x, y) {
+    if marks.size <= held.size and held[..marks.size] == marks {
+      any gone in held[marks.size..] { gone.area().has(x, y) }
+    }
+  }
+
   shared = shared_start(@marks, marks)
   changed = area_of(@marks[shared..] + marks[shared..])
   prove every y in 0..@rows.size {
