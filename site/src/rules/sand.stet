@@ -65,7 +65,7 @@ pub fn Sand.show(edit self, marks: [Mark]) -> Area? {
     }
   }
 
-  if shared < @marks.size { self = Sand(@width, @rows.size) }
+  if shared < @marks.size { @wind_back(shared) }
   for next in @marks.size..marks.size { @press(marks[next]) }
   changed
 }
@@ -85,6 +85,100 @@ fn area_of(marks: [Mark]) -> Area? {
   var area = (try marks.first()).area()
   for mark in marks { area = area.joined(mark.area()) }
   area
+}
+
+// Takes away all but the first `kept` marks.
+fn Sand.wind_back(edit self, kept: Size) {
+  require kept <= @marks.size
+  claim @marks == (old @marks)[..kept] and @width == old @width and @rows.size == old @rows.size
+
+  for y in 0..@rows.size {
+    invariant every row in 0..@rows.size {
+      @rows[row].size == @width and every x in 0..@width {
+        @rows[row][x] == surface(if row < y { @marks[..kept] } else { @marks[..] }, x, row)
+      }
+    }
+
+    wind_back_row(edit @rows[y], y, @marks, kept)
+  }
+
+  @marks.truncate(kept)
+}
+
+// Bares the grains under the marks that go, and looks back for the last kept mark to cover each.
+fn wind_back_row(edit row: List<Int>, y: Down, marks: [Mark], kept: Size) {
+  require row.size <= spot.width and kept <= marks.size
+  proved require every x in 0..row.size { row[x] == surface(marks, x, y) }
+  claim row.size == old row.size
+  claim every x in 0..row.size { row[x] == surface(marks[..kept], x, y) }
+
+  var is_bare = under(marks[kept..], y, row.size)
+  prove every x in 0..row.size { is_bare[x] or row[x] == surface(marks[..kept], x, y) } by {
+    if not is_bare[x] { misses_change_nothing(marks, x, y, kept) }
+  }
+
+  if not is_bare.has(true) { return }
+  for index in reverse 0..kept {
+    invariant is_bare.size == row.size and row.size == old row.size
+    invariant every x in 0..row.size {
+      surface(marks[..kept], x, y)
+        == if is_bare[x] { surface(marks[..index], x, y) } else { row[x] }
+    }
+
+    invariant every x in 0..row.size {
+      if is_bare[x] {
+        any gone in marks[kept..] { gone.area().has(x, y) }
+      }
+    }
+
+    press_where_bare(edit row, edit is_bare, y, marks[index])
+  }
+
+  for x in 0..row.size {
+    if is_bare[x] { row[x] = 0 }
+  }
+}
+
+// Which grains of a row are in the area of any of these marks.
+fn under(marks: [Mark], y: Down, width: Width) -> List<Bool> {
+  claim result.size == width
+  claim every x in 0..width {
+    result[x] == any mark in marks { mark.area().has(x, y) }
+  }
+
+  var is_under = List.filled(width, false)
+  for mark in marks {
+    (left, right) = span(mark, y, width)
+    for x in left..right { is_under[x] = true }
+  }
+
+  is_under
+}
+
+fn press_where_bare(edit row: List<Int>, edit is_bare: List<Bool>, y: Down, mark: Mark) {
+  require row.size <= spot.width and is_bare.size == row.size
+  claim row.size == old row.size and is_bare.size == row.size
+  claim every x in 0..row.size {
+    if (old is_bare)[x] and mark.covers(x, y) {
+      not is_bare[x] and row[x] == mark.height_at(x, y)
+    } else {
+      is_bare[x] == (old is_bare)[x] and row[x] == (old row)[x]
+    }
+  }
+
+  (left, right) = span(mark, y, row.size)
+  for x in left..right {
+    if is_bare[x] and mark.covers(x, y) {
+      is_bare[x] = false
+      row[x] = mark.height_at(x, y)
+    }
+  }
+}
+
+// The part of a row that's in a mark's area.
+fn span(mark: Mark, y: Down, width: Size) -> (Int, Int) {
+  area = mark.area()
+  if area.top <= y < area.bottom { (max(area.left, 0), min(area.right, width)) } else { (0, 0) }
 }
 
 fn Sand.press(edit self, mark: Mark) {

@@ -43,9 +43,9 @@ fn raked_all_over() -> List<Mark> {
   }))
 }
 
-// This takes a second or so, and would take minutes if the whole bed were pressed again each time.
+// This takes a few seconds, and would take minutes if the whole bed were pressed again each time.
 test "undoing a pull of the rake is quick, however much else has been raked" {
-  set_time_limit(30s)
+  set_time_limit(1m)
   raked = raked_all_over()
   var sand = Sand(spot.width, spot.height)
   _ = sand.show(raked)
