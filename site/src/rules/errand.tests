@@ -103,3 +103,20 @@ test "it digests from 22 °C, and stops no nearer than 80 grains to the glass" {
     expect not is_roomy(Spot { x, y })
   }
 }
+
+test "it walks 1,500 grains to avoid a blocked place, and at most 300 to avoid a stale one" {
+  sky = Sky { weather: :mild, moon: :half }
+  bare = Outlook { habitat: Habitat { layout: Layout([]), sky }, snake: Vitals {}, here: middle }
+  blocked = Outlook { ..bare, habitat: Habitat { layout: Layout([stone]), sky } }
+  expect blocked.bother(middle) == bare.bother(middle) + 1500
+
+  // The fresh place is just 300 grains further, so the two tie, and it takes whichever comes first.
+  (stale, fresh) = (Spot { x: 740, y: 100 }, Spot { x: 1040, y: 100 })
+  far = Outlook {
+    ..bare,
+    here: Spot { x: 340, y: 100 },
+    visited: List.filled(9, Spot { x: 740, y: 300 }),
+  }
+
+  expect far.wander([stale, fresh]) == stale and far.wander([fresh, stale]) == fresh
+}
