@@ -33,7 +33,11 @@ pub live raked: List<Mark> = if @hand is :raking(stroke) { stroke.marks() } else
 pub live is_rake_selected = @selection is :rake(_, _)
 
 // The last pull of the rake, if that's out.
-pub live rake: Mark? = if @selection is :rake(from, to) { mark_between(from, to) } else { @raked.last() }
+pub live rake: Mark? = if @selection is :rake(from, to) {
+  mark_between(from, to)
+} else {
+  @raked.last()
+}
 
 fn with_carried(take things: Layout, held: Hand) -> Layout {
   if held is :carrying(index, _, to) { things.move(index, to) }
@@ -114,7 +118,11 @@ pub fn nudge(across: Int, down: Int) {
 }
 
 pub fn take_or_leave_rake() {
-  @selection = if @is_rake_selected { :nothing } else { :rake(Spot { x: 600, y: 400 }, Spot { x: 640, y: 400 }) }
+  @selection = if @is_rake_selected {
+    :nothing
+  } else {
+    :rake(Spot { x: 600, y: 400 }, Spot { x: 640, y: 400 })
+  }
 }
 
 // Each pull is saved as it's made, so there's never an unfinished stroke to lose.

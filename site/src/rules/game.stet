@@ -148,6 +148,33 @@ pub fn Game.tend(edit self, chore: Chore) {
     }
   }
 
+  // A chore changes only the thing that it names, and only in the way that it says.
+  claim if old @has_read() {
+    (was, now) = (old @layout, @layout.things)
+    match chore {
+      :add(thing) => now
+        == if was.spare(thing.kind) > 0 and was.has_room(thing) {
+          was.things + [thing]
+        } else {
+          was.things
+        }
+      :remove(index) => now
+        == if 0 <= index < was.things.size {
+          was.things[..index] + was.things[index + 1..]
+        } else {
+          was.things
+        }
+      :move(index, to) => now.size == was.things.size and every at, thing in was.things {
+        moved = Thing { ..thing, spot: to }
+        now[at] == if at == index and was.has_room(moved, except: index) { moved } else { thing }
+      }
+      :refill => now.size == was.things.size and every at, thing in was.things {
+        now[at] == if was.find(:dish) == at { Thing { ..thing, water: full_dish } } else { thing }
+      }
+      :rake(_) | :undo_raking => now == was.things
+    }
+  }
+
   if not @has_read() { return }
   match chore {
     :add(thing) => _ = @layout.add(thing)
