@@ -6,6 +6,13 @@ Care for a sidewinder that you almost never see, by reading the marks that it le
     stet test           # the page tests need Chromium
     stet prove
 
+## Questions for the owner
+
+- **Should a need count if its signs were wiped out?** It does, since later marks have to cover earlier ones. In 6,000 random nights, 31 of 8,002 unmet needs had fewer than two signs left to see, and 27 of those were burrows. On 8 nights the sand showed no need at all, so a careful "Nothing" is marked as misread. The journal could go by the signs that still show instead.
+- **Should a need count if the snake never got round to it?** It doesn't. Worse needs can fill the night, so on 31 of those nights a thirsty snake with no dish made too few signs, and "Water" is marked as misread. Some other need always showed. The journal could go by how the snake felt instead.
+- **Should heat change its route, as cold does?** Cold makes it take shorter ways. Heat changes only where it goes, and it doesn't mind the warmth of the sand on the way.
+- **Is the browser's small store enough?** Its 5 MB hold about 9,000 nights, or 450 if each is raked all over. After that the page says that it can't save, and only starting over makes room. A browser that's killed may also lose its last minute. A larger store would mend both, but the saved games would have to be moved.
+
 ## How to play
 
 1. **Read the sand.** Pick a mark to put the lens on it, or follow the trail, and look it up in the field guide. Escape puts the lens away. One sign is a passing mood, and two of a kind are a need.
@@ -13,7 +20,9 @@ Care for a sidewinder that you almost never see, by reading the marks that it le
 3. **Rearrange and rake.** Drag things, or select one and use the arrow keys. Delete puts it away, and Escape lets go. Drag over the sand to rake it, or press Rake and use the arrow keys, with Shift held to pull it. Mind tonight's weather and moon.
 4. **Leave for the night.** Your raking stays under the new tracks, and the rest of the sand is leveled.
 
-A night with no unmet need earns 2 trust, or 1 if a mouse was left uneaten. A night with several costs 1. Your guess doesn't count. At 6, the snake comes out at dusk while you watch, the journal shows the truth and a replay of each night that you've read, and trust starts again from 0. The snake can't die, and the game has no end. It's saved in the browser.
+A night with no unmet need earns 2 trust, or 1 if a mouse was left uneaten. A night with several costs 1. Your guess doesn't count. At 6, the snake comes out at dusk while you watch, the journal shows the truth and a replay of each night that you've read, and trust starts again from 0. The snake can't die, and the game has no end. It's saved in the browser, and so is a half written guess.
+
+Several tabs share one game. When a night passes in one, the others close whatever they had open. If a tab has slept through another's moves, its next move only brings it up to date.
 
 ## The rules that it keeps
 
@@ -26,23 +35,23 @@ The rules are in site/src/rules/, the drawing is in site/src/paint/, and the sta
 - Tested: the tighter limit, that the middle of the body goes no further than its stride, and never more than 70 grains. Also which places are sand, and that each print appears under the body that's given to the painter, in the frame in which it's made. The painter then rounds the body's corners a little.
 
 **Later marks always cover earlier ones** (sand.stet, night.stet).
-- Proved: a night's prints are in order of time, and at every tick they lie on top of that evening's raking. As a night goes on, marks are only added on top. Each grain has the height that the last mark to cover it gave it, however a replay is wound back and forth. No grain changes outside the area that the painter is told to redraw.
+- Proved: a night's prints are in order of time, and at every tick they lie on top of that evening's raking. As a night goes on, marks are only added on top. Each grain has the height that the last mark to cover it gave it, however a replay is wound back and forth. No grain changes outside the area that the painter is told to redraw, and winding back works out only the grains round the marks that go.
 - Tested: a mark's shape, the order of the rake's own marks, that the afternoon's raking covers the tracks, the margin that's redrawn for shadows, and that the lens finds only what still shows.
 
 **The snake chooses a route by its temperature, its needs and nearby cover** (vitals.stet, errand.stet, route.stet, prowl.stet).
 - Proved: its urge is its most urgent pressing need, apart from one that it has given up on, and each errand is for the urge of that moment. No errand ends in the sign of another need. It sets out to drink exactly when that's its urge and the dish has water, and to eat exactly when that's its urge, it's warm enough and the mouse is under cover.
 - Proved: it picks each route by how it feels at that moment and by that night's moon, and heads for each of its stops in turn. The routes that it considers include the straight way, and all end at its goal. It never picks one that another beats on length or open ground without losing on the other. With all else equal, being colder never makes it pick a longer one, and more fear or moonlight never a more exposed one.
-- Tested: that sunny stones and bark do what the field guide says, wherever they stand. Also how urgent each need is, how its feelings change, what counts as warm or covered, where each urge sends it, measuring the routes, and that the body gets to the stops. Beside the straight way, it considers those through one or two pieces of cover. It gives up on a need that it has just failed to meet. Only whole nights test those last two.
+- Tested: that it finds the warmth of sunny stones and the shade of bark, in random enclosures. Also how urgent each need is, how its feelings change, what counts as warm or covered, where each urge sends it, measuring the routes, and that the body gets to the stops. Beside the straight way, it considers those through one or two pieces of cover. It gives up on a need that it has just failed to meet. Only whole nights test those last two.
 
 **A replay shows exactly the night that made the tracks** (night.stet, game.stet). The morning, the glimpse and the replay are all worked out from one saved evening, by one function.
-- Proved: leaving adds one evening, with today's layout, raking and sky, and last night's snake a day later. Guessing, tending and leaving never change a past evening or guess, or close a replay, and a replay is given that night's own evening. At each moment it has just the prints made so far, and at its end it has them all.
-- Proved: the mouse goes one step after the head comes down to feed, and no sooner. The water drops at dawn, nothing else changes, and the morning finds the things as the replay leaves them. The page starts a game over only after the keeper has confirmed.
+- Proved: leaving adds one evening, with today's layout, raking and sky, and last night's snake a day later. A chore changes only the thing that it names. Guessing, tending and leaving never change a past evening or guess, or close a replay, and a replay is given that night's own evening. At each moment it has just the prints made so far, and at its end it has them all.
+- Proved: the mouse goes one step after the head comes down to feed, and no sooner. The water drops at dawn, nothing else changes, and the morning finds the things as the replay leaves them. Start over acts only after the keeper has confirmed, though no claim stops other code in keeper.stet from replacing the save.
 - Tested: what a day does to the snake, and that its head is on the mouse when that goes. A night is the same after it's saved and loaded, and the glimpse is of the night that's beginning. A replay's last frame matches the morning's pixels along a line across the trails, on a level night and a raked one. Two tabs can tend the same game.
 - Changing how the snake behaves would change saved nights too, so each evening records the edition of its habits, and a change needs a new one (edition.stet). Tests pin the first night and 288 others in each edition, under every sky and with everything that the snake does (saved_nights.tests). A change that alters none of those could still alter a rare night.
 
 **Good care earns a glimpse** (game.stet, night.stet, glimpse.stet).
 - Proved: the journal records the guess and the note as they were given, beside last night's unmet needs, which are those whose sign the snake made twice or more. Trust changes as How to play says, whatever the guess. Leaving with full trust brings a glimpse, opens the replays and sets trust to 0, and leaving with less does none of that. No night can be replayed before it has been read. A glimpse ends with the whole body lying in a pause, though it's only tested that each night has such a pause.
-- Tested: that leaving a thing out makes its sign appear; that one good arrangement earns glimpses in all weathers, and neglect never does; the journal's verdicts; and that unmet needs can be read from the sand. The snake steers round its own hollows, but now and then a later track wipes one out, as the second rule demands. In 1,000 random enclosures, 6 of 1,118 unmet needs had only one sign left to see.
+- Tested: that leaving a thing out makes its sign appear; that one good arrangement earns glimpses in all weathers, and neglect never does; the journal's verdicts; and that unmet needs can be read from the sand, in a sample of nights. The snake steers round its own hollows, but now and then a later track wipes one out, as the first question above says.
 
 ## Stet's parts
 
