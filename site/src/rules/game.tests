@@ -79,3 +79,12 @@ test "the snake wakes calm and warm, and a day emptier than it went to bed" {
       == Vitals { heat: 2600, thirst: bedtime.snake.thirst + 120, hunger: 200 + 180 * day, fear: 0 }
   }
 }
+
+test "one need in the sand is enough to make Nothing a misreading" {
+  expect not Reading {
+    guess: none,
+    note: "",
+    unmet: [each(Need.all)],
+    left_mouse: false,
+  }.is_right()
+}
