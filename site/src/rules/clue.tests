@@ -1,6 +1,7 @@
 import ./almanac
 import ./game { Game }
 import ./habitat { Habitat, Sky }
+import ./hard_nights { cold_lost_burrow_night, lost_burrow_night }
 import ./layout { Layout, Thing }
 import ./night { Evening }
 import ./vitals { Vitals }
@@ -36,6 +37,21 @@ test "a mouse that has been eaten doesn't hide the marks of the meal" {
 test "the snake goes round its own hollows, so a cold night's signs can all be found" {
   night = Night(Evening { ..almanac.first_evening(), seed: each(1..=20) })
   expect Clues(night).all.count(it => it.act == :huddle) == night.times(:huddle)
+}
+
+test "a burrow that's all but wiped out isn't found" {
+  (evening, spirals) = each((lost_burrow_night, 0), (cold_lost_burrow_night, 3))
+  lived = Night(evening)
+  found = Clues(lived).all.map(it => it.act)
+  expect lived.times(:burrow) == 2 and found.count(it => it == :burrow) == 1
+  expect found.count(it => it == :huddle) == spirals
+}
+
+test "a mark is found while ten of its prints show, and not with nine" {
+  coil = Clues(first_night).all.first_where(it => it.act == :huddle) else panic("there's a coil")
+  own = first_night.prints.filter(it => coil.first <= it.step <= coil.last)
+  expect clue_of(first_night, own[..10], coil.first, coil.last) is not none
+  expect clue_of(first_night, own[..9], coil.first, coil.last) is none
 }
 
 test "a print shows only if its own step was the last to touch that grain" {
