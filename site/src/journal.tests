@@ -1,6 +1,6 @@
 // The verdicts and the words that a glimpse opens.
-import test_tabs { BrowserTab, css }
-import ./helpers { open_game }
+import test_tabs { BrowserTab, css, open_blank_tab }
+import ./helpers { guess, open_game }
 import ./rules/game { Game }
 import ./rules/good_care { care_well }
 
@@ -30,4 +30,28 @@ test "Nothing is a misreading of the first night, and isn't counted" {
   tab = open_journal(played)
   expect first_verdict(tab) == "Misread. It needed warmth."
   expect tab.texts(css(".written")) == ["You read 0 of 4 nights right. Each glimpse opens more."]
+}
+
+// This was saved when verdicts went by the unmet needs alone. Four hard nights have been read and
+// opened, and a fifth is still to be read.
+const older_journal: [u8] = embed "golden/older_journal.json"
+
+test "an older game keeps its trust, its verdicts and its count, even once it's saved again" {
+  set_time_limit(2m)
+  tab = open_blank_tab()
+  tab.store(:local, "shy-snake", older_journal.utf8_lossy())
+  tab.visit("/")
+  expect tab.texts(css(".trust")) == ["Trust 2 of 6"]
+  guess(tab, "Nothing")
+  tab.reload()
+  tab.click("Journal")
+  expect tab.texts(css(".trust")) == ["Trust 2 of 6"]
+  expect tab.texts(css(".written")) == ["You read 1 of 4 nights right. Each glimpse opens more."]
+  expect tab.texts(css(".verdict")) == [
+    "Sealed until a glimpse",
+    "Well read. It needed warmth and cover.",
+    "Misread. It needed cover.",
+    "Misread. It needed nothing.",
+    "Misread. It needed warmth and food.",
+  ]
 }
