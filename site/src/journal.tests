@@ -3,6 +3,9 @@ import test_tabs { BrowserTab, css, open_blank_tab }
 import ./helpers { guess, open_game }
 import ./rules/game { Game }
 import ./rules/good_care { care_well }
+import ./rules/hard_nights { hungry_night, morning_after, thirsty_night }
+import ./rules/night { Evening }
+import ./rules/vitals { Need }
 
 with test_tabs
 
@@ -21,6 +24,20 @@ fn open_journal(take played: Game) -> BrowserTab {
 
 fn first_verdict(tab: BrowserTab) -> Text {
   tab.texts(css(".verdict")).last() else panic("the journal has an entry")
+}
+
+fn verdict_on(dusk: Evening, written: Need?) -> Text {
+  var played = morning_after(dusk)
+  played.write(written, "")
+  first_verdict(open_journal(played))
+}
+
+test "an entry tells of a thirst or a hunger that was crowded out" {
+  set_time_limit(2m)
+  expect verdict_on(thirsty_night, :water)
+    == "Well read. It needed warmth and food. It was thirsty all night, but left too few signs."
+  expect verdict_on(hungry_night, :water)
+    == "Misread. It was hungry all night, but left too few signs."
 }
 
 test "Nothing is a misreading of the first night, and isn't counted" {

@@ -1,4 +1,5 @@
 import ./good_care { care_well }
+import ./hard_nights { hungry_night, morning_after, thirsty_night }
 import ./layout { Kind }
 import ./vitals { Vitals }
 
@@ -87,4 +88,25 @@ test "one need in the sand is enough to make Nothing a misreading" {
     unmet: [each(Need.all)],
     left_mouse: false,
   }.is_right()
+}
+
+const guesses: List<Need?> = [:warmth, :coolness, :water, :food, :cover, none]
+
+// The guesses that are well read after a night, and what the night does to trust.
+fn outcome(dusk: Evening) -> (List<Need?>, Int) {
+  var well_read = List<Need?>(), changes = List<Int>()
+  for guess in guesses {
+    var game = morning_after(dusk, trust: 3)
+    game.write(guess, "")
+    if game.readings[0].is_right() { well_read.push(guess) }
+    changes.push(game.trust - 3)
+  }
+
+  expect changes.all(it => it == changes[0])
+  (well_read, changes[0])
+}
+
+test "a need that was crowded out is well read, and makes no difference to trust" {
+  expect outcome(thirsty_night) == ([:warmth, :water, :food], -1)
+  expect outcome(hungry_night) == ([:food, none], 2)
 }

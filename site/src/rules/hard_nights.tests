@@ -1,9 +1,23 @@
 // Nights on which the sand doesn't tell the whole truth. They're all cool, and unraked.
+import json
+import ./game { Game }
 import ./habitat { Habitat, Moon, Sky }
 import ./layout { Kind, Layout, Thing }
-import ./night { Evening }
+import ./night { Evening, Night }
 import ./spot { Across, Down, Spot }
 import ./vitals { Vitals }
+
+// It has no dish, but is too cold and too hungry to go looking for water twice.
+pub const thirsty_night =
+  evening(:dark, [(:brush, 850, 270)], Vitals { thirst: 578, hunger: 1000 }, 884)
+
+// It has no mouse, but hardly gets round to lying in wait.
+pub const hungry_night = evening(
+  :half,
+  [(:shelter, 1110, 480), (:stone, 890, 650), (:brush, 530, 620), (:dish, 230, 190)],
+  Vitals { thirst: 1000, hunger: 560 },
+  719,
+)
 
 // It burrows twice, and later tracks all but wipe one burrow out.
 pub const lost_burrow_night = evening(
@@ -21,4 +35,11 @@ fn evening(moon: Moon, things: [(Kind, Across, Down)], snake: Vitals, seed: Int)
   layout = Layout(things.map(((kind, x, y)) => Thing(kind, Spot { x, y })))
   sky = Sky { weather: :cool, moon }
   Evening { habitat: Habitat { layout, sky }, snake, seed, edition: :second }
+}
+
+// A game whose only night is this one, and is still to be read.
+pub fn morning_after(dusk: Evening, trust: Int = 0) -> Game {
+  lived = Night(dusk)
+  things = lived.layout_at(lived.end())
+  json.decode<Game>(json.fill(`{"evenings": [?], "layout": ?, "trust": ?}`, dusk, things, trust))
 }
