@@ -1,11 +1,13 @@
 // How the page puts things into words.
 import ./rules/act { Act }
 import ./rules/clue { Clue }
+import ./rules/game { Game, Reading }
 import ./rules/habitat { is_covered, is_shaded }
 import ./rules/layout { Layout, Thing }
+import ./rules/night { Night }
 import ./rules/spot { millimeters_per_grain }
 import ./rules/stance { stride_length }
-import ./rules/vitals { Need }
+import ./rules/vitals { Need, pressing }
 
 pub table need_name(need: Need?) -> Str {
   some(:warmth)   => "Warmth"
@@ -108,3 +110,20 @@ pub fn truth(unmet: [Need]) -> Text {
 }
 
 expect truth([:coolness, :water]) == "It needed cooler sand and water."
+
+// A new entry never says that a snake needed nothing, if it was thirsty or hungry all night.
+pub proof fn a_long_want_is_never_denied(morning: Game, guess: Need?, note: Str) {
+  spec steps = Night(morning.last_evening()).steps
+
+  require not morning.has_read()
+  require (every step in steps { step.snake.thirst >= pressing })
+    or (every step in steps { step.snake.hunger >= pressing })
+
+  claim truth(new_entry(morning, guess, note).unmet) != "It needed nothing."
+}
+
+spec fn new_entry(morning: Game, guess: Need?, note: Str) -> Reading {
+  var afternoon = copy morning
+  afternoon.write(guess, note)
+  afternoon.readings[afternoon.readings.size - 1]
+}

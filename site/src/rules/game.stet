@@ -7,7 +7,7 @@ import ./layout { Layout, Thing, full_dish }
 import ./night { Evening, Night }
 import ./raking { Stroke }
 import ./spot { Spot }
-import ./vitals { Need }
+import ./vitals { Need, pressing }
 
 pub const full_trust = 6
 
@@ -113,6 +113,15 @@ pub fn Game.write(edit self, guess: Need?, note: Str) {
       and written.note == note
       and written.unmet == Night(@evenings[@evenings.size - 1]).unmet_needs()
       and written.left_mouse == any thing in @layout.things { thing.kind == :mouse }
+  }
+
+  // Whoever names a thirst or a hunger that lasted all night has read the night well.
+  claim if not old @has_read() {
+    steps = Night(@last_evening()).steps
+    if (guess == :water and every step in steps { step.snake.thirst >= pressing })
+        or (guess == :food and every step in steps { step.snake.hunger >= pressing }) {
+      @readings[@readings.size - 1].is_right()
+    }
   }
 
   // Trust follows the care alone, whatever the guess.
