@@ -55,7 +55,7 @@ view Entry(index: Int, written: Reading, is_open: Bool) {
     if is_open {
       <p class="verdict" class.right={written.is_right()}>
         if written.is_right() { "Well read. " } else { "Misread. " }
-        {words.truth(written.unmet)}
+        {words.truth(written)}
       </p>
       <button
         class="icon"

@@ -7,7 +7,7 @@ import ./rules/layout { Layout, Thing }
 import ./rules/night { Night }
 import ./rules/spot { millimeters_per_grain }
 import ./rules/stance { stride_length }
-import ./rules/vitals { Need, pressing }
+import ./rules/vitals { Craving, Need, pressing }
 
 pub table need_name(need: Need?) -> Str {
   some(:warmth)   => "Warmth"
@@ -104,12 +104,25 @@ pub fn clock(minute: Int) -> Text {
 
 expect [0, 239, 240, 545].map(clock) == ["8:00 pm", "11:59 pm", "12:00 am", "5:05 am"]
 
-pub fn truth(unmet: [Need]) -> Text {
-  if unmet.is_empty() { return "It needed nothing." }
-  "It needed {unmet.map(it => need_name(it).lower_ascii()).join(" and ")}."
+table feeling(craving: Craving) -> Str {
+  :thirst => "thirsty"
+  :hunger => "hungry"
 }
 
-expect truth([:coolness, :water]) == "It needed cooler sand and water."
+fn needs(listed: [Need]) -> Text { listed.map(it => need_name(it).lower_ascii()).join(" and ") }
+
+expect needs([:coolness, :water]) == "cooler sand and water"
+
+pub fn truth(written: Reading) -> Text {
+  var sentences = List<Text>()
+  if not written.unmet.is_empty() { sentences.push("It needed {needs(written.unmet)}.") }
+  if not written.crowded_out.is_empty() {
+    felt = written.crowded_out.map(feeling).join(" and ")
+    sentences.push("It was {felt} all night, but left too few signs.")
+  }
+
+  if sentences.is_empty() { "It needed nothing." } else { sentences.join(" ") }
+}
 
 // A new entry never says that a snake needed nothing, if it was thirsty or hungry all night.
 pub proof fn a_long_want_is_never_denied(morning: Game, guess: Need?, note: Str) {
@@ -119,7 +132,7 @@ pub proof fn a_long_want_is_never_denied(morning: Game, guess: Need?, note: Str)
   require (every step in steps { step.snake.thirst >= pressing })
     or (every step in steps { step.snake.hunger >= pressing })
 
-  claim truth(new_entry(morning, guess, note).unmet) != "It needed nothing."
+  claim truth(new_entry(morning, guess, note)) != "It needed nothing."
 }
 
 spec fn new_entry(morning: Game, guess: Need?, note: Str) -> Reading {

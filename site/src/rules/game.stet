@@ -7,18 +7,27 @@ import ./layout { Layout, Thing, full_dish }
 import ./night { Evening, Night }
 import ./raking { Stroke }
 import ./spot { Spot }
-import ./vitals { Need, pressing }
+import ./vitals { Craving, Need, pressing }
 
 pub const full_trust = 6
 
 pub type Trust = Int where 0 <= it <= full_trust
 
 // What the keeper made of a night, and the truth of it. A guess of none is "it needed nothing".
-pub data Reading { guess: Need?, note: Text, unmet: List<Need>, left_mouse: Bool }
-pub Reading is Json
+pub data Reading {
+  guess: Need?,
+  note: Text,
+  unmet: List<Need>,
+  // Older entries don't record this, and so they keep the verdicts that they were given.
+  crowded_out: List<Craving> = [],
+  left_mouse: Bool,
+}
+
+pub Reading is Json { omits_defaults = true }
 
 pub fn Reading.is_right(self) -> Bool {
-  if @guess is some(need) { @unmet.has(need) } else { @unmet.is_empty() }
+  need = @guess else return @unmet.is_empty()
+  @unmet.has(need) or @crowded_out.any(it => it.need == need)
 }
 
 // The snake can't read the notebook, so only the care counts.
@@ -109,9 +118,11 @@ pub fn Game.write(edit self, guess: Need?, note: Str) {
   // The journal gets the keeper's own words, beside the truth of last night.
   claim if not old @has_read() {
     written = @readings[@readings.size - 1]
+    lived = Night(@evenings[@evenings.size - 1])
     written.guess == guess
       and written.note == note
-      and written.unmet == Night(@evenings[@evenings.size - 1]).unmet_needs()
+      and written.unmet == lived.unmet_needs()
+      and written.crowded_out == lived.crowded_out()
       and written.left_mouse == any thing in @layout.things { thing.kind == :mouse }
   }
 
@@ -137,8 +148,15 @@ pub fn Game.write(edit self, guess: Need?, note: Str) {
   claim @layout == old @layout and @raking == old @raking
 
   if @has_read() { return }
-  unmet = Night(@last_evening()).unmet_needs()
-  reading = Reading { guess, note, unmet, left_mouse: @layout.find(:mouse) is not none }
+  lived = Night(@last_evening())
+  reading = Reading {
+    guess,
+    note,
+    unmet: lived.unmet_needs(),
+    crowded_out: lived.crowded_out(),
+    left_mouse: @layout.find(:mouse) is not none,
+  }
+
   @trust = (@trust + reading.trust_earned()).clamp(0, full_trust)
   @readings.push(reading)
 }

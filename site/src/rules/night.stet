@@ -10,7 +10,7 @@ import ./prowl
 import ./raking { Stroke }
 import ./sand { Sand, later_marks_cover_earlier }
 import ./spot { Across, Down }
-import ./vitals { Need, Vitals }
+import ./vitals { Craving, Need, Vitals, pressing }
 
 // All that a night depends on. This is what's saved, and the night is worked out from it.
 pub data Evening {
@@ -114,6 +114,21 @@ pub fn Night.unmet_needs(self) -> List<Need> {
   claim every need: Need { result.has(need) == (@times(need.sign) >= 2) }
 
   Need.all.filter(it => @times(it.sign) >= 2)
+}
+
+// Worse needs can fill a night, so that one which never let up makes too few signs to be unmet.
+pub fn Night.crowded_out(self) -> List<Craving> {
+  claim result.has(:thirst)
+    == (@times(:search) < 2 and every step in @steps { step.snake.thirst >= pressing })
+  claim result.has(:hunger)
+    == (@times(:ambush) < 2 and every step in @steps { step.snake.hunger >= pressing })
+
+  unmet = @unmet_needs()
+  Craving.all.filter(it => not unmet.has(it.need) and @was_always_pressing(it.need))
+}
+
+fn Night.was_always_pressing(self, need: Need) -> Bool {
+  @steps.all(it => it.snake.urgency(need) >= pressing)
 }
 
 // The things as they stood at a tick. The mouse goes when it's eaten, and the water with the night.

@@ -23,6 +23,14 @@ pub table Need | sign: Act {
 
 pub Need is Json
 
+// The needs that only a drink or a meal can ease.
+pub table Craving | need: Need {
+  thirst          | :water
+  hunger          | :food
+}
+
+pub Craving is Json
+
 pub type Heat = Int where 0 <= it <= 5000
 pub type Level = Int where 0 <= it <= 1000
 
