@@ -3,7 +3,9 @@ import test_tabs { BrowserTab, css, open_blank_tab }
 import ./helpers { guess, open_game }
 import ./rules/game { Game }
 import ./rules/good_care { care_well }
-import ./rules/hard_nights { hungry_night, morning_after, thirsty_night }
+import ./rules/hard_nights {
+  cold_lost_burrow_night, hungry_night, lost_burrow_night, morning_after, thirsty_night,
+}
 import ./rules/night { Evening }
 import ./rules/vitals { Need }
 
@@ -38,6 +40,14 @@ test "an entry tells of a thirst or a hunger that was crowded out" {
     == "Well read. It needed warmth and food. It was thirsty all night, but left too few signs."
   expect verdict_on(hungry_night, :water)
     == "Misread. It was hungry all night, but left too few signs."
+}
+
+test "an entry tells of signs that were hidden" {
+  set_time_limit(2m)
+  expect verdict_on(lost_burrow_night, none)
+    == "Well read. It needed cover. Its signs for cover were hidden by morning."
+  expect verdict_on(cold_lost_burrow_night, none)
+    == "Misread. It needed warmth and cover. Its signs for cover were hidden by morning."
 }
 
 test "Nothing is a misreading of the first night, and isn't counted" {

@@ -1,5 +1,7 @@
 import ./good_care { care_well }
-import ./hard_nights { hungry_night, morning_after, thirsty_night }
+import ./hard_nights {
+  cold_lost_burrow_night, hungry_night, lost_burrow_night, morning_after, thirsty_night,
+}
 import ./layout { Kind }
 import ./vitals { Vitals }
 
@@ -109,4 +111,9 @@ fn outcome(dusk: Evening) -> (List<Need?>, Int) {
 test "a need that was crowded out is well read, and makes no difference to trust" {
   expect outcome(thirsty_night) == ([:warmth, :water, :food], -1)
   expect outcome(hungry_night) == ([:food, none], 2)
+}
+
+test "a hidden need may be named or missed, and counts against trust either way" {
+  expect outcome(lost_burrow_night) == ([:cover, none], 0)
+  expect outcome(cold_lost_burrow_night) == ([:warmth, :cover], -1)
 }
