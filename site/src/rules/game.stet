@@ -1,6 +1,7 @@
 // The keeper's days: reading the sand, tending the enclosure, and earning the snake's trust.
 import json { Json }
 import ./almanac
+import ./clue { Clues }
 import ./edition { latest_edition }
 import ./habitat { Habitat }
 import ./layout { Layout, Thing, full_dish }
@@ -124,6 +125,17 @@ pub fn Game.write(edit self, guess: Need?, note: Str) {
       and written.unmet == lived.unmet_needs()
       and written.crowded_out == lived.crowded_out()
       and written.left_mouse == any thing in @layout.things { thing.kind == :mouse }
+  }
+
+  // Whoever goes by the lens, as the field guide says to, has read the night well.
+  claim if not old @has_read() {
+    found = Clues(Night(@last_evening())).all
+    is_fair = match guess {
+      some(need) => found.count(it => it.act == need.sign) >= 2
+      none => every need: Need { found.count(it => it.act == need.sign) < 2 }
+    }
+
+    if is_fair { @readings[@readings.size - 1].is_right() }
   }
 
   // Whoever names a thirst or a hunger that lasted all night has read the night well.
