@@ -1,13 +1,12 @@
 // How the page puts things into words.
 import ./rules/act { Act }
 import ./rules/clue { Clue }
-import ./rules/game { Game, Reading }
+import ./rules/game { Reading }
 import ./rules/habitat { is_covered, is_shaded }
 import ./rules/layout { Layout, Thing }
-import ./rules/night { Night }
 import ./rules/spot { millimeters_per_grain }
 import ./rules/stance { stride_length }
-import ./rules/vitals { Craving, Need, pressing }
+import ./rules/vitals { Craving, Need }
 
 pub table need_name(need: Need?) -> Str {
   some(:warmth)   => "Warmth"
@@ -114,29 +113,18 @@ fn needs(listed: [Need]) -> Text { listed.map(it => need_name(it).lower_ascii())
 expect needs([:coolness, :water]) == "cooler sand and water"
 
 pub fn truth(written: Reading) -> Text {
+  claim (result == "It needed nothing.") == written.needed_nothing()
+
   var sentences = List<Text>()
   if not written.unmet.is_empty() { sentences.push("It needed {needs(written.unmet)}.") }
+  if not written.hidden.is_empty() {
+    sentences.push("Its signs for {needs(written.hidden)} were hidden by morning.")
+  }
+
   if not written.crowded_out.is_empty() {
     felt = written.crowded_out.map(feeling).join(" and ")
     sentences.push("It was {felt} all night, but left too few signs.")
   }
 
   if sentences.is_empty() { "It needed nothing." } else { sentences.join(" ") }
-}
-
-// A new entry never says that a snake needed nothing, if it was thirsty or hungry all night.
-pub proof fn a_long_want_is_never_denied(morning: Game, guess: Need?, note: Str) {
-  spec steps = Night(morning.last_evening()).steps
-
-  require not morning.has_read()
-  require (every step in steps { step.snake.thirst >= pressing })
-    or (every step in steps { step.snake.hunger >= pressing })
-
-  claim truth(new_entry(morning, guess, note)) != "It needed nothing."
-}
-
-spec fn new_entry(morning: Game, guess: Need?, note: Str) -> Reading {
-  var afternoon = copy morning
-  afternoon.write(guess, note)
-  afternoon.readings[afternoon.readings.size - 1]
 }

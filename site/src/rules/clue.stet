@@ -4,6 +4,7 @@ import ./layout { Layout, den, den_radius }
 import ./motion { Print }
 import ./night { Night }
 import ./spot { Spot }
+import ./vitals { Need }
 
 // A mark can be read if at least this many of its joints' prints still show.
 const fewest_prints = 10
@@ -20,15 +21,38 @@ pub data Clue { act: Act, first: Size, last: Size, minutes: Int, spot: Spot }
 pub type Clues { pub readonly all: List<Clue>, showing: List<Print> }
 
 pub fn Clues.new(night: Night) -> Clues {
+  // The lens never finds a sign more often than the snake made it.
+  claim every need: Need { result.times(need.sign) <= night.times(need.sign) }
+
   showing = showing_prints(night)
   var all = List<Clue>(), first = 1
   for last in 1..night.steps.size - 1 {
+    invariant 1 <= first <= last
+    invariant first == 1 or night.steps[first].act != night.steps[first - 1].act
+    invariant every need: Need {
+      all.count(it => it.act == need.sign) <= range_list(1, first).count(
+        step => night.steps[step].act == need.sign and night.steps[step - 1].act != need.sign
+      )
+    }
+
     if night.steps[last + 1].act == night.steps[last].act { continue }
     if clue_of(night, showing, first, last) is some(clue) { all.push(clue) }
     first = last + 1
   }
 
   Clues { all, showing }
+}
+
+pub fn Clues.times(self, act: Act) -> Int { @all.count(it => it.act == act) }
+
+// The unmet needs that the morning's sand no longer shows twice.
+pub fn hidden_needs(night: Night) -> List<Need> {
+  claim every need: Need {
+    result.has(need) == (night.times(need.sign) >= 2 and Clues(night).times(need.sign) < 2)
+  }
+
+  clues = Clues(night)
+  night.unmet_needs().filter(it => clues.times(it.sign) < 2)
 }
 
 // This works back from dawn, and files the later prints by strip so that few have to be tried.

@@ -19,7 +19,8 @@ pub data Reading {
   guess: Need?,
   note: Text,
   unmet: List<Need>,
-  // Older entries don't record this, and so they keep the verdicts that they were given.
+  // Older entries don't record these two, and so they keep the verdicts that they were given.
+  hidden: List<Need> = [],
   crowded_out: List<Craving> = [],
   left_mouse: Bool,
 }
@@ -27,8 +28,12 @@ pub data Reading {
 pub Reading is Json { omits_defaults = true }
 
 pub fn Reading.is_right(self) -> Bool {
-  need = @guess else return @unmet.is_empty()
+  need = @guess else return @unmet.all(it => @hidden.has(it))
   @unmet.has(need) or @crowded_out.any(it => it.need == need)
+}
+
+pub spec fn Reading.needed_nothing(self) -> Bool {
+  @unmet.is_empty() and @hidden.is_empty() and @crowded_out.is_empty()
 }
 
 // The snake can't read the notebook, so only the care counts.
@@ -123,6 +128,7 @@ pub fn Game.write(edit self, guess: Need?, note: Str) {
     written.guess == guess
       and written.note == note
       and written.unmet == lived.unmet_needs()
+      and written.hidden == clue.hidden_needs(lived)
       and written.crowded_out == lived.crowded_out()
       and written.left_mouse == any thing in @layout.things { thing.kind == :mouse }
   }
@@ -138,13 +144,15 @@ pub fn Game.write(edit self, guess: Need?, note: Str) {
     if is_fair { @readings[@readings.size - 1].is_right() }
   }
 
-  // Whoever names a thirst or a hunger that lasted all night has read the night well.
+  // A thirst or a hunger that lasted all night is never denied, and whoever names it is right.
   claim if not old @has_read() {
-    steps = Night(@last_evening()).steps
-    if (guess == :water and every step in steps { step.snake.thirst >= pressing })
-        or (guess == :food and every step in steps { step.snake.hunger >= pressing }) {
-      @readings[@readings.size - 1].is_right()
-    }
+    (written, steps) = (@readings[@readings.size - 1], Night(@last_evening()).steps)
+    was_thirsty = every step in steps { step.snake.thirst >= pressing }
+    was_hungry = every step in steps { step.snake.hunger >= pressing }
+    (if was_thirsty or was_hungry { not written.needed_nothing() })
+      and if (was_thirsty and guess == :water) or (was_hungry and guess == :food) {
+        written.is_right()
+      }
   }
 
   // Trust follows the care alone, whatever the guess.
@@ -165,6 +173,7 @@ pub fn Game.write(edit self, guess: Need?, note: Str) {
     guess,
     note,
     unmet: lived.unmet_needs(),
+    hidden: clue.hidden_needs(lived),
     crowded_out: lived.crowded_out(),
     left_mouse: @layout.find(:mouse) is not none,
   }

@@ -31,6 +31,7 @@ pub type Night {
 }
   claim every print in @prints { is_real(print, @steps) and print.tick <= last_tick(@steps) }
   claim is_in_order(@prints)
+  claim @steps[0].act == :sleep
 
 pub fn Night.new(evening: Evening) -> Night {
   claim result.evening == evening

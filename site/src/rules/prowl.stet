@@ -32,6 +32,8 @@ type Prowl {
 }
 
 pub fn steps_of(habitat: Habitat, snake: Vitals, seed: Int, edition: Edition) -> Steps {
+  claim result[0].act == :sleep
+
   // All night long, it's this night's moon that the snake feels and plans by.
   claim before route.choose(_, _, glare) { glare == habitat.sky.moon.glare }
   claim before Vitals.after_minute(_, _, _, _, glare) { glare == habitat.sky.moon.glare }
