@@ -5,6 +5,7 @@ import ./rules/game { Game }
 import ./rules/good_care { care_well }
 import ./rules/hard_nights {
   cold_lost_burrow_night, hungry_night, lost_burrow_night, morning_after, thirsty_night,
+  wretched_night,
 }
 import ./rules/night { Evening }
 import ./rules/vitals { Need }
@@ -48,6 +49,11 @@ test "an entry tells of signs that were hidden" {
     == "Well read. It needed cover. Its signs for cover were hidden by morning."
   expect verdict_on(cold_lost_burrow_night, none)
     == "Misread. It needed warmth and cover. Its signs for cover were hidden by morning."
+}
+
+test "three needs are listed with a comma" {
+  set_time_limit(2m)
+  expect verdict_on(wretched_night, :food) == "Well read. It needed warmth, water and food."
 }
 
 test "Nothing is a misreading of the first night, and isn't counted" {

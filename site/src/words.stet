@@ -108,9 +108,14 @@ table feeling(craving: Craving) -> Str {
   :hunger => "hungry"
 }
 
-fn needs(listed: [Need]) -> Text { listed.map(it => need_name(it).lower_ascii()).join(" and ") }
+fn needs(listed: [Need]) -> Text {
+  names = listed.map(it => need_name(it).lower_ascii())
+  if names.size <= 2 { return names.join(" and ") }
+  "{names[..names.size - 1].join(", ")} and {names[names.size - 1]}"
+}
 
 expect needs([:coolness, :water]) == "cooler sand and water"
+expect needs([:warmth, :water, :food, :cover]) == "warmth, water, food and cover"
 
 pub fn truth(written: Reading) -> Text {
   claim (result == "It needed nothing.") == written.needed_nothing()

@@ -1,4 +1,4 @@
-// Nights on which the sand doesn't tell the whole truth. They're all cool, and unraked.
+// Nights that are hard to read. They're all cool, and unraked.
 import json
 import ./game { Game }
 import ./habitat { Habitat, Moon, Sky }
@@ -30,6 +30,10 @@ pub const lost_burrow_night = evening(
 // One of two burrows is lost here too, but its three spirals all show.
 pub const cold_lost_burrow_night =
   evening(:dark, [(:dish, 1130, 150), (:brush, 400, 660)], Vitals { thirst: 441, hunger: 380 }, 609)
+
+// It's cold, thirsty and hungry, and all three show.
+pub const wretched_night =
+  evening(:dark, [(:brush, 450, 400), (:brush, 850, 270)], Vitals { thirst: 500, hunger: 750 }, 1)
 
 fn evening(moon: Moon, things: [(Kind, Across, Down)], snake: Vitals, seed: Int) -> Evening {
   layout = Layout(things.map(((kind, x, y)) => Thing(kind, Spot { x, y })))

@@ -1,0 +1,15 @@
+test "an entry gives every sentence that applies, in order" {
+  written = Reading {
+    guess: none,
+    note: "",
+    unmet: [:warmth, :coolness, :cover],
+    hidden: [:warmth, :coolness, :cover],
+    crowded_out: [:thirst, :hunger],
+    left_mouse: false,
+  }
+
+  expect truth(written)
+    == "It needed warmth, cooler sand and cover. "
+      + "Its signs for warmth, cooler sand and cover were hidden by morning. "
+      + "It was thirsty and hungry all night, but left too few signs."
+}
