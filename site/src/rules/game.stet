@@ -133,6 +133,19 @@ pub fn Game.write(edit self, guess: Need?, note: Str) {
       and written.left_mouse == any thing in @layout.things { thing.kind == :mouse }
   }
 
+  // These guesses are well read, and any other is misread.
+  claim if not old @has_read() {
+    lived = Night(@last_evening())
+    @readings[@readings.size - 1].is_right() == match guess {
+      some(need) => lived.times(need.sign) >= 2
+        or (need is :water | :food
+          and every step in lived.steps { step.snake.urgency(need) >= pressing })
+      none => every need: Need {
+        lived.times(need.sign) < 2 or Clues(lived).times(need.sign) < 2
+      }
+    }
+  }
+
   // Whoever goes by the lens, as the field guide says to, has read the night well.
   claim if not old @has_read() {
     found = Clues(Night(@last_evening())).all
