@@ -1,6 +1,6 @@
 // The verdicts and the words that a glimpse opens.
 import test_tabs { BrowserTab, css, open_blank_tab }
-import ./helpers { guess, open_game }
+import ./helpers { guess, open_game, saved_game }
 import ./rules/game { Game }
 import ./rules/good_care { care_well }
 import ./rules/hard_nights {
@@ -54,6 +54,26 @@ test "an entry tells of signs that were hidden" {
 test "three needs are listed with a comma" {
   set_time_limit(2m)
   expect verdict_on(wretched_night, :food) == "Well read. It needed warmth, water and food."
+}
+
+test "a fair reading of a hard night is counted, and gives nothing away until then" {
+  set_time_limit(2m)
+  (dusk, written, news) = each(
+    (hungry_night, "Food", "It had an easy night, and trusts you more."),
+    (lost_burrow_night, "Nothing", "Something was amiss, and it's no bolder today."),
+  )
+  sealed = open_game(morning_after(dusk))
+  guess(sealed, written)
+  expect sealed.texts(css(".written")) == ["You wrote: {written}. {news}"]
+  sealed.click("Journal")
+  expect sealed.texts(css(".verdict")) == ["Sealed until a glimpse"]
+  expect sealed.count(css(".verdict.right")) == 0
+  played = saved_game(sealed)
+  sealed.close()
+
+  opened = open_journal(played)
+  expect opened.count(css(".verdict.right")) == 1
+  expect opened.texts(css(".written"))[0].starts_with("You read 1 of ")
 }
 
 test "Nothing is a misreading of the first night, and isn't counted" {

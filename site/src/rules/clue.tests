@@ -1,9 +1,10 @@
 import ./almanac
 import ./game { Game }
-import ./habitat { Habitat, Sky }
+import ./habitat { Habitat, Sky, Weather }
 import ./hard_nights { cold_lost_burrow_night, lost_burrow_night }
 import ./layout { Layout, Thing }
 import ./night { Evening }
+import ./sample_nights { sample_nights }
 import ./vitals { Vitals }
 
 const first_night = Night(almanac.first_evening())
@@ -63,6 +64,36 @@ test "a print shows only if its own step was the last to touch that grain" {
   })
 
   expect showing_prints(first_night) == plainly and plainly.size < first_night.prints.size
+}
+
+// How many times the snake made a sign that still has ten prints in plain sight.
+fn plainly_found(lived: Night, sign: Act) -> Int {
+  things = lived.layout_at(lived.end()).things
+  var in_sight = List<Int>()
+  for index, step in lived.steps {
+    if step.act != sign { continue }
+    if lived.steps[index - 1].act != sign { in_sight.push(0) }
+    in_sight[in_sight.size - 1] += lived.prints.count(print => {
+      place = print.mark.to
+      print.step == index
+        and lived.prints.last_where(it => it.mark.covers(place.x, place.y))?.step == index
+        and not place.is_within(den_radius, den)
+        and not things.any(it => place.is_within(it.kind.radius, it.spot))
+    })
+  }
+
+  in_sight.count(it => it >= 10)
+}
+
+test "the lens finds just the signs that a plain search does" {
+  set_time_limit(2m)
+  hard = [Night(lost_burrow_night), Night(cold_lost_burrow_night)]
+  for lived in sample_nights(each(Weather.all), :full) + hard {
+    clues = Clues(lived)
+    for need in Need.all {
+      expect clues.times(need.sign) == plainly_found(lived, need.sign)
+    }
+  }
 }
 
 test "through a fortnight of neglect, every unmet need can be read from the sand" {
