@@ -6,13 +6,6 @@ Care for a sidewinder that you almost never see, by reading the marks that it le
     stet test           # the page tests need Chromium
     stet prove
 
-## Questions for the owner
-
-- **Should a need count if its signs were wiped out?** It does, since later marks have to cover earlier ones. In 6,000 random nights, 31 of 8,002 unmet needs had fewer than two signs left to see, and 27 of those were burrows. On 8 nights the sand showed no need at all, so a careful "Nothing" is marked as misread. The journal could go by the signs that still show instead.
-- **Should a need count if the snake never got round to it?** It doesn't. Worse needs can fill the night, so on 31 of those nights a thirsty snake with no dish made too few signs, and "Water" is marked as misread. Some other need always showed. The journal could go by how the snake felt instead.
-- **Should heat change its route, as cold does?** Cold makes it take shorter ways. Heat changes only where it goes, and it doesn't mind the warmth of the sand on the way.
-- **Is the browser's small store enough?** Its 5 MB hold about 9,000 nights, or 450 if each is raked all over. After that the page says that it can't save, and only starting over makes room. A browser that's killed may also lose its last minute. A larger store would mend both, but the saved games would have to be moved.
-
 ## How to play
 
 1. **Read the sand.** Pick a mark to put the lens on it, or follow the trail, and look it up in the field guide. Escape puts the lens away. One sign is a passing mood, and two of a kind are a need.
@@ -23,6 +16,21 @@ Care for a sidewinder that you almost never see, by reading the marks that it le
 A night with no unmet need earns 2 trust, or 1 if a mouse was left uneaten. A night with several costs 1. Your guess doesn't count. At 6, the snake comes out at dusk while you watch, the journal shows the truth and a replay of each night that you've read, and trust starts again from 0. The snake can't die, and the game has no end. It's saved in the browser, and so is a half written guess.
 
 Several tabs share one game. When a night passes in one, the others close whatever they had open. If a tab has slept through another's moves, its next move only brings it up to date.
+
+### The journal's verdicts
+
+A need is *unmet* if the snake made its sign twice or more. It's also *hidden* if the lens can find fewer than two of those signs in the morning. The lens finds a mark while at least ten of its prints show. Water or food is *crowded out* if it isn't unmet, but was pressing at every step from dusk to dawn.
+
+- A guess of a need is well read if that need was unmet, hidden or not, or was crowded out.
+- A guess of Nothing is well read if every unmet need was hidden, or there was none.
+- Any other guess is misread.
+
+An open entry then names the unmet needs, the hidden ones and those that were crowded out, or says "It needed nothing." if there were none. Trust, glimpses and the afternoon's news go by the unmet needs alone. An entry keeps the verdict that it was saved with, so older ones take no account of hidden or crowded out needs.
+
+## Limits
+
+- **Heat doesn't change the snake's route.** Cold makes it take shorter ways. Heat changes only where it goes, and it doesn't mind the warmth of the sand on the way.
+- **The browser's store is small.** Its 5 MB hold about 9,000 nights, or 450 if each is raked all over. After that the page says that it can't save, and only starting over makes room. A browser that's killed may also lose its last minute.
 
 ## The rules that it keeps
 
@@ -51,7 +59,11 @@ The rules are in site/src/rules/, the drawing is in site/src/paint/, and the sta
 
 **Good care earns a glimpse** (game.stet, night.stet, glimpse.stet).
 - Proved: the journal records the guess and the note as they were given, beside last night's unmet needs, which are those whose sign the snake made twice or more. Trust changes as How to play says, whatever the guess. Leaving with full trust brings a glimpse, opens the replays and sets trust to 0, and leaving with less does none of that. No night can be replayed before it has been read. A glimpse ends with the whole body lying in a pause, though it's only tested that each night has such a pause.
-- Tested: that leaving a thing out makes its sign appear; that one good arrangement earns glimpses in all weathers, and neglect never does; the journal's verdicts; and that unmet needs can be read from the sand, in a sample of nights. The snake steers round its own hollows, but now and then a later track wipes one out, as the first question above says.
+- Tested: that leaving a thing out makes its sign appear; that one good arrangement earns glimpses in all weathers, and neglect never does; and that unmet needs can be read from the sand, in a sample of nights. The snake steers round its own hollows, but now and then a later track wipes one out.
+
+**A fair reading is never called a misreading** (game.stet, clue.stet, night.stet, ../words.stet).
+- Proved: a new entry records just the needs that were hidden or crowded out, and has the verdict given above. It's well read if the guess is a need whose sign the lens finds twice, or is Nothing when the lens finds no sign twice. Its words are never just "It needed nothing." after a thirst or a hunger that lasted all night.
+- Tested: which marks the lens finds, against a plain search and at the limit of ten prints. Also the rest of an entry's words, the count of nights read right, that a sealed entry gives nothing away, and that an older game keeps its trust, verdicts and count.
 
 ## Stet's parts
 
