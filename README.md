@@ -13,19 +13,34 @@ Care for a sidewinder that you almost never see, by reading the marks that it le
 3. **Rearrange and rake.** Drag things, or select one and use the arrow keys. Delete puts it away, and Escape lets go. Drag over the sand to rake it, or press Rake and use the arrow keys, with Shift held to pull it. Mind tonight's weather and moon.
 4. **Leave for the night.** Your raking stays under the new tracks, and the rest of the sand is leveled.
 
-A night with no unmet need earns 2 trust, or 1 if a mouse was left uneaten. A night with several costs 1. Your guess doesn't count. At 6, the snake comes out at dusk while you watch, the journal shows the truth and a replay of each night that you've read, and trust starts again from 0. The snake can't die, and the game has no end. It's saved in the browser, and so is a half written guess.
+A night with no unmet need earns 2 trust, or 1 if a mouse was left uneaten, or none if the moss was out and the snake wasn't shedding. A night with several costs 1. Your guess doesn't count. At 6, the snake comes out at dusk while you watch, the journal shows the truth and a replay of each night that you've read, and trust starts again from 0. The snake can't die, and the game has no end. It's saved in the browser, and so is a half written guess.
 
 Several tabs share one game. When a night passes in one, the others close whatever they had open. If a tab has slept through another's moves, its next move only brings it up to date.
 
+### Shedding
+
+A shed begins the night after the snake's second, third or fourth meal since the last shed. The three are equally likely, and the draw is saved with that night. It lasts four nights, and nothing announces it. A game from before there were sheds starts counting meals with its next night.
+
+- The snake stays as full as that meal left it. It never eats, and a mouse that's left out has its usual cost.
+- Where it would make even strides, it makes **Halting strides**, until the skin is off.
+- It needs **Damp** from each dusk until it has soaked that night, even once the skin is off. Any other pressing need comes first, apart from one that it has just failed to meet.
+- If the **Damp moss** is near cover, as a mouse has to be, it soaks there and leaves a **Curl**. Otherwise it makes Damp's sign, a **Scrape**.
+
+You own one moss. It never dries, and gives no cover, warmth or coolness. Outside a shed it bothers the snake, wherever it lies.
+
+As its last errand on the fourth night, the snake works its skin off on bare sand. The skin is *whole* if it soaked on at least three of the four nights, and otherwise *tattered*. It lies where the body lay until you write your guess, and then goes to the collection at the top of the journal, even while that entry is sealed. It's no obstacle and hides no mark, and the lens always finds it. Starting over empties the collection.
+
+Glimpses and replays show the snake as it was at that moment. It's dull and milky-eyed from a shed's first dusk until the skin is off, and each whole skin adds a segment to its rattle, up to six more than it began with.
+
 ### The journal's verdicts
 
-A need is *unmet* if the snake made its sign twice or more. It's also *hidden* if the lens can find fewer than two of those signs in the morning. The lens finds a mark while at least ten of its prints show. Water or food is *crowded out* if it isn't unmet, but was pressing at every step from dusk to dawn.
+A need is *unmet* if the snake made its sign twice or more. It's also *hidden* if the lens can find fewer than two of those signs in the morning. The lens finds a mark while at least ten of its prints show. Water, food or damp is *crowded out* if it isn't unmet, but was pressing at every step from dusk to dawn.
 
 - A guess of a need is well read if that need was unmet, hidden or not, or was crowded out.
 - A guess of Nothing is well read if every unmet need was hidden, or there was none.
 - Any other guess is misread.
 
-An open entry then names the unmet needs, the hidden ones and those that were crowded out, or says "It needed nothing." if there were none. Trust, glimpses and the afternoon's news go by the unmet needs alone. An entry keeps the verdict that it was saved with, so older ones take no account of hidden or crowded out needs.
+An open entry then names the unmet needs, the hidden ones and those that were crowded out, or says "It needed nothing." if there were none. For a night of a shed, it ends with "It was shedding." Hidden and crowded out needs make no difference to trust, glimpses or the afternoon's news. An entry keeps the verdict that it was saved with, so older ones take no account of hidden or crowded out needs.
 
 ## Limits
 
