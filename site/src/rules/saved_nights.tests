@@ -3,6 +3,7 @@
 import json
 import ./act { Act }
 import ./edition { Edition }
+import ./game { Game }
 import ./habitat { Moon, Weather }
 import ./night { Evening, Night }
 import ./sample_nights { sample_nights }
@@ -88,4 +89,17 @@ test "a night that was saved by an earlier edition is replayed by that one" {
   saved = json.decode<Evening>(old_save)
   expect Night(saved).unmet_needs().has(:warmth) and checksum_of([Night(saved)]) == 139908709
   expect checksum_of([Night(Evening { ..saved, edition: :second })]) == 85476367
+}
+
+// Nine nights, saved before there were sheds. It ate on the third, the sixth and the ninth.
+const before_shedding: [u8] = embed "../golden/before_shedding.json"
+
+pub fn game_before_shedding() -> Game { json.decode<Game>(before_shedding) }
+
+test "a game from before there were sheds has the same trust, verdicts and replays" {
+  older = game_before_shedding()
+  expect older.trust == 2 and older.replays == 7
+  expect older.readings.map(it => it.is_right()) == [false] + List.filled(7, true)
+  expect older.readings.map(it => it.trust_earned()) == [0] + List.filled(7, 2)
+  expect checksum_of(older.evenings.map(it => Night(it))) == 598294600
 }
