@@ -72,6 +72,7 @@ fn news(written: Reading) -> Str {
   match written.trust_earned() {
     2 => "It had an easy night, and trusts you more."
     1 => "It had an easy night, but the mouse that it left bothered it."
+    0 if written.unmet.is_empty() => "It had an easy night, but the damp moss bothered it."
     0 => "Something was amiss, and it's no bolder today."
     else => "More than one thing was amiss, which makes it wary."
   }
@@ -83,6 +84,7 @@ table icon_of(kind: Kind) -> icons.Drawing {
   :brush   => icons.shrub
   :dish    => icons.droplets
   :mouse   => icons.rat
+  :moss    => icons.sprout
 }
 
 view Stock(kind: Kind) {

@@ -76,8 +76,10 @@ test "a second finger is ignored, and an interrupted touch changes nothing" {
 test "things can be added, moved by keys, filled and put away" {
   set_time_limit(2m)
   tab = open_afternoon()
-  expect tab.texts(css(".stock small"))
-    == ["1 out, 3 spare", "1 out, 1 spare", "2 out, 2 spare", "Two thirds full", "0 out, 1 spare"]
+  expect tab.texts(css(".stock small")) == [
+    "1 out, 3 spare", "1 out, 1 spare", "2 out, 2 spare", "Two thirds full", "0 out, 1 spare",
+    "0 out, 1 spare",
+  ]
   tab.click("Add mouse")
   for key in ["up", "up", "left"] { tab.press(key) }
   expect saved_game(tab).layout.first(:mouse)?.spot == Spot { x: 620, y: 360 }
@@ -87,6 +89,8 @@ test "things can be added, moved by keys, filled and put away" {
   tab.click("Fill")
   tab.click("Select next")
   tab.click("Put away")
-  expect tab.texts(css(".stock small"))
-    == ["1 out, 3 spare", "1 out, 1 spare", "1 out, 3 spare", "Full", "1 out, 0 spare"]
+  expect tab.texts(css(".stock small")) == [
+    "1 out, 3 spare", "1 out, 1 spare", "1 out, 3 spare", "Full", "1 out, 0 spare",
+    "0 out, 1 spare",
+  ]
 }

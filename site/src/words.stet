@@ -75,6 +75,9 @@ pub fn appraise(thing: Thing, among: Layout) -> Str {
     :mouse if is_covered(among, thing.spot) =>
       "It's near cover. A snake that's warm and hungry will take it."
     :mouse => "It's in the open, where the snake won't dare to eat."
+    :moss if is_covered(among, thing.spot) =>
+      "It's near cover. A snake that's shedding will soak here, and one that isn't will be bothered."
+    :moss => "It's in the open, where the snake won't dare to soak."
   }
 }
 

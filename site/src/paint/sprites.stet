@@ -23,6 +23,7 @@ pub fn Sprites.new() -> Sprites {
       :brush => brush(pen, edit rng)
       :dish => dish(pen)
       :mouse => mouse(pen)
+      :moss => moss(pen)
     }
 
     things.push(pen.canvas)
@@ -178,4 +179,27 @@ fn mouse(pen: Pen) {
   raise(pen, 0.0)
   for side in [-1.0, 1.0] { disc(pen, point(8.0, 6.0 * side), 3.4, "#dfa69f") }
   disc(pen, point(20.5, 0.0), 1.3, "#c4867c")
+}
+
+// A cushion of moss, on a patch of wet sand. It has its own random numbers, so that the ledge,
+// which is painted after it, looks as it always has.
+fn moss(pen: Pen) {
+  var rng = random.new(8)
+  shapes.halo(pen, point(2.0, 2.0), 28.0, 44.0, "rgb(70 50 30 / 0.5)", "rgb(70 50 30 / 0)")
+  for tuft in 0..14 {
+    // The tufts spiral inward, so that the middle ones stand on top.
+    place = direction(2.4 * F64(tuft)) * 7.0 * F64(13 - tuft).sqrt()
+    pen.save()
+    pen.translate(place.x, place.y)
+    circle(pen, origin, 11.0)
+    fill_sunlit(pen, 9.0, "#4fa065", "#14472f")
+    for fleck in 0..60 {
+      color = if fleck % 2 == 0 { "rgb(170 230 150 / 0.5)" } else { "rgb(10 55 35 / 0.4)" }
+      disc(pen, scatter(edit rng, 11.5), 0.5 + 0.6 * rng.float(), color)
+    }
+
+    pen.restore()
+  }
+
+  for _ in 0..12 { disc(pen, scatter(edit rng, 28.0), 1.2, "#e4fbff") }
 }

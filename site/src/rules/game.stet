@@ -23,6 +23,7 @@ pub data Reading {
   hidden: List<Need> = [],
   crowded_out: List<Craving> = [],
   left_mouse: Bool,
+  minded_moss: Bool = false,
 }
 
 pub Reading is Json { omits_defaults = true }
@@ -39,6 +40,7 @@ pub spec fn Reading.needed_nothing(self) -> Bool {
 // The snake can't read the notebook, so only the care counts.
 pub fn Reading.trust_earned(self) -> Int {
   match @unmet.size {
+    0 if @minded_moss => 0
     0 => if @left_mouse { 1 } else { 2 }
     1 => 0
     else => -1
@@ -116,9 +118,10 @@ pub fn Game.write(edit self, guess: Need?, note: Str) {
   claim if old @has_read() { identical(self, old self) }
   claim @readings[..old @readings.size] == old @readings
 
-  // A night without want always brings a glimpse nearer, and no other night does.
+  // A night without want or unwanted moss always brings a glimpse nearer, and no other night does.
   claim if not old @has_read() and old @trust < full_trust {
-    (@trust > old @trust) == @readings[@readings.size - 1].unmet.is_empty()
+    written = @readings[@readings.size - 1]
+    (@trust > old @trust) == (written.unmet.is_empty() and not written.minded_moss)
   }
 
   // The journal gets the keeper's own words, beside the truth of last night.
@@ -130,7 +133,8 @@ pub fn Game.write(edit self, guess: Need?, note: Str) {
       and written.unmet == lived.unmet_needs()
       and written.hidden == clue.hidden_needs(lived)
       and written.crowded_out == lived.crowded_out()
-      and written.left_mouse == any thing in @layout.things { thing.kind == :mouse }
+      and written.left_mouse == (any thing in @layout.things { thing.kind == :mouse })
+      and written.minded_moss == (any thing in @layout.things { thing.kind == :moss })
   }
 
   // These guesses are well read, and any other is misread.
@@ -172,6 +176,7 @@ pub fn Game.write(edit self, guess: Need?, note: Str) {
   claim if not old @has_read() {
     written = @readings[@readings.size - 1]
     @trust == match written.unmet.size {
+      0 if written.minded_moss => old @trust
       0 => min(old @trust + (if written.left_mouse { 1 } else { 2 }), full_trust)
       1 => old @trust
       else => max(old @trust - 1, 0)
@@ -189,6 +194,7 @@ pub fn Game.write(edit self, guess: Need?, note: Str) {
     hidden: clue.hidden_needs(lived),
     crowded_out: lived.crowded_out(),
     left_mouse: @layout.find(:mouse) is not none,
+    minded_moss: @layout.find(:moss) is not none,
   }
 
   @trust = (@trust + reading.trust_earned()).clamp(0, full_trust)

@@ -3,6 +3,9 @@ import ./game { Game }
 import ./layout { Thing }
 import ./spot { Spot }
 
+pub const mouse = Thing(:mouse, Spot { x: 390, y: 290 })
+pub const moss = Thing(:moss, Spot { x: 690, y: 500 })
+
 // What a keeper who has learned the snake's ways sets out, on a given night.
 fn good_things(night: Size) -> List<Thing> {
   var things: List<Thing> = [
@@ -14,7 +17,7 @@ fn good_things(night: Size) -> List<Thing> {
     Thing(:dish, Spot { x: 340, y: 540 }),
   ]
   if almanac.sky(night).weather == :bitter { things.push(Thing(:stone, Spot { x: 740, y: 230 })) }
-  if night % 3 == 2 { things.push(Thing(:mouse, Spot { x: 390, y: 290 })) }
+  if night % 3 == 2 { things.push(mouse) }
   things
 }
 

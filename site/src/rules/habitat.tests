@@ -37,3 +37,13 @@ test "brush and the den give cover, and a stone doesn't" {
   expect exposure(Layout([stone]), beside_stone) == 100
   expect exposure(Layout([]), den) == 0
 }
+
+test "moss gives no cover, shade, warmth or coolness" {
+  sky = Sky { weather: each(Weather.all), moon: :dark }
+  (bare, mossy) = (Layout([stone]), Layout([stone, Thing(:moss, beside_stone)]))
+  for place in spot.grid(40) {
+    expect exposure(mossy, place) == exposure(bare, place)
+    expect Habitat { layout: mossy, sky }.temperature(place)
+      == Habitat { layout: bare, sky }.temperature(place)
+  }
+}

@@ -18,6 +18,7 @@ pub table Kind | label: Str     | radius: Int | cover: Int | stock: Int | is_har
   brush        | "Brush"        | 48          | 160        | 4          | false
   dish         | "Water dish"   | 38          | 0          | 1          | true
   mouse        | "Mouse"        | 22          | 0          | 1          | false
+  moss         | "Damp moss"    | 34          | 0          | 1          | false
 }
 
 pub Kind is Json
@@ -52,7 +53,7 @@ fn Thing.touches(self, other: Thing) -> Bool {
 pub type Layout { pub readonly things: List<Thing> }
   // Nothing is against a wall, on the den or on top of anything else.
   claim every thing in @things { thing.is_in_bounds() }
-  // allow(slow-guard): the keeper owns only a dozen things.
+  // allow(slow-guard): the keeper owns only thirteen things.
   claim every a in 0..@things.size {
     every b in 0..@things.size { a == b or not @things[a].touches(@things[b]) }
   }

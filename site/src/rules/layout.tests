@@ -29,7 +29,7 @@ test "the whole stock fits, and no more can be added" {
     }
   }
 
-  expect layout.things.size == 12
+  expect layout.things.size == 13
 }
 
 test "a dish holds between none and three nights of water" {
