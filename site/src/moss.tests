@@ -25,8 +25,7 @@ test "the one moss is placed like the other things, and says whether it's near c
 fn second_morning(extras: [Thing]) -> Game {
   var played = Game()
   played.write(none, "")
-  care_well(edit played)
-  for thing in extras { played.tend(:add(thing)) }
+  care_well(edit played, extras: extras)
   _ = played.leave(1)
   played
 }

@@ -75,8 +75,7 @@ pub fn appraise(thing: Thing, among: Layout) -> Str {
     :mouse if is_covered(among, thing.spot) =>
       "It's near cover. A snake that's warm and hungry will take it."
     :mouse => "It's in the open, where the snake won't dare to eat."
-    :moss if is_covered(among, thing.spot) =>
-      "It's near cover. A snake that's shedding will soak here, and one that isn't will be bothered."
+    :moss if is_covered(among, thing.spot) => "It's near cover. A snake that's shedding will soak here, and one that isn't will be bothered."
     :moss => "It's in the open, where the snake won't dare to soak."
   }
 }
@@ -121,6 +120,10 @@ expect needs([:coolness, :water]) == "cooler sand and water"
 expect needs([:warmth, :water, :food, :cover]) == "warmth, water, food and cover"
 
 pub fn truth(written: Reading) -> Text {
+  if written.was_shedding { "{wants(written)} It was shedding." } else { wants(written) }
+}
+
+fn wants(written: Reading) -> Text {
   claim (result == "It needed nothing.") == written.needed_nothing()
 
   var sentences = List<Text>()

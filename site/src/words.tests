@@ -13,3 +13,9 @@ test "an entry gives every sentence that applies, in order" {
       + "Its signs for warmth, cooler sand and cover were hidden by morning. "
       + "It was thirsty and hungry all night, but left too few signs."
 }
+
+test "an entry for a night of a shed ends by saying so" {
+  written = Reading { guess: none, note: "", unmet: [], left_mouse: false, was_shedding: true }
+  expect truth(written) == "It needed nothing. It was shedding."
+  expect truth(Reading { ..written, unmet: [:water] }) == "It needed water. It was shedding."
+}

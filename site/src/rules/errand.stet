@@ -42,6 +42,7 @@ pub fn Outlook.errand(self, urge: Need?, edit rng: Rng) -> Errand {
     == (urge == :water and @habitat.layout.first(:dish) is some(dish) and dish.water > 0)
   claim (result.act == :feed)
     == (urge == :food
+      and @snake.shed is none
       and @snake.heat >= digesting_heat
       and @habitat.layout.first(:mouse) is some(mouse)
       and is_covered(@habitat.layout, mouse.spot))
@@ -96,11 +97,12 @@ fn Outlook.seek_water(self) -> Errand {
   Errand { act: :search, spot: @best(along_glass, _ => 0), axis: pi }
 }
 
-// A cold snake can't digest, so it leaves a mouse alone, as it does one that's out in the open.
+// A cold or shedding snake leaves a mouse alone, as any does one that's out in the open.
 fn Outlook.seek_food(self, ground: [Spot]) -> Errand {
   if @habitat.layout.first(:mouse) is some(mouse) {
     is_safe = is_covered(@habitat.layout, mouse.spot)
-    if is_safe and @snake.heat >= digesting_heat { return @face(mouse, :feed) }
+    can_digest = @snake.heat >= digesting_heat and @snake.shed is none
+    if is_safe and can_digest { return @face(mouse, :feed) }
   }
 
   Errand { act: :ambush, spot: @best(ground, _ => 0) }

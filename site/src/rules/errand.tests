@@ -1,5 +1,6 @@
 import ./habitat { Sky, Weather, is_shaded }
 import ./layout { Kind, off_the_walls }
+import ./shed { Shed }
 
 const middle = Spot { x: 640, y: 400 }
 const stone = Thing(:stone, middle)
@@ -84,6 +85,14 @@ test "it eats only near cover, and only if it's warm" {
   expect errand(:food, [brush, hidden]).act == :feed
   expect errand(:food, [brush, hidden], heat: 2100).act == :ambush
   expect errand(:food, [brush, Thing(:mouse, middle)]).act == :ambush
+}
+
+test "it doesn't eat while it's shedding, however hungry it is" {
+  layout = Layout([brush, Thing(:mouse, Spot { x: 900, y: 600 })])
+  habitat = Habitat { layout, sky: Sky { weather: :mild, moon: :half } }
+  snake = Vitals { hunger: 1000, shed: Shed {} }
+  var rng = random.new(1)
+  expect Outlook { habitat, snake, here: den }.errand(:food, edit rng).act != :feed
 }
 
 test "it goes back to a trampled stone, and doesn't huddle while there's warmth to be had" {

@@ -24,6 +24,7 @@ pub data Reading {
   crowded_out: List<Craving> = [],
   left_mouse: Bool,
   minded_moss: Bool = false,
+  was_shedding: Bool = false,
 }
 
 pub Reading is Json { omits_defaults = true }
@@ -134,7 +135,9 @@ pub fn Game.write(edit self, guess: Need?, note: Str) {
       and written.hidden == clue.hidden_needs(lived)
       and written.crowded_out == lived.crowded_out()
       and written.left_mouse == (any thing in @layout.things { thing.kind == :mouse })
-      and written.minded_moss == (any thing in @layout.things { thing.kind == :moss })
+      and written.was_shedding == (lived.evening.snake.shed is not none)
+      and written.minded_moss
+        == (not written.was_shedding and any thing in @layout.things { thing.kind == :moss })
   }
 
   // These guesses are well read, and any other is misread.
@@ -194,7 +197,8 @@ pub fn Game.write(edit self, guess: Need?, note: Str) {
     hidden: clue.hidden_needs(lived),
     crowded_out: lived.crowded_out(),
     left_mouse: @layout.find(:mouse) is not none,
-    minded_moss: @layout.find(:moss) is not none,
+    minded_moss: @layout.find(:moss) is not none and not lived.is_of_a_shed(),
+    was_shedding: lived.is_of_a_shed(),
   }
 
   @trust = (@trust + reading.trust_earned()).clamp(0, full_trust)
@@ -274,7 +278,7 @@ pub fn Game.leave(edit self, seed: Int) -> Bool {
       and added.habitat.layout == old @layout
       and added.habitat.sky == almanac.sky(nights)
       and added.raking == old @raking
-      and added.snake == Night(@evenings[nights - 1]).snake_at_dawn().after_day()
+      and added.snake == Night(@evenings[nights - 1]).snake_next_dusk(seed)
       and added.seed == seed
       and added.edition == latest_edition
   }
@@ -300,6 +304,6 @@ pub fn Game.leave(edit self, seed: Int) -> Bool {
 }
 
 fn Game.next_evening(self, seed: Int) -> Evening {
-  snake = Night(@last_evening()).snake_at_dawn().after_day()
+  snake = Night(@last_evening()).snake_next_dusk(seed)
   Evening { habitat: @tonight(), raking: @raking, snake, seed, edition: latest_edition }
 }

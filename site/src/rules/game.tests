@@ -1,4 +1,4 @@
-import ./good_care { care_well }
+import ./good_care { care_well, moss, will_shed }
 import ./hard_nights {
   cold_lost_burrow_night, hungry_night, lost_burrow_night, morning_after, thirsty_night,
 }
@@ -14,7 +14,7 @@ test "good care earns a glimpse after every third night, in all weathers" {
   var game = Game(), glimpses = List<Int>()
   for day in 1..=16 {
     game.write(none, "")
-    care_well(edit game)
+    care_well(edit game, extras: if will_shed(game, seed + day) { [moss][..] } else { [] })
     if game.leave(seed + day) { glimpses.push(day) }
   }
 

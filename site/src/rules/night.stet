@@ -171,3 +171,11 @@ spec fn Night.has_fed_by(self, tick: Int) -> Bool {
 }
 
 pub fn Night.snake_at_dawn(self) -> Vitals { @steps[@steps.size - 1].snake }
+
+pub fn Night.is_of_a_shed(self) -> Bool { @evening.snake.shed is not none }
+
+// The snake as it wakes for the next night, which has this seed.
+pub fn Night.snake_next_dusk(self, seed: Int) -> Vitals {
+  @snake_at_dawn()
+    .after_day(has_fed: @evening.edition.counts_meals and @times(:feed) > 0, seed: seed)
+}

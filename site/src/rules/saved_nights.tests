@@ -65,6 +65,18 @@ test checksum {
   :second, :hot, :dark    => 829437541
   :second, :hot, :half    => 40434544
   :second, :hot, :full    => 193155342
+  :third, :bitter, :dark  => 177559335
+  :third, :bitter, :half  => 899130149
+  :third, :bitter, :full  => 71077538
+  :third, :cool, :dark    => 329214888
+  :third, :cool, :half    => 609886176
+  :third, :cool, :full    => 855088528
+  :third, :mild, :dark    => 273370142
+  :third, :mild, :half    => 931463327
+  :third, :mild, :full    => 302040741
+  :third, :hot, :dark     => 829437541
+  :third, :hot, :half     => 40434544
+  :third, :hot, :full     => 193155342
 }
 
 test "the pinned nights have each thing that the snake can do, many times over" {

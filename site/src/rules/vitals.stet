@@ -2,6 +2,7 @@
 import json { Json }
 import ./act { Act }
 import ./habitat { Exposure }
+import ./shed { Meals, Shed, is_last_meal }
 
 pub const too_cold = 2300
 pub const easy_heat = 2600
@@ -34,8 +35,17 @@ pub Craving is Json
 pub type Heat = Int where 0 <= it <= 5000
 pub type Level = Int where 0 <= it <= 1000
 
-pub data Vitals { heat: Heat = easy_heat, thirst: Level = 0, hunger: Level = 0, fear: Level = 0 }
-pub Vitals is Json
+pub data Vitals {
+  heat: Heat = easy_heat,
+  thirst: Level = 0,
+  hunger: Level = 0,
+  fear: Level = 0,
+  // The meals that it had eaten by dusk, since its last shed.
+  meals: Meals = 0,
+  shed: Shed? = none,
+}
+
+pub Vitals is Json { omits_defaults = true }
 
 fn level(amount: Int) -> Level { amount.clamp(0, 1000) }
 
@@ -80,6 +90,7 @@ pub fn Vitals.after_minute(self, act: Act, ground: Int, exposure: Exposure, glar
   }
 
   Vitals {
+    ..self,
     heat: (@heat + (ground - @heat) / 24).clamp(0, 5000),
     thirst: level(@thirst + (if act == :drink { -40 } else { 1 })),
     hunger: level(@hunger - (if act == :feed { 40 } else { 0 })),
@@ -87,7 +98,18 @@ pub fn Vitals.after_minute(self, act: Act, ground: Int, exposure: Exposure, glar
   }
 }
 
-// The den keeps an even temperature, so the snake wakes calm and comfortable, but emptier.
-pub fn Vitals.after_day(self) -> Vitals {
-  Vitals { thirst: level(@thirst + 120), hunger: level(@hunger + 180) }
+// The den keeps an even temperature, so the snake wakes calm and comfortable, but emptier. It gets
+// no hungrier for a night of a shed. `seed` is the coming night's.
+pub fn Vitals.after_day(self, has_fed: Bool, seed: Int) -> Vitals {
+  var woken = Vitals { thirst: level(@thirst + 120), hunger: @hunger }
+  if @shed is some(under_way) {
+    woken.shed = under_way.next()
+  } else if has_fed and is_last_meal(@meals + 1, seed) {
+    woken.shed = Shed {}
+  } else {
+    woken.meals = @meals + (if has_fed { 1 } else { 0 })
+  }
+
+  if woken.shed is none { woken.hunger = level(@hunger + 180) }
+  woken
 }

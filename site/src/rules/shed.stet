@@ -1,0 +1,23 @@
+// When the snake sheds its skin, and how far along it is.
+import json { Json }
+
+pub const shed_nights = 4
+
+// A shed begins after this many meals since the last one.
+const fewest_meals = 2
+const most_meals = 4
+
+pub type Meals = Int where 0 <= it < most_meals
+pub type ShedNight = Int where 1 <= it <= shed_nights
+
+pub data Shed { night: ShedNight = 1 }
+pub Shed is Json { omits_defaults = true }
+
+// Whether this meal is the last before a shed. It is for one seed in three at the second meal, one
+// in two at the third and all at the fourth, which makes the three equally likely.
+pub fn is_last_meal(meal: Int, seed: Int) -> Bool {
+  meal >= most_meals or (meal >= fewest_meals and seed.floor_mod(most_meals + 1 - meal) == 0)
+}
+
+// The same shed at the next dusk, unless it's over.
+pub fn Shed.next(self) -> Shed? { Shed { night: try ShedNight.of(@night + 1) } }

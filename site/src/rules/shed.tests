@@ -1,0 +1,67 @@
+import random
+import ./game { Game }
+import ./good_care { moss, mouse, pass_a_day, sixth_morning }
+import ./night { Night }
+import ./saved_nights { game_before_shedding }
+
+// The numbers of the nights that pass a test.
+fn nights_where(game: Game, passes: fn(Night) -> Bool) -> List<Int> {
+  List
+    .filled_by(game.evenings.size, it => it + 1)
+    .filter(it => passes(Night(game.evenings[it - 1])))
+}
+
+fn meals_of(game: Game) -> List<Int> { nights_where(game, it => it.times(:feed) > 0) }
+
+fn sheds_of(game: Game) -> List<Int> { nights_where(game, it => it.is_of_a_shed()) }
+
+test "the second, third and fourth meals are equally likely to be the last" {
+  var lasts = List<Int>()
+  for seeds in 0..6 * 6 {
+    if is_last_meal(1, seeds) { lasts.push(1) }
+    lasts.push(
+      if is_last_meal(2, seeds / 6) { 2 } else if is_last_meal(3, seeds % 6) { 3 } else { 4 }
+    )
+    expect is_last_meal(4, seeds)
+  }
+
+  expect [1, 2, 3, 4].map(meal => lasts.count(it => it == meal)) == [0, 12, 12, 12]
+}
+
+test "with good care it eats on nights 3 and 6, and first sheds on night 7, 10 or 13" {
+  set_time_limit(3m)
+  var rng = random.new(1), firsts = Set<Int>()
+  for _ in 0..30 {
+    var game = Game()
+    while game.last_evening().snake.shed is none { pass_a_day(edit game, rng.below(1_000_000_000)) }
+    expect meals_of(game) == [3, 6, 9, 12].filter(it => it < game.evenings.size)
+    _ = firsts.add(game.evenings.size)
+  }
+
+  expect firsts.size == 3 and [7, 10, 13].all(it => firsts.has(it))
+}
+
+test "a shed lasts four nights on a full stomach, and the next is drawn afresh" {
+  set_time_limit(2m)
+  var game = sixth_morning()
+  for _ in 7..=10 { pass_a_day(edit game, 0) }
+  for _ in 11..=24 { pass_a_day(edit game, 2) }
+  expect sheds_of(game) == [7, 8, 9, 10, 20, 21, 22, 23]
+  expect meals_of(game) == [3, 6, 13, 16, 19]
+  expect game.evenings[5..13].map(it => it.snake.hunger) == [540, 0, 0, 0, 0, 180, 360, 540]
+}
+
+test "in a shed, moss is welcome and a mouse is left, at the usual cost" {
+  var game = sixth_morning()
+  pass_a_day(edit game, 0, extras: [moss, mouse])
+  expect game.layout.things.has(mouse)
+  game.write(none, "")
+  expect game.readings[6].trust_earned() == 1 and game.readings[6].is_right()
+}
+
+test "an older game counts no meal before its next night" {
+  set_time_limit(2m)
+  var game = game_before_shedding()
+  for _ in 10..=16 { pass_a_day(edit game, 0) }
+  expect meals_of(game) == [3, 6, 9, 12, 15] and sheds_of(game) == [16]
+}
