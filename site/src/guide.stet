@@ -29,6 +29,7 @@ table meaning(act: Act) -> Str {
   :creep           => "A cold body can't throw itself far."
   :glide           => "Unhurried. Each hook points the way that it went."
   :dash            => "Nervous, and hurrying over open ground."
+  :halt            => "Pitted, and in pairs. It's shedding, and its tight old skin checks every other throw."
   :shift or :sleep => "Settling down."
 }
 
@@ -40,7 +41,7 @@ pub view FieldGuide() {
   <Entries acts={[:bask, :lounge, :drink, :feed]}/>
   <h2>"Strides"</h2>
   <p>"Where two trails cross, the unbroken one came later."</p>
-  <Entries acts={[:creep, :glide, :dash]}/>
+  <Entries acts={[:creep, :glide, :dash, :halt]}/>
 }
 
 view Entries(acts: [Act]) {

@@ -22,6 +22,7 @@ pub table mark_name(act: Act) -> Str {
   :creep            => "Cramped strides"
   :glide            => "Even strides"
   :dash             => "Flung strides"
+  :halt             => "Halting strides"
   :shift            => "Scuff"
   :bask             => "Crescent"
   :lounge           => "Loose S"
@@ -38,6 +39,7 @@ table appearance(act: Act) -> Str {
   :creep            => "The tracks crowd together, and hardly slant."
   :glide            => "The tracks are clean and regular, each with its hook."
   :dash             => "The tracks are light, far apart and steeply slanted."
+  :halt             => "The tracks are pitted, and come in close pairs."
   :shift            => "The sand is barely brushed."
   :bask             => "The body lay flat and wide, in an open curve."
   :lounge           => "The body lay in two slack bends."
@@ -57,7 +59,8 @@ pub fn describe(found: Clue) -> Text {
 
   strides = (found.last - found.first + 1).with_noun("stride", "strides")
   centimeters = stride_length(found.act) * F64(millimeters_per_grain) / 10.0
-  "{appearance(found.act)} {strides} of {centimeters.to_fixed(0)} cm."
+  limit = if found.act == :halt { "up to " } else { "" }
+  "{appearance(found.act)} {strides} of {limit}{centimeters.to_fixed(0)} cm."
 }
 
 pub fn water_left(water: Int) -> Str { ["Dry", "A third full", "Two thirds full", "Full"][water] }
@@ -84,6 +87,7 @@ pub table doing(act: Act) -> Str {
   :creep  => "Creeping, stiff with cold"
   :glide  => "Traveling easily"
   :dash   => "Hurrying, and nervous"
+  :halt   => "Going haltingly, in a tight skin"
   :shift  => "Shifting its coils"
   :bask   => "Basking by a stone"
   :lounge => "Resting"

@@ -16,9 +16,10 @@ pub table Act | radius: Radius | depth: Int | texture: Texture {
   ambush      | 13             | 640        | :smooth
   burrow      | 30             | 1100       | :churned
   sleep       | 8              | 200        | :smooth
+  halt        | 8              | 460        | :pitted
 }
 
-pub fn Act.is_travel(self) -> Bool { self is :creep | :glide | :dash }
+pub fn Act.is_travel(self) -> Bool { self is :creep | :glide | :dash | :halt }
 
 // A shift is the curling or uncurling on either side of a pause.
 pub fn Act.is_pause(self) -> Bool { not @is_travel() and self is not :shift | :sleep }

@@ -26,7 +26,8 @@ pub fn will_shed(game: Game, seed: Int) -> Bool {
   Night(game.last_evening()).snake_next_dusk(seed).shed is not none
 }
 
-// A mouse goes out when the snake will be hungry, which is on the third night after a meal or a skin.
+// A mouse goes out when the snake will be hungry, which is on the third night after a meal or a
+// skin.
 pub fn care_well(edit game: Game, extras: [Thing] = []) {
   for _ in 0..game.layout.things.size { game.tend(:remove(0)) }
   for thing in good_things(game.evenings.size) + extras { game.tend(:add(thing)) }

@@ -7,7 +7,7 @@ const tine_spacing = 12.0
 // The share of a groove's radius that's hollow. The rest is the sand that was pushed aside.
 const hollow_share = 0.6
 
-pub type Texture = smooth | churned | combed
+pub type Texture = smooth | churned | combed | pitted
 pub type Radius = Int where 1 <= it <= 64
 
 pub data Mark { from: Spot, to: Spot, radius: Radius, depth: Int, texture: Texture = :smooth }
@@ -49,6 +49,7 @@ pub fn Mark.height_at(self, x: Across, y: Down) -> Int {
     :smooth => groove(share)
     :churned => groove(share) + clods(F64(x), F64(y)) * (1.0 - share * share)
     :combed => -(distance * tau / tine_spacing).cos()
+    :pitted => groove(share) * pits(F64(x), F64(y))
   }
 
   (shape * F64(@depth)).round().to_int_clamped(-9999, 9999)
@@ -62,4 +63,10 @@ fn groove(share: F64) -> F64 {
 
 fn clods(x: F64, y: F64) -> F64 {
   0.25 * (x * 0.61 + 2.0 * (y * 0.23).sin()).sin() * (y * 0.53 + 2.0 * (x * 0.19).sin()).sin()
+}
+
+// Rows of pits that run three ways, so that a groove is broken up whichever way it goes.
+fn pits(x: F64, y: F64) -> F64 {
+  waves = (0.56 * x).cos() + (0.28 * x + 0.485 * y).cos() + (0.28 * x - 0.485 * y).cos()
+  (0.55 + 0.5 * waves).clamp(0.1, 1.0)
 }

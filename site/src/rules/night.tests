@@ -3,7 +3,7 @@ import ./edition { Edition, latest_edition }
 import ./habitat { Moon, Sky, Weather }
 import ./layout { Kind, Thing, den, den_radius }
 import ./motion { Pose, joint_count }
-import ./sample_nights { sample_nights }
+import ./sample_nights { sample_nights, sample_sheds }
 import ./spot { Spot }
 
 const cover = [
@@ -65,6 +65,7 @@ table longest_step(act: Act) -> Int {
   :creep => 26
   :glide => 44
   :dash  => 70
+  :halt  => 68
   :shift => 58
   else   => 46
 }
@@ -85,7 +86,10 @@ fn expect_short_steps(lived: Night) {
 
 test "no step carries the snake further than one stride" {
   set_time_limit(2m)
-  for lived in sample_nights(each(Weather.all), each(Moon.all)) { expect_short_steps(lived) }
+  (weather, moon) = (each(Weather.all), each(Moon.all))
+  for lived in sample_nights(weather, moon) + sample_sheds(weather, moon) {
+    expect_short_steps(lived)
+  }
 }
 
 test "every night runs from the den to the den in short steps, and is the same once it's been saved" (

@@ -5,6 +5,7 @@ import ./habitat { Habitat, Moon, Sky, Weather }
 import ./layout { Kind, Layout, Thing, off_the_walls }
 import ./night { Evening, Night }
 import ./raking { Stroke }
+import ./shed { Shed }
 import ./spot { Spot }
 import ./vitals { Vitals }
 
@@ -31,6 +32,20 @@ pub fn sample_nights(
       seed: rng.below(1_000_000_000),
       edition,
     }))
+  }
+
+  nights
+}
+
+// The same nights again, with a snake that's shedding, and with moss in about half of them.
+pub fn sample_sheds(weather: Weather, moon: Moon) -> List<Night> {
+  var rng = random.new(100 + 10 * Int(weather) + Int(moon)), nights = List<Night>()
+  for plain in sample_nights(weather, moon) {
+    var dusk = copy plain.evening
+    if rng.below(3) > 0 { _ = dusk.habitat.layout.add(Thing(:moss, off_the_walls(anywhere(edit rng)))) }
+    dusk.snake.hunger = 0
+    dusk.snake.shed = Shed { night: 1 + rng.below(4) }
+    nights.push(Night(dusk))
   }
 
   nights

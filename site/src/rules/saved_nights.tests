@@ -6,7 +6,7 @@ import ./edition { Edition }
 import ./game { Game }
 import ./habitat { Moon, Weather }
 import ./night { Evening, Night }
-import ./sample_nights { sample_nights }
+import ./sample_nights { sample_nights, sample_sheds }
 
 // All that a replay shows of a night: the body, the gauges, the things and the sand.
 fn facts_of(lived: Night) -> List<Int> {
@@ -83,7 +83,7 @@ test "the pinned nights have each thing that the snake can do, many times over" 
   set_time_limit(2m)
   var nights_with = List.filled(Act.all.size, 0)
   for weather in Weather.all {
-    for lived in sample_nights(weather, :full) {
+    for lived in sample_nights(weather, :full) + sample_sheds(weather, :full) {
       for doing in Act.all.filter(it => lived.times(it) > 0) { nights_with[Int(doing)] += 1 }
     }
   }

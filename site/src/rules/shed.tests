@@ -47,6 +47,7 @@ test "a shed lasts four nights on a full stomach, and the next is drawn afresh" 
   for _ in 7..=10 { pass_a_day(edit game, 0) }
   for _ in 11..=24 { pass_a_day(edit game, 2) }
   expect sheds_of(game) == [7, 8, 9, 10, 20, 21, 22, 23]
+  expect nights_where(game, it => it.times(:halt) > 0) == sheds_of(game)
   expect meals_of(game) == [3, 6, 13, 16, 19]
   expect game.evenings[5..13].map(it => it.snake.hunger) == [540, 0, 0, 0, 0, 180, 360, 540]
 }

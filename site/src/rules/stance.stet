@@ -7,10 +7,14 @@ import ./spot { Point, Spot, angle_of, direction }
 const joint_gap = 6.0
 const sharpest_turn = 0.3
 
+// A halting snake follows each full throw with a hitch of this length.
+const hitch_length = 15.0
+
 // The longer the throw, the more the track slants toward the way that the snake is going.
 pub table stride_length(gait: Act) -> F64 {
   :creep => 24.0
   :dash  => 68.0
+  :halt  => 66.0
   else   => 42.0
 }
 
@@ -29,6 +33,7 @@ pub data Stance {
   // The pause that the body is bent for, and how fully, from 0 to 1.
   posture: Act = :sleep,
   curl: F64 = 1.0,
+  owes_hitch: Bool = false,
 }
 
 // The body's angle to its axis, where `along` is 0 at the head and 1 at the tail.
@@ -43,7 +48,7 @@ fn bend(posture: Act, along: F64) -> F64 {
     :search => 1.15 * (3.0 * (2.5 * tau * along).sin()).clamp(-1.0, 1.0)
     :ambush => tau * (0.5 - along)
     // The neck turns to face the way ahead, which puts a hook on each track.
-    :creep | :glide | :dash | :shift => 2.3 * max(1.0 - along / 0.22, 0.0)
+    :creep | :glide | :dash | :halt | :shift => 2.3 * max(1.0 - along / 0.22, 0.0)
   }
 }
 
@@ -78,11 +83,14 @@ pub fn Stance.stride(self, goal: Point, gait: Act) -> Stance {
     }
   }
 
+  is_hitch = gait == :halt and @owes_hitch
   Stance {
-    middle: @middle + direction(heading) * stride_length(gait),
+    middle: @middle
+      + direction(heading) * (if is_hitch { hitch_length } else { stride_length(gait) }),
     axis: @axis + turn.clamp(-sharpest_turn, sharpest_turn),
     side,
     curl: 0.0,
+    owes_hitch: gait == :halt and not is_hitch,
   }
 }
 

@@ -22,3 +22,12 @@ test "a track's hook points the way that the snake went" {
   west = Stance { ..start, axis: 2.0 }.stride(spot.point(0.0, 400.0), :glide).pose()
   expect east[0].x > east[1].x and west[0].x < west[1].x
 }
+
+test "halting strides are long and short by turns" {
+  var body = copy start
+  for length in [66.0, 15.0, 66.0, 15.0] {
+    next = body.stride(far_east, :halt)
+    expect (next.middle.x - body.middle.x).is_near(length, 0.001)
+    body = next
+  }
+}

@@ -71,8 +71,12 @@ pub fn Vitals.urge(self, given_up: Need?) -> Need? {
   Need.all.filter(it => given_up != it and @urgency(it) >= pressing).max_by(it => @urgency(it))
 }
 
+// Whether it's still in the skin that it's shedding.
+pub fn Vitals.is_dull(self) -> Bool { @shed is some(under_way) and under_way.is_skin_on }
+
 pub fn Vitals.gait(self) -> Act {
-  if @fear >= nervous { :dash } else if @heat <= too_cold { :creep } else { :glide }
+  if @fear >= nervous { return :dash }
+  if @heat <= too_cold { :creep } else if @is_dull() { :halt } else { :glide }
 }
 
 pub fn Vitals.is_panicked(self) -> Bool { @fear >= panicked }
@@ -101,15 +105,16 @@ pub fn Vitals.after_minute(self, act: Act, ground: Int, exposure: Exposure, glar
 // The den keeps an even temperature, so the snake wakes calm and comfortable, but emptier. It gets
 // no hungrier for a night of a shed. `seed` is the coming night's.
 pub fn Vitals.after_day(self, has_fed: Bool, seed: Int) -> Vitals {
-  var woken = Vitals { thirst: level(@thirst + 120), hunger: @hunger }
-  if @shed is some(under_way) {
-    woken.shed = under_way.next()
-  } else if has_fed and is_last_meal(@meals + 1, seed) {
-    woken.shed = Shed {}
-  } else {
-    woken.meals = @meals + (if has_fed { 1 } else { 0 })
+  meals = @meals + (if has_fed { 1 } else { 0 })
+  shed = match @shed {
+    some(under_way) => under_way.next()
+    none => if has_fed and is_last_meal(meals, seed) { Shed {} } else { none }
   }
 
-  if woken.shed is none { woken.hunger = level(@hunger + 180) }
-  woken
+  Vitals {
+    thirst: level(@thirst + 120),
+    hunger: if shed is none { level(@hunger + 180) } else { @hunger },
+    meals: if @shed is none and shed is none { meals } else { 0 },
+    shed,
+  }
 }

@@ -8,6 +8,10 @@ expect Vitals { heat: 2200, fear: 601 }.urge(none) == :cover
 expect Vitals {}.gait() == :glide
 expect Vitals { heat: 2000 }.gait() == :creep
 expect Vitals { heat: 2000, fear: 300 }.gait() == :dash
+expect Vitals { shed: Shed {} }.gait() == :halt
+expect Vitals { shed: Shed {}, heat: 2000 }.gait() == :creep
+expect Vitals { shed: Shed {}, fear: 300 }.gait() == :dash
+expect Vitals { shed: Shed { night: 4, is_skin_on: false } }.gait() == :glide
 
 test "open ground frightens it, and cover calms it" {
   snake = Vitals { heat: 2600, fear: 100 }
