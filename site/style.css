@@ -164,6 +164,7 @@ h1 { margin: 0; font-size: 2rem; font-style: italic; font-weight: 400; letter-sp
   border-radius: 8px;
   cursor: pointer;
 }
+.guesses label:last-child { grid-column: 1 / -1 }
 .guesses label:has(:checked) { border-color: var(--primary); background: #fffaf0 }
 
 .written { padding: 0.6rem 0.8rem; border-radius: 8px; background: #ecdfc3 }

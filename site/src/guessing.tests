@@ -4,6 +4,12 @@ import ./rules/game { Reading }
 
 with test_tabs
 
+test "Damp is offered after Cover, even on the first morning" {
+  set_time_limit(2m)
+  expect open_tab("/").texts(css(".guesses label"))
+    == ["Warmth", "Cooler sand", "Water", "Food", "Cover", "Damp", "Nothing"]
+}
+
 test "a half written guess outlasts a look at the field guide, and is saved as it was written" {
   set_time_limit(2m)
   tab = open_tab("/")
@@ -11,7 +17,8 @@ test "a half written guess outlasts a look at the field guide, and is saved as i
   tab.click("Food")
   tab.type("Because…", " three coils ")
   tab.click("field guide")
-  expect tab.texts(css(".guide h3"))[..5] == ["Tight spiral", "Trench", "Zigzag", "Ring", "Burrow"]
+  expect tab.texts(css(".guide h3"))[..6]
+    == ["Tight spiral", "Trench", "Zigzag", "Ring", "Burrow", "Scrape"]
   tab.click("Today")
   expect tab.is_checked("Food")
   tab.click("Write it down")

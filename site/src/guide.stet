@@ -11,7 +11,7 @@ import ./words
 
 // How many grains across a mark's picture is.
 table side(act: Act) -> Int {
-  :huddle or :ambush                     => 100
+  :huddle or :ambush or :soak            => 100
   :search or :burrow or :bask or :lounge => 124
   else                                   => 190
 }
@@ -22,6 +22,8 @@ table meaning(act: Act) -> Str {
   :search          => "Thirsty, and nosing along the glass for dew. A dish lasts three nights, or less in the heat."
   :ambush          => "Hungry, and lying in wait. It takes a mouse every few nights, if it's warm and near cover. One that it doesn't want bothers it."
   :burrow          => "It lost its nerve in the open, and buried itself. Join up the cover, above all under a full moon."
+  :scrape          => "Itchy in its old skin, with nowhere damp to soak. Put out the moss, near cover."
+  :soak            => "A soak in the moss, which eases a shedding snake for the night."
   :bask            => "Basking by a stone that's warm enough."
   :lounge          => "Resting between errands. It does this on good nights and bad."
   :drink           => "A long drink."
@@ -36,12 +38,19 @@ table meaning(act: Act) -> Str {
 pub view FieldGuide() {
   <h2>"Signs of want"</h2>
   <p>"One is a passing mood. Two of a kind are a need."</p>
-  <Entries acts={[:huddle, :trench, :search, :ambush, :burrow]}/>
+  <Entries acts={[:huddle, :trench, :search, :ambush, :burrow, :scrape]}/>
   <h2>"Everyday marks"</h2>
-  <Entries acts={[:bask, :lounge, :drink, :feed]}/>
+  <Entries acts={[:bask, :lounge, :drink, :feed, :soak]}/>
   <h2>"Strides"</h2>
   <p>"Where two trails cross, the unbroken one came later."</p>
   <Entries acts={[:creep, :glide, :dash, :halt]}/>
+  <h2>"Shedding"</h2>
+  <p>
+    "After every two to four meals, the snake sheds. That takes four nights, and only the sand will tell you: look for halting strides. It won't eat meanwhile, and each night it needs to soak."
+  </p>
+  <p>
+    "It soaks in the damp moss, if that's near cover. The moss never dries, but at any other time it bothers the snake, so put it away afterward."
+  </p>
 }
 
 view Entries(acts: [Act]) {

@@ -14,6 +14,7 @@ pub table need_name(need: Need?) -> Str {
   some(:water)    => "Water"
   some(:food)     => "Food"
   some(:cover)    => "Cover"
+  some(:damp)     => "Damp"
   none            => "Nothing"
 }
 
@@ -33,6 +34,8 @@ pub table mark_name(act: Act) -> Str {
   :search           => "Zigzag"
   :ambush           => "Ring"
   :burrow           => "Burrow"
+  :scrape           => "Scrape"
+  :soak             => "Curl"
 }
 
 table appearance(act: Act) -> Str {
@@ -50,6 +53,8 @@ table appearance(act: Act) -> Str {
   :search           => "The body kinked back and forth beside the glass."
   :ambush           => "The body was sunk in one neat circle, quite still."
   :burrow           => "The sand was thrown out of a round pit in a hurry."
+  :scrape           => "The body was bent double and rubbed from side to side, scoring the sand."
+  :soak             => "The chin lay in the moss, and the wet body crossed itself in one small loop."
 }
 
 pub fn describe(found: Clue) -> Text {
@@ -98,6 +103,8 @@ pub table doing(act: Act) -> Str {
   :search => "Searching the glass for dew"
   :ambush => "Lying in wait for food"
   :burrow => "Hiding under the sand"
+  :scrape => "Scraping at its itchy skin"
+  :soak   => "Soaking in the moss"
   :sleep  => "Asleep under the ledge"
 }
 
@@ -112,6 +119,7 @@ expect [0, 239, 240, 545].map(clock) == ["8:00 pm", "11:59 pm", "12:00 am", "5:0
 table feeling(craving: Craving) -> Str {
   :thirst => "thirsty"
   :hunger => "hungry"
+  :itch   => "itchy"
 }
 
 fn needs(listed: [Need]) -> Text {

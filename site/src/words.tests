@@ -18,4 +18,8 @@ test "an entry for a night of a shed ends by saying so" {
   written = Reading { guess: none, note: "", unmet: [], left_mouse: false, was_shedding: true }
   expect truth(written) == "It needed nothing. It was shedding."
   expect truth(Reading { ..written, unmet: [:water] }) == "It needed water. It was shedding."
+  expect truth(Reading { ..written, unmet: [:cover, :damp], hidden: [:damp] })
+    == "It needed cover and damp. Its signs for damp were hidden by morning. It was shedding."
+  expect truth(Reading { ..written, crowded_out: [:thirst, :itch] })
+    == "It was thirsty and itchy all night, but left too few signs. It was shedding."
 }

@@ -17,6 +17,8 @@ pub table Act | radius: Radius | depth: Int | texture: Texture {
   burrow      | 30             | 1100       | :churned
   sleep       | 8              | 200        | :smooth
   halt        | 8              | 460        | :pitted
+  scrape      | 21             | 230        | :combed
+  soak        | 7              | 620        | :smooth
 }
 
 pub fn Act.is_travel(self) -> Bool { self is :creep | :glide | :dash | :halt }

@@ -4,7 +4,7 @@ import ./habitat { Habitat, Sky, Weather }
 import ./hard_nights { cold_lost_burrow_night, lost_burrow_night }
 import ./layout { Layout, Thing }
 import ./night { Evening }
-import ./sample_nights { sample_nights }
+import ./sample_nights { sample_nights, sample_sheds }
 import ./vitals { Vitals }
 
 const first_night = Night(almanac.first_evening())
@@ -87,8 +87,9 @@ fn plainly_found(lived: Night, sign: Act) -> Int {
 
 test "the lens finds just the signs that a plain search does" {
   set_time_limit(2m)
+  weather = each(Weather.all)
   hard = [Night(lost_burrow_night), Night(cold_lost_burrow_night)]
-  for lived in sample_nights(each(Weather.all), :full) + hard {
+  for lived in sample_nights(weather, :full) + sample_sheds(weather, :full) + hard {
     clues = Clues(lived)
     for need in Need.all {
       expect clues.times(need.sign) == plainly_found(lived, need.sign)

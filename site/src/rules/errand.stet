@@ -37,7 +37,7 @@ pub fn Outlook.errand(self, urge: Need?, edit rng: Rng) -> Errand {
     if result.act == need.sign { urge == need }
   }
 
-  // It drinks and eats whenever it wants to and can, and never from nothing.
+  // It drinks, eats and soaks whenever it wants to and can, and never from nothing.
   claim (result.act == :drink)
     == (urge == :water and @habitat.layout.first(:dish) is some(dish) and dish.water > 0)
   claim (result.act == :feed)
@@ -46,6 +46,10 @@ pub fn Outlook.errand(self, urge: Need?, edit rng: Rng) -> Errand {
       and @snake.heat >= digesting_heat
       and @habitat.layout.first(:mouse) is some(mouse)
       and is_covered(@habitat.layout, mouse.spot))
+  claim (result.act == :soak)
+    == (urge == :damp
+      and @habitat.layout.first(:moss) is some(moss)
+      and is_covered(@habitat.layout, moss.spot))
 
   ground = spot.grid(50).filter(it => is_roomy(it) and is_clear(@habitat.layout, it))
   need = urge else return Errand { act: :lounge, spot: @wander(rng.sample(ground, 10)) }
@@ -55,6 +59,7 @@ pub fn Outlook.errand(self, urge: Need?, edit rng: Rng) -> Errand {
     :water => @seek_water()
     :food => @seek_food(rng.sample(ground, 40))
     :cover => Errand { act: :lounge, spot: @best(ground, it => 20 * exposure(@habitat.layout, it)) }
+    :damp => @seek_damp(ground)
   }
 }
 
@@ -106,6 +111,15 @@ fn Outlook.seek_food(self, ground: [Spot]) -> Errand {
   }
 
   Errand { act: :ambush, spot: @best(ground, _ => 0) }
+}
+
+// It won't soak in the open, any more than it will eat there.
+fn Outlook.seek_damp(self, ground: [Spot]) -> Errand {
+  if @habitat.layout.first(:moss) is some(moss) and is_covered(@habitat.layout, moss.spot) {
+    return @face(moss, :soak)
+  }
+
+  Errand { act: :scrape, spot: @best(ground, _ => 0) }
 }
 
 // Lies with its head at a thing.

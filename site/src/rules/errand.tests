@@ -14,7 +14,7 @@ fn errand(need: Need, things: [Thing], weather: Weather = :cool, heat: Int = 260
 }
 
 test "in a bare enclosure, each need leaves its own sign" {
-  need = each(Need.warmth, Need.coolness, Need.water, Need.food)
+  need = each(Need.warmth, Need.coolness, Need.water, Need.food, Need.damp)
   expect errand(need, [], weather: if need == :coolness { :hot } else { :cool }).act == need.sign
 }
 
@@ -85,6 +85,13 @@ test "it eats only near cover, and only if it's warm" {
   expect errand(:food, [brush, hidden]).act == :feed
   expect errand(:food, [brush, hidden], heat: 2100).act == :ambush
   expect errand(:food, [brush, Thing(:mouse, middle)]).act == :ambush
+}
+
+test "it soaks only in moss that's near cover, by the mouse's rule" {
+  (x, is_near) = each((840, true), (839, false))
+  place = Spot { x, y: 600 }
+  expect errand(:damp, [brush, Thing(:moss, place)]).act == (if is_near { :soak } else { :scrape })
+  expect (errand(:food, [brush, Thing(:mouse, place)]).act == :feed) == is_near
 }
 
 test "it doesn't eat while it's shedding, however hungry it is" {

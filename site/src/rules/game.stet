@@ -145,7 +145,7 @@ pub fn Game.write(edit self, guess: Need?, note: Str) {
     lived = Night(@last_evening())
     @readings[@readings.size - 1].is_right() == match guess {
       some(need) => lived.times(need.sign) >= 2
-        or (need is :water | :food
+        or (need is :water | :food | :damp
           and every step in lived.steps { step.snake.urgency(need) >= pressing })
       none => every need: Need {
         lived.times(need.sign) < 2 or Clues(lived).times(need.sign) < 2
@@ -164,12 +164,15 @@ pub fn Game.write(edit self, guess: Need?, note: Str) {
     if is_fair { @readings[@readings.size - 1].is_right() }
   }
 
-  // A thirst or a hunger that lasted all night is never denied, and whoever names it is right.
+  // A thirst, a hunger or an itch that lasted all night is never denied, and whoever names it is
+  // right.
   claim if not old @has_read() {
     (written, steps) = (@readings[@readings.size - 1], Night(@last_evening()).steps)
     was_thirsty = every step in steps { step.snake.thirst >= pressing }
     was_hungry = every step in steps { step.snake.hunger >= pressing }
-    (if was_thirsty or was_hungry { not written.needed_nothing() })
+    was_itchy = every step in steps { step.snake.is_itchy() }
+    (if was_thirsty or was_hungry or was_itchy { not written.needed_nothing() })
+      and (if was_itchy and guess == :damp { written.is_right() })
       and if (was_thirsty and guess == :water) or (was_hungry and guess == :food) {
         written.is_right()
       }

@@ -92,7 +92,7 @@ test "one need in the sand is enough to make Nothing a misreading" {
   }.is_right()
 }
 
-const guesses: List<Need?> = [:warmth, :coolness, :water, :food, :cover, none]
+const guesses: List<Need?> = [:warmth, :coolness, :water, :food, :cover, :damp, none]
 
 // The guesses that are well read after a night, and what the night does to trust.
 fn outcome(dusk: Evening) -> (List<Need?>, Int) {

@@ -8,7 +8,7 @@ pub const mouse = Thing(:mouse, Spot { x: 390, y: 290 })
 pub const moss = Thing(:moss, Spot { x: 690, y: 500 })
 
 // What a keeper who has learned the snake's ways sets out, on a given night.
-fn good_things(night: Size) -> List<Thing> {
+pub fn good_things(night: Size) -> List<Thing> {
   var things: List<Thing> = [
     Thing(:brush, Spot { x: 300, y: 400 }),
     Thing(:shelter, Spot { x: 520, y: 210 }),

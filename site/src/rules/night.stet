@@ -123,6 +123,8 @@ pub fn Night.crowded_out(self) -> List<Craving> {
     == (@times(:search) < 2 and every step in @steps { step.snake.thirst >= pressing })
   claim result.has(:hunger)
     == (@times(:ambush) < 2 and every step in @steps { step.snake.hunger >= pressing })
+  claim result.has(:itch)
+    == (@times(:scrape) < 2 and every step in @steps { step.snake.is_itchy() })
 
   unmet = @unmet_needs()
   Craving.all.filter(it => not unmet.has(it.need) and @was_always_pressing(it.need))

@@ -42,7 +42,10 @@ pub fn sample_sheds(weather: Weather, moon: Moon) -> List<Night> {
   var rng = random.new(100 + 10 * Int(weather) + Int(moon)), nights = List<Night>()
   for plain in sample_nights(weather, moon) {
     var dusk = copy plain.evening
-    if rng.below(3) > 0 { _ = dusk.habitat.layout.add(Thing(:moss, off_the_walls(anywhere(edit rng)))) }
+    if rng.below(3) > 0 {
+      _ = dusk.habitat.layout.add(Thing(:moss, off_the_walls(anywhere(edit rng))))
+    }
+
     dusk.snake.hunger = 0
     dusk.snake.shed = Shed { night: 1 + rng.below(4) }
     nights.push(Night(dusk))

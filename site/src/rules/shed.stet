@@ -10,7 +10,8 @@ const most_meals = 4
 pub type Meals = Int where 0 <= it < most_meals
 pub type ShedNight = Int where 1 <= it <= shed_nights
 
-pub data Shed { night: ShedNight = 1, is_skin_on: Bool = true }
+// The itch comes back at each dusk, and only a soak ends it.
+pub data Shed { night: ShedNight = 1, is_itchy: Bool = true, is_skin_on: Bool = true }
 pub Shed is Json { omits_defaults = true }
 
 // Whether this meal is the last before a shed. It is for one seed in three at the second meal, one

@@ -1,4 +1,5 @@
 import random
+import ./clue { Clues }
 import ./game { Game }
 import ./good_care { moss, mouse, pass_a_day, sixth_morning }
 import ./night { Night }
@@ -65,4 +66,33 @@ test "an older game counts no meal before its next night" {
   var game = game_before_shedding()
   for _ in 10..=16 { pass_a_day(edit game, 0) }
   expect meals_of(game) == [3, 6, 9, 12, 15] and sheds_of(game) == [16]
+}
+
+test "without moss it scrapes, and with moss it soaks once a night and is content" {
+  set_time_limit(2m)
+  seed = each(1..=6) * 300
+  var game = sixth_morning(seed: seed)
+  pass_a_day(edit game, seed)
+  found = Clues(Night(game.last_evening()))
+  expect found.times(:halt) > 0 and found.times(:scrape) >= 2 and found.times(:soak) == 0
+  game.write(:damp, "")
+  expect game.readings[6].is_right() and game.trust == 4
+
+  for night in 8..=10 {
+    pass_a_day(edit game, seed + night, extras: [moss])
+    lived = Night(game.last_evening())
+    expect Clues(lived).times(:soak) == 1 and lived.times(:soak) == 1 and lived.times(:scrape) == 0
+    soak = lived.steps.first_where(it => it.act == :soak) else panic("it soaked")
+    expect soak.pose[0].is_within(moss.kind.radius + 6, moss.spot)
+    game.write(none, "")
+    expect game.readings[night - 1].trust_earned() == 2 and game.readings[night - 1].is_right()
+  }
+}
+
+test "outside a shed, moss draws no mark of shedding, and Damp is a misreading" {
+  var game = Game()
+  pass_a_day(edit game, each(1..=4), extras: [moss])
+  expect not Night(game.last_evening()).steps.any(it => it.act is :halt | :scrape | :soak)
+  game.write(:damp, "")
+  expect not game.readings[1].is_right() and game.readings[1].unmet.is_empty()
 }

@@ -7,8 +7,8 @@ import ./spot { Point, Spot, angle_of, direction }
 const joint_gap = 6.0
 const sharpest_turn = 0.3
 
-// A halting snake follows each full throw with a hitch of this length.
-const hitch_length = 15.0
+// A halting snake follows each full throw with a hitch of this length, and so keeps its usual pace.
+const hitch_length = 18.0
 
 // The longer the throw, the more the track slants toward the way that the snake is going.
 pub table stride_length(gait: Act) -> F64 {
@@ -47,6 +47,8 @@ fn bend(posture: Act, along: F64) -> F64 {
     :trench => 0.3 * (tau * along).cos()
     :search => 1.15 * (3.0 * (2.5 * tau * along).sin()).clamp(-1.0, 1.0)
     :ambush => tau * (0.5 - along)
+    :scrape => 0.75 * (12.0 * (0.5 - along)).clamp(-1.0, 1.0)
+    :soak => -0.25 + 5.3 * ((along - 0.35) / 0.47).clamp(0.0, 1.0)
     // The neck turns to face the way ahead, which puts a hook on each track.
     :creep | :glide | :dash | :halt | :shift => 2.3 * max(1.0 - along / 0.22, 0.0)
   }

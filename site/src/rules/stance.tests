@@ -25,7 +25,7 @@ test "a track's hook points the way that the snake went" {
 
 test "halting strides are long and short by turns" {
   var body = copy start
-  for length in [66.0, 15.0, 66.0, 15.0] {
+  for length in [66.0, 18.0, 66.0, 18.0] {
     next = body.stride(far_east, :halt)
     expect (next.middle.x - body.middle.x).is_near(length, 0.001)
     body = next

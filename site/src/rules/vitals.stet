@@ -20,14 +20,16 @@ pub table Need | sign: Act {
   water        | :search
   food         | :ambush
   cover        | :burrow
+  damp         | :scrape
 }
 
 pub Need is Json
 
-// The needs that only a drink or a meal can ease.
+// The needs that only a drink, a meal or a soak can ease.
 pub table Craving | need: Need {
   thirst          | :water
   hunger          | :food
+  itch            | :damp
 }
 
 pub Craving is Json
@@ -56,8 +58,11 @@ pub fn Vitals.urgency(self, need: Need) -> Int {
     :water => @thirst
     :food => @hunger
     :cover => @fear
+    :damp => if @is_itchy() { pressing } else { 0 }
   }
 }
+
+pub fn Vitals.is_itchy(self) -> Bool { @shed is some(under_way) and under_way.is_itchy }
 
 // The most urgent need, leaving out the one that the snake has just failed to meet.
 pub fn Vitals.urge(self, given_up: Need?) -> Need? {
@@ -68,7 +73,15 @@ pub fn Vitals.urge(self, given_up: Need?) -> Need? {
     }
   }
 
-  Need.all.filter(it => given_up != it and @urgency(it) >= pressing).max_by(it => @urgency(it))
+  // Any other pressing need comes before damp, even one that's no more urgent.
+  claim if result == :damp {
+    every need: Need {
+      need == :damp or given_up == need or @urgency(need) < pressing
+    }
+  }
+
+  felt = Need.all.filter(it => given_up != it and @urgency(it) >= pressing)
+  felt.max_by(it => if it == :damp { 0 } else { @urgency(it) })
 }
 
 // Whether it's still in the skin that it's shedding.
@@ -99,6 +112,7 @@ pub fn Vitals.after_minute(self, act: Act, ground: Int, exposure: Exposure, glar
     thirst: level(@thirst + (if act == :drink { -40 } else { 1 })),
     hunger: level(@hunger - (if act == :feed { 40 } else { 0 })),
     fear: level(@fear + fright),
+    shed: if act == :soak { @shed.map(it => Shed { ..it, is_itchy: false }) } else { @shed },
   }
 }
 

@@ -4,6 +4,12 @@ expect Vitals { heat: 3200 }.urge(none) == :coolness
 expect Vitals { heat: 2200, thirst: 700, hunger: 650 }.urge(none) == :water
 expect Vitals { heat: 2200, thirst: 700, hunger: 650 }.urge(:water) == :food
 expect Vitals { heat: 2200, fear: 601 }.urge(none) == :cover
+expect Vitals { shed: Shed {} }.urge(none) == :damp
+expect Vitals { shed: Shed { is_itchy: false } }.urge(none) is none
+expect Vitals { shed: Shed {}, thirst: 499 }.urge(none) == :damp
+expect Vitals { shed: Shed {}, thirst: 500 }.urge(none) == :water
+expect Vitals { shed: Shed {}, fear: 500 }.urge(none) == :cover
+expect Vitals { shed: Shed {}, thirst: 900 }.urge(:water) == :damp
 
 expect Vitals {}.gait() == :glide
 expect Vitals { heat: 2000 }.gait() == :creep
