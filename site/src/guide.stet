@@ -32,6 +32,7 @@ table meaning(act: Act) -> Str {
   :glide           => "Unhurried. Each hook points the way that it went."
   :dash            => "Nervous, and hurrying over open ground."
   :halt            => "Pitted, and in pairs. It's shedding, and its tight old skin checks every other throw."
+  :slough => "Working its skin off."
   :shift or :sleep => "Settling down."
 }
 

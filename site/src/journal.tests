@@ -4,8 +4,8 @@ import ./helpers { guess, open_game, saved_game }
 import ./rules/game { Game }
 import ./rules/good_care { care_well }
 import ./rules/hard_nights {
-  cold_lost_burrow_night, hungry_night, lost_burrow_night, morning_after, thirsty_night,
-  wretched_night,
+  bare_shed_night, cold_lost_burrow_night, hungry_night, lost_burrow_night, morning_after,
+  thirsty_night, wretched_night,
 }
 import ./rules/night { Evening }
 import ./rules/vitals { Need }
@@ -41,6 +41,13 @@ test "an entry tells of a thirst or a hunger that was crowded out" {
     == "Well read. It needed warmth and food. It was thirsty all night, but left too few signs."
   expect verdict_on(hungry_night, :water)
     == "Misread. It was hungry all night, but left too few signs."
+}
+
+test "an entry tells of an itch that was crowded out, even on the night that the skin came off" {
+  set_time_limit(2m)
+  expect verdict_on(bare_shed_night, :damp)
+    == "Well read. It needed warmth and water. It was itchy all night, but left too few signs. "
+      + "It was shedding."
 }
 
 test "an entry tells of signs that were hidden" {

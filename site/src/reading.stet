@@ -40,7 +40,7 @@ pub view ClueBar() {
     <div class="caption" role="status">
       if @examined is some(found) and @position is some(index) {
         <h2>
-          {words.mark_name(found.act)} " " <small>"mark {index + 1} of {@clues.all.size}"</small>
+          {words.clue_name(found)} " " <small>"mark {index + 1} of {@clues.all.size}"</small>
         </h2>
         <p>{words.describe(found)}</p>
       } else {

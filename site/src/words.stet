@@ -4,6 +4,7 @@ import ./rules/clue { Clue }
 import ./rules/game { Reading }
 import ./rules/habitat { is_covered, is_shaded }
 import ./rules/layout { Layout, Thing }
+import ./rules/shed { Condition }
 import ./rules/spot { millimeters_per_grain }
 import ./rules/stance { stride_length }
 import ./rules/vitals { Craving, Need }
@@ -36,6 +37,16 @@ pub table mark_name(act: Act) -> Str {
   :burrow           => "Burrow"
   :scrape           => "Scrape"
   :soak             => "Curl"
+  :slough           => "Skin"
+}
+
+pub table skin_name(condition: Condition) -> Str {
+  :whole    => "Whole skin"
+  :tattered => "Tattered skin"
+}
+
+pub fn clue_name(found: Clue) -> Str {
+  if found.skin is some(condition) { skin_name(condition) } else { mark_name(found.act) }
 }
 
 table appearance(act: Act) -> Str {
@@ -55,9 +66,19 @@ table appearance(act: Act) -> Str {
   :burrow           => "The sand was thrown out of a round pit in a hurry."
   :scrape           => "The body was bent double and rubbed from side to side, scoring the sand."
   :soak             => "The chin lay in the moss, and the wet body crossed itself in one small loop."
+  :slough           => "The snake worked its old skin off here."
+}
+
+table how_it_came_off(condition: Condition) -> Str {
+  :whole    => "in one piece"
+  :tattered => "in dry shreds"
 }
 
 pub fn describe(found: Clue) -> Text {
+  if found.skin is some(condition) {
+    return "{appearance(found.act)} It came away {how_it_came_off(condition)}. Write your guess, and it's yours to keep."
+  }
+
   if not found.act.is_travel() {
     return "{appearance(found.act)} It stayed about {found.minutes} minutes."
   }
@@ -105,6 +126,7 @@ pub table doing(act: Act) -> Str {
   :burrow => "Hiding under the sand"
   :scrape => "Scraping at its itchy skin"
   :soak   => "Soaking in the moss"
+  :slough => "Working its skin off"
   :sleep  => "Asleep under the ledge"
 }
 

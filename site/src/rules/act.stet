@@ -19,6 +19,7 @@ pub table Act | radius: Radius | depth: Int | texture: Texture {
   halt        | 8              | 460        | :pitted
   scrape      | 21             | 230        | :combed
   soak        | 7              | 620        | :smooth
+  slough      | 7              | 110        | :smooth
 }
 
 pub fn Act.is_travel(self) -> Bool { self is :creep | :glide | :dash | :halt }

@@ -1,8 +1,9 @@
 // What the keeper can make out in the morning's sand. Whatever has been covered over is no clue.
 import ./act { Act }
 import ./layout { Layout, den, den_radius }
-import ./motion { Print }
+import ./motion { Print, joint_count }
 import ./night { Night }
+import ./shed { Condition }
 import ./spot { Spot }
 import ./vitals { Need }
 
@@ -15,7 +16,15 @@ const pointing_reach = 40
 const strip_width = 16
 
 // A run of steps with one act, which is a pause or a stretch of trail. `spot` is where it shows.
-pub data Clue { act: Act, first: Size, last: Size, minutes: Int, spot: Spot }
+// The pause in which a skin came off is known by that skin.
+pub data Clue {
+  act: Act,
+  first: Size,
+  last: Size,
+  minutes: Int,
+  spot: Spot,
+  skin: Condition? = none,
+}
 
 // The clues, in the order in which they were made, and the prints that nothing has covered.
 pub type Clues { pub readonly all: List<Clue>, showing: List<Print> }
@@ -64,7 +73,12 @@ fn showing_prints(night: Night) -> List<Print> {
     is_covered = strips.get(place.x / strip_width) is some(later)
       and later.first_where(it => it.mark.covers(place.x, place.y)) is some(top)
       and top.step != print.step
-    if not is_covered and not is_under_something(morning, place) { showing.push(print) }
+
+    // A skin lies on top of the sand, so no track covers the place where it came off.
+    is_skin = night.steps[print.step].act == :slough
+    if is_skin or (not is_covered and not is_under_something(morning, place)) {
+      showing.push(print)
+    }
 
     area = print.mark.area()
     for strip in area.left / strip_width..=area.right / strip_width {
@@ -81,6 +95,18 @@ fn is_under_something(things: Layout, place: Spot) -> Bool {
 
 fn clue_of(night: Night, showing: [Print], first: Size, last: Size) -> Clue? {
   act = night.steps[first].act
+  minutes = night.steps[last].minute - night.steps[first - 1].minute
+  if act == :slough and night.skin() is some(cast) {
+    return Clue {
+      act,
+      first,
+      last,
+      minutes,
+      spot: cast.pose[joint_count / 2],
+      skin: cast.condition,
+    }
+  }
+
   own = showing.filter(it => first <= it.step <= last)
   if act is :shift | :sleep or own.size < fewest_prints { return none }
 
@@ -90,13 +116,7 @@ fn clue_of(night: Night, showing: [Print], first: Size, last: Size) -> Clue? {
     middle.sum(it => Int(it.x)) / middle.size,
     middle.sum(it => Int(it.y)) / middle.size,
   )
-  Clue {
-    act,
-    first,
-    last,
-    minutes: night.steps[last].minute - night.steps[first - 1].minute,
-    spot: place,
-  }
+  Clue { act, first, last, minutes, spot: place }
 }
 
 // The position in `all` of the clue that's nearest to a place.

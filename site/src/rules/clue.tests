@@ -110,3 +110,26 @@ test "through a fortnight of neglect, every unmet need can be read from the sand
     _ = played.leave(seed + day)
   }
 }
+
+test "the lens finds a skin once on the trail, and from any point along it" {
+  set_time_limit(2m)
+  var skins = 0
+  for lived in sample_sheds(each(Weather.all), :half) {
+    clues = Clues(lived)
+    expect clues.all.filter_map(it => it.skin) == [lived.skin()].filter_map(it => it?.condition)
+    cast = lived.skin() else continue
+    skins += 1
+    for place in cast.pose {
+      expect clues.index_at(place).map(it => clues.all[it].act) == :slough
+    }
+
+    // It hides no mark, so each of the others can still be pointed at.
+    for index in 0..clues.all.size {
+      expect clues.showing.any(
+        it => clues.index_of(it) == index and clues.index_at(it.mark.to) == index
+      )
+    }
+  }
+
+  expect skins > 0
+}

@@ -19,6 +19,9 @@ const elbow_room = 150
 // This far from a thing's edge, the sand is clear of it and still has all its warmth or shade.
 const close_by = 42
 
+// A body that's working its skin off reaches less than this far from its middle.
+const sloughing_room = 72
+
 // `axis` is given if the body has to lie in a certain direction.
 pub data Errand { act: Act, spot: Spot, axis: F64? = none }
 
@@ -51,7 +54,7 @@ pub fn Outlook.errand(self, urge: Need?, edit rng: Rng) -> Errand {
       and @habitat.layout.first(:moss) is some(moss)
       and is_covered(@habitat.layout, moss.spot))
 
-  ground = spot.grid(50).filter(it => is_roomy(it) and is_clear(@habitat.layout, it))
+  ground = open_ground(@habitat.layout)
   need = urge else return Errand { act: :lounge, spot: @wander(rng.sample(ground, 10)) }
   match need {
     :warmth => @seek_warmth(ground)
@@ -61,6 +64,20 @@ pub fn Outlook.errand(self, urge: Need?, edit rng: Rng) -> Errand {
     :cover => Errand { act: :lounge, spot: @best(ground, it => 20 * exposure(@habitat.layout, it)) }
     :damp => @seek_damp(ground)
   }
+}
+
+// It works its skin off where all of that will lie on bare sand, in plain sight.
+pub fn Outlook.sloughing(self) -> Errand {
+  bare = open_ground(@habitat.layout).filter(
+    place => not @habitat.layout.things.any(
+      it => it.spot.is_within(it.kind.radius + sloughing_room, place)
+    )
+  )
+  Errand { act: :slough, spot: @best(bare, _ => 0) }
+}
+
+fn open_ground(layout: Layout) -> List<Spot> {
+  spot.grid(50).filter(it => is_roomy(it) and is_clear(layout, it))
 }
 
 fn Outlook.seek_warmth(self, ground: [Spot]) -> Errand {

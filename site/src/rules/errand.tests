@@ -136,3 +136,19 @@ test "it walks 1,500 grains to avoid a blocked place, and at most 300 to avoid a
 
   expect far.wander([stale, fresh]) == stale and far.wander([fresh, stale]) == fresh
 }
+
+// The most places on the snake's grid that one thing can rule out for a skin, wherever it stands.
+fn most_ruled_out(kind: Kind) -> Int {
+  near = spot.grid(50).filter(it => it.is_within(250, middle))
+  var most = 0
+  for offset in 0..50 * 50 {
+    place = Spot.nearest(middle.x + offset % 50, middle.y + offset / 50)
+    most = max(most, near.count(it => it.is_within(kind.radius + sloughing_room, place)))
+  }
+
+  most
+}
+
+test "no arrangement of the whole stock leaves it without bare sand for its skin" {
+  expect Kind.all.sum(it => it.stock * most_ruled_out(it)) < open_ground(Layout([])).size
+}

@@ -7,6 +7,7 @@ import ./habitat { Habitat }
 import ./layout { Layout, Thing, full_dish }
 import ./night { Evening, Night }
 import ./raking { Stroke }
+import ./shed { Condition }
 import ./spot { Spot }
 import ./vitals { Craving, Need, pressing }
 
@@ -25,6 +26,8 @@ pub data Reading {
   left_mouse: Bool,
   minded_moss: Bool = false,
   was_shedding: Bool = false,
+  // The skin that was picked up that morning.
+  skin: Condition? = none,
 }
 
 pub Reading is Json { omits_defaults = true }
@@ -136,6 +139,7 @@ pub fn Game.write(edit self, guess: Need?, note: Str) {
       and written.crowded_out == lived.crowded_out()
       and written.left_mouse == (any thing in @layout.things { thing.kind == :mouse })
       and written.was_shedding == (lived.evening.snake.shed is not none)
+      and written.skin == lived.skin()?.condition
       and written.minded_moss
         == (not written.was_shedding and any thing in @layout.things { thing.kind == :moss })
   }
@@ -202,6 +206,7 @@ pub fn Game.write(edit self, guess: Need?, note: Str) {
     left_mouse: @layout.find(:mouse) is not none,
     minded_moss: @layout.find(:moss) is not none and not lived.is_of_a_shed(),
     was_shedding: lived.is_of_a_shed(),
+    skin: lived.skin()?.condition,
   }
 
   @trust = (@trust + reading.trust_earned()).clamp(0, full_trust)

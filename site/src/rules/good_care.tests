@@ -8,7 +8,7 @@ pub const mouse = Thing(:mouse, Spot { x: 390, y: 290 })
 pub const moss = Thing(:moss, Spot { x: 690, y: 500 })
 
 // What a keeper who has learned the snake's ways sets out, on a given night.
-pub fn good_things(night: Size) -> List<Thing> {
+fn good_things(night: Size) -> List<Thing> {
   var things: List<Thing> = [
     Thing(:brush, Spot { x: 300, y: 400 }),
     Thing(:shelter, Spot { x: 520, y: 210 }),
@@ -45,5 +45,15 @@ pub fn pass_a_day(edit game: Game, seed: Int, extras: [Thing] = []) {
 pub fn sixth_morning(seed: Int = 0) -> Game {
   var game = Game()
   for day in 1..=5 { pass_a_day(edit game, seed + day) }
+  game
+}
+
+// The tenth morning, after a shed that began on the seventh night, with this moss on these nights.
+pub fn tenth_morning(moss_nights: [Int], laid: Thing = moss, seed: Int = 0) -> Game {
+  var game = sixth_morning(seed: seed)
+  for night in 7..=10 {
+    pass_a_day(edit game, 3 * (seed + night), extras: if moss_nights.has(night) { [laid][..] } else { [] })
+  }
+
   game
 }

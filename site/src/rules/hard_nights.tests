@@ -1,9 +1,10 @@
-// Nights that are hard to read. They're all cool, and unraked.
+// Nights that are hard to read. They're all unraked.
 import json
 import ./game { Game }
 import ./habitat { Habitat, Moon, Sky }
 import ./layout { Kind, Layout, Thing }
 import ./night { Evening, Night }
+import ./shed { Shed }
 import ./spot { Across, Down, Spot }
 import ./vitals { Vitals }
 
@@ -34,6 +35,14 @@ pub const cold_lost_burrow_night =
 // It's cold, thirsty and hungry, and all three show.
 pub const wretched_night =
   evening(:dark, [(:brush, 450, 400), (:brush, 850, 270)], Vitals { thirst: 500, hunger: 750 }, 1)
+
+// The last night of a shed, with everything put away. It's too cold and thirsty to scrape twice.
+pub const bare_shed_night = Evening {
+  habitat: Habitat { layout: Layout([]), sky: Sky { weather: :bitter, moon: :dark } },
+  snake: Vitals { thirst: 700, shed: Shed { night: 4 } },
+  seed: 7,
+  edition: :third,
+}
 
 fn evening(moon: Moon, things: [(Kind, Across, Down)], snake: Vitals, seed: Int) -> Evening {
   layout = Layout(things.map(((kind, x, y)) => Thing(kind, Spot { x, y })))

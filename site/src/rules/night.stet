@@ -5,10 +5,11 @@ import ./edition { Edition }
 import ./habitat { Habitat }
 import ./layout { Layout }
 import ./mark { Mark }
-import ./motion { Print, Steps, is_in_order, is_real, joint_at, last_tick }
+import ./motion { Pose, Print, Steps, is_in_order, is_real, joint_at, last_tick }
 import ./prowl
 import ./raking { Stroke }
 import ./sand { Sand, later_marks_cover_earlier }
+import ./shed { Condition }
 import ./spot { Across, Down }
 import ./vitals { Craving, Need, Vitals, pressing }
 
@@ -175,6 +176,20 @@ spec fn Night.has_fed_by(self, tick: Int) -> Bool {
 pub fn Night.snake_at_dawn(self) -> Vitals { @steps[@steps.size - 1].snake }
 
 pub fn Night.is_of_a_shed(self) -> Bool { @evening.snake.shed is not none }
+
+// A cast skin, which lies in this pose from this tick on.
+pub data Skin { condition: Condition, pose: Pose, tick: Size }
+
+// The skin comes off at the last beat of its pause, by when the tail has settled too.
+pub fn Night.skin(self) -> Skin? {
+  last = try @steps.find_last_where(it => it.act == :slough)
+  ending = try @snake_at_dawn().shed
+  Skin {
+    condition: ending.condition(),
+    pose: @steps[last].pose,
+    tick: last * motion.ticks_per_step,
+  }
+}
 
 // The snake as it wakes for the next night, which has this seed.
 pub fn Night.snake_next_dusk(self, seed: Int) -> Vitals {

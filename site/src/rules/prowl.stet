@@ -59,6 +59,7 @@ pub fn steps_of(habitat: Habitat, snake: Vitals, seed: Int, edition: Edition) ->
     given_up = if urge?.sign == errand.act { urge } else { none }
   }
 
+  if snake.shed is some(under_way) and under_way.is_last_night() { prowl.slough() }
   prowl.run(Errand { act: :sleep, spot: den })
   prowl.steps
 }
@@ -83,6 +84,11 @@ fn Prowl.run(edit self, errand: Errand) {
   if errand.act == :feed and @habitat.layout.find(:mouse) is some(mouse) {
     @habitat.layout.remove(mouse)
   }
+}
+
+fn Prowl.slough(edit self) {
+  @run(@outlook().sloughing())
+  if edit @snake.shed is some(ending) { ending.is_skin_on = false }
 }
 
 // If its nerve breaks on the way, it buries itself until it can go on.

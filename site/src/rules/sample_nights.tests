@@ -37,7 +37,7 @@ pub fn sample_nights(
   nights
 }
 
-// The same nights again, with a snake that's shedding, and with moss in about half of them.
+// The same nights again, with a snake that's shedding, and with moss in most of them.
 pub fn sample_sheds(weather: Weather, moon: Moon) -> List<Night> {
   var rng = random.new(100 + 10 * Int(weather) + Int(moon)), nights = List<Night>()
   for plain in sample_nights(weather, moon) {
@@ -47,7 +47,8 @@ pub fn sample_sheds(weather: Weather, moon: Moon) -> List<Night> {
     }
 
     dusk.snake.hunger = 0
-    dusk.snake.shed = Shed { night: 1 + rng.below(4) }
+    night = 1 + rng.below(4)
+    dusk.snake.shed = Shed { night, soaks: rng.below(night) }
     nights.push(Night(dusk))
   }
 

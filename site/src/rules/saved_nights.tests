@@ -18,6 +18,7 @@ fn facts_of(lived: Night) -> List<Int> {
   }
 
   for thing in lived.layout_at(lived.end()).things { facts += [Int(thing.kind), thing.water] }
+  if lived.skin() is some(cast) { facts += [Int(cast.condition), cast.tick] }
   for print in lived.prints { facts.push(print.tick) }
   for mark in lived.sand_at(lived.end()) {
     facts += [mark.from.x, mark.from.y, mark.to.x, mark.to.y]
@@ -77,6 +78,23 @@ test checksum {
   :third, :hot, :dark     => 829437541
   :third, :hot, :half     => 40434544
   :third, :hot, :full     => 193155342
+}
+
+fn shed_checksum(weather: Weather, moon: Moon) -> Int { checksum_of(sample_sheds(weather, moon)) }
+
+test shed_checksum {
+  :bitter, :dark => 139761496
+  :bitter, :half => 522627695
+  :bitter, :full => 88309868
+  :cool, :dark   => 35838260
+  :cool, :half   => 270463414
+  :cool, :full   => 551668087
+  :mild, :dark   => 33948502
+  :mild, :half   => 241801214
+  :mild, :full   => 553110526
+  :hot, :dark    => 261123060
+  :hot, :half    => 127757975
+  :hot, :full    => 787959108
 }
 
 test "the pinned nights have each thing that the snake can do, many times over" {

@@ -1,9 +1,14 @@
 import random
 import ./clue { Clues }
 import ./game { Game }
-import ./good_care { moss, mouse, pass_a_day, sixth_morning }
+import ./good_care { moss, mouse, pass_a_day, sixth_morning, tenth_morning }
+import ./habitat { Moon, Weather }
+import ./layout { Thing, den, den_radius }
+import ./motion { joint_at, joint_count }
 import ./night { Night }
+import ./sample_nights { sample_sheds }
 import ./saved_nights { game_before_shedding }
+import ./spot { Spot }
 
 // The numbers of the nights that pass a test.
 fn nights_where(game: Game, passes: fn(Night) -> Bool) -> List<Int> {
@@ -95,4 +100,65 @@ test "outside a shed, moss draws no mark of shedding, and Damp is a misreading" 
   expect not Night(game.last_evening()).steps.any(it => it.act is :halt | :scrape | :soak)
   game.write(:damp, "")
   expect not game.readings[1].is_right() and game.readings[1].unmet.is_empty()
+}
+
+test "the skin comes off on the fourth night, and is whole if it soaked on any three" {
+  set_time_limit(2m)
+  choice = each(0..16)
+  moss_nights = [7, 8, 9, 10].filter(it => (choice >> (it - 7)) & 1 == 1)
+  var game = tenth_morning(moss_nights)
+  expect nights_where(game, it => it.times(:soak) > 0) == moss_nights
+  expect nights_where(game, it => it.skin() is not none) == [10]
+  game.write(none, "")
+  expect game.readings.filter_map(it => it.skin)
+    == [if moss_nights.size >= 3 { Condition.whole } else { :tattered }]
+}
+
+test "moss in the open gives scrapes, no curl and a tattered skin" {
+  game = tenth_morning([7, 8, 9, 10], laid: Thing(:moss, Spot { x: 1150, y: 680 }))
+  expect nights_where(game, it => it.times(:scrape) > 0) == [7, 8, 9, 10]
+  expect nights_where(game, it => it.times(:soak) > 0).is_empty()
+  expect Night(game.last_evening()).skin()?.condition == :tattered
+}
+
+test "with everything put away it's itchy to the end, and a tattered skin still comes off" {
+  set_time_limit(2m)
+  var game = sixth_morning()
+  game.write(none, "")
+  for _ in 0..game.layout.things.size { game.tend(:remove(0)) }
+  seed = each(1..=3) * 300
+  for night in 7..=10 {
+    _ = game.leave(seed + 3 * night)
+    game.write(:damp, "")
+    expect game.readings[night - 1].is_right()
+  }
+
+  last = game.readings[9]
+  expect last.skin == :tattered and last.crowded_out == [:itch] and not last.unmet.has(:damp)
+}
+
+test "a skin lies on bare sand where the whole body lay, after the night's last errand" {
+  set_time_limit(2m)
+  for lived in sample_sheds(each(Weather.all), each(Moon.all)) {
+    expect lived.times(:slough) == (if lived.evening.snake.shed?.night == 4 { 1 } else { 0 })
+    cast = lived.skin() else {
+      expect lived.times(:glide) == 0
+      continue
+    }
+
+    for joint in 0..joint_count {
+      place = cast.pose[joint]
+      expect joint_at(lived.steps, cast.tick, joint).lies_at(place)
+      expect not place.is_within(den_radius + 8, den)
+      expect not lived.evening.habitat.layout.things.any(
+        it => place.is_within(it.kind.radius + 8, it.spot)
+      )
+    }
+
+    off = joint_at(lived.steps, cast.tick, 0).step
+    expect not lived.steps[..off].any(it => it.act == :glide)
+    expect lived.steps[off + 1..].all(
+      it => it.act is :creep | :glide | :dash | :shift | :burrow | :sleep
+    )
+  }
 }

@@ -49,6 +49,7 @@ fn bend(posture: Act, along: F64) -> F64 {
     :ambush => tau * (0.5 - along)
     :scrape => 0.75 * (12.0 * (0.5 - along)).clamp(-1.0, 1.0)
     :soak => -0.25 + 5.3 * ((along - 0.35) / 0.47).clamp(0.0, 1.0)
+    :slough => 0.95 * (tau * along + 0.9).sin()
     // The neck turns to face the way ahead, which puts a hook on each track.
     :creep | :glide | :dash | :halt | :shift => 2.3 * max(1.0 - along / 0.22, 0.0)
   }
