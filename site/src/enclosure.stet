@@ -18,7 +18,12 @@ live shown = match activity.now {
 }
 
 fn morning() -> Scene {
-  Scene { marks: keeper.morning_sand, layout: keeper.current.layout, lens: reading.examined?.spot }
+  Scene {
+    marks: keeper.morning_sand,
+    layout: keeper.current.layout,
+    skin: keeper.morning_skin,
+    lens: reading.examined?.spot,
+  }
 }
 
 fn afternoon() -> Scene {

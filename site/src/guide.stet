@@ -32,7 +32,7 @@ table meaning(act: Act) -> Str {
   :glide           => "Unhurried. Each hook points the way that it went."
   :dash            => "Nervous, and hurrying over open ground."
   :halt            => "Pitted, and in pairs. It's shedding, and its tight old skin checks every other throw."
-  :slough => "Working its skin off."
+  :slough          => "Working its skin off."
   :shift or :sleep => "Settling down."
 }
 
@@ -51,6 +51,9 @@ pub view FieldGuide() {
   </p>
   <p>
     "It soaks in the damp moss, if that's near cover. The moss never dries, but at any other time it bothers the snake, so put it away afterward."
+  </p>
+  <p>
+    "The skin comes off on the fourth night, and you can keep it. It's whole if the snake soaked on three nights or more, and otherwise tattered."
   </p>
 }
 

@@ -1,7 +1,7 @@
 // The game that's being played, which is saved after every change.
 import storage
 import ./rules/game { Chore, Game }
-import ./rules/night { Night }
+import ./rules/night { Night, Skin }
 import ./rules/vitals { Need }
 
 live saved = storage.slot("shy-snake", Game())
@@ -15,6 +15,9 @@ pub live has_read = @current.has_read()
 pub live last_evening = @current.last_evening()
 pub live last_night = Night(@last_evening)
 pub live morning_sand = @last_night.sand_at(@last_night.end())
+
+// Writing the guess takes a skin off the sand.
+pub live morning_skin: Skin? = if @has_read { none } else { @last_night.skin() }
 
 // Returns whether it was written.
 pub fn write(guess: Need?, note: Str) -> Bool { play(it => it.write(guess, note)) }

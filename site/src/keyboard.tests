@@ -8,7 +8,7 @@ import ./rules/spot { Spot }
 with test_tabs
 
 // Reaches a control by the Tab key, as a person would have to, and presses it.
-fn use(tab: BrowserTab, control: Str) {
+pub fn use(tab: BrowserTab, control: Str) {
   for _ in 0..30 {
     if tab.is_focused(control) { break }
     tab.press("tab")

@@ -100,6 +100,7 @@ pub fn picture() -> Scene {
     :dawn | :day => Scene {
       marks: keeper.morning_sand,
       layout: keeper.current.layout,
+      skin: keeper.morning_skin,
       tint: light.daybreak(@progress),
     }
   }

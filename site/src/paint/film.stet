@@ -16,6 +16,7 @@ pub fn frame(lived: Night, time: F64, tongue: F64 = 0.0) -> Scene {
     marks: lived.sand_at(tick),
     layout: lived.layout_at(tick),
     snake: Snake { links, tongue, buried },
+    skin: lived.skin_at(tick),
   }
 }
 

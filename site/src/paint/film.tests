@@ -1,4 +1,5 @@
 import ../rules/almanac
+import ../rules/good_care { tenth_morning }
 import ../rules/habitat { Weather }
 import ../rules/night { Evening }
 import ../rules/raking { Stroke }
@@ -51,4 +52,15 @@ test "a mouse is drawn until the snake's head is on it, and only a meal stills i
   }
 
   expect meals > 0 and left > 0
+}
+
+test "a skin appears under the snake as it works that off, and stays where the morning has it" {
+  lived = Night(tenth_morning([8, 9, 10]).last_evening())
+  cast = lived.skin() else panic("it shed")
+  for tick in 0..=lived.end() {
+    expect frame(lived, F64(tick)).skin == (if tick < cast.tick { none } else { some(cast) })
+  }
+
+  body = frame(lived, F64(cast.tick)).snake else panic("every frame has the snake")
+  expect body.links == cast.pose.map(it => Link { place: it.point(), lift: 0.0 })
 }

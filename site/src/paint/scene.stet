@@ -2,6 +2,7 @@
 import browser
 import ../rules/layout { Layout, Thing }
 import ../rules/mark { Mark }
+import ../rules/night { Skin }
 import ../rules/spot { Point, Spot, height, point, width }
 import ./shapes { Pen }
 import ./lens
@@ -9,6 +10,7 @@ import ./light { Tint }
 import ./plan
 import ./rake
 import ./relief { Relief }
+import ./skin
 import ./snake { Snake }
 import ./sprites { Sprites }
 
@@ -18,6 +20,7 @@ pub data Scene {
   tint: Tint = light.noon,
   gloom: F64 = 0.0,
   snake: Snake? = none,
+  skin: Skin? = none,
   // Above 1, the view closes in on the snake.
   zoom: F64 = 1.0,
   lens: Spot? = none,
@@ -70,6 +73,7 @@ fn Painter.paint_world(self, scene: Scene) {
   if scene.swept is some(share) { @paint_sweep(share * F64(width + 40)) }
   if scene.selected is not none { plan.draw_reaches(@pen, scene.layout) }
   for thing in scene.layout.things.filter(it => it.kind.cover == 0) { @sprites.draw(@pen, thing) }
+  if scene.skin is some(cast) { skin.draw(@pen, cast.condition, cast.pose) }
   if scene.snake is some(body) { body.draw(@pen) }
   for thing in scene.layout.things.filter(it => it.kind.cover > 0) {
     @pen.global_alpha = opacity(thing, scene.snake)

@@ -21,7 +21,7 @@ pub fn Snake.middle(self) -> Point {
 }
 
 pub fn Snake.draw(self, pen: Pen) {
-  spine = rounded(rounded(relaxed(@links)))
+  spine = spine_of(@links)
   pen.global_alpha = 1.0 - 0.88 * @buried
   draw_shadow(pen, spine)
   draw_tube(pen, spine, 1.0, 0.0, edge)
@@ -31,6 +31,9 @@ pub fn Snake.draw(self, pen: Pen) {
   draw_head(pen, spine[0].place, angle_of(spine[0].place - spine[7].place), @tongue)
   pen.global_alpha = 1
 }
+
+// A smooth line through the joints, with four links to each.
+pub fn spine_of(links: [Link]) -> List<Link> { rounded(rounded(relaxed(links))) }
 
 // Eases the kinks where the body leaves the ground, by a grain or two.
 fn relaxed(links: [Link]) -> List<Link> {
@@ -57,7 +60,7 @@ fn rounded(links: [Link]) -> List<Link> {
 }
 
 // Half the body's width, where `along` is 0 at the neck and 1 at the tip of the tail.
-fn girth(along: F64) -> F64 {
+pub fn girth(along: F64) -> F64 {
   if along < 0.5 { 6.2 - 12.0 * (0.5 - along).powi(2) } else { 6.2 - 36.0 * (along - 0.5).powi(3) }
 }
 

@@ -52,7 +52,11 @@ pub fn sixth_morning(seed: Int = 0) -> Game {
 pub fn tenth_morning(moss_nights: [Int], laid: Thing = moss, seed: Int = 0) -> Game {
   var game = sixth_morning(seed: seed)
   for night in 7..=10 {
-    pass_a_day(edit game, 3 * (seed + night), extras: if moss_nights.has(night) { [laid][..] } else { [] })
+    pass_a_day(
+      edit game,
+      3 * (seed + night),
+      extras: if moss_nights.has(night) { [laid][..] } else { [] },
+    )
   }
 
   game

@@ -191,6 +191,11 @@ pub fn Night.skin(self) -> Skin? {
   }
 }
 
+pub fn Night.skin_at(self, tick: Int) -> Skin? {
+  cast = try @skin()
+  if tick >= cast.tick { cast } else { none }
+}
+
 // The snake as it wakes for the next night, which has this seed.
 pub fn Night.snake_next_dusk(self, seed: Int) -> Vitals {
   @snake_at_dawn()
