@@ -183,6 +183,24 @@ h1 { margin: 0; font-size: 2rem; font-style: italic; font-weight: 400; letter-sp
 .stock small { display: block; color: #6d5843; font-size: 0.88rem }
 .stock button { min-width: 5rem; border-color: var(--rule); background: #fffaf0 }
 
+/* The skins are laid out in a dark tray. */
+.notebook .skins {
+  grid-template-columns: repeat(auto-fill, minmax(7.5rem, 1fr));
+  gap: 0.5rem;
+  max-height: 18.5rem;
+  padding: 0.5rem 0.75rem 0.75rem;
+  overflow-y: auto;
+  border: 4px solid #7b5433;
+  border-radius: 8px;
+  background: #35261c;
+  color: var(--sand);
+  line-height: 1.2;
+  text-align: center;
+}
+.skins :is(canvas, small) { display: block; width: 100% }
+.skins b { font-weight: 400 }
+.skins small { color: #c2a583; font-size: 0.88rem; font-style: italic }
+
 .notebook .journal { gap: 0 }
 .journal li { position: relative; padding: 0.7rem 0; border-bottom: 1px solid var(--rule) }
 .journal .sky span:first-child { color: #35261c; font-weight: 700 }

@@ -1,6 +1,7 @@
 // The keeper's past guesses. A glimpse opens them, to show what each night really held.
 import icons { Icon }
 import widgets/dialog
+import ./collection { Collection }
 import ./keeper
 import ./nightfall
 import ./replay
@@ -12,6 +13,7 @@ pub view Journal(on.restart) {
   live opened = keeper.current.replays
 
   <h2>"Journal"</h2>
+  <Collection/>
   if keeper.current.readings.is_empty() {
     <p>"Nothing yet. Each morning's guess will be kept here."</p>
   } else {
@@ -33,7 +35,7 @@ pub view Journal(on.restart) {
       on.click={
         if await dialog.confirm(
           "Start over?",
-          detail: "The journal and the snake's trust will be lost.",
+          detail: "The journal, any skins and the snake's trust will be lost.",
           accept: "Erase it all",
           is_destructive: true,
         ) {

@@ -1,9 +1,9 @@
 // A shed, as the keeper sees it.
 import test_tabs { BrowserTab, TestColor, css }
-import ./helpers { caption, click_at, color_at, guess, open_game }
+import ./helpers { caption, click_at, color_at, guess, open_game, saved_game }
 import ./keyboard { use }
 import ./rules/game { Game }
-import ./rules/good_care { pass_a_day, sixth_morning, tenth_morning }
+import ./rules/good_care { moss, pass_a_day, sixth_morning, tenth_morning }
 import ./rules/night { Night, Skin }
 
 with test_tabs
@@ -73,4 +73,39 @@ test "a tattered skin has gaps, and the keys alone find it" {
   expect caption(tab)[1]
     == "The snake worked its old skin off here. It came away in dry shreds. "
       + "Write your guess, and it's yours to keep."
+}
+
+test "the guess moves the skin to the journal while its entry is sealed, and starting over empties that" {
+  set_time_limit(2m)
+  tab = open_game(tenth_morning([8, 9, 10]))
+  tab.click("Journal")
+  expect tab.count(css(".skins")) == 0
+  tab.click("Today")
+  guess(tab, "Nothing")
+  tab.reload()
+  tab.click("Journal")
+  expect tab.texts(css(".skins li")) == ["Whole skin Night 10"]
+  expect tab.texts(css(".verdict"))[0] == "Sealed until a glimpse"
+  expect tab.bounding_box("Skins").y < tab.bounding_box(css(".written")).y
+
+  tab.click("Start over")
+  tab.click("Erase it all")
+  guess(tab, "Warmth")
+  tab.click("Journal")
+  expect tab.count(css(".skins")) == 0 and saved_game(tab).skins().is_empty()
+}
+
+test "the collection has each skin, newest first, fits a phone and can be reached by the keys" {
+  set_time_limit(3m)
+  var played = tenth_morning([9, 10])
+  for night in 11..=21 {
+    pass_a_day(edit played, 3 * night, extras: if 17 <= night <= 20 { [moss][..] } else { [] })
+  }
+
+  tab = open_game(played)
+  tab.resize(360, 740)
+  tab.click("Journal")
+  expect tab.texts(css(".skins li")) == ["Whole skin Night 20", "Tattered skin Night 10"]
+  expect not tab.overflows_horizontally(css("html"))
+  use(tab, "Skins")
 }

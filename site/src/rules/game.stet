@@ -117,6 +117,29 @@ pub fn Game.replay(self, index: Int) -> Evening? {
 // Sealed nights aren't counted, since that would give them away.
 pub fn Game.right_guesses(self) -> Int { @readings[..@replays].count(it => it.is_right()) }
 
+// A skin in the collection. Nights count from 1.
+pub data Keepsake { night: Int, condition: Condition }
+
+// The skins of all the mornings that have been read, sealed or not, oldest first.
+pub fn Game.skins(self) -> List<Keepsake> {
+  claim every kept in result {
+    1 <= kept.night <= @readings.size and @readings[kept.night - 1].skin == kept.condition
+  }
+
+  claim every index, written in @readings {
+    if written.skin is some(condition) { result.has(Keepsake { night: index + 1, condition }) }
+  }
+
+  claim every later in 1..result.size { result[later - 1].night < result[later].night }
+
+  var skins = List<Keepsake>()
+  for index, written in @readings {
+    if written.skin is some(condition) { skins.push(Keepsake { night: index + 1, condition }) }
+  }
+
+  skins
+}
+
 pub fn Game.write(edit self, guess: Need?, note: Str) {
   claim @evenings == old @evenings and @replays == old @replays and @has_read()
   claim if old @has_read() { identical(self, old self) }

@@ -1,0 +1,42 @@
+// The skins that the keeper has picked up, at the top of the journal.
+import browser
+import math { pi }
+import ./keeper
+import ./paint/skin
+import ./rules/shed { Condition }
+import ./rules/spot { point }
+import ./rules/stance { Stance }
+import ./words
+
+// A skin's picture, in grains, and the pixels to each.
+const across = 144
+const down = 72
+const sharpness = 2
+
+pub view Collection() {
+  live skins = keeper.current.skins()
+
+  if not @skins.is_empty() {
+    // A long collection scrolls, so the keys have to be able to reach it.
+    <ul class="skins" aria-label="Skins" tabindex="0">
+      for kept in reverse @skins key kept {
+        <li>
+          <canvas
+            width={across * sharpness}
+            height={down * sharpness}
+            aria-hidden="true"
+            on.mount={paint(element, kept.condition)}
+          ></canvas>
+          <b>{words.skin_name(kept.condition)}</b> " " <small>"Night {kept.night}"</small>
+        </li>
+      }
+    </ul>
+  }
+}
+
+fn paint(canvas: HTMLCanvasElement, condition: Condition) {
+  pen = canvas.get_context("2d") else return
+  pen.scale(sharpness, sharpness)
+  middle = point(F64(across), F64(down)) / 2.0
+  skin.draw(pen, condition, Stance { middle, axis: pi, posture: :slough }.pose())
+}
