@@ -1,10 +1,14 @@
 // A shed, as the keeper sees it.
-import test_tabs { BrowserTab, TestColor, css }
+import json
+import test_tabs { BrowserTab, TestColor, becomes_true, css }
 import ./helpers { caption, click_at, color_at, guess, open_game, saved_game }
 import ./keyboard { use }
+import ./paint/film
 import ./rules/game { Game }
-import ./rules/good_care { moss, pass_a_day, sixth_morning, tenth_morning }
+import ./rules/glimpse
+import ./rules/good_care { care_well, moss, mouse, pass_a_day, sixth_morning, tenth_morning }
 import ./rules/night { Night, Skin }
+import ./rules/spot { Spot }
 
 with test_tabs
 
@@ -39,6 +43,18 @@ test "the lens names a shed's first marks, and Damp leaves trust where it was" {
   expect names.has("Halting strides") and names.count(it => it == "Scrape") >= 2
   guess(tab, "Damp")
   expect tab.texts(css(".trust")) == ["Trust 4 of 6"]
+}
+
+test "a reload never changes the night that may have begun a shed" {
+  set_time_limit(2m)
+  var played = sixth_morning()
+  played.write(none, "")
+  tab = open_game(played)
+  tab.click("Leave for the night")
+  begun = saved_game(tab)
+  tab.reload()
+  _ = played.leave(begun.last_evening().seed)
+  expect tab.is_visible("Morning 7") and saved_game(tab) == begun and begun == played
 }
 
 test "the field guide pictures the new marks, and explains shedding" {
@@ -108,4 +124,88 @@ test "the collection has each skin, newest first, fits a phone and can be reache
   expect tab.texts(css(".skins li")) == ["Whole skin Night 20", "Tattered skin Night 10"]
   expect not tab.overflows_horizontally(css("html"))
   use(tab, "Skins")
+}
+
+test "a shed doesn't delay a glimpse, which shows a dull snake and opens the shed's entries" {
+  set_time_limit(3m)
+  var played = sixth_morning()
+  pass_a_day(edit played, 0)
+  played.write(:damp, "")
+  pass_a_day(edit played, 1, extras: [moss])
+  played.write(none, "")
+  care_well(edit played, extras: [moss, mouse])
+  expect played.leave(2)
+  tab = open_game(played)
+  tab.click("see the glimpse again")
+  expect becomes_true(1m, () => caption(tab)[0] == "It settles in front of you")
+
+  // A gray body takes the sunset's color, and is far less red than the sand or a bright snake.
+  lived = Night(played.last_evening())
+  body = film.frame(lived, F64(glimpse.last_tick(lived.steps))).snake else panic("it's there")
+  corner = (body.middle() - spot.point(200.0, 125.0)).max(spot.point(0.0, 0.0))
+  for link in body.links[4..16] {
+    seen = Spot.at((link.place - corner) * 3.2)
+    color = color_at(tab, seen.x, seen.y)
+    expect Int(color.r) - Int(color.b) < 40
+  }
+
+  tab.click("Slip away")
+  expect becomes_true(10s, () => tab.is_visible("Morning 9"))
+  guess(tab, "Nothing")
+  expect tab.texts(css(".trust")) == ["Trust 1 of 6"]
+  expect tab.texts(css(".written"))
+    == ["You wrote: Nothing. It had an easy night, but the mouse that it left bothered it."]
+  tab.click("Journal")
+  expect tab.texts(css(".verdict"))[..4] == [
+    "Sealed until a glimpse",
+    "Well read. It needed nothing. It was shedding.",
+    "Well read. It needed damp. It was shedding.",
+    "Well read. It needed nothing.",
+  ]
+}
+
+test "a replay has the skin from the moment that it comes off, and winding back takes it away" {
+  set_time_limit(3m)
+  var played = tenth_morning([8, 9, 10])
+  (tab, cast, end) = (open_game(played), skin_of(played), Night(played.last_evening()).end())
+  morning = along(tab, cast)
+  for night in 11..=12 { pass_a_day(edit played, night) }
+  tab.store(:local, "shy-snake", json.encode(played))
+  tab.click("Journal")
+  tab.click("Replay night 10")
+  tab.type("Time", "0")
+  bare = along(tab, cast)
+  tab.type("Time", "{cast.tick - 1}")
+  dull = along(tab, cast)
+  expect caption(tab)[1] == "Working its skin off"
+  tab.type("Time", "{cast.tick}")
+  expect along(tab, cast).sum(it => Int(it.r)) > dull.sum(it => Int(it.r))
+  tab.type("Time", "{end}")
+  expect along(tab, cast) == morning
+  tab.type("Time", "{cast.tick - 1}")
+  expect along(tab, cast) == dull
+  tab.type("Time", "0")
+  expect along(tab, cast) == bare
+}
+
+test "an added segment is drawn past the tip of the tail" {
+  set_time_limit(3m)
+  var played = tenth_morning([8, 9, 10])
+  for night in 11..=12 { pass_a_day(edit played, night) }
+  steps = Night(played.evenings[10]).steps
+  rest = steps.find_where(it => it.act == :bask) else panic("it basked")
+  (before, tip) = (steps[rest].pose[23].point(), steps[rest].pose[24].point())
+  past = Spot.at(tip + (tip - before).normalize_or_zero() * 2.0)
+
+  tab = open_game(played)
+  tab.click("Journal")
+  tab.click("Replay night 11")
+  tab.type("Time", "{12 * (rest + 3)}")
+  (longer, middle) = (color_at(tab, past.x, past.y), steps[rest].pose[12])
+  body = color_at(tab, middle.x, middle.y)
+
+  // The first of them is the eleventh night's.
+  (start, others) = json.encode(played).cut_text(`"segments":1`)
+  tab.store(:local, "shy-snake", start + `"segments":0` + (others else panic("it has a segment")))
+  expect color_at(tab, past.x, past.y) != longer and color_at(tab, middle.x, middle.y) == body
 }

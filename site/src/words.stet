@@ -65,7 +65,7 @@ table appearance(act: Act) -> Str {
   :ambush           => "The body was sunk in one neat circle, quite still."
   :burrow           => "The sand was thrown out of a round pit in a hurry."
   :scrape           => "The body was bent double and rubbed from side to side, scoring the sand."
-  :soak             => "The chin lay in the moss, and the wet body crossed itself in one small loop."
+  :soak             => "The chin lay against the moss, and the wet body crossed itself in one small loop."
   :slough           => "The snake worked its old skin off here."
 }
 

@@ -15,7 +15,13 @@ pub fn frame(lived: Night, time: F64, tongue: F64 = 0.0) -> Scene {
   Scene {
     marks: lived.sand_at(tick),
     layout: lived.layout_at(tick),
-    snake: Snake { links, tongue, buried },
+    snake: Snake {
+      links,
+      tongue,
+      buried,
+      is_dull: lived.is_dull_at(tick),
+      segments: lived.segments_at(tick),
+    },
     skin: lived.skin_at(tick),
   }
 }

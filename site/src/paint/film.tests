@@ -1,5 +1,5 @@
 import ../rules/almanac
-import ../rules/good_care { tenth_morning }
+import ../rules/good_care { pass_a_day, tenth_morning }
 import ../rules/habitat { Weather }
 import ../rules/night { Evening }
 import ../rules/raking { Stroke }
@@ -63,4 +63,24 @@ test "a skin appears under the snake as it works that off, and stays where the m
 
   body = frame(lived, F64(cast.tick)).snake else panic("every frame has the snake")
   expect body.links == cast.pose.map(it => Link { place: it.point(), lift: 0.0 })
+}
+
+// Whether the snake is drawn dull, and the segments that it has gained.
+fn look_at(lived: Night, tick: Int) -> (Bool, Int) {
+  body = frame(lived, F64(tick)).snake else panic("every frame has the snake")
+  (body.is_dull, body.segments)
+}
+
+test "the snake is dull from a shed's first dusk until the skin is off, when a whole one adds a segment" {
+  is_whole = each(true, false)
+  gained = if is_whole { 1 } else { 0 }
+  var played = tenth_morning(if is_whole { [8, 9, 10][..] } else { [9, 10][..] })
+  pass_a_day(edit played, 1)
+  nights = played.evenings.map(it => Night(it))
+  off = nights[9].skin()?.tick else panic("it shed")
+  expect nights.map(it => look_at(it, 0))
+    == List.filled(6, (false, 0)) + List.filled(4, (true, 0)) + [(false, gained)]
+  expect nights.map(it => look_at(it, it.end()))
+    == List.filled(6, (false, 0)) + List.filled(3, (true, 0)) + List.filled(2, (false, gained))
+  expect look_at(nights[9], off - 1) == (true, 0) and look_at(nights[9], off) == (false, gained)
 }

@@ -9,7 +9,7 @@ import ./motion { Pose, Print, Steps, is_in_order, is_real, joint_at, last_tick 
 import ./prowl
 import ./raking { Stroke }
 import ./sand { Sand, later_marks_cover_earlier }
-import ./shed { Condition }
+import ./shed { Condition, Segments, rattle_after }
 import ./spot { Across, Down }
 import ./vitals { Craving, Need, Vitals, pressing }
 
@@ -196,8 +196,14 @@ pub fn Night.skin_at(self, tick: Int) -> Skin? {
   if tick >= cast.tick { cast } else { none }
 }
 
+pub fn Night.is_dull_at(self, tick: Int) -> Bool { @is_of_a_shed() and @skin_at(tick) is none }
+
+pub fn Night.segments_at(self, tick: Int) -> Segments {
+  rattle_after(@evening.snake.segments, @skin_at(tick)?.condition)
+}
+
 // The snake as it wakes for the next night, which has this seed.
 pub fn Night.snake_next_dusk(self, seed: Int) -> Vitals {
-  @snake_at_dawn()
-    .after_day(has_fed: @evening.edition.counts_meals and @times(:feed) > 0, seed: seed)
+  has_fed = @evening.edition.counts_meals and @times(:feed) > 0
+  Vitals { ..@snake_at_dawn().after_day(has_fed, seed), segments: @segments_at(@end()) }
 }

@@ -3,6 +3,7 @@ import json { Json }
 
 const shed_nights = 4
 const soaks_for_whole_skin = 3
+const most_segments = 6
 
 // A shed begins after this many meals since the last one.
 const fewest_meals = 2
@@ -10,6 +11,9 @@ const most_meals = 4
 
 pub type Meals = Int where 0 <= it < most_meals
 pub type ShedNight = Int where 1 <= it <= shed_nights
+
+// The segments that whole skins have added to the rattle.
+pub type Segments = Int where 0 <= it <= most_segments
 
 pub type Condition = whole | tattered
 pub Condition is Json
@@ -44,4 +48,9 @@ pub fn Shed.condition(self) -> Condition {
 // The same shed at the next dusk, unless it's over.
 pub fn Shed.next(self) -> Shed? {
   if @is_last_night() { none } else { Shed { night: @night + 1, soaks: @soaks_so_far() } }
+}
+
+// The rattle, once the snake has left a skin in this condition, if any.
+pub fn rattle_after(segments: Segments, left: Condition?) -> Segments {
+  if left == :whole { min(segments + 1, most_segments) } else { segments }
 }

@@ -1,7 +1,7 @@
 import random
 import ./clue { Clues }
 import ./game { Game }
-import ./good_care { moss, mouse, pass_a_day, sixth_morning, tenth_morning }
+import ./good_care { moss, mouse, pass_a_day, sixth_morning, tenth_morning, will_shed }
 import ./habitat { Moon, Weather }
 import ./layout { Thing, den, den_radius }
 import ./motion { joint_at, joint_count }
@@ -69,6 +69,7 @@ test "in a shed, moss is welcome and a mouse is left, at the usual cost" {
 test "an older game counts no meal before its next night" {
   set_time_limit(2m)
   var game = game_before_shedding()
+  expect game.skins().is_empty()
   for _ in 10..=16 { pass_a_day(edit game, 0) }
   expect meals_of(game) == [3, 6, 9, 12, 15] and sheds_of(game) == [16]
 }
@@ -161,4 +162,17 @@ test "a skin lies on bare sand where the whole body lay, after the night's last 
       it => it.act is :creep | :glide | :dash | :shift | :burrow | :sleep
     )
   }
+}
+
+test "the rattle gains six segments at most, and earlier nights keep the one that they had" {
+  set_time_limit(2m)
+  var game = tenth_morning([8, 9, 10])
+  for night in 11..=81 {
+    pass_a_day(edit game, 3 * night, extras: if will_shed(game, 0) { [moss][..] } else { [] })
+  }
+
+  expect game.skins().map(it => it.night) == [10, 20, 30, 40, 50, 60, 70, 80]
+  expect game.skins().all(it => it.condition == :whole)
+  expect [1, 11, 21, 51, 61, 71, 81].map(it => Int(Night(game.evenings[it - 1]).segments_at(0)))
+    == [0, 1, 2, 5, 6, 6, 6]
 }

@@ -2,7 +2,7 @@
 import json { Json }
 import ./act { Act }
 import ./habitat { Exposure }
-import ./shed { Meals, Shed, is_last_meal }
+import ./shed { Meals, Segments, Shed, is_last_meal }
 
 pub const too_cold = 2300
 pub const easy_heat = 2600
@@ -42,9 +42,10 @@ pub data Vitals {
   thirst: Level = 0,
   hunger: Level = 0,
   fear: Level = 0,
-  // The meals that it had eaten by dusk, since its last shed.
-  meals: Meals = 0,
   shed: Shed? = none,
+  // These two are as they stood at dusk. Meals count from the last shed.
+  meals: Meals = 0,
+  segments: Segments = 0,
 }
 
 pub Vitals is Json { omits_defaults = true }
@@ -85,7 +86,7 @@ pub fn Vitals.urge(self, given_up: Need?) -> Need? {
 }
 
 // Whether it's still in the skin that it's shedding.
-pub fn Vitals.is_dull(self) -> Bool { @shed is some(under_way) and under_way.is_skin_on }
+fn Vitals.is_dull(self) -> Bool { @shed is some(under_way) and under_way.is_skin_on }
 
 pub fn Vitals.gait(self) -> Act {
   if @fear >= nervous { return :dash }
@@ -128,7 +129,8 @@ pub fn Vitals.after_day(self, has_fed: Bool, seed: Int) -> Vitals {
   Vitals {
     thirst: level(@thirst + 120),
     hunger: if shed is none { level(@hunger + 180) } else { @hunger },
-    meals: if @shed is none and shed is none { meals } else { 0 },
     shed,
+    meals: if @shed is none and shed is none { meals } else { 0 },
+    segments: @segments,
   }
 }
