@@ -40,6 +40,8 @@ pub fn Outlook.errand(self, urge: Need?, edit rng: Rng) -> Errand {
     if result.act == need.sign { urge == need }
   }
 
+  claim result.act.is_pause() and result.act != :slough
+
   // It drinks, eats and soaks whenever it wants to and can, and never from nothing.
   claim (result.act == :drink)
     == (urge == :water and @habitat.layout.first(:dish) is some(dish) and dish.water > 0)

@@ -5,11 +5,11 @@ import ./edition { Edition }
 import ./habitat { Habitat }
 import ./layout { Layout }
 import ./mark { Mark }
-import ./motion { Pose, Print, Steps, is_in_order, is_real, joint_at, last_tick }
-import ./prowl
+import ./motion { Pose, Print, Steps, is_in_order, is_real, joint_at, joint_count, last_tick }
+import ./prowl { befits, has_any, is_same_shed, sloughs_on_time }
 import ./raking { Stroke }
 import ./sand { Sand, later_marks_cover_earlier }
-import ./shed { Condition, Segments, rattle_after }
+import ./shed { Condition, Segments, Shed, rattle_after }
 import ./spot { Across, Down }
 import ./vitals { Craving, Need, Vitals, pressing }
 
@@ -33,6 +33,9 @@ pub type Night {
   claim every print in @prints { is_real(print, @steps) and print.tick <= last_tick(@steps) }
   claim is_in_order(@prints)
   claim @steps[0].act == :sleep
+  claim every step in @steps { befits(step.act, @evening.snake) }
+  claim is_same_shed(@evening.snake, @steps[@steps.size - 1].snake, has_any(@steps, :soak))
+  claim sloughs_on_time(@steps, @evening.snake)
 
 pub fn Night.new(evening: Evening) -> Night {
   claim result.evening == evening
@@ -126,6 +129,11 @@ pub fn Night.crowded_out(self) -> List<Craving> {
     == (@times(:ambush) < 2 and every step in @steps { step.snake.hunger >= pressing })
   claim result.has(:itch)
     == (@times(:scrape) < 2 and every step in @steps { step.snake.is_itchy() })
+  claim every craving: Craving {
+    result.has(craving)
+      == (@times(craving.need.sign) < 2
+        and every step in @steps { step.snake.urgency(craving.need) >= pressing })
+  }
 
   unmet = @unmet_needs()
   Craving.all.filter(it => not unmet.has(it.need) and @was_always_pressing(it.need))
@@ -182,6 +190,14 @@ pub data Skin { condition: Condition, pose: Pose, tick: Size }
 
 // The skin comes off at the last beat of its pause, by when the tail has settled too.
 pub fn Night.skin(self) -> Skin? {
+  claim (result is not none) == (@evening.snake.shed?.night == 4)
+  claim if result is some(cast) {
+    cast.tick <= @end() and every joint in 0..joint_count {
+      lying = joint_at(@steps, cast.tick, joint)
+      lying.lies_at(cast.pose[joint]) and @steps[lying.step].act == :slough
+    }
+  }
+
   last = try @steps.find_last_where(it => it.act == :slough)
   ending = try @snake_at_dawn().shed
   Skin {
@@ -192,6 +208,8 @@ pub fn Night.skin(self) -> Skin? {
 }
 
 pub fn Night.skin_at(self, tick: Int) -> Skin? {
+  claim if tick >= @end() { result == @skin() }
+
   cast = try @skin()
   if tick >= cast.tick { cast } else { none }
 }
@@ -204,6 +222,54 @@ pub fn Night.segments_at(self, tick: Int) -> Segments {
 
 // The snake as it wakes for the next night, which has this seed.
 pub fn Night.snake_next_dusk(self, seed: Int) -> Vitals {
+  spec dusk = @evening.snake
+  spec has_eaten = @evening.edition == :third and @times(:feed) > 0
+  spec meals = dusk.meals + (if has_eaten { 1 } else { 0 })
+
+  // A shed begins only after a second, third or fourth meal, and the count then starts again.
+  claim if dusk.shed is none {
+    if result.shed is none {
+      result.meals == meals and meals < 4
+    } else {
+      has_eaten and 2 <= meals <= 4 and result.shed == Shed {}
+    }
+  } else {
+    result.meals == 0
+  }
+
+  claim if result.shed is not none { result.hunger == @snake_at_dawn().hunger }
+  claim result.segments
+    == min(dusk.segments + (if @skin()?.condition == :whole { 1 } else { 0 }), 6)
+
   has_fed = @evening.edition.counts_meals and @times(:feed) > 0
   Vitals { ..@snake_at_dawn().after_day(has_fed, seed), segments: @segments_at(@end()) }
+}
+
+// This is how `Game.leave` makes each night follow from the last.
+spec fn follows(next: Night, last: Night) -> Bool {
+  next.evening.snake == last.snake_next_dusk(next.evening.seed)
+}
+
+// Whatever the keeper does meanwhile, a shed lasts four nights on a full stomach, and leaves one
+// skin. That's whole exactly when the snake soaked on three of them or more.
+pub proof fn a_shed_leaves_one_skin(
+  eve: Night,
+  a: Night,
+  b: Night,
+  c: Night,
+  d: Night,
+  next: Night,
+) {
+  require follows(a, eve) and follows(b, a) and follows(c, b) and follows(d, c) and follows(next, d)
+  require not eve.is_of_a_shed() and a.is_of_a_shed()
+  claim b.is_of_a_shed() and c.is_of_a_shed() and d.is_of_a_shed() and not next.is_of_a_shed()
+  claim d.snake_at_dawn().hunger == eve.snake_at_dawn().hunger
+  claim a.skin() is none and b.skin() is none and c.skin() is none and next.skin() is none
+
+  spec soaks = soaks_in(a) + soaks_in(b) + soaks_in(c) + soaks_in(d)
+  claim d.skin()?.condition == (if soaks >= 3 { Condition.whole } else { :tattered })
+}
+
+spec fn soaks_in(night: Night) -> Int {
+  if has_any(night.steps, :soak) { 1 } else { 0 }
 }

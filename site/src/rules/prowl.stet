@@ -31,8 +31,46 @@ type Prowl {
   visited: List<Spot> = [],
 }
 
+// A shed's marks are made only in a shed, and a shedding snake never eats.
+pub spec fn befits(act: Act, dusk: Vitals) -> Bool {
+  if dusk.shed is none { act is not :halt | :scrape | :soak | :slough } else { act != :feed }
+}
+
+pub spec fn has_any(steps: [Step], act: Act) -> Bool {
+  any step in steps { step.act == act }
+}
+
+// A night changes nothing about a shed but the itch, which a soak ends, and the skin.
+pub spec fn is_same_shed(was: Vitals, now: Vitals, has_soaked: Bool) -> Bool {
+  now.meals == was.meals
+    and now.shed?.night == was.shed?.night
+    and now.shed?.soaks == was.shed?.soaks
+    and now.is_itchy() == (was.is_itchy() and not has_soaked)
+    and (was.shed is none or now.hunger == was.hunger)
+}
+
+// These three steps are the end of one pause, so by the last of them the whole body has settled.
+pub spec fn has_settled(steps: [Step], last: Int, act: Act) -> Bool {
+  2 <= last < steps.size and every step in last - 2..=last {
+    steps[step].act == act and steps[step].pose == steps[last].pose
+  }
+}
+
+// The skin is worked off on a shed's fourth night and on no other, and that pause is seen through.
+pub spec fn sloughs_on_time(steps: [Step], dusk: Vitals) -> Bool {
+  if dusk.shed?.night != 4 { return not has_any(steps, :slough) }
+  any last in 0..steps.size {
+    has_settled(steps, last, :slough) and every later in last + 1..steps.size {
+      steps[later].act is :creep | :glide | :dash | :shift | :burrow | :sleep
+    }
+  }
+}
+
 pub fn steps_of(habitat: Habitat, snake: Vitals, seed: Int, edition: Edition) -> Steps {
   claim result[0].act == :sleep
+  claim every step in result { befits(step.act, snake) }
+  claim is_same_shed(snake, result[result.size - 1].snake, has_any(result, :soak))
+  claim sloughs_on_time(result, snake)
 
   // All night long, it's this night's moon that the snake feels and plans by.
   claim before route.choose(_, _, glare) { glare == habitat.sky.moon.glare }
@@ -53,6 +91,10 @@ pub fn steps_of(habitat: Habitat, snake: Vitals, seed: Int, edition: Edition) ->
 
   var given_up: Need? = none
   while prowl.minute < bedtime {
+    invariant prowl.steps.size > 0 and prowl.steps[0].act == :sleep
+    invariant every step in prowl.steps { befits(step.act, snake) and step.act != :slough }
+    invariant is_same_shed(snake, prowl.snake, has_any(prowl.steps, :soak))
+
     urge = prowl.snake.urge(given_up)
     errand = prowl.outlook().errand(urge, edit prowl.rng)
     prowl.run(errand)
@@ -70,7 +112,34 @@ fn Prowl.outlook(self) -> Outlook {
   Outlook { habitat: @habitat, snake: @snake, here: @here(), visited: @visited, edition: @edition }
 }
 
+// What the snake may do on its way somewhere.
+spec fn is_on_the_way(act: Act, snake: Vitals) -> Bool {
+  act is :creep | :dash | :shift | :burrow
+    or act == (if snake.is_dull() { Act.halt } else { :glide })
+}
+
+// The night has gone on, with only this act and those on the way to it.
+spec fn goes_on(was: Prowl, now: Prowl, act: Act) -> Bool {
+  now.steps.size >= was.steps.size
+    and (every step in 0..was.steps.size { now.steps[step] == was.steps[step] })
+    and (every step in was.steps.size..now.steps.size {
+      now.steps[step].act == act or is_on_the_way(now.steps[step].act, was.snake)
+    })
+    and now.snake.meals == was.snake.meals
+    and (act == :feed or now.snake.hunger == was.snake.hunger)
+}
+
+spec fn ends_in(was: Prowl, now: Prowl, act: Act) -> Bool {
+  goes_on(was, now, act)
+    and now.steps.size >= was.steps.size + 3
+    and has_settled(now.steps, now.steps.size - 1, act)
+    and now.steps[now.steps.size - 1].snake == now.snake
+    and now.snake.shed == (if act == :soak { was.snake.soaked() } else { was.snake.shed })
+}
+
 fn Prowl.run(edit self, errand: Errand) {
+  claim ends_in(old self, self, errand.act)
+
   // It goes by each stop of the route that suits it now, under tonight's moon, and by no other.
   spec ways = route.routes_between(old @habitat.layout, old @here(), errand.spot)
   spec stops = route.choose(ways, old @snake, old @habitat.sky.moon.glare).stops
@@ -79,7 +148,12 @@ fn Prowl.run(edit self, errand: Errand) {
 
   routes = route.routes_between(@habitat.layout, @here(), errand.spot)
   chosen = route.choose(routes, @snake, @habitat.sky.moon.glare)
-  for stop in chosen.stops { @travel(stop) }
+  for stop in chosen.stops {
+    invariant goes_on(old self, self, :shift) and @snake.shed == old @snake.shed
+
+    @travel(stop)
+  }
+
   @pause(errand)
   if errand.act == :feed and @habitat.layout.find(:mouse) is some(mouse) {
     @habitat.layout.remove(mouse)
@@ -93,7 +167,11 @@ fn Prowl.slough(edit self) {
 
 // If its nerve breaks on the way, it buries itself until it can go on.
 fn Prowl.travel(edit self, goal: Spot) {
+  claim goes_on(old self, self, :shift) and @snake.shed == old @snake.shed
+
   while (goal.point() - @stance.middle).length() > stride_length(@snake.gait()) + 30.0 {
+    invariant goes_on(old self, self, :shift) and @snake.shed == old @snake.shed
+
     gait = @snake.gait()
     ahead = @stance.stride(@aim(goal), gait)
     if @snake.is_panicked() and @can_dig(Spot.at(ahead.middle)) {
@@ -134,6 +212,8 @@ fn Prowl.snag(self, place: Spot, goal: Spot) -> Int {
 }
 
 fn Prowl.pause(edit self, errand: Errand) {
+  claim ends_in(old self, self, errand.act)
+
   settled = Stance {
     middle: errand.spot.point(),
     axis: errand.axis else @stance.axis,
@@ -145,11 +225,29 @@ fn Prowl.pause(edit self, errand: Errand) {
   @take_step(:shift, 1)
   @stance = settled
   beats = if errand.act is :drink | :burrow | :sleep { 3 } else { 5 + @rng.below(3) }
-  for _ in 0..beats { @take_step(errand.act, minutes_per_beat) }
+  for beat in 0..beats {
+    invariant goes_on(old self, self, errand.act) and identical(@stance, settled)
+    invariant @steps.size == old @steps.size + 1 + beat and @steps[@steps.size - 1].snake == @snake
+    invariant every step in old @steps.size + 1..@steps.size {
+      @steps[step].act == errand.act and @steps[step].pose == settled.pose()
+    }
+
+    invariant @snake.shed
+      == (if errand.act == :soak and beat > 0 { old @snake.soaked() } else { old @snake.shed })
+
+    @take_step(errand.act, minutes_per_beat)
+  }
+
   @visited.push(errand.spot)
 }
 
 fn Prowl.take_step(edit self, act: Act, minutes: Int) {
+  claim @snake.shed
+    == (if act == :soak and minutes > 0 { old @snake.soaked() } else { old @snake.shed })
+  claim @snake.meals == old @snake.meals and (act == :feed or @snake.hunger == old @snake.hunger)
+  claim @steps == old @steps + [Step { pose: @stance.pose(), act, minute: @minute, snake: @snake }]
+  claim identical(@stance, old @stance)
+
   ground = @habitat.temperature(@here())
   openness = exposure(@habitat.layout, @here())
   for _ in 0..minutes {

@@ -86,7 +86,7 @@ pub fn Vitals.urge(self, given_up: Need?) -> Need? {
 }
 
 // Whether it's still in the skin that it's shedding.
-fn Vitals.is_dull(self) -> Bool { @shed is some(under_way) and under_way.is_skin_on }
+pub fn Vitals.is_dull(self) -> Bool { @shed is some(under_way) and under_way.is_skin_on }
 
 pub fn Vitals.gait(self) -> Act {
   if @fear >= nervous { return :dash }
@@ -94,6 +94,9 @@ pub fn Vitals.gait(self) -> Act {
 }
 
 pub fn Vitals.is_panicked(self) -> Bool { @fear >= panicked }
+
+// Its shed, once a soak has ended the night's itch.
+pub fn Vitals.soaked(self) -> Shed? { Shed { ..try @shed, is_itchy: false } }
 
 // The snake after a minute on sand of this temperature, as exposed as this to the moon's glare.
 pub fn Vitals.after_minute(self, act: Act, ground: Int, exposure: Exposure, glare: u8) -> Vitals {
@@ -113,7 +116,7 @@ pub fn Vitals.after_minute(self, act: Act, ground: Int, exposure: Exposure, glar
     thirst: level(@thirst + (if act == :drink { -40 } else { 1 })),
     hunger: level(@hunger - (if act == :feed { 40 } else { 0 })),
     fear: level(@fear + fright),
-    shed: if act == :soak { @shed.map(it => Shed { ..it, is_itchy: false }) } else { @shed },
+    shed: if act == :soak { @soaked() } else { @shed },
   }
 }
 
