@@ -154,12 +154,15 @@ expect needs([:coolness, :water]) == "cooler sand and water"
 expect needs([:warmth, :water, :food, :cover]) == "warmth, water, food and cover"
 
 pub fn truth(written: Reading) -> Text {
+  claim (result == "It needed nothing.") == (written.needed_nothing() and not written.was_shedding)
+  claim (result == "It needed nothing. It was shedding.")
+    == (written.needed_nothing() and written.was_shedding)
+  claim if written.was_shedding { result.ends_with("It was shedding.") }
+
   if written.was_shedding { "{wants(written)} It was shedding." } else { wants(written) }
 }
 
 fn wants(written: Reading) -> Text {
-  claim (result == "It needed nothing.") == written.needed_nothing()
-
   var sentences = List<Text>()
   if not written.unmet.is_empty() { sentences.push("It needed {needs(written.unmet)}.") }
   if not written.hidden.is_empty() {

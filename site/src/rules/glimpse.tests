@@ -2,7 +2,7 @@ import ./game { Game }
 import ./good_care { care_well }
 import ./habitat { Moon, Weather }
 import ./night { Night }
-import ./sample_nights { sample_nights }
+import ./sample_nights { sample_nights, sample_sheds }
 
 test "a snake that's just leaving a pause is watched until its next one" {
   var played = Game()
@@ -21,7 +21,8 @@ test "a snake that's just leaving a pause is watched until its next one" {
 
 test "any night has a glimpse, which ends in its first half" {
   set_time_limit(2m)
-  for lived in sample_nights(each(Weather.all), each(Moon.all)) {
+  (weather, moon) = (each(Weather.all), each(Moon.all))
+  for lived in sample_nights(weather, moon) + sample_sheds(weather, moon) {
     expect lived.steps[joint_at(lived.steps, last_tick(lived.steps), 0).step].minute < 225
   }
 }

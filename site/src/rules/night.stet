@@ -223,7 +223,7 @@ pub fn Night.segments_at(self, tick: Int) -> Segments {
 // The snake as it wakes for the next night, which has this seed.
 pub fn Night.snake_next_dusk(self, seed: Int) -> Vitals {
   spec dusk = @evening.snake
-  spec has_eaten = @evening.edition == :third and @times(:feed) > 0
+  spec has_eaten = @evening.edition is not :first | :second and @times(:feed) > 0
   spec meals = dusk.meals + (if has_eaten { 1 } else { 0 })
 
   // A shed begins only after a second, third or fourth meal, and the count then starts again.
