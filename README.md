@@ -45,6 +45,7 @@ An open entry then names the unmet needs, the hidden ones and those that were cr
 ## Limits
 
 - **Heat doesn't change the snake's route.** Cold makes it take shorter ways. Heat changes only where it goes, and it doesn't mind the warmth of the sand on the way.
+- **A build from before there were sheds can't read a newer game.** It says so and starts a new one, so reload any tab that's still open on it before playing there.
 - **The browser's store is small.** Its 5 MB hold about 9,000 nights, or 450 if each is raked all over. After that the page says that it can't save, and only starting over makes room. A browser that's killed may also lose its last minute.
 
 ## The rules that it keeps
@@ -62,23 +63,28 @@ The rules are in site/src/rules/, the drawing is in site/src/paint/, and the sta
 - Tested: a mark's shape, the order of the rake's own marks, that the afternoon's raking covers the tracks, the margin that's redrawn for shadows, and that the lens finds only what still shows.
 
 **The snake chooses a route by its temperature, its needs and nearby cover** (vitals.stet, errand.stet, route.stet, prowl.stet).
-- Proved: its urge is its most urgent pressing need, apart from one that it has given up on, and each errand is for the urge of that moment. No errand ends in the sign of another need. It sets out to drink exactly when that's its urge and the dish has water, and to eat exactly when that's its urge, it's warm enough and the mouse is under cover.
+- Proved: its urge is its most urgent pressing need, apart from one that it has given up on, and each errand is for the urge of that moment. No errand ends in the sign of another need. It sets out to drink exactly when that's its urge and the dish has water, and to eat exactly when that's its urge, it's warm enough, it isn't shedding and the mouse is under cover. It sets out to soak exactly when damp is its urge and the moss is under cover, and damp is its urge only when it has no other.
 - Proved: it picks each route by how it feels at that moment and by that night's moon, and heads for each of its stops in turn. The routes that it considers include the straight way, and all end at its goal. It never picks one that another beats on length or open ground without losing on the other. With all else equal, being colder never makes it pick a longer one, and more fear or moonlight never a more exposed one.
 - Tested: that it finds the warmth of sunny stones and the shade of bark, in random enclosures. Also how urgent each need is, how its feelings change, what counts as warm or covered, where each urge sends it, measuring the routes, and that the body gets to the stops. Beside the straight way, it considers those through one or two pieces of cover. It gives up on a need that it has just failed to meet. Only whole nights test those last two.
 
 **A replay shows exactly the night that made the tracks** (night.stet, game.stet). The morning, the glimpse and the replay are all worked out from one saved evening, by one function.
 - Proved: leaving adds one evening, with today's layout, raking and sky, and last night's snake a day later. A chore changes only the thing that it names. Guessing, tending and leaving never change a past evening or guess, or close a replay, and a replay is given that night's own evening. At each moment it has just the prints made so far, and at its end it has them all.
-- Proved: the mouse goes one step after the head comes down to feed, and no sooner. The water drops at dawn, nothing else changes, and the morning finds the things as the replay leaves them. Start over acts only after the keeper has confirmed, though no claim stops other code in keeper.stet from replacing the save.
+- Proved: the mouse goes one step after the head comes down to feed, and no sooner. The water drops at dawn, no other thing changes, and the morning finds the things as the replay leaves them. Start over acts only after the keeper has confirmed, though no claim stops other code in keeper.stet from replacing the save.
 - Tested: what a day does to the snake, and that its head is on the mouse when that goes. A night is the same after it's saved and loaded, and the glimpse is of the night that's beginning. A replay's last frame matches the morning's pixels along a line across the trails, on a level night and a raked one. Two tabs can tend the same game.
-- Changing how the snake behaves would change saved nights too, so each evening records the edition of its habits, and a change needs a new one (edition.stet). Tests pin the first night and 288 others in each edition, under every sky and with everything that the snake does (saved_nights.tests). A change that alters none of those could still alter a rare night.
+- Changing how the snake behaves would change saved nights too, so each evening records the edition of its habits, and a change needs a new one (edition.stet). Tests pin the first night, 288 others in each edition and 288 nights of a shed, under every sky and with everything that the snake does (saved_nights.tests). A change that alters none of those could still alter a rare night.
 
 **Good care earns a glimpse** (game.stet, night.stet, glimpse.stet).
 - Proved: the journal records the guess and the note as they were given, beside last night's unmet needs, which are those whose sign the snake made twice or more. Trust changes as How to play says, whatever the guess. Leaving with full trust brings a glimpse, opens the replays and sets trust to 0, and leaving with less does none of that. No night can be replayed before it has been read. A glimpse ends with the whole body lying in a pause, though it's only tested that each night has such a pause.
 - Tested: that leaving a thing out makes its sign appear; that one good arrangement earns glimpses in all weathers, and neglect never does; and that unmet needs can be read from the sand, in a sample of nights. The snake steers round its own hollows, but now and then a later track wipes one out.
 
 **A fair reading is never called a misreading** (game.stet, clue.stet, night.stet, ../words.stet).
-- Proved: a new entry records just the needs that were hidden or crowded out, and has the verdict given above. It's well read if the guess is a need whose sign the lens finds twice, or is Nothing when the lens finds no sign twice. Its words are never just "It needed nothing." after a thirst or a hunger that lasted all night.
+- Proved: a new entry records just the needs that were hidden or crowded out, and has the verdict given above. It's well read if the guess is a need whose sign the lens finds twice, or is Nothing when the lens finds no sign twice. Its words are never "It needed nothing." after a thirst, a hunger or an itch that lasted all night, and end with "It was shedding." after a night of a shed.
 - Tested: which marks the lens finds, against a plain search and at the limit of ten prints. Also the rest of an entry's words, the count of nights read right, that a sealed entry gives nothing away, and that an older game keeps its trust, verdicts and count.
+
+**Every shed leaves exactly one skin** (shed.stet, prowl.stet, night.stet, game.stet).
+- Proved: a shed begins only after a second, third or fourth meal, and always by the fourth. Meals from before there were sheds don't count. It lasts four nights, in which the snake never eats and gets no hungrier. Halting strides, Scrapes and Curls are made on no other night.
+- Proved: the fourth night leaves a skin, and no other does. Every joint of the body lay on the ground in the skin's place at the moment that it came off. It's whole exactly when the snake soaked on three of the nights or more. The guess records it, and the collection has each recorded skin once, with its night. The next night's rattle has one more segment after a whole skin, up to six, and is otherwise the same.
+- Tested: that the three starts are equally likely; that a shedding snake does make its marks, and no even strides until the skin is off; that there's always bare sand for the skin, and that it lies there; that the lens finds it, and the marks round it; and when a replay shows the skin, the dull snake and the longer rattle. As with any mark, a later track wipes out about one Curl in 500.
 
 ## Stet's parts
 
