@@ -6,16 +6,28 @@ Care for a sidewinder that you almost never see, by reading the marks that it le
     stet test           # the page tests need Chromium
     stet prove
 
+## Open question
+
+**Should a guess that goes by kept tracks be well read?** Kept tracks can show a sign twice after a night that didn't have that need. For now such a guess is well read, because a fair reading is never called a misreading, and the entry says where the signs came from. The other choice is to count only last night's marks, which would narrow that rule.
+
 ## How to play
 
 1. **Read the sand.** Pick a mark to put the lens on it, or follow the trail, and look it up in the field guide. Escape puts the lens away. One sign is a passing mood, and two of a kind are a need.
 2. **Write down a guess,** with a note if you like. You're told how the night went, but not what was wrong.
 3. **Rearrange and rake.** Drag things, or select one and use the arrow keys. Delete puts it away, and Escape lets go. Drag over the sand to rake it, or press Rake and use the arrow keys, with Shift held to pull it. Mind tonight's weather and moon.
-4. **Leave for the night.** Your raking stays under the new tracks, and the rest of the sand is leveled.
+4. **Leave for the night.** Your raking stays under the new tracks, and the rest of the sand is leveled, unless you keep the tracks.
 
 A night with no unmet need earns 2 trust, or 1 if a mouse was left uneaten, or none if the moss was out and the snake wasn't shedding. A night with several costs 1. Your guess doesn't count. At 6, the snake comes out at dusk while you watch, the journal shows the truth and a replay of each night that you've read, and trust starts again from 0. The snake can't die, and the game has no end. It's saved in the browser, and so is a half written guess.
 
 Several tabs share one game. When a night passes in one, the others close whatever they had open. If a tab has slept through another's moves, its next move only brings it up to date.
+
+### Keeping the tracks
+
+**Keep these tracks tonight** starts each afternoon unticked, and you can change it until you leave. It's saved with the game, and an older game has it too. If it's ticked when you leave, nothing is leveled. The night begins on last night's raking, last night's tracks and today's raking, in that order, and so do its glimpse and its replay. That never changes what the snake does, or the trust that the night earns.
+
+In the morning, the lens finds the marks of both nights, and says which are from the night before last. The trail takes those first. An older mark still needs ten prints that show past today's raking, the new tracks and the things as they now stand. A skin that you've collected leaves only its **Imprint**, which is a mark like any other.
+
+The sand holds only two nights' tracks. So on the next afternoon the box is disabled, that evening the sand is leveled, and the box is back the afternoon after.
 
 ### Shedding
 
@@ -34,13 +46,13 @@ Glimpses and replays show the snake as it was at that moment. It's dull and milk
 
 ### The journal's verdicts
 
-A need is *unmet* if the snake made its sign twice or more. It's also *hidden* if the lens can find fewer than two of those signs in the morning. The lens finds a mark while at least ten of its prints show. Water, food or damp is *crowded out* if it isn't unmet, but was pressing at every step from dusk to dawn.
+A need is *unmet* if the snake made its sign twice or more. It's also *hidden* if the lens can find fewer than two of those signs in the morning. The lens finds a mark while at least ten of its prints show. Water, food or damp is *crowded out* if it isn't unmet, but was pressing at every step from dusk to dawn. All three go by that night's own signs. A need *lingers* if it isn't unmet, but the lens finds its sign twice when the kept tracks are counted too.
 
-- A guess of a need is well read if that need was unmet, hidden or not, or was crowded out.
+- A guess of a need is well read if that need was unmet, hidden or not, was crowded out, or lingers.
 - A guess of Nothing is well read if every unmet need was hidden, or there was none.
 - Any other guess is misread.
 
-An open entry then names the unmet needs, the hidden ones and those that were crowded out, or says "It needed nothing." if there were none. For a night of a shed, it ends with "It was shedding." Hidden and crowded out needs make no difference to trust, glimpses or the afternoon's news. An entry keeps the verdict that it was saved with, so older ones take no account of hidden or crowded out needs.
+An open entry then names the unmet needs, the hidden ones and those that were crowded out, or says "It needed nothing." if there were none. It names any that linger after that. For a night of a shed, it ends with "It was shedding." Hidden, crowded out and lingering needs make no difference to trust, glimpses or the afternoon's news. An entry keeps the verdict that it was saved with, so older ones take no account of hidden or crowded out needs.
 
 ## Limits
 
