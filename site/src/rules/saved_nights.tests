@@ -4,6 +4,7 @@ import json
 import ./act { Act }
 import ./edition { Edition }
 import ./game { Game }
+import ./good_care { care_well, pass_a_day }
 import ./habitat { Moon, Weather }
 import ./night { Evening, Night }
 import ./sample_nights { sample_nights, sample_sheds }
@@ -132,4 +133,15 @@ test "a game from before there were sheds has the same trust, verdicts and repla
   expect older.readings.map(it => it.is_right()) == [false] + List.filled(7, true)
   expect older.readings.map(it => it.trust_earned()) == [0] + List.filled(7, 2)
   expect checksum_of(older.evenings.map(it => Night(it))) == 598294600
+}
+
+// The second afternoon of good care, saved before the tracks could be kept.
+pub const before_keeping: [u8] = embed "../golden/before_keeping.json"
+
+test "good care reaches the same second afternoon as it did before tracks could be kept" {
+  var played = Game()
+  pass_a_day(edit played, 1)
+  played.write(none, "")
+  care_well(edit played)
+  expect played == json.decode<Game>(before_keeping)
 }
