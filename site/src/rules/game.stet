@@ -58,6 +58,7 @@ pub type Chore =
   | refill
   | rake(Stroke)
   | undo_raking
+  | keep_tracks(Bool)
 
 pub type Game {
   // Every night so far, and the readings of them, in the same order.
@@ -66,6 +67,7 @@ pub type Game {
   // The enclosure as it stands today.
   pub readonly layout: Layout,
   pub readonly raking: List<Stroke> = [],
+  pub readonly keeps_tracks: Bool = false,
   pub readonly trust: Trust = 0,
   // How many nights, from the first, can be replayed.
   pub readonly replays: Size = 0,
@@ -73,6 +75,13 @@ pub type Game {
   // Only last night can be unread, and no night is replayed before it has been read.
   claim @evenings.size > 0 and @evenings.size - 1 <= @readings.size <= @evenings.size
   claim @replays <= @readings.size
+  // The tracks are kept only from an afternoon, and the sand never holds more than two nights'.
+  claim if @keeps_tracks {
+    @readings.size == @evenings.size and not @evenings[@evenings.size - 1].keeps_tracks
+  }
+  claim every index, evening in @evenings {
+    if evening.keeps_tracks { index > 0 and not @evenings[index - 1].keeps_tracks }
+  }
   // No move, not even one that's added later, rewrites the journal or closes a replay.
   claim every pub method {
     @evenings.size >= old @evenings.size
@@ -95,6 +104,17 @@ fn layout_after(evening: Evening) -> Layout {
 }
 
 pub fn Game.last_evening(self) -> Evening { @evenings[@evenings.size - 1] }
+
+// The evening whose tracks lie under a night's own, if they were kept.
+pub fn Game.kept_under(self, index: Int) -> Evening? {
+  if (try @evenings.get(index)).keeps_tracks { @evenings[index - 1] } else { none }
+}
+
+pub fn Game.last_night(self) -> Night {
+  Night(@last_evening(), kept: @kept_under(@evenings.size - 1))
+}
+
+pub fn Game.needs_leveling(self) -> Bool { @last_evening().keeps_tracks }
 
 pub fn Game.has_read(self) -> Bool { @readings.size == @evenings.size }
 
@@ -216,7 +236,7 @@ pub fn Game.write(edit self, guess: Need?, note: Str) {
     }
   }
 
-  claim @layout == old @layout and @raking == old @raking
+  claim @layout == old @layout and @raking == old @raking and @keeps_tracks == old @keeps_tracks
 
   if @has_read() { return }
   lived = Night(@last_evening())
@@ -239,7 +259,18 @@ pub fn Game.write(edit self, guess: Need?, note: Str) {
 // Nothing can be touched until the sand has been read.
 pub fn Game.tend(edit self, chore: Chore) {
   claim if not old @has_read() { identical(self, old self) }
-  claim identical(self, Game { ..old self, layout: @layout, raking: @raking })
+  claim identical(self, Game {
+    ..old self,
+    layout: @layout,
+    raking: @raking,
+    keeps_tracks: @keeps_tracks,
+  })
+
+  // The keeper may choose either way all afternoon, unless last night's sand was kept already.
+  claim @keeps_tracks == match chore {
+    :keep_tracks(is_wanted) => is_wanted and old @has_read() and not @last_evening().keeps_tracks
+    else => old @keeps_tracks
+  }
 
   // A new stroke goes on top of the others, and is the first to be undone.
   claim if old @has_read() {
@@ -273,7 +304,7 @@ pub fn Game.tend(edit self, chore: Chore) {
       :refill => now.size == was.things.size and every at, thing in was.things {
         now[at] == if was.find(:dish) == at { Thing { ..thing, water: full_dish } } else { thing }
       }
-      :rake(_) | :undo_raking => now == was.things
+      :rake(_) | :undo_raking | :keep_tracks(_) => now == was.things
     }
   }
 
@@ -285,6 +316,7 @@ pub fn Game.tend(edit self, chore: Chore) {
     :refill => @layout.change_water(full_dish)
     :rake(stroke) => @raking.push(stroke)
     :undo_raking => _ = @raking.pop()
+    :keep_tracks(is_wanted) => @keeps_tracks = is_wanted and not @needs_leveling()
   }
 }
 
@@ -298,7 +330,7 @@ pub fn Game.leave(edit self, seed: Int) -> Bool {
   }
 
   claim @evenings[..old @evenings.size] == old @evenings and @readings == old @readings
-  claim not @has_read()
+  claim not @has_read() and not @keeps_tracks
   claim if not old @has_read() { identical(self, old self) }
 
   // One evening is added. It has today's enclosure, raking and sky, and last night's snake.
@@ -309,6 +341,7 @@ pub fn Game.leave(edit self, seed: Int) -> Bool {
       and added.habitat.layout == old @layout
       and added.habitat.sky == almanac.sky(nights)
       and added.raking == old @raking
+      and added.keeps_tracks == old @keeps_tracks
       and added.snake == Night(@evenings[nights - 1]).snake_next_dusk(seed)
       and added.seed == seed
       and added.edition == latest_edition
@@ -330,11 +363,19 @@ pub fn Game.leave(edit self, seed: Int) -> Bool {
 
   @layout = layout_after(evening)
   @raking.clear()
+  @keeps_tracks = false
   @evenings.push(evening)
   is_glimpse
 }
 
 fn Game.next_evening(self, seed: Int) -> Evening {
   snake = Night(@last_evening()).snake_next_dusk(seed)
-  Evening { habitat: @tonight(), raking: @raking, snake, seed, edition: latest_edition }
+  Evening {
+    habitat: @tonight(),
+    raking: @raking,
+    snake,
+    seed,
+    edition: latest_edition,
+    keeps_tracks: @keeps_tracks,
+  }
 }

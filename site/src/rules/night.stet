@@ -13,7 +13,7 @@ import ./shed { Condition, Segments, Shed, rattle_after }
 import ./spot { Across, Down }
 import ./vitals { Craving, Need, Vitals, pressing }
 
-// All that a night depends on. This is what's saved, and the night is worked out from it.
+// All that the snake's night depends on. This is what's saved, and the night is worked out from it.
 pub data Evening {
   habitat: Habitat,
   raking: List<Stroke> = [],
@@ -21,14 +21,19 @@ pub data Evening {
   seed: Int,
   // The oldest saves don't name one.
   edition: Edition = :first,
+  // Whether the sand was left as it lay, and not leveled.
+  keeps_tracks: Bool = false,
 }
 
-pub Evening is Json
+pub Evening is Json { omits_defaults = true }
 
 pub type Night {
   pub readonly evening: Evening,
   pub readonly steps: Steps,
   pub readonly prints: List<Print>,
+  // The evening before, if its tracks were kept, and the marks that it left in the sand.
+  pub readonly kept: Evening?,
+  pub readonly kept_sand: List<Mark>,
 }
   claim every print in @prints { is_real(print, @steps) and print.tick <= last_tick(@steps) }
   claim is_in_order(@prints)
@@ -37,14 +42,26 @@ pub type Night {
   claim is_same_shed(@evening.snake, @steps[@steps.size - 1].snake, has_any(@steps, :soak))
   claim sloughs_on_time(@steps, @evening.snake)
 
-pub fn Night.new(evening: Evening) -> Night {
-  claim result.evening == evening
+pub fn Night.new(evening: Evening, kept: Evening? = none) -> Night {
+  claim result.evening == evening and result.kept == kept
   claim result.steps
     == prowl.steps_of(evening.habitat, evening.snake, evening.seed, evening.edition)
   claim result.prints == motion.prints_of(result.steps, evening.habitat.layout)
 
   steps = prowl.steps_of(evening.habitat, evening.snake, evening.seed, evening.edition)
-  Night { evening, steps, prints: motion.prints_of(steps, evening.habitat.layout) }
+  Night {
+    evening,
+    steps,
+    prints: motion.prints_of(steps, evening.habitat.layout),
+    kept,
+    kept_sand: if kept is some(before) { sand_left_by(before) } else { [] },
+  }
+}
+
+fn sand_left_by(evening: Evening) -> List<Mark> {
+  steps = prowl.steps_of(evening.habitat, evening.snake, evening.seed, evening.edition)
+  raking.marks_of(evening.raking)
+    + motion.prints_of(steps, evening.habitat.layout).map(it => it.mark)
 }
 
 pub fn Night.end(self) -> Size { last_tick(@steps) }
@@ -61,17 +78,17 @@ pub fn Night.marks_by(self, tick: Int) -> List<Mark> {
   @prints[..made].map(it => it.mark)
 }
 
-// The evening's raking, with the snake's marks on top. A replay shows this tick by tick, and the
-// morning shows it at the night's end.
+// Any sand that was kept, then the evening's raking, and the snake's marks on top. A replay shows
+// this tick by tick, and the morning shows it at the night's end.
 pub fn Night.sand_at(self, tick: Int) -> List<Mark> {
   spec raked = raking.marks_of(@evening.raking)
-  claim result == raked + @marks_by(tick)
-  claim if tick >= @end() { result == raked + @marks() }
+  claim result == @kept_sand + raked + @marks_by(tick)
+  claim if tick >= @end() { result == @kept_sand + raked + @marks() }
 
-  raking.marks_of(@evening.raking) + @marks_by(tick)
+  @kept_sand + raking.marks_of(@evening.raking) + @marks_by(tick)
 }
 
-// At no moment of a replay does the raking, or an older print, show through the newest print.
+// At no moment of a replay does a kept mark, the raking or an older print show through the newest.
 pub proof fn the_newest_print_is_on_top(
   night: Night,
   tick: Int,
@@ -89,7 +106,8 @@ pub proof fn the_newest_print_is_on_top(
 
   claim shown.rows[y][x] == night.prints[newest].mark.height_at(x, y)
 
-  later_marks_cover_earlier(shown, x, y, raking.marks_of(night.evening.raking).size + newest)
+  spec at_dusk = night.kept_sand.size + raking.marks_of(night.evening.raking).size
+  later_marks_cover_earlier(shown, x, y, at_dusk + newest)
 }
 
 // As a replay goes on, marks are only added on top. None is taken away, or slipped underneath.
