@@ -37,7 +37,7 @@ pub table mark_name(act: Act) -> Str {
   :burrow           => "Burrow"
   :scrape           => "Scrape"
   :soak             => "Curl"
-  :slough           => "Skin"
+  :slough           => "Imprint"
 }
 
 pub table skin_name(condition: Condition) -> Str {
@@ -75,6 +75,10 @@ table how_it_came_off(condition: Condition) -> Str {
 }
 
 pub fn describe(found: Clue) -> Text {
+  if found.is_kept { "From the night before last. {details(found)}" } else { details(found) }
+}
+
+fn details(found: Clue) -> Text {
   if found.skin is some(condition) {
     return "{appearance(found.act)} It came away {how_it_came_off(condition)}. Write your guess, and it's yours to keep."
   }

@@ -1,3 +1,5 @@
+import ./rules/spot { Spot }
+
 test "an entry gives every sentence that applies, in order" {
   written = Reading {
     guess: none,
@@ -22,4 +24,19 @@ test "an entry for a night of a shed ends by saying so" {
     == "It needed cover and damp. Its signs for damp were hidden by morning. It was shedding."
   expect truth(Reading { ..written, crowded_out: [:thirst, :itch] })
     == "It was thirsty and itchy all night, but left too few signs. It was shedding."
+}
+
+test "a kept mark says which night made it, and a collected skin isn't offered again" {
+  found = Clue {
+    act: :slough,
+    first: 5,
+    last: 9,
+    minutes: 50,
+    spot: Spot { x: 0, y: 0 },
+    is_kept: true,
+  }
+
+  expect clue_name(found) == "Imprint"
+  expect describe(found)
+    == "From the night before last. The snake worked its old skin off here. It stayed about 50 minutes."
 }

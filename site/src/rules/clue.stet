@@ -1,8 +1,10 @@
 // What the keeper can make out in the morning's sand. Whatever has been covered over is no clue.
 import ./act { Act }
 import ./layout { Layout, den, den_radius }
+import ./mark { Mark }
 import ./motion { Print, joint_count }
 import ./night { Night }
+import ./raking
 import ./shed { Condition }
 import ./spot { Spot }
 import ./vitals { Need }
@@ -16,7 +18,8 @@ const pointing_reach = 40
 const strip_width = 16
 
 // A run of steps with one act, which is a pause or a stretch of trail. `spot` is where it shows.
-// The pause in which a skin came off is known by that skin.
+// The pause in which a skin came off is known by that skin. A kept clue is from the night before
+// last, and its steps are that night's.
 pub data Clue {
   act: Act,
   first: Size,
@@ -24,16 +27,36 @@ pub data Clue {
   minutes: Int,
   spot: Spot,
   skin: Condition? = none,
+  is_kept: Bool = false,
 }
 
+// A print that nothing has covered.
+data Trace { spot: Spot, step: Size, is_kept: Bool }
+
 // The clues, in the order in which they were made, and the prints that nothing has covered.
-pub type Clues { pub readonly all: List<Clue>, showing: List<Print> }
+pub type Clues { pub readonly all: List<Clue>, showing: List<Trace> }
 
 pub fn Clues.new(night: Night) -> Clues {
-  // The lens never finds a sign more often than the snake made it.
-  claim every need: Need { result.times(need.sign) <= night.times(need.sign) }
+  // The lens never gives last night a sign more often than the snake made it then.
+  claim every need: Need { result.fresh_times(need.sign) <= night.times(need.sign) }
+  claim if night.kept is none {
+    every clue in result.all { not clue.is_kept }
+  }
 
-  showing = showing_prints(night)
+  morning = night.layout_at(night.end())
+  fresh = clues_in(night, morning)
+  before = night.kept else return fresh
+  on_top = raking.marks_of(night.evening.raking) + night.marks()
+  kept = clues_in(Night(before), morning, on_top: on_top, is_kept: true)
+  Clues { all: kept.all + fresh.all, showing: kept.showing + fresh.showing }
+}
+
+// One night's clues, among the things as they stand this morning and under any later marks.
+fn clues_in(night: Night, morning: Layout, on_top: [Mark] = [], is_kept: Bool = false) -> Clues {
+  claim every need: Need { result.times(need.sign) <= night.times(need.sign) }
+  claim every clue in result.all { clue.is_kept == is_kept }
+
+  showing = showing_prints(night, morning, on_top: on_top, is_kept: is_kept)
   var all = List<Clue>(), first = 1
   for last in 1..night.steps.size - 1 {
     invariant 1 <= first <= last
@@ -45,58 +68,82 @@ pub fn Clues.new(night: Night) -> Clues {
     }
 
     if night.steps[last + 1].act == night.steps[last].act { continue }
-    if clue_of(night, showing, first, last) is some(clue) { all.push(clue) }
+    if clue_of(night, showing, first, last, is_kept: is_kept) is some(clue) { all.push(clue) }
     first = last + 1
   }
 
-  Clues { all, showing }
+  Clues { all, showing: showing.map(it => Trace { spot: it.mark.to, step: it.step, is_kept }) }
 }
 
 pub fn Clues.times(self, act: Act) -> Int { @all.count(it => it.act == act) }
 
-// The unmet needs that the morning's sand no longer shows twice.
+// This counts only what was made last night.
+pub fn Clues.fresh_times(self, act: Act) -> Int {
+  @all.count(it => it.act == act and not it.is_kept)
+}
+
+// The unmet needs that last night's own marks no longer show twice.
 pub fn hidden_needs(night: Night) -> List<Need> {
   claim every need: Need {
-    result.has(need) == (night.times(need.sign) >= 2 and Clues(night).times(need.sign) < 2)
+    result.has(need) == (night.times(need.sign) >= 2 and Clues(night).fresh_times(need.sign) < 2)
   }
 
   clues = Clues(night)
-  night.unmet_needs().filter(it => clues.times(it.sign) < 2)
+  night.unmet_needs().filter(it => clues.fresh_times(it.sign) < 2)
 }
 
-// This works back from dawn, and files the later prints by strip so that few have to be tried.
-fn showing_prints(night: Night) -> List<Print> {
-  morning = night.layout_at(night.end())
-  var showing = List<Print>(), strips = Map<Int, List<Print>>()
+// A mark that may cover a print. It has a step only if it's from the same night.
+data Layer { mark: Mark, step: Size? = none }
+
+// This works back from dawn, and files the later marks by strip so that few have to be tried.
+fn showing_prints(
+  night: Night,
+  morning: Layout,
+  on_top: [Mark] = [],
+  is_kept: Bool = false,
+) -> List<Print> {
+  var showing = List<Print>(), strips = Map<Int, List<Layer>>()
+  for mark in reverse on_top { file(edit strips, Layer { mark }) }
   for print in reverse night.prints {
     place = print.mark.to
     is_covered = strips.get(place.x / strip_width) is some(later)
       and later.first_where(it => it.mark.covers(place.x, place.y)) is some(top)
       and top.step != print.step
 
-    // A skin lies on top of the sand, so no track covers the place where it came off.
-    is_skin = night.steps[print.step].act == :slough
+    // A skin lies on top of the sand for one morning, so no track covers the place where it came
+    // off.
+    is_skin = not is_kept and night.steps[print.step].act == :slough
     if is_skin or (not is_covered and not is_under_something(morning, place)) {
       showing.push(print)
     }
 
-    area = print.mark.area()
-    for strip in area.left / strip_width..=area.right / strip_width {
-      strips.get_or_insert(strip, []).push(print)
-    }
+    file(edit strips, Layer { mark: print.mark, step: print.step })
   }
 
   showing.reversed()
+}
+
+fn file(edit strips: Map<Int, List<Layer>>, layer: Layer) {
+  area = layer.mark.area()
+  for strip in area.left / strip_width..=area.right / strip_width {
+    strips.get_or_insert(strip, []).push(layer)
+  }
 }
 
 fn is_under_something(things: Layout, place: Spot) -> Bool {
   place.is_within(den_radius, den) or things.index_at(place) is not none
 }
 
-fn clue_of(night: Night, showing: [Print], first: Size, last: Size) -> Clue? {
+fn clue_of(
+  night: Night,
+  showing: [Print],
+  first: Size,
+  last: Size,
+  is_kept: Bool = false,
+) -> Clue? {
   act = night.steps[first].act
   minutes = night.steps[last].minute - night.steps[first - 1].minute
-  if act == :slough and night.skin() is some(cast) {
+  if act == :slough and not is_kept and night.skin() is some(cast) {
     return Clue {
       act,
       first,
@@ -116,16 +163,16 @@ fn clue_of(night: Night, showing: [Print], first: Size, last: Size) -> Clue? {
     middle.sum(it => Int(it.x)) / middle.size,
     middle.sum(it => Int(it.y)) / middle.size,
   )
-  Clue { act, first, last, minutes, spot: place }
+  Clue { act, first, last, minutes, spot: place, is_kept }
 }
 
 // The position in `all` of the clue that's nearest to a place.
 pub fn Clues.index_at(self, place: Spot) -> Int? {
   near =
-    @showing.filter(it => it.mark.to.is_within(pointing_reach, place) and @index_of(it) is not none)
-  @index_of(try near.min_by(it => it.mark.to.distance_squared(place)))
+    @showing.filter(it => it.spot.is_within(pointing_reach, place) and @index_of(it) is not none)
+  @index_of(try near.min_by(it => it.spot.distance_squared(place)))
 }
 
-fn Clues.index_of(self, print: Print) -> Int? {
-  @all.find_where(it => it.first <= print.step <= it.last)
+fn Clues.index_of(self, trace: Trace) -> Int? {
+  @all.find_where(it => it.is_kept == trace.is_kept and it.first <= trace.step <= it.last)
 }

@@ -1,9 +1,12 @@
 import ./almanac
 import ./game { Game }
+import ./good_care { tenth_morning }
 import ./habitat { Habitat, Sky, Weather }
 import ./hard_nights { cold_lost_burrow_night, lost_burrow_night }
+import ./keeping { kept_overnight, second_afternoon }
 import ./layout { Layout, Thing }
 import ./night { Evening }
+import ./raking { Stroke }
 import ./sample_nights { sample_nights, sample_sheds }
 import ./vitals { Vitals }
 
@@ -63,7 +66,7 @@ test "a print shows only if its own step was the last to touch that grain" {
     top?.step == print.step and not is_under_something(morning, place)
   })
 
-  expect showing_prints(first_night) == plainly and plainly.size < first_night.prints.size
+  expect showing_prints(first_night, morning) == plainly and plainly.size < first_night.prints.size
 }
 
 // How many times the snake made a sign that still has ten prints in plain sight.
@@ -126,10 +129,88 @@ test "the lens finds a skin once on the trail, and from any point along it" {
     // It hides no mark, so each of the others can still be pointed at.
     for index in 0..clues.all.size {
       expect clues.showing.any(
-        it => clues.index_of(it) == index and clues.index_at(it.mark.to) == index
+        it => clues.index_of(it) == index and clues.index_at(it.spot) == index
       )
     }
   }
 
   expect skins > 0
+}
+
+// The act and the first step of each of a night's marks that has ten prints in plain sight. That
+// night's prints lie in the morning's sand from position `from`.
+fn plainly_marks(made: Night, from: Int, lived: Night) -> List<(Act, Int)> {
+  (sand, things) = (lived.sand_at(lived.end()), lived.layout_at(lived.end()).things)
+  var in_sight = List.filled(made.steps.size, 0)
+  for print in made.prints {
+    place = print.mark.to
+    top = sand.find_last_where(it => it.covers(place.x, place.y)) else panic("it covers itself")
+    is_hidden = made.prints.get(top - from)?.step != print.step
+      or place.is_within(den_radius, den)
+      or things.any(it => place.is_within(it.kind.radius, it.spot))
+    var first = print.step
+    while first > 0 and made.steps[first - 1].act == made.steps[first].act { first -= 1 }
+    if not is_hidden { in_sight[first] += 1 }
+  }
+
+  List
+    .filled_by(made.steps.size, first => (made.steps[first].act, Int(first)))
+    .filter(((act, first)) => in_sight[first] >= 10 and act is not :shift | :sleep)
+}
+
+test "on kept sand, the lens finds the older marks that a plain search does, and then last night's" {
+  set_time_limit(2m)
+  weather = each(Weather.all)
+  (earlier, later) = (sample_sheds(weather, :half), sample_nights(weather, :full))
+  var found = 0, lost = 0
+  for index in 0..earlier.size by 4 {
+    (before, alone) = (earlier[index], later[index + 3])
+    lived = Night(alone.evening, kept: before.evening)
+    older = plainly_marks(before, raking.marks_of(before.evening.raking).size, lived)
+    clues = Clues(lived)
+    expect clues.all[..older.size].map(it => (it.act, Int(it.first))) == older
+    expect clues.all[..older.size].all(it => it.is_kept and it.skin is none)
+    expect clues.all[older.size..] == Clues(alone).all
+    expect hidden_needs(lived) == hidden_needs(alone)
+    found += older.size
+    lost += max(Clues(before).all.size - older.size, 0)
+  }
+
+  expect found > 0 and lost > 0
+}
+
+test "each mark of either night can be pointed at" {
+  clues = Clues(kept_overnight(second_afternoon(seed: each(1..=4))).last_night())
+  for index in 0..clues.all.size {
+    expect clues.showing.any(it => clues.index_of(it) == index and clues.index_at(it.spot) == index)
+  }
+}
+
+test "a night that goes the very same way leaves nothing of the kept one to find" {
+  again = Night(first_night.evening, kept: first_night.evening)
+  expect Clues(again).all == Clues(first_night).all
+}
+
+test "a kept mark is lost under a thing that's set on it" {
+  var game = Game()
+  game.write(none, "")
+  coil = Clues(first_night).all.first_where(it => it.act == :huddle) else panic("there's a coil")
+  kept = Clue { ..coil, is_kept: true }
+  game.tend(:move(2, Spot { x: 300, y: 600 }))
+  expect Clues(kept_overnight(game).last_night()).all.has(kept)
+  game.tend(:add(Thing(:shelter, coil.spot)))
+  expect game.layout.things.size == 6
+  expect not Clues(kept_overnight(game).last_night()).all
+    .any(it => it.is_kept and it.first == coil.first)
+}
+
+test "a skin that has been collected leaves only an imprint, which the rake can wipe out" {
+  var game = tenth_morning([8, 9, 10])
+  cast = game.last_night().skin() else panic("it shed")
+  game.write(none, "")
+  imprints = Clues(kept_overnight(game).last_night()).all.filter(it => it.act == :slough)
+  expect imprints.map(it => (it.is_kept, it.skin)) == [(true, none)]
+
+  game.tend(:rake(Stroke { spots: cast.pose + cast.pose.reversed() }))
+  expect Clues(kept_overnight(game).last_night()).times(:slough) == 0
 }

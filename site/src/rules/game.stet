@@ -195,7 +195,7 @@ pub fn Game.write(edit self, guess: Need?, note: Str) {
         or (need is :water | :food | :damp
           and every step in lived.steps { step.snake.urgency(need) >= pressing })
       none => every need: Need {
-        lived.times(need.sign) < 2 or Clues(lived).times(need.sign) < 2
+        lived.times(need.sign) < 2 or Clues(lived).fresh_times(need.sign) < 2
       }
     }
   }
