@@ -158,12 +158,19 @@ expect needs([:coolness, :water]) == "cooler sand and water"
 expect needs([:warmth, :water, :food, :cover]) == "warmth, water, food and cover"
 
 pub fn truth(written: Reading) -> Text {
-  claim (result == "It needed nothing.") == (written.needed_nothing() and not written.was_shedding)
-  claim (result == "It needed nothing. It was shedding.")
-    == (written.needed_nothing() and written.was_shedding)
+  spec is_plain = written.needed_nothing() and written.lingering.is_empty()
+  claim result.starts_with("It needed nothing.") == written.needed_nothing()
+  claim (result == "It needed nothing.") == (is_plain and not written.was_shedding)
+  claim (result == "It needed nothing. It was shedding.") == (is_plain and written.was_shedding)
   claim if written.was_shedding { result.ends_with("It was shedding.") }
 
-  if written.was_shedding { "{wants(written)} It was shedding." } else { wants(written) }
+  var told = wants(written)
+  if not written.lingering.is_empty() {
+    told.add(" With the kept tracks, the sand showed signs for {needs(written.lingering)}.")
+  }
+
+  if written.was_shedding { told.add(" It was shedding.") }
+  told
 }
 
 fn wants(written: Reading) -> Text {

@@ -26,6 +26,20 @@ test "an entry for a night of a shed ends by saying so" {
     == "It was thirsty and itchy all night, but left too few signs. It was shedding."
 }
 
+test "an entry tells what the kept tracks showed, after what the snake needed" {
+  written = Reading { guess: none, note: "", unmet: [], lingering: [:warmth], left_mouse: false }
+  expect truth(written)
+    == "It needed nothing. With the kept tracks, the sand showed signs for warmth."
+  expect truth(Reading {
+    ..written,
+    unmet: [:damp],
+    lingering: [:warmth, :cover],
+    was_shedding: true,
+  })
+    == "It needed damp. With the kept tracks, the sand showed signs for warmth and cover. "
+      + "It was shedding."
+}
+
 test "a kept mark says which night made it, and a collected skin isn't offered again" {
   found = Clue {
     act: :slough,

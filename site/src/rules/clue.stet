@@ -92,6 +92,19 @@ pub fn hidden_needs(night: Night) -> List<Need> {
   night.unmet_needs().filter(it => clues.fresh_times(it.sign) < 2)
 }
 
+// The needs that weren't unmet, but whose sign the sand shows twice with the kept tracks' help.
+pub fn lingering_needs(night: Night) -> List<Need> {
+  claim every need: Need {
+    result.has(need) == (night.times(need.sign) < 2 and Clues(night).times(need.sign) >= 2)
+  }
+
+  claim if night.kept is none { result.is_empty() }
+
+  if night.kept is none { return [] }
+  clues = Clues(night)
+  Need.all.filter(it => night.times(it.sign) < 2 and clues.times(it.sign) >= 2)
+}
+
 // A mark that may cover a print. It has a step only if it's from the same night.
 data Layer { mark: Mark, step: Size? = none }
 

@@ -23,6 +23,8 @@ pub data Reading {
   // Older entries don't record these two, and so they keep the verdicts that they were given.
   hidden: List<Need> = [],
   crowded_out: List<Craving> = [],
+  // The needs that weren't unmet, but that the sand showed with the help of kept tracks.
+  lingering: List<Need> = [],
   left_mouse: Bool,
   minded_moss: Bool = false,
   was_shedding: Bool = false,
@@ -34,7 +36,7 @@ pub Reading is Json { omits_defaults = true }
 
 pub fn Reading.is_right(self) -> Bool {
   need = @guess else return @unmet.all(it => @hidden.has(it))
-  @unmet.has(need) or @crowded_out.any(it => it.need == need)
+  @unmet.has(need) or @crowded_out.any(it => it.need == need) or @lingering.has(need)
 }
 
 pub spec fn Reading.needed_nothing(self) -> Bool {
@@ -174,12 +176,13 @@ pub fn Game.write(edit self, guess: Need?, note: Str) {
   // The journal gets the keeper's own words, beside the truth of last night.
   claim if not old @has_read() {
     written = @readings[@readings.size - 1]
-    lived = Night(@evenings[@evenings.size - 1])
+    lived = @last_night()
     written.guess == guess
       and written.note == note
       and written.unmet == lived.unmet_needs()
       and written.hidden == clue.hidden_needs(lived)
       and written.crowded_out == lived.crowded_out()
+      and written.lingering == clue.lingering_needs(lived)
       and written.left_mouse == (any thing in @layout.things { thing.kind == :mouse })
       and written.was_shedding == (lived.evening.snake.shed is not none)
       and written.skin == lived.skin()?.condition
@@ -189,9 +192,10 @@ pub fn Game.write(edit self, guess: Need?, note: Str) {
 
   // These guesses are well read, and any other is misread.
   claim if not old @has_read() {
-    lived = Night(@last_evening())
+    lived = @last_night()
     @readings[@readings.size - 1].is_right() == match guess {
       some(need) => lived.times(need.sign) >= 2
+        or (lived.evening.keeps_tracks and Clues(lived).times(need.sign) >= 2)
         or (need is :water | :food | :damp
           and every step in lived.steps { step.snake.urgency(need) >= pressing })
       none => every need: Need {
@@ -200,12 +204,17 @@ pub fn Game.write(edit self, guess: Need?, note: Str) {
     }
   }
 
-  // Whoever goes by the lens, as the field guide says to, has read the night well.
+  // Whoever goes by the lens, as the field guide says to, has read the night well. That's so
+  // whether they count the kept marks or pass over them.
   claim if not old @has_read() {
-    found = Clues(Night(@last_evening())).all
+    found = Clues(@last_night()).all
     is_fair = match guess {
       some(need) => found.count(it => it.act == need.sign) >= 2
-      none => every need: Need { found.count(it => it.act == need.sign) < 2 }
+        or found.count(it => it.act == need.sign and not it.is_kept) >= 2
+      none => (every need: Need { found.count(it => it.act == need.sign) < 2 })
+        or every need: Need {
+          found.count(it => it.act == need.sign and not it.is_kept) < 2
+        }
     }
 
     if is_fair { @readings[@readings.size - 1].is_right() }
@@ -214,7 +223,7 @@ pub fn Game.write(edit self, guess: Need?, note: Str) {
   // A thirst, a hunger or an itch that lasted all night is never denied, and whoever names it is
   // right.
   claim if not old @has_read() {
-    (written, steps) = (@readings[@readings.size - 1], Night(@last_evening()).steps)
+    (written, steps) = (@readings[@readings.size - 1], @last_night().steps)
     was_thirsty = every step in steps { step.snake.thirst >= pressing }
     was_hungry = every step in steps { step.snake.hunger >= pressing }
     was_itchy = every step in steps { step.snake.is_itchy() }
@@ -239,13 +248,14 @@ pub fn Game.write(edit self, guess: Need?, note: Str) {
   claim @layout == old @layout and @raking == old @raking and @keeps_tracks == old @keeps_tracks
 
   if @has_read() { return }
-  lived = Night(@last_evening())
+  lived = @last_night()
   reading = Reading {
     guess,
     note,
     unmet: lived.unmet_needs(),
     hidden: clue.hidden_needs(lived),
     crowded_out: lived.crowded_out(),
+    lingering: clue.lingering_needs(lived),
     left_mouse: @layout.find(:mouse) is not none,
     minded_moss: @layout.find(:moss) is not none and not lived.is_of_a_shed(),
     was_shedding: lived.is_of_a_shed(),

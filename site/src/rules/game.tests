@@ -1,7 +1,9 @@
+import ./clue { Clues }
 import ./good_care { care_well, moss, will_shed }
 import ./hard_nights {
   cold_lost_burrow_night, hungry_night, lost_burrow_night, morning_after, thirsty_night,
 }
+import ./keeping { kept_overnight }
 import ./layout { Kind }
 import ./vitals { Vitals }
 
@@ -95,13 +97,15 @@ test "one need in the sand is enough to make Nothing a misreading" {
 const guesses: List<Need?> = [:warmth, :coolness, :water, :food, :cover, :damp, none]
 
 // The guesses that are well read after a night, and what the night does to trust.
-fn outcome(dusk: Evening) -> (List<Need?>, Int) {
+fn outcome(dusk: Evening) -> (List<Need?>, Int) { outcome_of(morning_after(dusk, trust: 3)) }
+
+fn outcome_of(morning: Game) -> (List<Need?>, Int) {
   var well_read = List<Need?>(), changes = List<Int>()
   for guess in guesses {
-    var game = morning_after(dusk, trust: 3)
+    var game = copy morning
     game.write(guess, "")
-    if game.readings[0].is_right() { well_read.push(guess) }
-    changes.push(game.trust - 3)
+    if game.readings[game.readings.size - 1].is_right() { well_read.push(guess) }
+    changes.push(game.trust - morning.trust)
   }
 
   expect changes.all(it => it == changes[0])
@@ -116,4 +120,46 @@ test "a need that was crowded out is well read, and makes no difference to trust
 test "a hidden need may be named or missed, and counts against trust either way" {
   expect outcome(lost_burrow_night) == ([:cover, none], 0)
   expect outcome(cold_lost_burrow_night) == ([:warmth, :cover], -1)
+}
+
+test "a need that only the kept tracks show may be named or missed, and costs no trust" {
+  var game = Game()
+  game.write(:warmth, "")
+  care_well(edit game)
+  kept = kept_overnight(game)
+  expect Clues(kept.last_night()).times(:huddle) >= 2 and kept.last_night().times(:huddle) == 0
+  expect outcome_of(kept) == ([:warmth, none], 2)
+  _ = game.leave(2)
+  expect outcome_of(game) == ([none], 2)
+}
+
+test "a need that both nights had is unmet, and Nothing is a misreading of it" {
+  var game = Game()
+  game.write(:warmth, "")
+  game = kept_overnight(game)
+  expect outcome_of(game) == ([:warmth], 0)
+  game.write(none, "")
+  expect game.readings[1].unmet == [:warmth] and game.readings[1].lingering.is_empty()
+}
+
+test "through a fortnight of neglect, keeping the tracks costs nothing, and a fair guess is well read" {
+  set_time_limit(2m)
+  seed = each(1..=3) * 1000
+  var kept = Game(), leveled = Game()
+  for day in 1..=14 {
+    found = Clues(kept.last_night())
+    well_read = outcome_of(kept).0
+    for need in Need.all {
+      if found.times(need.sign) >= 2 { expect well_read.has(need) }
+    }
+
+    expect outcome_of(leveled).0.all(it => well_read.has(it))
+    kept.write(none, "")
+    leveled.write(none, "")
+    expect Reading { ..kept.readings[day - 1], lingering: [] } == leveled.readings[day - 1]
+    kept = kept_overnight(kept, seed: seed + day)
+    _ = leveled.leave(seed + day)
+    expect kept.last_night().steps == leveled.last_night().steps
+    expect kept.last_evening().keeps_tracks == (day % 2 == 1)
+  }
 }
