@@ -173,14 +173,14 @@ h1 { margin: 0; font-size: 2rem; font-style: italic; font-weight: 400; letter-sp
   display: flex;
   align-items: center;
   gap: 0.75rem;
-  padding: 0.45rem 0;
+  padding: 0.25rem 0;
   border-bottom: 1px solid var(--rule);
   line-height: 1.2;
 }
 .stock li > svg { width: 1.5rem; height: 1.5rem; color: var(--primary); stroke-width: 1.5 }
 .stock div { flex: 1 }
-.leave { margin-top: auto }
-.stock small { display: block; color: #6d5843; font-size: 0.88rem }
+.keep { margin-top: auto }
+.stock small, .keep small { display: block; color: #6d5843; font-size: 0.88rem }
 .stock button { min-width: 5rem; border-color: var(--rule); background: #fffaf0 }
 
 /* The skins are laid out in a dark tray. */

@@ -8,14 +8,14 @@ import ./rules/spot { Spot }
 with test_tabs
 
 // Reaches a control by the Tab key, as a person would have to, and presses it.
-pub fn use(tab: BrowserTab, control: Str) {
+pub fn use(tab: BrowserTab, control: Str, key: Str = "enter") {
   for _ in 0..30 {
     if tab.is_focused(control) { break }
     tab.press("tab")
   }
 
   expect tab.is_focused(control)
-  tab.press("enter")
+  tab.press(key)
 }
 
 fn open_read_game() -> BrowserTab {

@@ -93,7 +93,7 @@ pub fn picture() -> Scene {
   match @hour {
     :sweeping => Scene {
       ..evening(),
-      swept: @progress,
+      swept: if keeper.last_evening.keeps_tracks { none } else { @progress },
       tint: light.noon.mix(light.sunset, @progress),
     }
     :glimpse | :dusk => Scene { ..evening(), tint: light.sunset.mix(light.pitch_dark, @progress) }

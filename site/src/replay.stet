@@ -25,7 +25,8 @@ var is_fast = false
 var is_close = false
 
 live evening = if @chosen is some(index) { keeper.current.replay(index) } else { none }
-pub live watched: Night? = @evening.map(it => Night(it))
+live kept_evening = if @chosen is some(index) { keeper.current.kept_under(index) } else { none }
+pub live watched: Night? = @evening.map(it => Night(it, kept: @kept_evening))
 live end = F64(@watched?.end() else 0)
 live tick = @time.floor().to_int_clamped(0, 1_000_000)
 

@@ -56,9 +56,24 @@ pub view Chores() {
     for kind in Kind.all { <Stock kind={kind}/> }
   </ul>
   <p>
-    "Rake any pattern that you like. It'll lie under tonight's tracks, and the rest is leveled as you go."
+    "Rake any pattern that you like. It'll lie under tonight's tracks, and "
+    if keeper.current.keeps_tracks { "nothing" } else { "the rest" }
+    " is leveled as you go."
   </p>
-  <button class="primary leave" on.click={nightfall.leave()}>
+  <div class="keep">
+    <label>
+      <input
+        type="checkbox"
+        checked={keeper.current.keeps_tracks}
+        disabled={keeper.current.needs_leveling()}
+        aria-describedby={if keeper.current.needs_leveling() { "leveling" } else { none }}
+        on.change={keeper.tend(:keep_tracks(checked))}
+      />
+      "Keep these tracks tonight"
+    </label>
+    if keeper.current.needs_leveling() { <small id="leveling">"The sand needs leveling tonight."</small> }
+  </div>
+  <button class="primary" on.click={nightfall.leave()}>
     <Icon name={icons.moon}/>"Leave for the night"
   </button>
 }

@@ -1,0 +1,200 @@
+// Keeping the tracks, as the keeper sees it.
+import json
+import test_tabs { BrowserTab, TestColor, css, open_blank_tab }
+import ./helpers { caption, click_at, color_at, drag, guess, open_game, pass_the_night, saved_game }
+import ./keyboard { use }
+import ./rules/clue { Clues }
+import ./rules/game { Game }
+import ./rules/hard_nights { morning_after }
+import ./rules/keeping { first_stroke, kept_overnight, second_afternoon }
+import ./rules/night { Night }
+import ./rules/saved_nights { before_keeping }
+import ./rules/spot { Spot }
+import ./words
+
+with test_tabs
+
+const box = "Keep these tracks tonight"
+const needs_leveling = "The sand needs leveling tonight."
+const raking_words = "Rake any pattern that you like. It'll lie under tonight's tracks, and "
+const leveled_words = raking_words + "the rest is leveled as you go."
+const kept_words = raking_words + "nothing is leveled as you go."
+const older = "From the night before last."
+
+fn colors_at(tab: BrowserTab, places: [Spot]) -> List<TestColor> {
+  places.map(it => color_at(tab, it.x, it.y))
+}
+
+// Whether any mark of a night comes close enough to a place to change its color.
+fn comes_near(lived: Night, place: Spot) -> Bool {
+  lived.marks().any(it => it.to.is_within(it.radius + 14, place))
+}
+
+// The joints of each Loose S that a night left.
+fn loose_esses(lived: Night) -> List<List<Spot>> {
+  Clues(lived).all.filter(it => it.act == :lounge).map(it => lived.steps[it.last].pose)
+}
+
+// Some places where one night left prints, and the other never came near.
+fn only_in(lived: Night, other: Night) -> List<Spot> {
+  things = other.evening.habitat.layout.things
+  places = lived.marks()
+    .map(it => it.to)
+    .filter(
+      place => not comes_near(other, place) and not things.any(it => it.spot.is_within(90, place))
+    )
+  expect places.size >= 8
+  List.filled_by(8, i => places[i * places.size / 8])
+}
+
+// The colors that another game would have at these places.
+fn colors_in(played: Game, places: [Spot]) -> List<TestColor> {
+  tab = open_blank_tab(browser: "another")
+  tab.store(:local, "shy-snake", json.encode(played))
+  tab.visit("/")
+  colors = colors_at(tab, places)
+  tab.close()
+  colors
+}
+
+// The name of each mark on the trail, and whether the lens says that it's an older one.
+fn trail(tab: BrowserTab) -> List<(Text, Bool)> {
+  var marks = List<(Text, Bool)>()
+  loop {
+    tab.click("Follow the trail")
+    shown = caption(tab)
+    (name, place) = shown[0].cut_text(" mark ")
+    if place == "1 of {marks.size}" { return marks }
+    marks.push((name, shown[1].starts_with(older)))
+  }
+}
+
+fn names_in(lived: Night) -> List<Text> { Clues(lived).all.map(it => words.clue_name(it)) }
+
+// Ticks the box on the second afternoon, and looks over the third morning.
+fn expect_both_nights(tab: BrowserTab) {
+  expect tab.is_enabled(box) and not tab.is_checked(box) and tab.is_visible(leveled_words)
+  afternoon = saved_game(tab)
+  tab.click(box)
+  expect tab.is_checked(box) and tab.is_visible(kept_words)
+  pass_the_night(tab)
+  expect tab.is_visible("Morning 3")
+
+  (second, third) = (afternoon.last_night(), Night(saved_game(tab).last_evening()))
+  var leveled = copy afternoon
+  _ = leveled.leave(third.evening.seed)
+  (old_tracks, new_tracks) = (only_in(second, third), only_in(third, second))
+  expect colors_at(tab, old_tracks) == colors_in(afternoon, old_tracks)
+  expect colors_at(tab, old_tracks) != colors_in(leveled, old_tracks)
+  expect colors_at(tab, new_tracks) == colors_in(leveled, new_tracks)
+  expect colors_at(tab, new_tracks) != colors_in(afternoon, new_tracks)
+
+  untouched = loose_esses(second).first_where(pose => not pose.any(it => comes_near(third, it)))
+    else panic("the third night missed a Loose S")
+  expect colors_at(tab, untouched[8..16]) == colors_in(afternoon, untouched[8..16])
+  click_at(tab, untouched[12].x, untouched[12].y)
+  expect caption(tab)[0].starts_with("Loose S mark") and caption(tab)[1].starts_with(older)
+}
+
+test "a ticked box leaves both nights' tracks, and the lens finds an older Loose S" {
+  set_time_limit(3m)
+  expect_both_nights(open_game(second_afternoon()))
+}
+
+test "a game from before there was a box has it too" {
+  set_time_limit(3m)
+  tab = open_blank_tab()
+  tab.store(:local, "shy-snake", before_keeping.utf8_lossy())
+  tab.visit("/")
+  expect_both_nights(tab)
+}
+
+test "the trail takes the older night's marks, then last night's, and starts again" {
+  set_time_limit(3m)
+  played = kept_overnight(second_afternoon())
+  marks = trail(open_game(played))
+  last_night = names_in(Night(played.evenings[2]))
+  expect last_night.has("Scuffle") and marks.size > last_night.size
+  expect marks[marks.size - last_night.size..] == last_night.map(it => (copy it, false))
+
+  // The older ones are in the second night's order, less any that have been covered.
+  var to_come = names_in(Night(played.evenings[1]))
+  for (name, is_older) in marks[..marks.size - last_night.size] {
+    expect is_older
+    to_come.remove_range(0, (to_come.find(name) else panic("it comes later")) + 1)
+  }
+}
+
+test "both rakings stay, and the lens doesn't find a Loose S that was raked over" {
+  set_time_limit(3m)
+  afternoon = second_afternoon(raked: [first_stroke])
+  tab = open_game(afternoon)
+  first_raking = List.filled_by(4, i => Spot.nearest(1150, 700 + 3 * i))
+  rest =
+    Clues(afternoon.last_night()).all.last_where(it => it.act == :lounge) else panic("it rested")
+  pose = afternoon.last_night().steps[rest.last].pose
+  way = (pose[24].point() - pose[0].point()).normalize_or_zero()
+  (from, to) = (Spot.at(pose[0].point() - way * 20.0), Spot.at(pose[24].point() + way * 20.0))
+  drag(tab, (from.x, from.y), (to.x, to.y))
+  raked = saved_game(tab)
+  expect pose.all(joint => raked.raking[0].marks().any(it => it.covers(joint.x, joint.y)))
+  tab.click(box)
+  pass_the_night(tab)
+
+  third = saved_game(tab).last_night()
+  second_raking = pose.filter(it => not comes_near(third, it))
+  expect second_raking.size > 0
+  for places in [first_raking, second_raking] {
+    expect colors_at(tab, places) == colors_in(raked, places)
+    expect colors_at(tab, places) != colors_in(second_afternoon(), places)
+  }
+
+  click_at(tab, pose[12].x, pose[12].y)
+  expect not caption(tab)[0].starts_with("Loose S")
+  expect not Clues(third).all.any(it => it.is_kept and it.first == rest.first)
+  unraked = kept_overnight(afternoon, seed: third.evening.seed).last_night()
+  expect Clues(unraked).all.any(it => it.is_kept and it.first == rest.first)
+}
+
+test "the box is disabled after a kept night, whose sand is then leveled, and it comes back unticked" {
+  set_time_limit(3m)
+  played = kept_overnight(second_afternoon())
+  tab = open_game(played)
+  guess(tab, "Nothing")
+  expect tab.texts(css(".trust")) == ["Trust 4 of 6"]
+  expect tab.is_disabled(box) and not tab.is_checked(box)
+  expect tab.is_visible(needs_leveling) and tab.is_visible(leveled_words)
+  pass_the_night(tab)
+
+  fourth = Night(saved_game(tab).last_evening())
+  places = played.evenings[1..].flat_map(it => only_in(Night(it), fourth))
+  expect colors_at(tab, places) == colors_in(morning_after(fourth.evening), places)
+  expect colors_at(tab, places) != colors_in(played, places)
+  expect trail(tab) == names_in(fourth).map(it => (copy it, false))
+  guess(tab, "Nothing")
+  expect tab.is_enabled(box) and not tab.is_checked(box) and not tab.is_visible(needs_leveling)
+}
+
+test "the box can be ticked by keyboard, outlasts a reload, and can be unticked again" {
+  set_time_limit(3m)
+  var played = second_afternoon()
+  tab = open_game(played)
+  use(tab, box, key: "space")
+  tab.reload()
+  expect tab.is_checked(box)
+  use(tab, box, key: "space")
+  expect not tab.is_checked(box) and tab.is_visible(leveled_words)
+  pass_the_night(tab)
+  _ = played.leave(saved_game(tab).last_evening().seed)
+  expect saved_game(tab) == played
+  expect trail(tab) == names_in(Night(played.last_evening())).map(it => (copy it, false))
+}
+
+test "the box is above the way out, and fits a phone" {
+  set_time_limit(2m)
+  tab = open_game(kept_overnight(second_afternoon()))
+  tab.resize(320, 640)
+  guess(tab, "Nothing")
+  expect tab.is_visible(needs_leveling) and not tab.overflows_horizontally(css("html"))
+  expect tab.bounding_box(box).y < tab.bounding_box("Leave for the night").y
+}
