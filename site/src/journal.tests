@@ -7,6 +7,7 @@ import ./rules/hard_nights {
   bare_shed_night, cold_lost_burrow_night, hungry_night, lost_burrow_night, morning_after,
   thirsty_night, wretched_night,
 }
+import ./rules/keeping { kept_overnight }
 import ./rules/night { Evening }
 import ./rules/vitals { Need }
 
@@ -56,6 +57,19 @@ test "an entry tells of signs that were hidden" {
     == "Well read. It needed cover. Its signs for cover were hidden by morning."
   expect verdict_on(cold_lost_burrow_night, none)
     == "Misread. It needed warmth and cover. Its signs for cover were hidden by morning."
+}
+
+test "an entry tells of signs that the kept tracks showed, and a guess that went by them is well read" {
+  set_time_limit(2m)
+  var played = Game()
+  played.write(:coolness, "")
+  care_well(edit played)
+  played = kept_overnight(played)
+  played.write(:warmth, "")
+  tab = open_journal(played)
+  expect tab.texts(css(".verdict.right"))
+    == ["Well read. It needed nothing. With the kept tracks, the sand showed signs for warmth."]
+  expect tab.texts(css(".written")) == ["You read 1 of 4 nights right. Each glimpse opens more."]
 }
 
 test "three needs are listed with a comma" {

@@ -1,10 +1,11 @@
 // Keeping the tracks, as the keeper sees it.
 import json
-import test_tabs { BrowserTab, TestColor, css, open_blank_tab }
+import test_tabs { BrowserTab, TestColor, css, open_blank_tab, open_tab, wait }
 import ./helpers { caption, click_at, color_at, drag, guess, open_game, pass_the_night, saved_game }
 import ./keyboard { use }
 import ./rules/clue { Clues }
 import ./rules/game { Game }
+import ./rules/good_care { care_well, pass_a_day }
 import ./rules/hard_nights { morning_after }
 import ./rules/keeping { first_stroke, kept_overnight, second_afternoon }
 import ./rules/night { Night }
@@ -197,4 +198,81 @@ test "the box is above the way out, and fits a phone" {
   guess(tab, "Nothing")
   expect tab.is_visible(needs_leveling) and not tab.overflows_horizontally(css("html"))
   expect tab.bounding_box(box).y < tab.bounding_box("Leave for the night").y
+}
+
+test "no board crosses the sand on an evening when the tracks are kept" {
+  set_time_limit(2m)
+  is_kept = each(true, false)
+  tab = open_game(second_afternoon())
+  if is_kept { tab.click(box) }
+  tab.set_frame_rate(4)
+  tab.click("Leave for the night")
+
+  // The board is dark, and this strip along the top is bare sand.
+  wait(750ms)
+  expect List.filled_by(60, i => color_at(tab, 200 + 15 * i, 40)).any(it => it.r < 150) != is_kept
+}
+
+// Plays on from the third morning to the fifth, after a glimpse on the night between.
+fn to_a_glimpse(take played: Game, is_kept: Bool = false) -> Game {
+  pass_a_day(edit played, 3)
+  played.write(none, "")
+  care_well(edit played)
+  played.tend(:keep_tracks(is_kept))
+  expect played.leave(4)
+  played
+}
+
+test "a kept night's replay has the older tracks from dusk, and ends on that morning's sand" {
+  set_time_limit(3m)
+  played = kept_overnight(second_afternoon(raked: [first_stroke]))
+  (second, third) = (Night(played.evenings[1]), Night(played.evenings[2]))
+  kept = only_in(second, third) + List.filled_by(4, i => Spot.nearest(1150, 700 + 3 * i))
+  places = kept + List.filled_by(24, i => Spot.nearest(700, 140 + 20 * i))
+  tab = open_game(to_a_glimpse(played))
+  tab.click("Journal")
+  tab.click("Replay night 3")
+  tab.type("Time", "{third.end()}")
+  expect colors_at(tab, places) == colors_in(played, places)
+
+  tab.type("Time", "0")
+  at_dusk = colors_at(tab, kept)
+  var leveled = second_afternoon(raked: [first_stroke])
+  _ = leveled.leave(2)
+  tab.store(:local, "shy-snake", json.encode(to_a_glimpse(leveled)))
+  expect caption(tab)[0] == "Night 3 8:00 pm" and colors_at(tab, kept) != at_dusk
+}
+
+test "a glimpse begins on the kept sand" {
+  set_time_limit(3m)
+  played = to_a_glimpse(kept_overnight(second_afternoon()), is_kept: true)
+  places = only_in(Night(played.evenings[3]), Night(played.evenings[4]))
+  seen = [true, false].map(is_kept => {
+    tab = open_game(to_a_glimpse(kept_overnight(second_afternoon()), is_kept: is_kept))
+    tab.click("see the glimpse again")
+    expect caption(tab)[0] == "Keep still"
+    colors = colors_at(tab, places)
+    tab.close()
+    colors
+  })
+
+  expect seen[0] != seen[1]
+}
+
+test "two tabs share the box, and a tick in one that has fallen behind only brings it up to date" {
+  set_time_limit(3m)
+  tab = open_game(second_afternoon())
+  other = open_tab("/")
+  tab.click(box)
+  expect other.is_checked(box)
+  other.click(box)
+  expect not tab.is_checked(box) and saved_game(tab) == second_afternoon()
+
+  var later = second_afternoon()
+  pass_a_day(edit later, 2)
+  later.write(none, "")
+  other.close()
+  tab.store(:local, "shy-snake", json.encode(later), is_heard: false)
+  tab.click(box)
+  expect saved_game(tab) == later and tab.is_visible("Afternoon 3") and not tab.is_checked(box)
 }
