@@ -71,7 +71,9 @@ pub view Chores() {
       />
       "Keep these tracks tonight"
     </label>
-    if keeper.current.needs_leveling() { <small id="leveling">"The sand needs leveling tonight."</small> }
+    if keeper.current.needs_leveling() {
+      <small id="leveling">"The sand needs leveling tonight."</small>
+    }
   </div>
   <button class="primary" on.click={nightfall.leave()}>
     <Icon name={icons.moon}/>"Leave for the night"

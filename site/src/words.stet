@@ -174,6 +174,9 @@ pub fn truth(written: Reading) -> Text {
 }
 
 fn wants(written: Reading) -> Text {
+  claim (result == "It needed nothing.") == written.needed_nothing()
+  claim result.size >= 15 and result.starts_with("It needed no") == written.needed_nothing()
+
   var sentences = List<Text>()
   if not written.unmet.is_empty() { sentences.push("It needed {needs(written.unmet)}.") }
   if not written.hidden.is_empty() {

@@ -39,9 +39,19 @@ pub type Clues { pub readonly all: List<Clue>, showing: List<Trace> }
 pub fn Clues.new(night: Night) -> Clues {
   // The lens never gives last night a sign more often than the snake made it then.
   claim every need: Need { result.fresh_times(need.sign) <= night.times(need.sign) }
+  claim every need: Need { result.fresh_times(need.sign) <= result.times(need.sign) }
   claim if night.kept is none {
     every clue in result.all { not clue.is_kept }
   }
+
+  // The trail takes the marks in the order in which they were made, the older night's first.
+  claim every later in 1..result.all.size {
+    (a, b) = (result.all[later - 1], result.all[later])
+    if a.is_kept == b.is_kept { a.last < b.first } else { a.is_kept }
+  }
+
+  // It never offers a skin that has been collected.
+  claim every clue in result.all { not clue.is_kept or clue.skin is none }
 
   morning = night.layout_at(night.end())
   fresh = clues_in(night, morning)
@@ -54,12 +64,16 @@ pub fn Clues.new(night: Night) -> Clues {
 // One night's clues, among the things as they stand this morning and under any later marks.
 fn clues_in(night: Night, morning: Layout, on_top: [Mark] = [], is_kept: Bool = false) -> Clues {
   claim every need: Need { result.times(need.sign) <= night.times(need.sign) }
-  claim every clue in result.all { clue.is_kept == is_kept }
+  claim every clue in result.all {
+    clue.is_kept == is_kept and (not is_kept or clue.skin is none)
+  }
+
+  claim every later in 1..result.all.size { result.all[later - 1].last < result.all[later].first }
 
   showing = showing_prints(night, morning, on_top: on_top, is_kept: is_kept)
   var all = List<Clue>(), first = 1
   for last in 1..night.steps.size - 1 {
-    invariant 1 <= first <= last
+    invariant 1 <= first <= last and every clue in all { clue.last < first }
     invariant first == 1 or night.steps[first].act != night.steps[first - 1].act
     invariant every need: Need {
       all.count(it => it.act == need.sign) <= range_list(1, first).count(
@@ -100,7 +114,6 @@ pub fn lingering_needs(night: Night) -> List<Need> {
 
   claim if night.kept is none { result.is_empty() }
 
-  if night.kept is none { return [] }
   clues = Clues(night)
   Need.all.filter(it => night.times(it.sign) < 2 and clues.times(it.sign) >= 2)
 }

@@ -109,6 +109,9 @@ pub fn Game.last_evening(self) -> Evening { @evenings[@evenings.size - 1] }
 
 // The evening whose tracks lie under a night's own, if they were kept.
 pub fn Game.kept_under(self, index: Int) -> Evening? {
+  claim (result is not none) == (0 <= index < @evenings.size and @evenings[index].keeps_tracks)
+  claim if result is some(before) { before == @evenings[index - 1] and not before.keeps_tracks }
+
   if (try @evenings.get(index)).keeps_tracks { @evenings[index - 1] } else { none }
 }
 
@@ -357,6 +360,15 @@ pub fn Game.leave(edit self, seed: Int) -> Bool {
       and added.edition == latest_edition
   }
 
+  // It lies on last night's sand if the box was ticked, and on no older night's.
+  claim if old @has_read() {
+    if old @keeps_tracks {
+      @kept_under(nights) == old @last_evening() and @kept_under(nights - 1) is none
+    } else {
+      @kept_under(nights) is none
+    }
+  }
+
   // The morning finds the things as that night's replay leaves them.
   claim if old @has_read() {
     lived = Night(@evenings[@evenings.size - 1])
@@ -388,4 +400,35 @@ fn Game.next_evening(self, seed: Int) -> Evening {
     edition: latest_edition,
     keeps_tracks: @keeps_tracks,
   }
+}
+
+// Two games are at the same point, and nothing but their sand and their journals sets them apart.
+spec fn are_alike(a: Game, b: Game) -> Bool {
+  (ours, theirs) = (a.last_evening(), b.last_evening())
+  (a.evenings.size, a.has_read(), a.trust, a.replays)
+      == (b.evenings.size, b.has_read(), b.trust, b.replays)
+    and identical(a.layout, b.layout)
+    and identical(ours, Evening { ..theirs, raking: ours.raking, keeps_tracks: ours.keeps_tracks })
+}
+
+// Whoever ticks the box, the games are still alike once the night has passed, and once it has been
+// read. So it's never any different for the snake, or for trust, on that night or a later one.
+pub proof fn keeping_changes_no_night(a: Game, b: Game, seed: Int, ours: Game, theirs: Game) {
+  require are_alike(a, b) and ours == after_leaving(a, seed) and theirs == after_leaving(b, seed)
+  claim are_alike(ours, theirs)
+}
+
+pub proof fn keeping_changes_no_trust(a: Game, b: Game, guess: Need?, ours: Game, theirs: Game) {
+  require are_alike(a, b) and ours == after_writing(a, guess) and theirs == after_writing(b, guess)
+  claim are_alike(ours, theirs)
+}
+
+fn after_leaving(take game: Game, seed: Int) -> Game {
+  _ = game.leave(seed)
+  game
+}
+
+fn after_writing(take game: Game, guess: Need?) -> Game {
+  game.write(guess, "")
+  game
 }

@@ -44,6 +44,7 @@ pub type Night {
 
 pub fn Night.new(evening: Evening, kept: Evening? = none) -> Night {
   claim result.evening == evening and result.kept == kept
+  claim if kept is none { result.kept_sand.is_empty() }
   claim result.steps
     == prowl.steps_of(evening.habitat, evening.snake, evening.seed, evening.edition)
   claim result.prints == motion.prints_of(result.steps, evening.habitat.layout)
@@ -86,6 +87,24 @@ pub fn Night.sand_at(self, tick: Int) -> List<Mark> {
   claim if tick >= @end() { result == @kept_sand + raked + @marks() }
 
   @kept_sand + raking.marks_of(@evening.raking) + @marks_by(tick)
+}
+
+// A kept night has every mark of the morning before under its raking.
+pub proof fn nothing_kept_is_leveled(before: Night, night: Night) {
+  require before == Night(before.evening) and night == Night(night.evening, kept: before.evening)
+  claim night.kept_sand == before.sand_at(before.end())
+}
+
+// Neither the kept tracks nor the raking changes what the snake does.
+pub proof fn the_snake_ignores_the_sand(a: Night, b: Night) {
+  require a == Night(a.evening, kept: a.kept) and b == Night(b.evening, kept: b.kept)
+  require identical(a.evening, Evening {
+    ..b.evening,
+    raking: a.evening.raking,
+    keeps_tracks: a.evening.keeps_tracks,
+  })
+
+  claim a.steps == b.steps and a.prints == b.prints
 }
 
 // At no moment of a replay does a kept mark, the raking or an older print show through the newest.
