@@ -214,3 +214,17 @@ test "a skin that has been collected leaves only an imprint, which the rake can 
   game.tend(:rake(Stroke { spots: cast.pose + cast.pose.reversed() }))
   expect Clues(kept_overnight(game).last_night()).times(:slough) == 0
 }
+
+test "the lens finds a new skin from any point along it, on kept sand too" {
+  set_time_limit(2m)
+  sheds = sample_sheds(each(Weather.cool, :hot), :half).filter(it => it.skin() is not none)
+  expect sheds.size > 1
+  for index in 1..sheds.size {
+    lived = Night(sheds[index].evening, kept: sheds[index - 1].evening)
+    (clues, cast) = (Clues(lived), lived.skin() else panic("it shed"))
+    expect clues.all.filter_map(it => it.skin) == [cast.condition]
+    for place in cast.pose {
+      expect clues.index_at(place).map(it => clues.all[it])?.skin == cast.condition
+    }
+  }
+}
