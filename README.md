@@ -58,6 +58,7 @@ An open entry then names the unmet needs, the hidden ones and those that were cr
 
 - **Heat doesn't change the snake's route.** Cold makes it take shorter ways. Heat changes only where it goes, and it doesn't mind the warmth of the sand on the way.
 - **A build from before there were sheds can't read a newer game.** It says so and starts a new one, so reload any tab that's still open on it before playing there.
+- **A build from before tracks could be kept forgets them.** It opens a newer game, but its next save levels every kept night, and calls a guess of a lingering need misread. Trust is unharmed.
 - **The browser's store is small.** Its 5 MB hold about 9,000 nights, or 450 if each is raked all over. After that the page says that it can't save, and only starting over makes room. A browser that's killed may also lose its last minute.
 
 ## The rules that it keeps
@@ -71,7 +72,7 @@ The rules are in site/src/rules/, the drawing is in site/src/paint/, and the sta
 - Tested: the tighter limit, that the middle of the body goes no further than its stride, and never more than 70 grains. Also which places are sand, and that each print appears under the body that's given to the painter, in the frame in which it's made. The painter then rounds the body's corners a little.
 
 **Later marks always cover earlier ones** (sand.stet, night.stet).
-- Proved: a night's prints are in order of time, and at every tick they lie on top of that evening's raking. As a night goes on, marks are only added on top. Each grain has the height that the last mark to cover it gave it, however a replay is wound back and forth. No grain changes outside the area that the painter is told to redraw, and winding back works out only the grains round the marks that go.
+- Proved: a night's prints are in order of time, and at every tick they lie on top of that evening's raking, which lies on top of any kept sand. As a night goes on, marks are only added on top. Each grain has the height that the last mark to cover it gave it, however a replay is wound back and forth. No grain changes outside the area that the painter is told to redraw, and winding back works out only the grains round the marks that go.
 - Tested: a mark's shape, the order of the rake's own marks, that the afternoon's raking covers the tracks, the margin that's redrawn for shadows, and that the lens finds only what still shows.
 
 **The snake chooses a route by its temperature, its needs and nearby cover** (vitals.stet, errand.stet, route.stet, prowl.stet).
@@ -79,10 +80,10 @@ The rules are in site/src/rules/, the drawing is in site/src/paint/, and the sta
 - Proved: it picks each route by how it feels at that moment and by that night's moon, and heads for each of its stops in turn. The routes that it considers include the straight way, and all end at its goal. It never picks one that another beats on length or open ground without losing on the other. With all else equal, being colder never makes it pick a longer one, and more fear or moonlight never a more exposed one.
 - Tested: that it finds the warmth of sunny stones and the shade of bark, in random enclosures. Also how urgent each need is, how its feelings change, what counts as warm or covered, where each urge sends it, measuring the routes, and that the body gets to the stops. Beside the straight way, it considers those through one or two pieces of cover. It gives up on a need that it has just failed to meet. Only whole nights test those last two.
 
-**A replay shows exactly the night that made the tracks** (night.stet, game.stet). The morning, the glimpse and the replay are all worked out from one saved evening, by one function.
+**A replay shows exactly the night that made the tracks** (night.stet, game.stet). The morning, the glimpse and the replay are all worked out from one saved evening, and the one before it if its tracks were kept, by one function.
 - Proved: leaving adds one evening, with today's layout, raking and sky, and last night's snake a day later. A chore changes only the thing that it names. Guessing, tending and leaving never change a past evening or guess, or close a replay, and a replay is given that night's own evening. At each moment it has just the prints made so far, and at its end it has them all.
 - Proved: the mouse goes one step after the head comes down to feed, and no sooner. The water drops at dawn, no other thing changes, and the morning finds the things as the replay leaves them. Start over acts only after the keeper has confirmed, though no claim stops other code in keeper.stet from replacing the save.
-- Tested: what a day does to the snake, and that its head is on the mouse when that goes. A night is the same after it's saved and loaded, and the glimpse is of the night that's beginning. A replay's last frame matches the morning's pixels along a line across the trails, on a level night and a raked one. Two tabs can tend the same game.
+- Tested: what a day does to the snake, and that its head is on the mouse when that goes. A night is the same after it's saved and loaded, and the glimpse is of the night that's beginning. A replay's last frame matches the morning's pixels along a line across the trails, on a level night, a raked one and a kept one. Two tabs can tend the same game.
 - Changing how the snake behaves would change saved nights too, so each evening records the edition of its habits, and a change needs a new one (edition.stet). Tests pin the first night, 288 others in each edition and 288 nights of a shed, under every sky and with everything that the snake does (saved_nights.tests). A change that alters none of those could still alter a rare night.
 
 **Good care earns a glimpse** (game.stet, night.stet, glimpse.stet).
@@ -90,8 +91,13 @@ The rules are in site/src/rules/, the drawing is in site/src/paint/, and the sta
 - Tested: that leaving a thing out makes its sign appear; that one good arrangement earns glimpses in all weathers, and neglect never does; and that unmet needs can be read from the sand, in a sample of nights. The snake steers round its own hollows, but now and then a later track wipes one out.
 
 **A fair reading is never called a misreading** (game.stet, clue.stet, night.stet, ../words.stet).
-- Proved: a new entry records just the needs that were hidden or crowded out, and has the verdict given above. It's well read if the guess is a need whose sign the lens finds twice, or is Nothing when the lens finds no sign twice. Its words are never "It needed nothing." after a thirst, a hunger or an itch that lasted all night, and end with "It was shedding." after a night of a shed.
+- Proved: a new entry records just the needs that were hidden, crowded out or lingering, and has the verdict given above. It's well read if the guess is a need whose sign the lens finds twice, or is Nothing when the lens finds no sign twice, whether or not kept marks are counted. Its words are never "It needed nothing." after a thirst, a hunger or an itch that lasted all night, and end with "It was shedding." after a night of a shed.
 - Tested: which marks the lens finds, against a plain search and at the limit of ten prints. Also the rest of an entry's words, the count of nights read right, that a sealed entry gives nothing away, and that an older game keeps its trust, verdicts and count.
+
+**Keeping the tracks changes nothing for the snake, or for trust** (game.stet, night.stet, clue.stet).
+- Proved: two games that differ only in their boxes have the same moves, things, trust and glimpses, night after night. The box can be changed all afternoon, unless last night's sand was kept, and is unticked by leaving. The sand never holds more than two nights' tracks.
+- Proved: a night begins on every mark of the morning before if the box was ticked, and on none otherwise. With no kept tracks, the lens finds no older mark and no need lingers. The trail has the older night's marks first and each night's in order, and never offers a collected skin.
+- Tested: which older marks the lens finds, against a plain search, and that last night's are the same as on level sand. Also that the morning, the glimpse and the replay draw the kept sand, that no board sweeps it, and that an older game has the box.
 
 **Every shed leaves exactly one skin** (shed.stet, prowl.stet, night.stet, game.stet).
 - Proved: a shed begins only after a second, third or fourth meal, and always by the fourth. Meals from before there were sheds don't count. It lasts four nights, in which the snake never eats and gets no hungrier. Halting strides, Scrapes and Curls are made on no other night.

@@ -116,6 +116,8 @@ pub fn Game.kept_under(self, index: Int) -> Evening? {
 }
 
 pub fn Game.last_night(self) -> Night {
+  claim result.evening == @last_evening() and result.kept == @kept_under(@evenings.size - 1)
+
   Night(@last_evening(), kept: @kept_under(@evenings.size - 1))
 }
 
