@@ -63,39 +63,47 @@ An open entry then names the unmet needs, the hidden ones and those that were cr
 
 ## The rules that it keeps
 
-The rules are in site/src/rules/, the drawing is in site/src/paint/, and the state and views are in site/src/. No proof covers what's drawn, or which night a view asks for. Page tests read back the words, the figures and some of the pixels. The proofs are about nights that get worked out to the end, and it's only tested that every night does. Distances are in grains: the snake is 144 long, and the enclosure 1,280 wide.
+The rules are in site/src/rules/, the drawing is in site/src/paint/, and the state and views are in site/src/.
+
+Three gaps apply to every rule below:
+- No proof covers what's drawn, or which night the page asks for. Page tests read back the words, the figures and some of the pixels.
+- The proofs are about nights that get worked out to the end. It's only tested that every night does.
+- It's only tested that the lens finds the marks that show. The proofs about the trail and the verdicts take whatever it finds, and would hold if it missed every track.
+
+Distances are in *grains*: the snake is 144 long, and the enclosure 1,280 wide. Its body has 25 *joints*, and a *print* is what one of them leaves in the sand. A *step* is one stride or one part of a pause, and takes 12 *ticks* of a replay. An *evening* is what's saved about a night: the things, the raking, the sky, the snake and the night's luck.
 
 **Every track comes from the snake's real movement** (motion.stet, night.stet).
 - Proved: both ends of every print are places where the body lay on the ground at that moment. A joint leaves a print when it comes down on sand, and at no other time, with the width, depth and texture of what the snake was doing. No joint slides. Sand that no mark covers is level.
 - Checked at run time, on every night: no joint is thrown as far as 216 grains in one step. A night that broke this would panic, and not be shown. It isn't proved, because the prover can't follow the sines that make a pose.
-- Proved from that check: every joint comes down in every step, within one throw of where it last lay, and leaves a print there unless it stayed put or is on a stone or the dish. None moves more than 27 grains across or down in one tick.
-- Tested: the tighter limit, that the middle of the body goes no further than its stride, and never more than 70 grains. Also which places are sand, and that each print appears under the body that's given to the painter, in the frame in which it's made. The painter then rounds the body's corners a little.
+- Proved from that check: the trail has no gaps. Every joint comes down in every step, and leaves a print there unless it stayed put or is on a stone or the dish. None moves more than 27 grains across or down in one tick.
+- Tested: the middle of the body goes no further in a step than its stride, and never more than 70 grains. Also which places are sand, and that each print appears under the snake in the frame in which it's made. The painter rounds the body's corners a little.
 
 **Later marks always cover earlier ones** (sand.stet, night.stet).
-- Proved: a night's prints are in order of time, and at every tick they lie on top of that evening's raking, which lies on top of any kept sand. As a night goes on, marks are only added on top. Each grain has the height that the last mark to cover it gave it, however a replay is wound back and forth. No grain changes outside the area that the painter is told to redraw, and winding back works out only the grains round the marks that go.
-- Tested: a mark's shape, the order of the rake's own marks, that the afternoon's raking covers the tracks, the margin that's redrawn for shadows, and that the lens finds only what still shows.
+- Proved: any kept sand is at the bottom, then that evening's raking, and then the night's prints in order of time. As a night goes on, marks are only added on top. Each grain has the height that the last mark to cover it gave it, however a replay is wound back and forth. No grain changes outside the area that the painter is told to redraw, and winding back reworks only the grains round the marks that it takes away.
+- Tested: a mark's shape, the order of the rake's own marks, that the afternoon's raking covers the tracks, and the margin that's redrawn for shadows.
 
 **The snake chooses a route by its temperature, its needs and nearby cover** (vitals.stet, errand.stet, route.stet, prowl.stet).
-- Proved: its urge is its most urgent pressing need, apart from one that it has given up on, and each errand is for the urge of that moment. No errand ends in the sign of another need. It sets out to drink exactly when that's its urge and the dish has water, and to eat exactly when that's its urge, it's warm enough, it isn't shedding and the mouse is under cover. It sets out to soak exactly when damp is its urge and the moss is under cover, and damp is its urge only when it has no other.
-- Proved: it picks each route by how it feels at that moment and by that night's moon, and heads for each of its stops in turn. The routes that it considers include the straight way, and all end at its goal. It never picks one that another beats on length or open ground without losing on the other. With all else equal, being colder never makes it pick a longer one, and more fear or moonlight never a more exposed one.
-- Tested: that it finds the warmth of sunny stones and the shade of bark, in random enclosures. Also how urgent each need is, how its feelings change, what counts as warm or covered, where each urge sends it, measuring the routes, and that the body gets to the stops. Beside the straight way, it considers those through one or two pieces of cover. It gives up on a need that it has just failed to meet. Only whole nights test those last two.
+- Proved, of what it plans: it turns to its most urgent pressing need, apart from one that it has given up on, and to damp only when it has no other. It never plans to make the sign of a different need. It plans to drink exactly when it has turned to water and the dish has some. The same goes for eating, if it's warm enough, isn't shedding and the mouse is near cover, and for soaking, if the moss is near cover.
+- Only tested, on whole nights: that it does what it planned, and gives up on a need that it has just failed to meet. So it isn't proved that a sign in the sand means that the snake had that need. That includes Burrows, which it digs on the way and doesn't plan. Nor is it proved that its strides show its cold or its fear.
+- Proved, of its route: it picks each one by how it feels at that moment and by that night's moon, and heads for each stop in turn. It always considers the straight way, and every route ends at its goal. It never takes a longer route unless that has less open ground, or a more open one unless that's shorter. With all else equal, being colder never makes it pick a longer one, and more fear or moonlight never a more open one.
+- Tested: that cold, thirst and hunger really do make it cut across, and that fear and moonlight send it round by one or two pieces of cover. It finds the warmth of sunny stones and the shade of bark, in random enclosures. Also how urgent each need is, how its feelings change, what counts as warm or covered, where each need sends it, how routes are measured, and that the body gets to the stops.
 
-**A replay shows exactly the night that made the tracks** (night.stet, game.stet). The morning, the glimpse and the replay are all worked out from one saved evening, and the one before it if its tracks were kept, by one function.
-- Proved: leaving adds one evening, with today's layout, raking and sky, and last night's snake a day later. A chore changes only the thing that it names. Guessing, tending and leaving never change a past evening or guess, or close a replay, and a replay is given that night's own evening. At each moment it has just the prints made so far, and at its end it has them all.
-- Proved: the mouse goes one step after the head comes down to feed, and no sooner. The water drops at dawn, no other thing changes, and the morning finds the things as the replay leaves them. Start over acts only after the keeper has confirmed, though no claim stops other code in keeper.stet from replacing the save.
+**A replay shows exactly the night that made the tracks** (night.stet, game.stet). One function works out the morning, the glimpse and the replay from the saved evening, and from the one before it if the tracks were kept.
+- Proved: leaving adds one evening, with today's things, raking and sky, and last night's snake a day later. Adding, moving, filling or putting away a thing changes only that thing. Guessing, tending and leaving never change a past evening or guess, or take away a replay that you've earned. A replay is given that night's own evening. At each moment it has just the prints made so far, and at its end it has them all.
+- Proved: the mouse goes one step after the head comes down to feed, and no sooner. The water drops at dawn, no other thing changes, and the morning finds the things as the replay leaves them. Start over acts only after you've confirmed it, though no claim stops other code in keeper.stet from replacing the save.
 - Tested: what a day does to the snake, and that its head is on the mouse when that goes. A night is the same after it's saved and loaded, and the glimpse is of the night that's beginning. A replay's last frame matches the morning's pixels along a line across the trails, on a level night, a raked one and a kept one. Two tabs can tend the same game.
-- Changing how the snake behaves would change saved nights too, so each evening records the edition of its habits, and a change needs a new one (edition.stet). Tests pin the first night, 288 others in each edition and 288 nights of a shed, under every sky and with everything that the snake does (saved_nights.tests). A change that alters none of those could still alter a rare night.
+- Changing how the snake behaves would change saved nights too. So each evening records the *edition* of its habits, and a change needs a new one (edition.stet). Tests pin the first night, 288 others in each edition and 288 nights of a shed, under every sky and with everything that the snake does (saved_nights.tests). A change that alters none of those could still alter a rare night.
 
 **Good care earns a glimpse** (game.stet, night.stet, glimpse.stet).
-- Proved: the journal records the guess and the note as they were given, beside last night's unmet needs, which are those whose sign the snake made twice or more. Trust changes as How to play says, whatever the guess. Leaving with full trust brings a glimpse, opens the replays and sets trust to 0, and leaving with less does none of that. No night can be replayed before it has been read. A glimpse ends with the whole body lying in a pause, though it's only tested that each night has such a pause.
+- Proved: the journal records your guess and note beside last night's unmet needs, which are those whose sign the snake made twice or more. Trust changes as How to play says, whatever the guess. Leaving with full trust brings a glimpse, opens the replays and sets trust to 0, and leaving with less does none of that. No night can be replayed before it has been read. A glimpse ends with the whole body lying in a pause, though it's only tested that each night has such a pause.
 - Tested: that leaving a thing out makes its sign appear; that one good arrangement earns glimpses in all weathers, and neglect never does; and that unmet needs can be read from the sand, in a sample of nights. The snake steers round its own hollows, but now and then a later track wipes one out.
 
 **A fair reading is never called a misreading** (game.stet, clue.stet, night.stet, ../words.stet).
-- Proved: a new entry records just the needs that were hidden, crowded out or lingering, and has the verdict given above. It's well read if the guess is a need whose sign the lens finds twice, or is Nothing when the lens finds no sign twice, whether or not kept marks are counted. Its words are never "It needed nothing." after a thirst, a hunger or an itch that lasted all night, and end with "It was shedding." after a night of a shed.
+- Proved: a new entry records just the needs that were hidden, crowded out or lingering, and has the verdict given above. A guess of a need is well read if the lens finds its sign twice, and Nothing is well read if the lens finds no sign twice. Both hold whether or not you count the kept marks. An entry never says "It needed nothing." after a thirst, a hunger or an itch that lasted all night, and it ends with "It was shedding." after a night of a shed.
 - Tested: which marks the lens finds, against a plain search and at the limit of ten prints. Also the rest of an entry's words, the count of nights read right, that a sealed entry gives nothing away, and that an older game keeps its trust, verdicts and count.
 
 **Keeping the tracks changes nothing for the snake, or for trust** (game.stet, night.stet, clue.stet).
-- Proved: two games that differ only in their boxes have the same moves, things, trust and glimpses, night after night. The box can be changed all afternoon, unless last night's sand was kept, and is unticked by leaving. The sand never holds more than two nights' tracks.
+- Proved: with the same care and the same luck, the snake's moves, the things, trust and glimpses are the same whether or not you tick the box, night after night. The luck is drawn as you leave, so two real games will still differ. The box can be changed all afternoon, unless last night's sand was kept, and leaving unticks it. The sand never holds more than two nights' tracks.
 - Proved: a night begins on every mark of the morning before if the box was ticked, and on none otherwise. With no kept tracks, the lens finds no older mark and no need lingers. The trail has the older night's marks first and each night's in order, and never offers a collected skin.
 - Tested: which older marks the lens finds, against a plain search, and that last night's are the same as on level sand. Also that the morning, the glimpse and the replay draw the kept sand, that no board sweeps it, and that an older game has the box.
 
