@@ -26,3 +26,30 @@ README.md already gives all of these but the last. I saw each happen.
 - **Heat doesn't change the route,** though SPEC.md says that temperature does. The snake took the same way at 26, 32 and 40 °C, and a shorter one at 22 °C.
 - **A guess that goes by kept tracks is well read,** which is README.md's open question. It comes up often: a need lingered after 377 of 1,478 kept nights.
 - **The lens can name an Imprint, but the field guide has no entry for one.** Keep the tracks after a skin has come off to see it.
+
+## 2027-01-08, at a8eb078
+
+The code is as the review above found it, so its two bugs are still open.
+
+**Tried.** 8,000 nights with the things packed together or lined up along the glass, a third of them in a shed. None panicked, and the snake never wanted for water, warmth or damp with what the field guide asks for. In Chromium: 16 days of raking, undoing and keeping, with a shed and two glimpses, where each morning matched its reload and its replay's last frame over the whole canvas; a double click on "Write it down" at ten screen sizes, and on "Put away"; a drag that leaves the canvas; a note typed through an input method; a browser that blocks storage; two rakings of 5,000 spots on kept sand; a key's pull of the rake in a game of 400 raked nights, which takes 0.3 s; a phone on its side; and a restart of the browser's graphics. The phone was Chromium's touch emulation, and not a real one.
+
+### Bugs, worst first
+
+**1. On a phone that's on its side, pressing Add leaves you stuck on the sand.**
+- Input: a new game on a touch screen of 844 × 390. Write a guess, press Add beside Warm stone, and then swipe up to get back to the notebook.
+- Right answer: you can get back to the notebook and "Leave for the night", since the afternoon's page is meant to fit a phone.
+- What happened: Add scrolled the page until the sand filled the screen from top to bottom, with no button in sight. No swipe on it scrolled. Each one raked the sand or dragged the new stone, and was saved, with "Undo raking" out of reach. So did a swipe with two fingers, and one in the margin, 5 pixels from the screen's edge. I got out only by swiping 1 pixel from the edge, turning the phone upright or reloading. It's just as stuck at 667 × 375, 915 × 412 and 932 × 430.
+
+**2. After the browser restarts its graphics, the enclosure is drawn wrong until you reload.**
+- Input: open golden/before_keeping.json at 1440 × 800, with two device pixels to each. Restart Chromium's graphics process, as a driver reset does. I used DevTools' `Browser.crashGpuProcess`. Then play two more nights.
+- Right answer: the enclosure comes back as it was, or the page says to reload. The browser gives the canvas back, and sends it `contextrestored`.
+- What happened: on morning 4, the stone, the brush, the shelters, the dish and the ledge were all invisible. The sand was drawn at about 70% of its size in the top left corner, with bits of the leveling board left beside it. The same restart on a new game's first morning left an empty brown frame, under "Pick any mark for a closer look". The page said nothing either time. The save was unharmed, and a reload put the picture right.
+
+**3. The keys stop working on a selected thing once you've pressed Fill.** This is a small one, like bug 2 above.
+- Input: on afternoon 1, click the stone, press Fill, and then press Down or Escape.
+- Right answer: the stone moves, or is let go, as step 3 of How to play says.
+- What happened: neither key did anything, though the stone was still selected. They work while the focus is on the sand or its buttons.
+
+### For the owner to decide
+
+- **A snake that itched all night can be said to have had "an easy night", and gain trust.** README.md says that a crowded out need makes no difference to trust or the news. But the afternoon says "It had an easy night", and the entry then says "It was itchy all night". In 18 of about 2,700 nights of a shed, the snake never soaked and yet had no unmet need.
