@@ -1,6 +1,6 @@
 // Getting about the page with a finger, on screens of every shape.
 import test_tabs { BrowserTab, css, open_blank_tab }
-import ./helpers { guess, pixels_per_grain, sand, saved_game }
+import ./helpers { caption, guess, pixels_per_grain, sand, saved_game }
 
 with test_tabs
 
@@ -49,4 +49,56 @@ test "a phone on its side shows the whole enclosure, and swipes beside it lead b
   tab.finger_move(sand, 300.0 * scale, 600.0 * scale)
   tab.finger_up()
   expect saved_game(tab).raking.size == 1 and saved_game(tab).layout == added.layout
+}
+
+// The place that's 44 pixels in from the screen's edge, on whichever side the sand leaves most
+// room.
+fn Screen.inside_of_strip(self) -> (F64, F64) {
+  box = @tab.bounding_box(sand)
+  (across, down) = (box.x + box.width / 2.0, (box.y + box.height / 2.0).clamp(44.0, @height - 44.0))
+  sides = [
+    (box.x, (44.0, down)),
+    (@width - box.x - box.width, (@width - 44.0, down)),
+    (box.y, (across, 44.0)),
+    (@height - box.y - box.height, (across, @height - 44.0)),
+  ]
+  (sides.max_by(it => it.0.to_int_clamped()) else panic("there are four")).1
+}
+
+test "on any screen the enclosure fits, and however it's scrolled a strip of 44 pixels only scrolls" {
+  set_time_limit(5m)
+  width = each(320, 480, 568, 667, 844, 959, 1096)
+  tab = after_adding_a_stone(width, 800).tab
+  added = saved_game(tab)
+  for height in [280, 340, 390, 480, 600, 700] {
+    tab.resize(width, height)
+    screen = Screen { tab, width: F64(width), height: F64(height) }
+
+    // The strip is narrowest when the sand is in the middle.
+    for off_center in [60.0, -60.0, 0.0] {
+      box = tab.bounding_box(sand)
+      tab.scroll_by(css("main"), 0.0, box.y + (box.height - screen.height) / 2.0 - off_center)
+      ((x, y), before) = (screen.inside_of_strip(), screen.scrolled())
+      if off_center == 0.0 { expect screen.shows_all_of(css(".enclosure")) }
+      screen.swipe(x, y, if before > 0.0 { 40.0 } else { -40.0 })
+      expect screen.scrolled() != before or screen.shows_all_of(css("main"))
+      expect saved_game(tab) == added and caption(tab)[0] == "Warm stone"
+    }
+  }
+}
+
+test "a desktop and an upright phone have as large an enclosure as the notebook leaves room for" {
+  set_time_limit(2m)
+  (width, height, is_touched, across) = each(
+    (1440, 800, false, 909.0),
+    (1280, 600, false, 608.0),
+    (800, 600, false, 784.0),
+    (390, 844, true, 374.0),
+    (320, 568, true, 304.0),
+  )
+  tab = open_blank_tab()
+  if is_touched { tab.add_touch_screen() }
+  tab.resize(width, height)
+  tab.visit("/")
+  expect tab.bounding_box(css(".enclosure")).width.round() == across
 }
