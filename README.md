@@ -19,6 +19,8 @@ Care for a sidewinder that you almost never see, by reading the marks that it le
 
 A night with no unmet need earns 2 trust, or 1 if a mouse was left uneaten, or none if the moss was out and the snake wasn't shedding. A night with several costs 1. Your guess doesn't count. At 6, the snake comes out at dusk while you watch, the journal shows the truth and a replay of each night that you've read, and trust starts again from 0. The snake can't die, and the game has no end. It's saved in the browser, and so is a half written guess.
 
+On a touch screen the whole enclosure fits, even on a phone that's on its side. However the page is scrolled, there's a strip at least 44 pixels across where a swipe only scrolls.
+
 Several tabs share one game. When a night passes in one, the others close whatever they had open. If a tab has slept through another's moves, its next move only brings it up to date.
 
 ### Keeping the tracks
@@ -111,6 +113,9 @@ Distances are in *grains*: the snake is 144 long, and the enclosure 1,280 wide. 
 - Proved: a shed begins only after a second, third or fourth meal, and always by the fourth. Meals from before there were sheds don't count. It lasts four nights, in which the snake never eats and gets no hungrier. Halting strides, Scrapes and Curls are made on no other night.
 - Proved: the fourth night leaves a skin, and no other does. Every joint of the body lay on the ground in the skin's place at the moment that it came off. It's whole exactly when the snake soaked on three of the nights or more. The guess records it, and the collection has each recorded skin once, with its night. The next night's rattle has one more segment after a whole skin, up to six, and is otherwise the same.
 - Tested: that the three starts are equally likely; that a shedding snake does make its marks, and no even strides until the skin is off; that there's always bare sand for the skin, and that it lies there; that the lens finds it, and the marks round it; and when a replay shows the skin, the dull snake and the longer rattle. As with any mark, a later track wipes out about one Curl in 500.
+
+**On any screen, every control can be reached without changing the enclosure** (../../style.css).
+- Only tested, in Chromium's touch emulation and not on a real phone: the enclosure fits 42 screens, and a swipe 44 pixels from the edge scrolls each one and changes nothing.
 
 ## Stet's parts
 

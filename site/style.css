@@ -230,3 +230,20 @@ h1 { margin: 0; font-size: 2rem; font-style: italic; font-weight: 400; letter-sp
   .transport input { flex-basis: calc(100% - 4rem) }
   .notebook { height: auto; min-height: 0 }
 }
+
+/*
+ * A swipe on the sand rakes it, so the whole enclosure fits the screen and leaves a strip to scroll
+ * by, either beside it or else above or below. A finger needs 44px, and the browser may take one
+ * that's 16px away to mean the sand.
+ */
+@media (any-pointer: coarse), (height < 30rem) {
+  .enclosure {
+    --strip: 60px;
+    max-width: max(
+      min(100vw - 2 * var(--strip), (100svh - 1.5rem) * 1.6),
+      (100svh - 2 * var(--strip)) * 1.6
+    );
+    margin-inline: auto;
+  }
+  .enclosure canvas { scroll-margin: 12px }
+}
