@@ -108,7 +108,7 @@ test "Nothing is a misreading of the first night, and isn't counted" {
 
 // This was saved when verdicts went by the unmet needs alone. Four hard nights have been read and
 // opened, and a fifth is still to be read.
-const older_journal: [u8] = embed "golden/older_journal.json"
+pub const older_journal: [u8] = embed "golden/older_journal.json"
 
 test "an older game keeps its trust, its verdicts and its count, even once it's saved again" {
   set_time_limit(2m)

@@ -123,7 +123,7 @@ test "a night that was saved by an earlier edition is replayed by that one" {
 }
 
 // Nine nights, saved before there were sheds. It ate on the third, the sixth and the ninth.
-const before_shedding: [u8] = embed "../golden/before_shedding.json"
+pub const before_shedding: [u8] = embed "../golden/before_shedding.json"
 
 pub fn game_before_shedding() -> Game { json.decode<Game>(before_shedding) }
 
