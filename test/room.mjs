@@ -4,6 +4,7 @@ import assert from "node:assert/strict";
 import { inChromium, pinned } from "./support/chromium.mjs";
 
 const screen = { width: 1280, height: 800, deviceScaleFactor: 1, mobile: false };
+const quota = 5 * 1024 * 1024;
 
 // One stroke of 600 spots, which goes back and forth over the sand.
 const spots = Array.from({ length: 600 }, (_, i) => {
@@ -58,8 +59,37 @@ async function playThreeDays(tab, nights, stored) {
   assert.deepEqual(raked, [600, 600, 600]);
 }
 
+// A copy does most harm when there's room for it and none to spare, and it can't be made if there's
+// less. Another text fills the store, so that a short game will do.
+async function addWithLittleRoom(tab) {
+  const game = olderGame(2);
+  for (const room of [1000, ...[100, 130, 160, 190].map(it => game.length + it)]) {
+    const filler = "x".repeat(quota - game.length - room);
+    await tab.open({ "shy-snake": game, filler }, "Afternoon 2");
+    await tab.click("Add warm stone");
+    await tab.reload("Afternoon 2");
+    assert.match(await tab.text(), /Warm stone\s+2 out/, `with room for ${room} more`);
+  }
+}
+
+// There's no room to set this one aside, so nothing is saved until it's erased.
+async function eraseLongUnreadable(tab) {
+  await tab.open({ "shy-snake": olderGame(400).slice(0, -1) }, "couldn't be read");
+  for (const label of ["Warmth", "Write it down", "Journal", "Start over", "Erase it all"]) {
+    await tab.click(label);
+  }
+  await tab.waitFor("Morning 1");
+  for (const label of ["Warmth", "Write it down"]) await tab.click(label);
+  await tab.reload("Afternoon 1");
+  assert.ok(await tab.run(() => JSON.stringify(localStorage).length < 2000));
+}
+
 const game = olderGame(232);
 await Promise.all([
   inChromium(screen, tab => playThreeDays(tab, 232, { "shy-snake": game })),
   inChromium(screen, tab => playThreeDays(tab, 232, { "shy-snake": game, "shy-snake.replaced": game })),
 ]);
+await inChromium(screen, async tab => {
+  await addWithLittleRoom(tab);
+  await eraseLongUnreadable(tab);
+});

@@ -1,5 +1,6 @@
 // What the page leaves in the browser's store.
-import test_tabs { BrowserTab, open_blank_tab, role }
+import json
+import test_tabs { BrowserTab, TabStorageArea, open_blank_tab, role }
 import ./helpers { guess, saved_game }
 import ./journal { older_journal }
 import ./rules/game { Game }
@@ -13,6 +14,7 @@ const older_games: List<Text> = [
 
 fn open_with(stored: [(Str, Str)]) -> BrowserTab {
   tab = open_blank_tab()
+  for key in tab.stored_keys(:local) { tab.store(:local, key, none) }
   for (key, text) in stored { tab.store(:local, key, text) }
   tab.visit("/")
   tab
@@ -52,4 +54,68 @@ test "a save that's cut short is set aside until starting over" {
   expect tab.stored(:local, "shy-snake.unread") == cut_short
   start_over(tab)
   expect keys(tab) == ["shy-snake"] and saved_game(tab) == Game()
+}
+
+// Every text that the page keeps, for good or for this tab.
+fn store_of(tab: BrowserTab) -> List<(Text, Text)> {
+  var texts = List<(Text, Text)>()
+  for area in [TabStorageArea.local, TabStorageArea.session] {
+    for key in tab.stored_keys(area).filter(it => not it.starts_with("stet:")) {
+      texts.push((copy key, tab.stored(area, key) else panic("it's listed")))
+    }
+  }
+
+  texts
+}
+
+type Arrival = before_opening | with_its_copy | from_another_tab | unheard
+
+test "however an older game arrives, a move leaves the store as if it had been begun today" {
+  set_time_limit(5m)
+  older = older_games[each(0..3)]
+  today = open_with([("shy-snake", json.encode(json.decode<Game>(older)))])
+  make_a_move(today)
+  expected = store_of(today)
+  today.close()
+
+  for arrival in Arrival.all {
+    tab = open_with(match arrival {
+      :before_opening => [("shy-snake", older[..])][..]
+      :with_its_copy => [("shy-snake", older[..]), ("shy-snake.replaced", older[..])]
+      :from_another_tab | :unheard => []
+    })
+
+    if arrival is :from_another_tab | :unheard {
+      guess(tab, "Warmth")
+      tab.store(:local, "shy-snake-draft", none)
+      tab.store(:local, "shy-snake", older, is_heard: arrival != :unheard)
+    }
+
+    // A tab's first move after one that it didn't hear of only brings it up to date.
+    if arrival == :unheard { make_a_move(tab) }
+    make_a_move(tab)
+    expect store_of(tab) == expected
+    tab.close()
+  }
+}
+
+test "whatever earlier games left in the store, starting over leaves only a new game" {
+  set_time_limit(5m)
+  tab = open_with([
+    ("shy-snake", older_games[each(0..3)]),
+    ("shy-snake.replaced", older_games[0]),
+    ("shy-snake.unread", older_games[1].first_bytes(900)),
+    ("shy-snake.unread.2", older_games[2].first_bytes(900)),
+    ("shy-snake-draft", `{"day":5,"note":"three coils"}`),
+    ("shy-snake-draft.unread", `{"day":4,"note":"two zig`),
+  ])
+  start_over(tab)
+  expect store_of(tab) == [("shy-snake", json.encode(Game()))]
+}
+
+test "starting over erases only this game's texts" {
+  set_time_limit(2m)
+  tab = open_with([("shy-snake", older_games[0]), ("birds", "wren")])
+  start_over(tab)
+  expect keys(tab) == ["birds", "shy-snake"]
 }
