@@ -3,7 +3,7 @@
 Care for a sidewinder that you almost never see, by reading the marks that it leaves overnight. It's a web page that draws on a 2D canvas, written in Stet. Stet's pages are experimental, and this one has been tried only in Chromium.
 
     stet run --watch    # serves the page, and needs Node 22.15 or later
-    stet test           # the page tests need Chromium
+    stet test --scripts # the page tests and the scripts in test/ need Chromium
     stet prove
 
 ## Open question
@@ -18,6 +18,8 @@ Care for a sidewinder that you almost never see, by reading the marks that it le
 4. **Leave for the night.** Your raking stays under the new tracks, and the rest of the sand is leveled, unless you keep the tracks.
 
 A night with no unmet need earns 2 trust, or 1 if a mouse was left uneaten, or none if the moss was out and the snake wasn't shedding. A night with several costs 1. Your guess doesn't count. At 6, the snake comes out at dusk while you watch, the journal shows the truth and a replay of each night that you've read, and trust starts again from 0. The snake can't die, and the game has no end. It's saved in the browser, and so is a half written guess.
+
+A save that can't be read is set aside in the browser's store, and the page says so. Starting over erases that too, with the game and any half written guess.
 
 On a touch screen the whole enclosure fits, even on a phone that's on its side. However the page is scrolled, there's a strip at least 44 pixels across where a swipe only scrolls.
 
@@ -61,7 +63,7 @@ An open entry then names the unmet needs, the hidden ones and those that were cr
 - **Heat doesn't change the snake's route.** Cold makes it take shorter ways. Heat changes only where it goes, and it doesn't mind the warmth of the sand on the way.
 - **A build from before there were sheds can't read a newer game.** It says so and starts a new one, so reload any tab that's still open on it before playing there.
 - **A build from before tracks could be kept forgets them.** It opens a newer game, but its next save levels every kept night, and calls a guess of a lingering need misread. Trust is unharmed.
-- **The browser's store is small.** Its 5 MB hold about 9,000 nights, or 450 if each is raked all over. After that the page says that it can't save, and only starting over makes room. A browser that's killed may also lose its last minute.
+- **The browser's store is small.** Its 5 MB hold about 9,000 nights, or 450 if each is raked all over, whichever build began the game. After that the page says that it can't save, and only starting over makes room. A browser that's killed may also lose its last minute.
 
 ## The rules that it keeps
 
@@ -116,6 +118,9 @@ Distances are in *grains*: the snake is 144 long, and the enclosure 1,280 wide. 
 
 **On any screen, every control can be reached without changing the enclosure** (../../style.css).
 - Only tested, in Chromium's touch emulation and not on a real phone: the enclosure fits 42 screens, and a swipe 44 pixels from the edge scrolls each one and changes nothing.
+
+**An older game has as much room as a new one, and starting over erases all of it** (../keeper.stet).
+- Only tested: after a move, each of three older games leaves the same store as it would if it had been begun today, and starting over leaves only a new game. test/room.mjs plays a game of 232 raked nights in Chromium's real store.
 
 ## Stet's parts
 

@@ -85,11 +85,11 @@ async function eraseLongUnreadable(tab) {
 }
 
 const game = olderGame(232);
+const stores = [{ "shy-snake": game }, { "shy-snake": game, "shy-snake.replaced": game }];
 await Promise.all([
-  inChromium(screen, tab => playThreeDays(tab, 232, { "shy-snake": game })),
-  inChromium(screen, tab => playThreeDays(tab, 232, { "shy-snake": game, "shy-snake.replaced": game })),
+  ...stores.map(stored => inChromium(screen, tab => playThreeDays(tab, 232, stored))),
+  inChromium(screen, async tab => {
+    await addWithLittleRoom(tab);
+    await eraseLongUnreadable(tab);
+  }),
 ]);
-await inChromium(screen, async tab => {
-  await addWithLittleRoom(tab);
-  await eraseLongUnreadable(tab);
-});
