@@ -1,0 +1,59 @@
+#!/usr/bin/env node
+// A restart of the browser's graphics, which wipes every canvas, changes nothing that's seen.
+import assert from "node:assert/strict";
+import { becomesTrue, inChromium, pinned } from "./support/chromium.mjs";
+
+const screen = { width: 1440, height: 800, deviceScaleFactor: 2, mobile: false };
+
+// A checksum of each picture on the page, whether or not it's scrolled into view.
+function pictures(tab) {
+  return tab.run(async () => {
+    await new Promise(requestAnimationFrame);
+    const sums = [...document.querySelectorAll("canvas")].map(async canvas => {
+      const sum = await crypto.subtle.digest("SHA-1", new TextEncoder().encode(canvas.toDataURL()));
+      return new Uint32Array(sum)[0];
+    });
+    return (await Promise.all(sums)).join(" ");
+  });
+}
+
+async function restartGraphics(tab) {
+  await tab.run(() => {
+    window.restored = new Promise(resolve =>
+      document.getElementById("sand").addEventListener("contextrestored", () => resolve())
+    );
+  });
+  await tab.toBrowser("Browser.crashGpuProcess");
+  await tab.run(() => window.restored);
+}
+
+async function expectNoChange(tab, what) {
+  const [before, words] = [await pictures(tab), await tab.text()];
+  await restartGraphics(tab);
+  assert.ok(await becomesTrue(async () => await pictures(tab) === before), `${what} changed`);
+  assert.equal(await tab.text(), words);
+}
+
+async function guideAndNextMorning(tab) {
+  await tab.open({ "shy-snake": pinned("before_keeping") }, "Afternoon 2");
+  await tab.click("Field guide");
+  await expectNoChange(tab, "the afternoon or the field guide");
+  await tab.click("Today");
+  await tab.click("Leave for the night");
+  await tab.waitFor("Morning 3");
+  const morning = await pictures(tab);
+  await tab.reload("Morning 3");
+  assert.equal(await pictures(tab), morning);
+}
+
+async function skinsAndReplay(tab) {
+  await tab.open({ "shy-snake": pinned("with_a_skin") }, "Afternoon 12");
+  await tab.click("Journal");
+  await tab.waitFor("Whole skin");
+  await tab.click("Replay night 10");
+  await tab.waitFor("Going haltingly");
+  await tab.click("Pause");
+  await expectNoChange(tab, "the paused replay or the skin");
+}
+
+await Promise.all([guideAndNextMorning, skinsAndReplay].map(steps => inChromium(screen, steps)));
