@@ -30,7 +30,7 @@ async function restartGraphics(tab) {
 async function expectNoChange(tab, what) {
   const [before, words] = [await pictures(tab), await tab.text()];
   await restartGraphics(tab);
-  assert.ok(await becomesTrue(async () => await pictures(tab) === before), `${what} changed`);
+  assert.ok(await becomesTrue(async () => await pictures(tab) === before), `a restart changed ${what}`);
   assert.equal(await tab.text(), words);
 }
 
@@ -56,4 +56,53 @@ async function skinsAndReplay(tab) {
   await expectNoChange(tab, "the paused replay or the skin");
 }
 
-await Promise.all([guideAndNextMorning, skinsAndReplay].map(steps => inChromium(screen, steps)));
+// From now on, animations move only as far as `pass` says.
+function stopTheClock(tab) {
+  return tab.run(() => {
+    const nextFrame = requestAnimationFrame;
+    window.frameTime = performance.now();
+    window.requestAnimationFrame = draw => nextFrame(() => draw(window.frameTime));
+  });
+}
+
+// The page counts no frame as longer than half a second.
+async function pass(tab, halfSeconds) {
+  for (let i = 0; i < halfSeconds; i++) {
+    await tab.run(async () => {
+      for (const step of [0, 500, 0]) {
+        window.frameTime += step;
+        await new Promise(requestAnimationFrame);
+      }
+    });
+  }
+}
+
+// Each row has a moment of the day, the controls that lead to it, and the half seconds to wait.
+const day = [
+  ["the lens", ["Follow the trail", "Field guide"], 0],
+  ["a glimpse", ["Today", "see the glimpse again", "Journal"], 8],
+  ["dusk", ["Slip away"], 1],
+  ["dawn", [], 3],
+  ["the morning", [], 4],
+  ["a selected thing", ["Today", "Nothing", "Write it down", "Select next"], 0],
+  ["the rake", ["Rake"], 0],
+  ["the board, a third of the way across", ["Leave for the night"], 1],
+];
+
+async function everyMomentOfADay(tab) {
+  const game = JSON.parse(pinned("with_a_skin"));
+  game.readings.pop();
+  await tab.open({ "shy-snake": JSON.stringify(game) }, "Morning 12");
+  await stopTheClock(tab);
+  for (const [moment, labels, halfSeconds] of day) {
+    const before = await pictures(tab);
+    for (const label of labels) await tab.click(label);
+    await pass(tab, halfSeconds);
+    assert.notEqual(await pictures(tab), before, `${moment} didn't come`);
+    await expectNoChange(tab, moment);
+  }
+}
+
+await Promise.all(
+  [guideAndNextMorning, skinsAndReplay, everyMomentOfADay].map(steps => inChromium(screen, steps)),
+);
