@@ -122,6 +122,9 @@ Distances are in *grains*: the snake is 144 long, and the enclosure 1,280 wide. 
 **An older game has as much room as a new one, and starting over erases all of it** (../keeper.stet).
 - Only tested: after a move, each of three older games leaves the same store as it would if it had been begun today, and starting over leaves only a new game. test/room.mjs plays a game of 232 raked nights in Chromium's real store.
 
+**A restart of the browser's graphics changes nothing that you see** (../enclosure.stet, ../paint/shapes.stet).
+- Only tested: test/graphics.mjs restarts Chromium's graphics at each moment of a day and in a paused replay, and every picture comes back pixel for pixel.
+
 ## Stet's parts
 
 The page uses the look, icons, tabs, dialog and shortcuts. It leaves out extra/zoomable, because dragging and the arrow keys already rake and move things, and the close view has to follow the snake. News stays in the notebook and every button but the arrows and Play has words, so there are no toasts or tooltips.

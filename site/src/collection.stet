@@ -2,6 +2,7 @@
 import browser
 import math { pi }
 import ./keeper
+import ./paint/shapes { Pen, keep_painted }
 import ./paint/skin
 import ./rules/shed { Condition }
 import ./rules/spot { point }
@@ -25,7 +26,7 @@ pub view Collection() {
             width={across * sharpness}
             height={down * sharpness}
             aria-hidden="true"
-            on.mount={paint(element, kept.condition)}
+            on.mount={await keep_painted(element, pen => paint(pen, kept.condition))}
           ></canvas>
           <b>{words.skin_name(kept.condition)}</b> " " <small>"Night {kept.night}"</small>
         </li>
@@ -34,8 +35,7 @@ pub view Collection() {
   }
 }
 
-fn paint(canvas: HTMLCanvasElement, condition: Condition) {
-  pen = canvas.get_context("2d") else return
+fn paint(pen: Pen, condition: Condition) {
   pen.scale(sharpness, sharpness)
   middle = point(F64(across), F64(down)) / 2.0
   skin.draw(pen, condition, Stance { middle, axis: pi, posture: :slough }.pose())

@@ -10,6 +10,9 @@ import ./replay
 import ./rules/raking
 import ./rules/spot { Spot }
 
+// A restart of the browser's graphics wipes the canvas, resets its pen and spoils the painter.
+var is_wiped = false
+
 live shown = match activity.now {
   :reading => morning()
   :tending => afternoon()
@@ -42,13 +45,21 @@ fn keep_painted(canvas: HTMLCanvasElement) {
   canvas.width = (F64(spot.width) * sharpness).to_int_clamped()
   canvas.height = (F64(spot.height) * sharpness).to_int_clamped()
   pen = canvas.get_context("2d") else return
-  pen.scale(sharpness, sharpness)
+  canvas.on_contextrestored(_ => @is_wiped = true)
 
-  var painter = Painter(pen)
+  // Ahead of the board is the sand that was last painted, which a new painter has yet to see.
+  var before_sweep = @shown
   loop {
-    painted = @shown
-    painter.paint(painted)
-    await until @shown != painted
+    @is_wiped = false
+    pen.scale(sharpness, sharpness)
+    var painter = Painter(pen)
+    if @shown.swept is not none { painter.paint(before_sweep) }
+    while not @is_wiped {
+      painted = @shown
+      painter.paint(painted)
+      await until @shown != painted or @is_wiped
+      if painted.swept is none { before_sweep = painted }
+    }
   }
 }
 

@@ -1,6 +1,7 @@
 // The field guide. Its pictures are pressed by the same body, in the same sand, as the real marks.
 import browser
 import ./paint/relief { Relief }
+import ./paint/shapes { Pen, keep_painted }
 import ./rules/act { Act }
 import ./rules/layout { Layout }
 import ./rules/mark { Mark }
@@ -74,12 +75,11 @@ view Specimen(act: Act) {
     width={side(act)}
     height={side(act)}
     aria-hidden="true"
-    on.mount={paint(element, act)}
+    on.mount={await keep_painted(element, pen => paint(pen, act))}
   ></canvas>
 }
 
-fn paint(canvas: HTMLCanvasElement, act: Act) {
-  pen = canvas.get_context("2d") else return
+fn paint(pen: Pen, act: Act) {
   var sand = Relief(side(act), side(act))
   sand.show(marks_of(act))
   pen.draw_image(sand.picture, 0, 0)

@@ -98,11 +98,17 @@ export async function inChromium(screen, steps) {
   const server = createServer(serve).listen(0, "127.0.0.1");
   await once(server, "listening");
   const profile = mkdtempSync(join(tmpdir(), "shy-snake-"));
-  const flags = ["--headless", "--remote-debugging-pipe", `--user-data-dir=${profile}`];
+  const flags = [
+    "--headless",
+    "--remote-debugging-pipe",
+    `--user-data-dir=${profile}`,
+    // Otherwise Chromium quits once its graphics have restarted a few times.
+    "--disable-gpu-process-crash-limit",
+  ];
 
   // Chromium won't start its sandbox as root.
   if (process.getuid() === 0) flags.push("--no-sandbox");
-  const browser = spawn(process.env.CHROME_PATH ?? "chromium", flags, {
+  const browser = spawn(process.env.CHROME_PATH ?? process.env.CHROME ?? "chromium", flags, {
     stdio: ["ignore", "ignore", "ignore", "pipe", "pipe"],
     timeout: 300_000,
   });

@@ -70,6 +70,15 @@ pub fn fill_sunlit(pen: Pen, radius: F64, lit: Str, shaded: Str) {
   pen.fill()
 }
 
+// Paints a still picture, and again whenever a restart of the browser's graphics has wiped it.
+pub fn keep_painted(canvas: HTMLCanvasElement, paint: fn(Pen)) {
+  pen = canvas.get_context("2d") else return
+  loop {
+    paint(pen)
+    _ = await canvas.next_contextrestored()
+  }
+}
+
 // The pen of a canvas that isn't on the page.
 pub fn spare(width: Int, height: Int) -> Pen {
   canvas = document.create_element("canvas")
