@@ -1,6 +1,10 @@
 // What the keys do, wherever a click has left the focus.
-import test_tabs { BrowserTab, css, open_tab }
-import ./helpers { caption, click_at, open_afternoon, saved_game }
+import json
+import test_tabs { BrowserTab, css, open_tab, wait }
+import ./helpers { after_glimpse, caption, click_at, open_afternoon, open_game, saved_game }
+import ./rules/game { Game }
+import ./rules/good_care { tenth_morning }
+import ./rules/keeping { first_stroke }
 import ./rules/spot { Spot }
 
 with test_tabs
@@ -53,4 +57,159 @@ test "the notebook's tabs keep their own keys, apart from Escape" {
   expect stone(tab) == Spot { x: 1030, y: 190 } and caption(tab)[0] == "Warm stone"
   tab.press("escape")
   expect caption(tab)[0] == empty_handed
+}
+
+type Held = thing | rake
+
+fn take_up(tab: BrowserTab, held: Held) {
+  tab.click(if held == :rake { "Rake" } else { "Select next" })
+  expect caption(tab)[0] != empty_handed
+}
+
+// This waits first, so as not to be taken for a double click.
+fn click_on_screen(tab: BrowserTab, x: F64, y: F64) {
+  wait(1s)
+  tab.point_at(css("main"), x, y)
+  tab.pointer_down()
+  tab.pointer_up()
+}
+
+test "after any control under the sand or on the afternoon's page, each key works on what's held" {
+  set_time_limit(5m)
+  held = each(Held.all)
+  controls = css(".bar button, [role=tabpanel] :is(button:not(.primary), input)")
+  var played = Game()
+  played.write(none, "")
+  played.tend(:rake(first_stroke))
+  tab = open_game(played)
+  expect tab.count(controls) == 10
+  for index in 0..tab.count(controls) {
+    tab.store(:local, "shy-snake", json.encode(played))
+    take_up(tab, held)
+    control = tab.bounding_boxes(controls)[index]
+    click_on_screen(tab, control.x + control.width / 2.0, control.y + control.height / 2.0)
+
+    // "Put away" lets go of a thing, and "Rake" of the rake.
+    expect (caption(tab)[0] == empty_handed) == (index == Int(held))
+    if index == Int(held) { continue }
+    before = saved_game(tab)
+    if caption(tab)[0] == "The rake" {
+      for key in ["down", "shift+left"] { tab.press(key) }
+      expect saved_game(tab).raking.last()?.spots
+        == [Spot { x: 640, y: 440 }, Spot { x: 600, y: 440 }]
+      tab.press("escape")
+    } else {
+      tab.press("up")
+      expect saved_game(tab).layout != before.layout
+      tab.press("delete")
+      expect saved_game(tab).layout.things.size == before.layout.things.size - 1
+    }
+
+    expect caption(tab)[0] == empty_handed
+  }
+}
+
+const other_keys = [
+  "down", "shift+down", "delete", "backspace", "up", "shift+left", "left", "right",
+]
+
+test "nowhere else in the notebook does a key move, rake or put away, and Escape lets go from all of it" {
+  set_time_limit(5m)
+  held = each(Held.all)
+  var played = tenth_morning([8, 9, 10])
+  played.write(none, "")
+  tab = open_game(played)
+  notebook = tab.bounding_box(css(".notebook"))
+
+  // These are the tabs' row, the margin beside it, the heading, and a picture or a skin.
+  places = [(330.0, 30.0), (8.0, 30.0), (60.0, 85.0), (60.0, 200.0)]
+  for section in ["Today", "Field guide", "Journal"] {
+    for index in 0..=(if section == "Today" { 0 } else { places.size }) {
+      take_up(tab, held)
+      holding = caption(tab)
+      tab.click(section)
+      if places.get(index - 1) is some((x, y)) {
+        click_on_screen(tab, notebook.x + x, notebook.y + y)
+      }
+
+      for key in other_keys {
+        tab.press(key)
+        expect saved_game(tab) == played and caption(tab) == holding
+      }
+
+      tab.press("escape")
+      expect caption(tab)[0] == empty_handed and open_section(tab) == [section]
+    }
+  }
+}
+
+test "Escape puts the lens away from every stop of the Tab key, and with nothing focused" {
+  set_time_limit(5m)
+  tab = open_game(after_glimpse())
+  tab.click(each("Today", "Field guide", "Journal"))
+  for stops in 0..10 {
+    tab.click("Follow the trail")
+    if stops == 0 { tab.click(css("h1")) }
+    for _ in 0..stops { tab.press("tab") }
+    expect caption(tab)[0] != no_lens
+    tab.press("escape")
+    expect caption(tab)[0] == no_lens
+  }
+}
+
+test "the guess and its note keep their own keys" {
+  set_time_limit(2m)
+  tab = open_tab("/")
+  tab.click("Follow the trail")
+  tab.click("Warmth")
+  tab.press("down")
+  tab.type("Because…", "coils")
+  for key in ["left", "backspace", "delete"] { tab.press(key) }
+  expect tab.is_checked("Cooler sand") and tab.value("Because…") == "coi"
+  expect caption(tab)[0] != no_lens
+}
+
+test "while it asks about starting over, Escape only closes the question" {
+  set_time_limit(3m)
+  var played = after_glimpse()
+  control = each("Follow the trail", "Select next", "Rake")
+  if control != "Follow the trail" { played.write(none, "") }
+  tab = open_game(played)
+  at_rest = caption(tab)
+  tab.click(control)
+  holding = caption(tab)
+  tab.click("Journal")
+  for clicks_outside in [false, true] {
+    tab.click("Start over")
+    if clicks_outside {
+      tab.point_at(css("dialog"), 5.0, 5.0)
+      tab.pointer_down()
+      tab.point_at(css("dialog"), -100.0, -100.0)
+      tab.pointer_up()
+      tab.pointer_down()
+      tab.pointer_up()
+    }
+
+    for key in other_keys { tab.press(key) }
+    expect tab.is_visible("Start over?")
+    tab.press("escape")
+    expect not tab.is_visible("Start over?") and caption(tab) == holding
+    expect saved_game(tab) == played
+  }
+
+  tab.press("escape")
+  expect caption(tab) == at_rest
+}
+
+test "during a replay, no key touches what's held but Escape, which lets go and leaves the replay open" {
+  set_time_limit(3m)
+  var played = after_glimpse()
+  played.write(none, "")
+  tab = open_game(played)
+  take_up(tab, :thing)
+  tab.click("Journal")
+  tab.click("Replay night 2")
+  for key in other_keys[..] + ["escape"] { tab.press(key) }
+  tab.click("Done")
+  expect saved_game(tab) == played and caption(tab)[0] == empty_handed
 }
