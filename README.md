@@ -17,6 +17,8 @@ Care for a sidewinder that you almost never see, by reading the marks that it le
 3. **Rearrange and rake.** Drag things, or select one and use the arrow keys. Delete puts it away, and Escape lets go. Drag over the sand to rake it, or press Rake and use the arrow keys, with Shift held to pull it. Mind tonight's weather and moon.
 4. **Leave for the night.** Your raking stays under the new tracks, and the rest of the sand is leveled, unless you keep the tracks.
 
+Escape works wherever you are on the page, though it only closes "Start over?" while that's open. The arrows, Shift and Delete still work on a selected thing or the rake after you've used any control under the sand or on the afternoon's page. The notebook's tabs, the field guide, the journal, the guess and its note keep those keys for themselves.
+
 A night with no unmet need earns 2 trust, or 1 if a mouse was left uneaten, or none if the moss was out and the snake wasn't shedding. A night with several costs 1. Your guess doesn't count. At 6, the snake comes out at dusk while you watch, the journal shows the truth and a replay of each night that you've read, and trust starts again from 0. The snake can't die, and the game has no end. It's saved in the browser, and so is a half written guess.
 
 A save that can't be read is set aside in the browser's store, and the page says so. Starting over erases that too, with the game and any half written guess.

@@ -54,7 +54,7 @@ h1 { margin: 0; font-size: 2rem; font-style: italic; font-weight: 400; letter-sp
 .rattle .earned { background-color: var(--gold); box-shadow: inset -3px -2px 4px #7a452699 }
 
 /* The enclosure, in its wooden frame. */
-.stage { grid-row: 2 }
+.stage { grid-row: 2; outline: none }
 
 .enclosure {
   padding: 10px;
@@ -115,6 +115,7 @@ h1 { margin: 0; font-size: 2rem; font-style: italic; font-weight: 400; letter-sp
   border-radius: 4px 12px 12px 4px;
   background: linear-gradient(90deg, #00000022, transparent 14px), var(--paper);
   box-shadow: 0 18px 40px #0008;
+  outline: none;
   color: #35261c;
 }
 

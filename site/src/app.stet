@@ -13,20 +13,19 @@ import ./tending { TendingBar }
 // Starting over erases the journal, so no handler may do that without asking.
 claim before keeper.start_over() { dialog.confirm returned true }
 
+// This hears every key that the notebook or a dialog doesn't keep, even when nothing has the focus.
+fn press_key(event: KeyEvent) {
+  reading.press_key(event)
+  if activity.now == :tending or event.key == "Escape" { tending.press_key(event) }
+}
+
 view Page() {
-  <main class="dark">
+  <main class="dark" on.keydown={press_key(event)}>
     <header>
       <h1>"Tracks of a Shy Snake"</h1>
       <TrustMeter/>
     </header>
-    <section
-      class="stage"
-      aria-label="The sand"
-      on.keydown={
-        if activity.now == :reading { reading.press_key(event) }
-        if activity.now == :tending { tending.press_key(event) }
-      }
-    >
+    <section class="stage" aria-label="The sand" tabindex="-1">
       <Enclosure/>
       match activity.now {
         :reading => <ClueBar/>

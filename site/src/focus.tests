@@ -110,7 +110,7 @@ test "after any control under the sand or on the afternoon's page, each key work
 }
 
 const other_keys = [
-  "down", "shift+down", "delete", "backspace", "up", "shift+left", "left", "right",
+  "down", "shift+down", "delete", "backspace", "up", "shift+left", "shift+right", "left", "right",
 ]
 
 test "nowhere else in the notebook does a key move, rake or put away, and Escape lets go from all of it" {

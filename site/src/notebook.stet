@@ -15,6 +15,11 @@ table Section | title: Str {
   journal     | "Journal"
 }
 
+// The tabs, the field guide and the journal keep every key but Escape from the enclosure.
+fn keep_key(event: KeyEvent) {
+  if event.key != "Escape" { event.stop_propagation() }
+}
+
 pub view Notebook() {
   var open = Section.today
 
@@ -23,13 +28,19 @@ pub view Notebook() {
     if section == :today { replay.close() }
   }
 
-  <aside class="notebook light" aria-label="Notebook">
+  <aside
+    class="notebook light"
+    aria-label="Notebook"
+    tabindex="-1"
+    on.keydown={if @open != :today { keep_key(event) }}
+  >
     <tabs.Tabs
       id="notebook"
       aria-label="Sections"
       items={Section.all}
       selected={@open}
       on.select={turn_to(value)}
+      on.keydown={keep_key(event)}
     >
       view label(section) { {section.title} }
     </tabs.Tabs>
