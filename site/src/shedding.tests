@@ -1,7 +1,7 @@
 // A shed, as the keeper sees it.
 import json
-import test_tabs { BrowserTab, TestColor, becomes_true, css }
-import ./helpers { caption, click_at, color_at, guess, open_game, saved_game }
+import test_tabs { BrowserTab, TestColor, becomes_true, css, role }
+import ./helpers { caption, click_at, color_at, guess, open_game, pass_the_night, saved_game }
 import ./keyboard { use }
 import ./paint/film
 import ./rules/game { Game }
@@ -77,6 +77,21 @@ test "a whole skin lies on the sand until the guess is written, and the lens fin
   expect names.count(it => it == "Whole skin") == 1 and names.count(it => it == "Curl") == 1
   guess(tab, "Nothing")
   expect pale_count(along(tab, cast)) == 0
+}
+
+test "the Imprint that a skin leaves on kept sand is in the field guide, under Shedding" {
+  set_time_limit(3m)
+  tab = open_game(tenth_morning([8, 9, 10]))
+  guess(tab, "Nothing")
+  tab.click("Keep these tracks tonight")
+  pass_the_night(tab)
+  expect trail(tab).has("Imprint")
+  tab.click("Field guide")
+  entry = css(".guide li", showing: "Imprint")
+  expect tab.texts(entry)
+    == ["Imprint Where a skin came off. It shows on kept sand, once you've picked the skin up."]
+  expect tab.bounding_box(entry).y > tab.bounding_box(role(:heading, "Shedding")).y
+  expect tab.texts(css(".notebook h2")).last() == "Shedding"
 }
 
 test "a tattered skin has gaps, and the keys alone find it" {
