@@ -53,6 +53,9 @@ pub fn Clues.new(night: Night) -> Clues {
   // It never offers a skin that has been collected.
   claim every clue in result.all { not clue.is_kept or clue.skin is none }
 
+  // It names only strides and pauses, which are what the field guide has entries for.
+  claim every clue in result.all { clue.act.is_travel() or clue.act.is_pause() }
+
   morning = night.layout_at(night.end())
   fresh = clues_in(night, morning)
   before = night.kept else return fresh
@@ -68,6 +71,7 @@ fn clues_in(night: Night, morning: Layout, on_top: [Mark] = [], is_kept: Bool = 
     clue.is_kept == is_kept and (not is_kept or clue.skin is none)
   }
 
+  claim every clue in result.all { clue.act.is_travel() or clue.act.is_pause() }
   claim every later in 1..result.all.size { result.all[later - 1].last < result.all[later].first }
 
   showing = showing_prints(night, morning, on_top: on_top, is_kept: is_kept)
