@@ -127,6 +127,10 @@ Distances are in *grains*: the snake is 144 long, and the enclosure 1,280 wide. 
 **A restart of the browser's graphics changes nothing that you see** (../enclosure.stet, ../paint/shapes.stet).
 - Only tested: test/graphics.mjs restarts Chromium's graphics at each moment of a day and in a paused replay, and every picture comes back pixel for pixel.
 
+**Every mark that the lens can name is in the field guide,** apart from the skins (clue.stet, ../guide.stet).
+- Proved: the lens names only strides and pauses.
+- Tested: the guide has one entry for each of those, with its picture.
+
 ## Stet's parts
 
 The page uses the look, icons, tabs, dialog and shortcuts. It leaves out extra/zoomable, because dragging and the arrow keys already rake and move things, and the close view has to follow the snake. News stays in the notebook and every button but the arrows and Play has words, so there are no toasts or tooltips.

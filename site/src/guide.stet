@@ -14,6 +14,7 @@ import ./words
 table side(act: Act) -> Int {
   :huddle or :ambush or :soak            => 100
   :search or :burrow or :bask or :lounge => 124
+  :slough                                => 140
   else                                   => 190
 }
 
@@ -33,7 +34,7 @@ table meaning(act: Act) -> Str {
   :glide           => "Unhurried. Each hook points the way that it went."
   :dash            => "Nervous, and hurrying over open ground."
   :halt            => "Pitted, and in pairs. It's shedding, and its tight old skin checks every other throw."
-  :slough          => "Working its skin off."
+  :slough          => "Where a skin came off. It shows on kept sand, once you've picked the skin up."
   :shift or :sleep => "Settling down."
 }
 
@@ -56,6 +57,7 @@ pub view FieldGuide() {
   <p>
     "The skin comes off on the fourth night, and you can keep it. It's whole if the snake soaked on three nights or more, and otherwise tattered."
   </p>
+  <Entries acts={[:slough]}/>
 }
 
 view Entries(acts: [Act]) {
