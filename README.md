@@ -6,10 +6,6 @@ Care for a sidewinder that you almost never see, by reading the marks that it le
     stet test --scripts # the page tests and the scripts in test/ need Chromium
     stet prove
 
-## Open question
-
-**Should a guess that goes by kept tracks be well read?** Kept tracks can show a sign twice after a night that didn't have that need. For now such a guess is well read, because a fair reading is never called a misreading, and the entry says where the signs came from. The other choice is to count only last night's marks, which would narrow that rule.
-
 ## How to play
 
 1. **Read the sand.** Pick a mark to put the lens on it, or follow the trail, and look it up in the field guide. Escape puts the lens away. One sign is a passing mood, and two of a kind are a need.
