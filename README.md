@@ -19,7 +19,7 @@ A night with no unmet need earns 2 trust, or 1 if a mouse was left uneaten, or n
 
 A save that can't be read is set aside in the browser's store, and the page says so. Starting over erases that too, with the game and any half written guess.
 
-On a touch screen the whole enclosure fits, even on a phone that's on its side. However the page is scrolled, there's a strip at least 44 pixels across where a swipe only scrolls.
+On a touch screen the whole enclosure fits, even on a phone that's on its side. However the page is scrolled, there's a strip at least 44 pixels across where a swipe only scrolls. If you've pinched the page larger, two fingers move it or pinch it back, even on the sand.
 
 Several tabs share one game. When a night passes in one, the others close whatever they had open. If a tab has slept through another's moves, its next move only brings it up to date.
 
@@ -115,7 +115,7 @@ Distances are in *grains*: the snake is 144 long, and the enclosure 1,280 wide. 
 - Tested: that the three starts are equally likely; that a shedding snake does make its marks, and no even strides until the skin is off; that there's always bare sand for the skin, and that it lies there; that the lens finds it, and the marks round it; and when a replay shows the skin, the dull snake and the longer rattle. As with any mark, a later track wipes out about one Curl in 500.
 
 **On any screen, every control can be reached without changing the enclosure** (../../style.css).
-- Only tested, in Chromium's touch emulation and not on a real phone: the enclosure fits 42 screens, and a swipe 44 pixels from the edge scrolls each one and changes nothing.
+- Only tested, in Chromium's touch emulation and not on a real phone: the enclosure fits 42 screens, and a swipe 44 pixels from the edge scrolls each one and changes nothing. test/zoom.mjs pinches back out of a screen that's all sand.
 
 **An older game has as much room as a new one, and starting over erases all of it** (../keeper.stet).
 - Only tested: after a move, each of three older games leaves the same store as it would if it had been begun today, and starting over leaves only a new game. test/room.mjs plays a game of 232 raked nights in Chromium's real store.

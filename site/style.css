@@ -72,6 +72,7 @@ h1 { margin: 0; font-size: 2rem; font-style: italic; font-weight: 400; letter-sp
 }
 .enclosure .reading { cursor: zoom-in }
 .enclosure .tending { cursor: grab; touch-action: none }
+.enclosure .tending.zoomed { touch-action: pinch-zoom }
 .enclosure .tending:active { cursor: grabbing }
 
 /* The captions and controls under it. */

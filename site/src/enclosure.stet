@@ -13,6 +13,17 @@ import ./rules/spot { Spot }
 // A restart of the browser's graphics wipes the canvas, resets its pen and spoils the painter.
 var is_wiped = false
 
+// A page that's been pinched larger may be all sand, so two fingers then have to move the page.
+var is_zoomed = false
+
+task follow_the_zoom {
+  in_view = window.visual_viewport else return
+  loop {
+    @is_zoomed = in_view.scale > 1.0
+    _ = await in_view.next_resize()
+  }
+}
+
 live shown = match activity.now {
   :reading => morning()
   :tending => afternoon()
@@ -79,6 +90,7 @@ pub view Enclosure() {
       role="img"
       tabindex="-1"
       class="{activity.now.name}"
+      class.zoomed={@is_zoomed}
       aria-label="The enclosure"
       on.mount={await keep_painted(element)}
       on.pointerdown={
