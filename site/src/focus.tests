@@ -1,11 +1,9 @@
 // What the keys do, wherever a click has left the focus.
 import json
 import test_tabs { BrowserTab, css, open_tab, wait }
-import ./helpers { after_glimpse, caption, click_at, open_afternoon, open_game, saved_game }
-import ./rules/game { Game }
-import ./rules/good_care { tenth_morning }
-import ./rules/keeping { first_stroke }
+import ./helpers { caption, click_at, open_afternoon, open_game, saved_game }
 import ./rules/spot { Spot }
+import ./support/games { after_glimpse, first_afternoon, first_stroke, tenth_morning }
 
 with test_tabs
 
@@ -78,8 +76,7 @@ test "after any control under the sand or on the afternoon's page, each key work
   set_time_limit(5m)
   held = each(Held.all)
   controls = css(".bar button, [role=tabpanel] :is(button:not(.primary), input)")
-  var played = Game()
-  played.write(none, "")
+  var played = first_afternoon()
   played.tend(:rake(first_stroke))
   tab = open_game(played)
   expect tab.count(controls) == 10

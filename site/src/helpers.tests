@@ -2,9 +2,7 @@
 import json
 import test_tabs { BrowserTab, TestColor, css, open_blank_tab, open_tab, wait }
 import ./rules/game { Game }
-import ./rules/good_care { care_well }
 import ./rules/spot
-import ./rules/vitals { Need }
 
 pub const sand = "The enclosure"
 
@@ -54,26 +52,6 @@ pub fn pass_the_night(tab: BrowserTab) {
   tab.set_frame_rate(2)
   tab.click("Leave for the night")
   wait(8s)
-}
-
-// The fourth afternoon, after one cold night and three good ones. The third guess was wrong.
-pub fn trusting_game() -> Game {
-  var played = Game()
-  for written in [some(Need.warmth), none, some(Need.water)] {
-    played.write(written, if written == :warmth { "Three tight coils" } else { "" })
-    care_well(edit played)
-    _ = played.leave(played.evenings.size)
-  }
-
-  played.write(none, "")
-  care_well(edit played)
-  played
-}
-
-pub fn after_glimpse() -> Game {
-  var played = trusting_game()
-  _ = played.leave(4)
-  played
 }
 
 pub fn open_game(played: Game) -> BrowserTab {

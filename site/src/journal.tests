@@ -2,26 +2,20 @@
 import test_tabs { BrowserTab, css, open_blank_tab }
 import ./helpers { guess, open_game, saved_game }
 import ./rules/game { Game }
-import ./rules/good_care { care_well }
-import ./rules/hard_nights {
+import ./rules/night { Evening }
+import ./rules/vitals { Need }
+import ./support/games { first_afternoon, kept_overnight, read_and_care, to_a_glimpse }
+import ./support/hard_nights {
   bare_shed_night, cold_lost_burrow_night, hungry_night, lost_burrow_night, morning_after,
   thirsty_night, wretched_night,
 }
-import ./rules/keeping { kept_overnight }
-import ./rules/night { Evening }
-import ./rules/vitals { Need }
+import ./support/pinned { older_journal }
 
 with test_tabs
 
 // Plays on to the first glimpse, and misreads every night on the way.
-fn open_journal(take played: Game) -> BrowserTab {
-  while played.replays == 0 {
-    played.write(:coolness, "")
-    care_well(edit played)
-    _ = played.leave(played.evenings.size)
-  }
-
-  tab = open_game(played)
+fn open_journal(played: Game) -> BrowserTab {
+  tab = open_game(to_a_glimpse(played, guess: :coolness))
   tab.click("Journal")
   tab
 }
@@ -62,8 +56,7 @@ test "an entry tells of signs that were hidden" {
 test "an entry tells of signs that the kept tracks showed, and a guess that went by them is well read" {
   set_time_limit(2m)
   var played = Game()
-  played.write(:coolness, "")
-  care_well(edit played)
+  read_and_care(edit played, guess: :coolness)
   played = kept_overnight(played)
   played.write(:warmth, "")
   tab = open_journal(played)
@@ -99,16 +92,10 @@ test "a fair reading of a hard night is counted, and gives nothing away until th
 
 test "Nothing is a misreading of the first night, and isn't counted" {
   set_time_limit(2m)
-  var played = Game()
-  played.write(none, "")
-  tab = open_journal(played)
+  tab = open_journal(first_afternoon())
   expect first_verdict(tab) == "Misread. It needed warmth."
   expect tab.texts(css(".written")) == ["You read 0 of 4 nights right. Each glimpse opens more."]
 }
-
-// This was saved when verdicts went by the unmet needs alone. Four hard nights have been read and
-// opened, and a fifth is still to be read.
-pub const older_journal: [u8] = embed "golden/older_journal.json"
 
 test "an older game keeps its trust, its verdicts and its count, even once it's saved again" {
   set_time_limit(2m)

@@ -5,13 +5,14 @@ import ./helpers { caption, click_at, color_at, drag, guess, open_game, pass_the
 import ./keyboard { use }
 import ./rules/clue { Clues }
 import ./rules/game { Game }
-import ./rules/good_care { care_well, pass_a_day }
-import ./rules/hard_nights { morning_after }
-import ./rules/keeping { first_stroke, kept_overnight, second_afternoon }
 import ./rules/night { Night }
-import ./rules/saved_nights { before_keeping }
 import ./rules/spot { Spot }
 import ./words
+import ./support/games {
+  first_stroke, kept_overnight, pass_a_day, read_and_care, second_afternoon, to_a_glimpse,
+}
+import ./support/hard_nights { morning_after }
+import ./support/pinned { before_keeping }
 
 with test_tabs
 
@@ -213,16 +214,6 @@ test "no board crosses the sand on an evening when the tracks are kept" {
   expect List.filled_by(60, i => color_at(tab, 200 + 15 * i, 40)).any(it => it.r < 150) != is_kept
 }
 
-// Plays on from the third morning to the fifth, after a glimpse on the night between.
-fn to_a_glimpse(take played: Game, is_kept: Bool = false) -> Game {
-  pass_a_day(edit played, 3)
-  played.write(none, "")
-  care_well(edit played)
-  played.tend(:keep_tracks(is_kept))
-  expect played.leave(4)
-  played
-}
-
 test "a kept night's replay has the older tracks from dusk, and ends on that morning's sand" {
   set_time_limit(3m)
   played = kept_overnight(second_afternoon(raked: [first_stroke]))
@@ -245,10 +236,14 @@ test "a kept night's replay has the older tracks from dusk, and ends on that mor
 
 test "a glimpse begins on the kept sand" {
   set_time_limit(3m)
-  played = to_a_glimpse(kept_overnight(second_afternoon()), is_kept: true)
-  places = only_in(Night(played.evenings[3]), Night(played.evenings[4]))
-  seen = [true, false].map(is_kept => {
-    tab = open_game(to_a_glimpse(kept_overnight(second_afternoon()), is_kept: is_kept))
+  var afternoon = kept_overnight(second_afternoon())
+  pass_a_day(edit afternoon, 3)
+  read_and_care(edit afternoon)
+  (kept, leveled) = (kept_overnight(afternoon, seed: 4), to_a_glimpse(afternoon))
+  places = only_in(Night(kept.evenings[3]), Night(kept.evenings[4]))
+  seen = [kept, leveled].map(played => {
+    expect played.replays == 4
+    tab = open_game(played)
     tab.click("see the glimpse again")
     expect caption(tab)[0] == "Keep still"
     colors = colors_at(tab, places)

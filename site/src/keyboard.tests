@@ -4,6 +4,7 @@ import ./helpers { caption, color_at, open_game, saved_game }
 import ./rules/game { Game }
 import ./rules/raking
 import ./rules/spot { Spot }
+import ./support/games { first_afternoon }
 
 with test_tabs
 
@@ -18,12 +19,6 @@ pub fn use(tab: BrowserTab, control: Str, key: Str = "enter") {
   tab.press(key)
 }
 
-fn open_read_game() -> BrowserTab {
-  var played = Game()
-  played.write(none, "")
-  open_game(played)
-}
-
 test "the lens can be put away" {
   set_time_limit(2m)
   tab = open_tab("/")
@@ -36,7 +31,7 @@ test "the lens can be put away" {
 
 test "the sand can be raked, and the raking undone" {
   set_time_limit(2m)
-  tab = open_read_game()
+  tab = open_game(first_afternoon())
   level = color_at(tab, 640, 720)
   use(tab, "Rake")
   for _ in 0..8 { tab.press("down") }
@@ -59,7 +54,7 @@ test "the sand can be raked, and the raking undone" {
 
 test "the keys move either the rake or a thing, and never both" {
   set_time_limit(2m)
-  tab = open_read_game()
+  tab = open_game(first_afternoon())
   use(tab, "Rake")
   use(tab, "Select next")
   for key in ["shift+up", "left"] { tab.press(key) }

@@ -1,9 +1,9 @@
 import test_tabs { css }
 import ./helpers { caption, color_at, drag, guess, open_afternoon, open_game, saved_game }
 import ./rules/game { Game }
-import ./rules/good_care { care_well, moss, mouse }
 import ./rules/layout { Thing }
 import ./rules/spot { Spot }
+import ./support/games { first_afternoon, moss, mouse, second_morning }
 
 with test_tabs
 
@@ -22,18 +22,10 @@ test "the one moss is placed like the other things, and says whether it's near c
   expect saved_game(tab).layout == Game().layout
 }
 
-fn second_morning(extras: [Thing]) -> Game {
-  var played = Game()
-  played.write(none, "")
-  care_well(edit played, extras: extras)
-  _ = played.leave(1)
-  played
-}
-
 test "outside a shed, moss spoils an easy night wherever it lies, mouse or no mouse" {
   set_time_limit(2m)
   for extras in [[moss][..], [moss, mouse][..], [Thing(:moss, Spot { x: 1150, y: 680 })][..]] {
-    tab = open_game(second_morning(extras))
+    tab = open_game(second_morning(extras: extras))
     guess(tab, "Nothing")
     expect tab.texts(css(".trust")) == ["Trust 0 of 6"]
     expect tab.texts(css(".written"))
@@ -44,8 +36,7 @@ test "outside a shed, moss spoils an easy night wherever it lies, mouse or no mo
 
 test "moss isn't blamed for a night with an unmet need" {
   set_time_limit(2m)
-  var played = Game()
-  played.write(none, "")
+  var played = first_afternoon()
   played.tend(:add(Thing(:moss, Spot { x: 520, y: 600 })))
   _ = played.leave(1)
   tab = open_game(played)

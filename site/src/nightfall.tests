@@ -1,11 +1,11 @@
 import json
 import test_tabs { BrowserTab, TestColor, becomes_true, css, open_tab, wait }
 import ./helpers {
-  caption, open_game, trusting_game, color_at, drag, guess, open_afternoon, pass_the_night,
-  point_at, saved_game,
+  caption, color_at, drag, guess, open_afternoon, open_game, pass_the_night, point_at, saved_game,
 }
 import ./rules/game { Game }
 import ./rules/night { Evening }
+import ./support/games { after_glimpse, trusting_game }
 
 with test_tabs
 
@@ -109,8 +109,7 @@ fn with_seed_changed(played: Game, index: Size) -> Game {
 
 test "the glimpse is of the night that's beginning, and not of the one before" {
   set_time_limit(3m)
-  var played = trusting_game()
-  _ = played.leave(4)
+  played = after_glimpse()
   seen = glimpse_in(played)
   expect glimpse_in(with_seed_changed(played, 3)) == seen
   expect glimpse_in(with_seed_changed(played, 4)) != seen

@@ -1,12 +1,10 @@
 import json
 import test_tabs { BrowserTab, TestColor, css, wait }
-import ./helpers {
-  after_glimpse, caption, color_at, drag, guess, open_game, saved_game, trusting_game,
-}
+import ./helpers { caption, color_at, drag, guess, open_game, saved_game }
 import ./rules/game { Game }
-import ./rules/good_care { care_well }
 import ./rules/raking { Stroke }
 import ./rules/spot { Spot }
+import ./support/games { after_glimpse, second_morning, to_a_glimpse, trusting_game }
 
 with test_tabs
 
@@ -57,37 +55,17 @@ test "a replay ends on the very sand that was read, however it's wound, and what
   expect transect(tab) == morning
 }
 
-fn second_morning(is_raked: Bool) -> Game {
-  var played = Game()
-  played.write(none, "")
-  care_well(edit played)
-  if is_raked {
-    for y in 40..800 by 90 {
-      played.tend(:rake(Stroke { spots: [Spot.nearest(0, y), Spot.nearest(1279, y)] }))
-    }
-  }
-
-  _ = played.leave(1)
-  played
-}
-
-fn played_to_a_glimpse(take played: Game) -> Game {
-  for seed in 2..=4 {
-    played.write(none, "")
-    care_well(edit played)
-    _ = played.leave(seed)
-  }
-
-  played
-}
-
 fn colors_at(tab: BrowserTab, places: [Spot]) -> List<TestColor> {
   places.map(it => color_at(tab, it.x, it.y))
 }
 
 test "a raked night's replay ends on its own morning, and has the tracks on top before then" {
   set_time_limit(3m)
-  (raked, level) = (second_morning(is_raked: true), second_morning(is_raked: false))
+  all_over = List.filled_by(9, row => Stroke {
+    spots: [Spot.nearest(0, 40 + 90 * row), Spot.nearest(1279, 40 + 90 * row)],
+  })
+
+  (raked, level) = (second_morning(raked: all_over), second_morning())
   lived = Night(raked.last_evening())
   rest = lived.steps.first_where(it => it.act == :lounge) else panic("it rested")
   hollow = [6, 12, 18].map(joint => rest.pose[joint])
@@ -95,7 +73,7 @@ test "a raked night's replay ends on its own morning, and has the tracks on top 
 
   tab = open_game(raked)
   morning = transect(tab) + colors_at(tab, hollow + untrodden)
-  tab.store(:local, "shy-snake", json.encode(played_to_a_glimpse(raked)))
+  tab.store(:local, "shy-snake", json.encode(to_a_glimpse(raked)))
   tab.click("Journal")
   tab.click("Replay night 2")
   tab.type("Time", "{lived.end()}")
@@ -104,7 +82,7 @@ test "a raked night's replay ends on its own morning, and has the tracks on top 
   // Half way through the night, taking the raking away changes the bare sand, and not the hollow.
   tab.type("Time", "{lived.end() / 2}")
   (in_hollow, on_bare_sand) = (colors_at(tab, hollow), colors_at(tab, untrodden))
-  tab.store(:local, "shy-snake", json.encode(played_to_a_glimpse(level)))
+  tab.store(:local, "shy-snake", json.encode(to_a_glimpse(level)))
   expect colors_at(tab, hollow) == in_hollow
   expect colors_at(tab, untrodden) != on_bare_sand
 }

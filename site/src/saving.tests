@@ -2,9 +2,8 @@
 import json
 import test_tabs { BrowserTab, TabStorageArea, open_blank_tab, role }
 import ./helpers { guess, saved_game }
-import ./journal { older_journal }
 import ./rules/game { Game }
-import ./rules/saved_nights { before_keeping, before_shedding }
+import ./support/pinned { before_keeping, before_shedding, older_journal }
 
 with test_tabs
 

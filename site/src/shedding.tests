@@ -6,9 +6,9 @@ import ./keyboard { use }
 import ./paint/film
 import ./rules/game { Game }
 import ./rules/glimpse
-import ./rules/good_care { care_well, moss, mouse, pass_a_day, sixth_morning, tenth_morning }
 import ./rules/night { Night, Skin }
 import ./rules/spot { Spot }
+import ./support/games { moss, mouse, pass_a_day, read_and_care, sixth_morning, tenth_morning }
 
 with test_tabs
 
@@ -145,10 +145,8 @@ test "a shed doesn't delay a glimpse, which shows a dull snake and opens the she
   set_time_limit(3m)
   var played = sixth_morning()
   pass_a_day(edit played, 0)
-  played.write(:damp, "")
-  pass_a_day(edit played, 1, extras: [moss])
-  played.write(none, "")
-  care_well(edit played, extras: [moss, mouse])
+  pass_a_day(edit played, 1, guess: :damp, extras: [moss])
+  read_and_care(edit played, extras: [moss, mouse])
   expect played.leave(2)
   tab = open_game(played)
   tab.click("see the glimpse again")

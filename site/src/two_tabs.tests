@@ -1,12 +1,11 @@
 // What one tab does when the game changes in another.
 import json
 import test_tabs { BrowserTab }
-import ./helpers {
-  after_glimpse, caption, click_at, open_afternoon, open_game, saved_game, trusting_game,
-}
+import ./helpers { caption, click_at, open_afternoon, open_game, saved_game }
 import ./rules/game { Game }
 import ./rules/raking { Stroke }
 import ./rules/spot { Spot }
+import ./support/games { after_glimpse, first_afternoon, trusting_game }
 
 with test_tabs
 
@@ -100,8 +99,7 @@ test "any chore from a tab that has fallen behind only brings it up to date" {
   set_time_limit(5m)
   chore = each("Put away", "Undo raking", "Add mouse", "Leave for the night")
   stroke = Stroke { spots: [Spot { x: 900, y: 700 }, Spot { x: 1000, y: 700 }] }
-  var played = Game()
-  played.write(none, "")
+  var played = first_afternoon()
   played.tend(:rake(stroke))
   tab = open_game(played)
   if chore == "Put away" { tab.click("Select next") }

@@ -1,10 +1,10 @@
 import ../rules/almanac
-import ../rules/good_care { pass_a_day, tenth_morning }
 import ../rules/habitat { Weather }
 import ../rules/night { Evening }
 import ../rules/raking { Stroke }
-import ../rules/sample_nights { sample_nights }
 import ../rules/spot { Spot }
+import ../support/games { pass_a_day, tenth_morning }
+import ../support/sample_nights { sample_nights }
 
 test "each mark appears under the snake that's drawn, in the frame in which it's made" {
   lived = Night(almanac.first_evening())

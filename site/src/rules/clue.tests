@@ -1,14 +1,13 @@
 import ./almanac
 import ./game { Game }
-import ./good_care { tenth_morning }
 import ./habitat { Habitat, Sky, Weather }
-import ./hard_nights { cold_lost_burrow_night, lost_burrow_night }
-import ./keeping { kept_overnight, second_afternoon }
 import ./layout { Layout, Thing }
 import ./night { Evening }
 import ./raking { Stroke }
-import ./sample_nights { sample_nights, sample_sheds }
 import ./vitals { Vitals }
+import ../support/games { first_afternoon, kept_overnight, second_afternoon, tenth_morning }
+import ../support/hard_nights { cold_lost_burrow_night, lost_burrow_night }
+import ../support/sample_nights { sample_nights, sample_sheds }
 
 const first_night = Night(almanac.first_evening())
 
@@ -192,8 +191,7 @@ test "a night that goes the very same way leaves nothing of the kept one to find
 }
 
 test "a kept mark is lost under a thing that's set on it" {
-  var game = Game()
-  game.write(none, "")
+  var game = first_afternoon()
   coil = Clues(first_night).all.first_where(it => it.act == :huddle) else panic("there's a coil")
   kept = Clue { ..coil, is_kept: true }
   game.tend(:move(2, Spot { x: 300, y: 600 }))

@@ -1,11 +1,13 @@
 import ./clue { Clues }
-import ./good_care { care_well, moss, will_shed }
-import ./hard_nights {
-  cold_lost_burrow_night, hungry_night, lost_burrow_night, morning_after, thirsty_night,
-}
-import ./keeping { kept_overnight }
 import ./layout { Kind }
 import ./vitals { Vitals }
+import ../support/games {
+  first_afternoon, kept_overnight, moss, mouse, pass_a_day, read_and_care, second_morning,
+  will_shed,
+}
+import ../support/hard_nights {
+  cold_lost_burrow_night, hungry_night, lost_burrow_night, morning_after, thirsty_night,
+}
 
 test "the first night is a cold one, and nothing else is wrong" {
   expect Night(almanac.first_evening()).unmet_needs() == [:warmth]
@@ -15,8 +17,7 @@ test "good care earns a glimpse after every third night, in all weathers" {
   seed = each(1..=3) * 1000
   var game = Game(), glimpses = List<Int>()
   for day in 1..=16 {
-    game.write(none, "")
-    care_well(edit game, extras: if will_shed(game, seed + day) { [moss][..] } else { [] })
+    read_and_care(edit game, extras: if will_shed(game, seed + day) { [moss][..] } else { [] })
     if game.leave(seed + day) { glimpses.push(day) }
   }
 
@@ -33,11 +34,9 @@ test "neglect never earns one" {
 }
 
 test "two stones in the sun see it through a bitter night, wherever they stand" {
-  var game = Game()
-  game.write(none, "")
+  var game = first_afternoon()
   while game.tonight().sky.weather != :bitter {
-    care_well(edit game)
-    _ = game.leave(1)
+    pass_a_day(edit game, 1)
     game.write(none, "")
   }
 
@@ -49,11 +48,7 @@ test "two stones in the sun see it through a bitter night, wherever they stand" 
 }
 
 test "a mouse that it doesn't want halves a good night's trust" {
-  var game = Game()
-  game.write(none, "")
-  care_well(edit game)
-  game.tend(:add(Thing(Kind.mouse, Spot { x: 390, y: 290 })))
-  _ = game.leave(2)
+  var game = second_morning(seed: 2, extras: [mouse])
   game.write(none, "")
   expect game.trust == 1
 }
@@ -67,8 +62,7 @@ test "a guess is right if it names any unmet need, and two such needs cost trust
 
 test "today's raking lies under tonight's tracks" {
   stroke = Stroke { spots: [Spot { x: 100, y: 100 }, Spot { x: 200, y: 100 }] }
-  var game = Game()
-  game.write(none, "")
+  var game = first_afternoon()
   game.tend(:rake(stroke))
   _ = game.leave(2)
   expect game.last_evening().raking == [stroke] and game.raking.is_empty()
@@ -124,8 +118,7 @@ test "a hidden need may be named or missed, and counts against trust either way"
 
 test "a need that only the kept tracks show may be named or missed, and costs no trust" {
   var game = Game()
-  game.write(:warmth, "")
-  care_well(edit game)
+  read_and_care(edit game, guess: :warmth)
   kept = kept_overnight(game)
   expect Clues(kept.last_night()).times(:huddle) >= 2 and kept.last_night().times(:huddle) == 0
   expect outcome_of(kept) == ([:warmth, none], 2)

@@ -1,16 +1,12 @@
 import ./game { Game }
-import ./good_care { care_well }
 import ./habitat { Moon, Weather }
 import ./night { Night }
-import ./sample_nights { sample_nights, sample_sheds }
+import ../support/games { pass_a_day }
+import ../support/sample_nights { sample_nights, sample_sheds }
 
 test "a snake that's just leaving a pause is watched until its next one" {
   var played = Game()
-  for seed in [1, 2, 3, 31] {
-    played.write(none, "")
-    care_well(edit played)
-    _ = played.leave(seed)
-  }
+  for seed in [1, 2, 3, 31] { pass_a_day(edit played, seed) }
 
   steps = Night(played.last_evening()).steps
   expect played.was_glimpsed_last_night() and steps[fewest_steps].act.is_pause()

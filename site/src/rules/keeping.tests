@@ -1,32 +1,12 @@
 // Leaving the tracks for another night.
 import json
 import ./game { Game }
-import ./good_care { care_well, pass_a_day }
-import ./night { Evening, Night }
+import ./night { Evening }
 import ./raking { Stroke }
 import ./spot { Spot }
+import ../support/games { first_stroke, kept_overnight, pass_a_day, second_afternoon }
 
-pub const first_stroke = Stroke { spots: [Spot { x: 1100, y: 700 }, Spot { x: 1200, y: 700 }] }
 const second_stroke = Stroke { spots: [Spot { x: 200, y: 300 }, Spot { x: 900, y: 300 }] }
-
-// Good care is set out for night 3. These strokes were raked on the first afternoon.
-pub fn second_afternoon(seed: Int = 1, raked: [Stroke] = []) -> Game {
-  var game = Game()
-  game.write(none, "")
-  care_well(edit game)
-  for stroke in raked { game.tend(:rake(stroke)) }
-  _ = game.leave(seed)
-  game.write(none, "")
-  care_well(edit game)
-  game
-}
-
-// The morning after an afternoon on which the box was ticked.
-pub fn kept_overnight(take game: Game, seed: Int = 2) -> Game {
-  game.tend(:keep_tracks(true))
-  _ = game.leave(seed)
-  game
-}
 
 test "a kept night begins on last night's raking, last night's tracks and today's raking" {
   var game = second_afternoon(raked: [first_stroke])

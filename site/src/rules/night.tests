@@ -3,8 +3,8 @@ import ./edition { Edition, latest_edition }
 import ./habitat { Moon, Sky, Weather }
 import ./layout { Kind, Thing, den, den_radius }
 import ./motion { Pose, joint_count }
-import ./sample_nights { sample_nights, sample_sheds }
 import ./spot { Spot }
+import ../support/sample_nights { sample_nights, sample_sheds }
 
 const cover = [
   Thing(:brush, Spot { x: 300, y: 400 }),

@@ -4,10 +4,11 @@ import json
 import ./act { Act }
 import ./edition { Edition }
 import ./game { Game }
-import ./good_care { care_well, pass_a_day }
 import ./habitat { Moon, Weather }
 import ./night { Evening, Night }
-import ./sample_nights { sample_nights, sample_sheds }
+import ../support/games { second_afternoon }
+import ../support/pinned { before_keeping, game_before_shedding }
+import ../support/sample_nights { sample_nights, sample_sheds }
 
 // All that a replay shows of a night: the body, the gauges, the things and the sand.
 fn facts_of(lived: Night) -> List<Int> {
@@ -122,11 +123,6 @@ test "a night that was saved by an earlier edition is replayed by that one" {
   expect checksum_of([Night(Evening { ..saved, edition: :second })]) == 85476367
 }
 
-// Nine nights, saved before there were sheds. It ate on the third, the sixth and the ninth.
-pub const before_shedding: [u8] = embed "../golden/before_shedding.json"
-
-pub fn game_before_shedding() -> Game { json.decode<Game>(before_shedding) }
-
 test "a game from before there were sheds has the same trust, verdicts and replays" {
   older = game_before_shedding()
   expect older.trust == 2 and older.replays == 7
@@ -135,13 +131,6 @@ test "a game from before there were sheds has the same trust, verdicts and repla
   expect checksum_of(older.evenings.map(it => Night(it))) == 598294600
 }
 
-// The second afternoon of good care, saved before the tracks could be kept.
-pub const before_keeping: [u8] = embed "../golden/before_keeping.json"
-
 test "good care reaches the same second afternoon as it did before tracks could be kept" {
-  var played = Game()
-  pass_a_day(edit played, 1)
-  played.write(none, "")
-  care_well(edit played)
-  expect played == json.decode<Game>(before_keeping)
+  expect second_afternoon() == json.decode<Game>(before_keeping)
 }

@@ -1,14 +1,16 @@
 import random
 import ./clue { Clues }
 import ./game { Game }
-import ./good_care { moss, mouse, pass_a_day, sixth_morning, tenth_morning, will_shed }
 import ./habitat { Moon, Weather }
 import ./layout { Thing, den, den_radius }
 import ./motion { joint_at, joint_count }
 import ./night { Night }
-import ./sample_nights { sample_sheds }
-import ./saved_nights { game_before_shedding }
 import ./spot { Spot }
+import ../support/games {
+  moss, mouse, pass_a_day, second_morning, sixth_morning, tenth_morning, will_shed,
+}
+import ../support/pinned { game_before_shedding }
+import ../support/sample_nights { sample_sheds }
 
 // The numbers of the nights that pass a test.
 fn nights_where(game: Game, passes: fn(Night) -> Bool) -> List<Int> {
@@ -96,8 +98,7 @@ test "without moss it scrapes, and with moss it soaks once a night and is conten
 }
 
 test "outside a shed, moss draws no mark of shedding, and Damp is a misreading" {
-  var game = Game()
-  pass_a_day(edit game, each(1..=4), extras: [moss])
+  var game = second_morning(seed: each(1..=4), extras: [moss])
   expect not Night(game.last_evening()).steps.any(it => it.act is :halt | :scrape | :soak)
   game.write(:damp, "")
   expect not game.readings[1].is_right() and game.readings[1].unmet.is_empty()

@@ -1,13 +1,13 @@
 // A fixed spread of nights, in enclosures from bare to crowded, with snakes from fed to starved.
 import random { Rng }
-import ./edition { Edition, latest_edition }
-import ./habitat { Habitat, Moon, Sky, Weather }
-import ./layout { Kind, Layout, Thing, off_the_walls }
-import ./night { Evening, Night }
-import ./raking { Stroke }
-import ./shed { Shed }
-import ./spot { Spot }
-import ./vitals { Vitals }
+import ../rules/edition { Edition, latest_edition }
+import ../rules/habitat { Habitat, Moon, Sky, Weather }
+import ../rules/layout { Kind, Layout, Thing, off_the_walls }
+import ../rules/night { Evening, Night }
+import ../rules/raking { Stroke }
+import ../rules/shed { Shed }
+import ../rules/spot { Spot }
+import ../rules/vitals { Vitals }
 
 const nights_per_sky = 24
 

@@ -1,12 +1,12 @@
 // Nights that are hard to read. They're all unraked.
 import json
-import ./game { Game }
-import ./habitat { Habitat, Moon, Sky }
-import ./layout { Kind, Layout, Thing }
-import ./night { Evening, Night }
-import ./shed { Shed }
-import ./spot { Across, Down, Spot }
-import ./vitals { Vitals }
+import ../rules/game { Game }
+import ../rules/habitat { Habitat, Moon, Sky }
+import ../rules/layout { Kind, Layout, Thing }
+import ../rules/night { Evening, Night }
+import ../rules/shed { Shed }
+import ../rules/spot { Across, Down, Spot }
+import ../rules/vitals { Vitals }
 
 // It has no dish, but is too cold and too hungry to go looking for water twice.
 pub const thirsty_night =

@@ -1,0 +1,15 @@
+// Saves that earlier builds wrote. They stay as they are, since people's browsers hold their like.
+import json
+import ../rules/game { Game }
+
+// Verdicts went by the unmet needs alone then. Four hard nights have been read and opened, and a
+// fifth is still to be read.
+pub const older_journal: [u8] = embed "../golden/older_journal.json"
+
+// Nine nights, saved before there were sheds. It ate on the third, the sixth and the ninth.
+pub const before_shedding: [u8] = embed "../golden/before_shedding.json"
+
+// The second afternoon of good care, saved before the tracks could be kept.
+pub const before_keeping: [u8] = embed "../golden/before_keeping.json"
+
+pub fn game_before_shedding() -> Game { json.decode<Game>(before_shedding) }
