@@ -1,7 +1,7 @@
 #!/usr/bin/env node
 // A restart of the browser's graphics, which wipes every canvas, changes nothing that's seen.
 import assert from "node:assert/strict";
-import { becomesTrue, inChromium, pinned } from "./support/chromium.mjs";
+import { becomesTrue, gameKey, inChromium, pinned } from "./support/chromium.mjs";
 
 const screen = { width: 1440, height: 800, deviceScaleFactor: 2, mobile: false };
 
@@ -35,7 +35,7 @@ async function expectNoChange(tab, what) {
 }
 
 async function guideAndNextMorning(tab) {
-  await tab.open({ "shy-snake": pinned("before_keeping") }, "Afternoon 2");
+  await tab.open({ [gameKey]: pinned("before_keeping") }, "Afternoon 2");
   await tab.click("Field guide");
   await expectNoChange(tab, "the afternoon or the field guide");
   await tab.click("Today");
@@ -47,7 +47,7 @@ async function guideAndNextMorning(tab) {
 }
 
 async function skinsAndReplay(tab) {
-  await tab.open({ "shy-snake": pinned("with_a_skin") }, "Afternoon 12");
+  await tab.open({ [gameKey]: pinned("with_a_skin") }, "Afternoon 12");
   await tab.click("Journal");
   await tab.waitFor("Whole skin");
   await tab.click("Replay night 10");
@@ -92,7 +92,7 @@ const day = [
 async function everyMomentOfADay(tab) {
   const game = JSON.parse(pinned("with_a_skin"));
   game.readings.pop();
-  await tab.open({ "shy-snake": JSON.stringify(game) }, "Morning 12");
+  await tab.open({ [gameKey]: JSON.stringify(game) }, "Morning 12");
   await stopTheClock(tab);
   for (const [moment, labels, halfSeconds] of day) {
     const before = await pictures(tab);

@@ -1,7 +1,7 @@
 #!/usr/bin/env node
 // A long game from before tracks could be kept, in the browser's real store.
 import assert from "node:assert/strict";
-import { inChromium, pinned } from "./support/chromium.mjs";
+import { gameKey, inChromium, pinned } from "./support/chromium.mjs";
 
 const screen = { width: 1280, height: 800, deviceScaleFactor: 1, mobile: false };
 const quota = 5 * 1024 * 1024;
@@ -53,9 +53,7 @@ async function playThreeDays(tab, nights, stored) {
   }
 
   await tab.reload(`Afternoon ${nights + 3}`);
-  const raked = await tab.run(() =>
-    JSON.parse(localStorage["shy-snake"]).evenings.slice(-3).map(it => it.raking[0].spots.length)
-  );
+  const raked = (await tab.savedGame()).evenings.slice(-3).map(it => it.raking[0].spots.length);
   assert.deepEqual(raked, [600, 600, 600]);
 }
 
@@ -65,7 +63,7 @@ async function addWithLittleRoom(tab) {
   const game = olderGame(2);
   for (const room of [1000, ...[100, 130, 160, 190].map(it => game.length + it)]) {
     const filler = "x".repeat(quota - game.length - room);
-    await tab.open({ "shy-snake": game, filler }, "Afternoon 2");
+    await tab.open({ [gameKey]: game, filler }, "Afternoon 2");
     await tab.click("Add warm stone");
     await tab.reload("Afternoon 2");
     assert.match(await tab.text(), /Warm stone\s+2 out/, `with room for ${room} more`);
@@ -74,7 +72,7 @@ async function addWithLittleRoom(tab) {
 
 // There's no room to set this one aside, so nothing is saved until it's erased.
 async function eraseLongUnreadable(tab) {
-  await tab.open({ "shy-snake": olderGame(400).slice(0, -1) }, "couldn't be read");
+  await tab.open({ [gameKey]: olderGame(400).slice(0, -1) }, "couldn't be read");
   for (const label of ["Warmth", "Write it down", "Journal", "Start over", "Erase it all"]) {
     await tab.click(label);
   }
@@ -85,7 +83,7 @@ async function eraseLongUnreadable(tab) {
 }
 
 const game = olderGame(232);
-const stores = [{ "shy-snake": game }, { "shy-snake": game, "shy-snake.replaced": game }];
+const stores = [{ [gameKey]: game }, { [gameKey]: game, [`${gameKey}.replaced`]: game }];
 await Promise.all([
   ...stores.map(stored => inChromium(screen, tab => playThreeDays(tab, 232, stored))),
   inChromium(screen, async tab => {

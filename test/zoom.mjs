@@ -19,7 +19,6 @@ async function slide(tab, fingers) {
 }
 
 await inChromium(screen, async tab => {
-  const saved = () => tab.run(() => JSON.parse(localStorage["shy-snake"]));
   const scale = () => tab.run(() => visualViewport.scale);
   await tab.send("Emulation.setTouchEmulationEnabled", { enabled: true, maxTouchPoints: 5 });
   await tab.open({}, "Morning 1");
@@ -31,10 +30,10 @@ await inChromium(screen, async tab => {
   });
 
   await slide(tab, [[-0.45, -0.25]]);
-  const raked = await saved();
+  const raked = await tab.savedGame();
   assert.equal(raked.raking.length, 1, "one finger should still rake");
 
   await slide(tab, [[-0.4, -0.1], [0.4, 0.1]]);
-  assert.deepEqual(await saved(), raked, "a pinch changed the enclosure");
+  assert.deepEqual(await tab.savedGame(), raked, "a pinch changed the enclosure");
   assert.ok(await becomesTrue(async () => await scale() === 1), "it didn't zoom out");
 });

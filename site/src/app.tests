@@ -1,5 +1,6 @@
 import test_tabs { css, open_tab, role }
-import ./helpers { caption, click_at, color_at, guess, saved_game }
+import ./support/page { caption, click_at, color_at, guess }
+import ./support/store { open_save, saved_game }
 
 with test_tabs
 
@@ -54,9 +55,7 @@ test "a double click on the guess doesn't also end the day" {
 
 test "a save that breaks the rules is set aside, and the page says so" {
   set_time_limit(2m)
-  tab = open_tab("/")
-  tab.store(:local, "shy-snake", `{"evenings": [], "layout": {"things": []}}`)
-  tab.reload()
+  tab = open_save(`{"evenings": [], "layout": {"things": []}}`)
   expect tab.texts(role(:alert)) == ["Your saved game couldn't be read, so this is a new one."]
   guess(tab, "Warmth")
   expect tab.is_visible("Afternoon 1")

@@ -1,13 +1,12 @@
 // What the keys do, wherever a click has left the focus.
-import json
 import test_tabs { BrowserTab, css, open_tab, wait }
-import ./helpers { caption, click_at, open_afternoon, open_game, saved_game }
 import ./rules/spot { Spot }
 import ./support/games { after_glimpse, first_afternoon, first_stroke, tenth_morning }
+import ./support/page { box, caption, click_at, open_afternoon, replay_night }
+import ./support/store { open_game, save_elsewhere, saved_game }
 
 with test_tabs
 
-const box = "Keep these tracks tonight"
 const no_lens = "It came out in the night"
 const empty_handed = "Make ready for tonight"
 
@@ -81,7 +80,7 @@ test "after any control under the sand or on the afternoon's page, each key work
   tab = open_game(played)
   expect tab.count(controls) == 10
   for index in 0..tab.count(controls) {
-    tab.store(:local, "shy-snake", json.encode(played))
+    save_elsewhere(tab, played)
     take_up(tab, held)
     control = tab.bounding_boxes(controls)[index]
     click_on_screen(tab, control.x + control.width / 2.0, control.y + control.height / 2.0)
@@ -204,8 +203,7 @@ test "during a replay, no key touches what's held but Escape, which lets go and 
   played.write(none, "")
   tab = open_game(played)
   take_up(tab, :thing)
-  tab.click("Journal")
-  tab.click("Replay night 2")
+  replay_night(tab, 2)
   for key in other_keys[..] + ["escape"] { tab.press(key) }
   tab.click("Done")
   expect saved_game(tab) == played and caption(tab)[0] == empty_handed

@@ -1,6 +1,7 @@
 import test_tabs { css, open_tab }
-import ./helpers { pass_the_night, saved_game }
 import ./rules/game { Reading }
+import ./support/page { pass_the_night, start_over }
+import ./support/store { saved_game }
 
 with test_tabs
 
@@ -49,8 +50,6 @@ test "a new game's first morning has a clean page" {
   tab.click("Food")
   tab.type("Because…", "three coils")
   tab.click("Write it down")
-  tab.click("Journal")
-  tab.click("Start over")
-  tab.click("Erase it all")
+  start_over(tab)
   expect tab.is_disabled("Write it down") and tab.value("Because…") == ""
 }

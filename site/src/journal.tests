@@ -1,6 +1,5 @@
 // The verdicts and the words that a glimpse opens.
-import test_tabs { BrowserTab, css, open_blank_tab }
-import ./helpers { guess, open_game, saved_game }
+import test_tabs { BrowserTab, css }
 import ./rules/game { Game }
 import ./rules/night { Evening }
 import ./rules/vitals { Need }
@@ -9,7 +8,9 @@ import ./support/hard_nights {
   bare_shed_night, cold_lost_burrow_night, hungry_night, lost_burrow_night, morning_after,
   thirsty_night, wretched_night,
 }
+import ./support/page { guess }
 import ./support/pinned { older_journal }
+import ./support/store { open_game, open_save, saved_game }
 
 with test_tabs
 
@@ -99,9 +100,7 @@ test "Nothing is a misreading of the first night, and isn't counted" {
 
 test "an older game keeps its trust, its verdicts and its count, even once it's saved again" {
   set_time_limit(2m)
-  tab = open_blank_tab()
-  tab.store(:local, "shy-snake", older_journal.utf8_lossy())
-  tab.visit("/")
+  tab = open_save(older_journal)
   expect tab.texts(css(".trust")) == ["Trust 2 of 6"]
   guess(tab, "Nothing")
   tab.reload()

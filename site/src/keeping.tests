@@ -1,8 +1,5 @@
 // Keeping the tracks, as the keeper sees it.
-import json
-import test_tabs { BrowserTab, TestColor, css, open_blank_tab, open_tab, wait }
-import ./helpers { caption, click_at, color_at, drag, guess, open_game, pass_the_night, saved_game }
-import ./keyboard { use }
+import test_tabs { BrowserTab, TestColor, css, open_tab, wait }
 import ./rules/clue { Clues }
 import ./rules/game { Game }
 import ./rules/night { Night }
@@ -12,20 +9,19 @@ import ./support/games {
   first_stroke, kept_overnight, pass_a_day, read_and_care, second_afternoon, to_a_glimpse,
 }
 import ./support/hard_nights { morning_after }
+import ./support/page {
+  box, caption, click_at, color_at, colors_at, drag, guess, older, pass_the_night, replay_night,
+  trail, use,
+}
 import ./support/pinned { before_keeping }
+import ./support/store { open_game, open_save, save_elsewhere, saved_game }
 
 with test_tabs
 
-const box = "Keep these tracks tonight"
 const needs_leveling = "The sand needs leveling tonight."
 const raking_words = "Rake any pattern that you like. It'll lie under tonight's tracks, and "
 const leveled_words = raking_words + "the rest is leveled as you go."
 const kept_words = raking_words + "nothing is leveled as you go."
-const older = "From the night before last."
-
-fn colors_at(tab: BrowserTab, places: [Spot]) -> List<TestColor> {
-  places.map(it => color_at(tab, it.x, it.y))
-}
 
 // Whether any mark of a night comes close enough to a place to change its color.
 fn comes_near(lived: Night, place: Spot) -> Bool {
@@ -51,24 +47,10 @@ fn only_in(lived: Night, other: Night) -> List<Spot> {
 
 // The colors that another game would have at these places.
 fn colors_in(played: Game, places: [Spot]) -> List<TestColor> {
-  tab = open_blank_tab(browser: "another")
-  tab.store(:local, "shy-snake", json.encode(played))
-  tab.visit("/")
+  tab = open_game(played, browser: "another")
   colors = colors_at(tab, places)
   tab.close()
   colors
-}
-
-// The name of each mark on the trail, and whether the lens says that it's an older one.
-fn trail(tab: BrowserTab) -> List<(Text, Bool)> {
-  var marks = List<(Text, Bool)>()
-  loop {
-    tab.click("Follow the trail")
-    shown = caption(tab)
-    (name, place) = shown[0].cut_text(" mark ")
-    if place == "1 of {marks.size}" { return marks }
-    marks.push((name, shown[1].starts_with(older)))
-  }
 }
 
 fn names_in(lived: Night) -> List<Text> { Clues(lived).all.map(it => words.clue_name(it)) }
@@ -105,10 +87,7 @@ test "a ticked box leaves both nights' tracks, and the lens finds an older Loose
 
 test "a game from before there was a box has it too" {
   set_time_limit(3m)
-  tab = open_blank_tab()
-  tab.store(:local, "shy-snake", before_keeping.utf8_lossy())
-  tab.visit("/")
-  expect_both_nights(tab)
+  expect_both_nights(open_save(before_keeping))
 }
 
 test "the trail takes the older night's marks, then last night's, and starts again" {
@@ -221,8 +200,7 @@ test "a kept night's replay has the older tracks from dusk, and ends on that mor
   kept = only_in(second, third) + List.filled_by(4, i => Spot.nearest(1150, 700 + 3 * i))
   places = kept + List.filled_by(24, i => Spot.nearest(700, 140 + 20 * i))
   tab = open_game(to_a_glimpse(played))
-  tab.click("Journal")
-  tab.click("Replay night 3")
+  replay_night(tab, 3)
   tab.type("Time", "{third.end()}")
   expect colors_at(tab, places) == colors_in(played, places)
 
@@ -230,7 +208,7 @@ test "a kept night's replay has the older tracks from dusk, and ends on that mor
   at_dusk = colors_at(tab, kept)
   var leveled = second_afternoon(raked: [first_stroke])
   _ = leveled.leave(2)
-  tab.store(:local, "shy-snake", json.encode(to_a_glimpse(leveled)))
+  save_elsewhere(tab, to_a_glimpse(leveled))
   expect caption(tab)[0] == "Night 3 8:00 pm" and colors_at(tab, kept) != at_dusk
 }
 
@@ -267,7 +245,7 @@ test "two tabs share the box, and a tick in one that has fallen behind only brin
   pass_a_day(edit later, 2)
   later.write(none, "")
   other.close()
-  tab.store(:local, "shy-snake", json.encode(later), is_heard: false)
+  save_elsewhere(tab, later, is_heard: false)
   tab.click(box)
   expect saved_game(tab) == later and tab.is_visible("Afternoon 3") and not tab.is_checked(box)
 }

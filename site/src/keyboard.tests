@@ -1,23 +1,13 @@
 // Whatever a pointer can do, the keys alone can. These tests never click.
-import test_tabs { BrowserTab, open_tab }
-import ./helpers { caption, color_at, open_game, saved_game }
+import test_tabs { open_tab }
 import ./rules/game { Game }
 import ./rules/raking
 import ./rules/spot { Spot }
 import ./support/games { first_afternoon }
+import ./support/page { caption, color_at, use }
+import ./support/store { open_game, saved_game }
 
 with test_tabs
-
-// Reaches a control by the Tab key, as a person would have to, and presses it.
-pub fn use(tab: BrowserTab, control: Str, key: Str = "enter") {
-  for _ in 0..30 {
-    if tab.is_focused(control) { break }
-    tab.press("tab")
-  }
-
-  expect tab.is_focused(control)
-  tab.press(key)
-}
 
 test "the lens can be put away" {
   set_time_limit(2m)

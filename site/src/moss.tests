@@ -1,9 +1,10 @@
 import test_tabs { css }
-import ./helpers { caption, color_at, drag, guess, open_afternoon, open_game, saved_game }
 import ./rules/game { Game }
 import ./rules/layout { Thing }
 import ./rules/spot { Spot }
 import ./support/games { first_afternoon, moss, mouse, second_morning }
+import ./support/page { caption, color_at, drag, guess, open_afternoon }
+import ./support/store { open_game, saved_game }
 
 with test_tabs
 

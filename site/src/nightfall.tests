@@ -1,11 +1,10 @@
 import json
 import test_tabs { BrowserTab, TestColor, becomes_true, css, open_tab, wait }
-import ./helpers {
-  caption, color_at, drag, guess, open_afternoon, open_game, pass_the_night, point_at, saved_game,
-}
 import ./rules/game { Game }
 import ./rules/night { Evening }
 import ./support/games { after_glimpse, trusting_game }
+import ./support/page { caption, color_at, drag, guess, open_afternoon, pass_the_night, point_at }
+import ./support/store { open_game, saved_game }
 
 with test_tabs
 

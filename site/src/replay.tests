@@ -1,10 +1,10 @@
-import json
 import test_tabs { BrowserTab, TestColor, css, wait }
-import ./helpers { caption, color_at, drag, guess, open_game, saved_game }
 import ./rules/game { Game }
 import ./rules/raking { Stroke }
 import ./rules/spot { Spot }
 import ./support/games { after_glimpse, second_morning, to_a_glimpse, trusting_game }
+import ./support/page { caption, color_at, colors_at, drag, guess, replay_night }
+import ./support/store { open_game, save_elsewhere, saved_game }
 
 with test_tabs
 
@@ -41,7 +41,7 @@ test "a replay ends on the very sand that was read, however it's wound, and what
   set_time_limit(3m)
   tab = open_game(Game())
   morning = transect(tab)
-  tab.store(:local, "shy-snake", json.encode(after_glimpse()))
+  save_elsewhere(tab, after_glimpse())
   expect transect(tab) != morning
 
   tab.click("replay the nights")
@@ -53,10 +53,6 @@ test "a replay ends on the very sand that was read, however it's wound, and what
   expect transect(tab) != morning
   tab.type("Time", last)
   expect transect(tab) == morning
-}
-
-fn colors_at(tab: BrowserTab, places: [Spot]) -> List<TestColor> {
-  places.map(it => color_at(tab, it.x, it.y))
 }
 
 test "a raked night's replay ends on its own morning, and has the tracks on top before then" {
@@ -73,16 +69,15 @@ test "a raked night's replay ends on its own morning, and has the tracks on top 
 
   tab = open_game(raked)
   morning = transect(tab) + colors_at(tab, hollow + untrodden)
-  tab.store(:local, "shy-snake", json.encode(to_a_glimpse(raked)))
-  tab.click("Journal")
-  tab.click("Replay night 2")
+  save_elsewhere(tab, to_a_glimpse(raked))
+  replay_night(tab, 2)
   tab.type("Time", "{lived.end()}")
   expect transect(tab) + colors_at(tab, hollow + untrodden) == morning
 
   // Half way through the night, taking the raking away changes the bare sand, and not the hollow.
   tab.type("Time", "{lived.end() / 2}")
   (in_hollow, on_bare_sand) = (colors_at(tab, hollow), colors_at(tab, untrodden))
-  tab.store(:local, "shy-snake", json.encode(to_a_glimpse(level)))
+  save_elsewhere(tab, to_a_glimpse(level))
   expect colors_at(tab, hollow) == in_hollow
   expect colors_at(tab, untrodden) != on_bare_sand
 }
@@ -90,8 +85,7 @@ test "a raked night's replay ends on its own morning, and has the tracks on top 
 test "a replay tells the time, and how the snake felt" {
   set_time_limit(2m)
   tab = open_game(after_glimpse())
-  tab.click("Journal")
-  tab.click("Replay night 1")
+  replay_night(tab, 1)
   tab.type("Time", "1")
   expect caption(tab) == ["Night 1 8:00 pm", "Asleep under the ledge"]
   expect tab.texts(css(".gauges dd")) == ["26.0 °C", "42%", "20%", "0%"]
@@ -105,8 +99,7 @@ test "a replay tells the time, and how the snake felt" {
 test "a replay draws the snake where it was" {
   set_time_limit(2m)
   tab = open_game(after_glimpse())
-  tab.click("Journal")
-  tab.click("Replay night 1")
+  replay_night(tab, 1)
   steps = Night(Game().last_evening()).steps
   drink = steps.find_where(it => it.act == :drink) else panic("it drank")
   head = steps[drink].pose[0]
@@ -123,8 +116,7 @@ test "a replay plays, pauses and stops at dawn, and the enclosure can't be chang
   var played = after_glimpse()
   played.write(none, "")
   tab = open_game(played)
-  tab.click("Journal")
-  tab.click("Replay night 2")
+  replay_night(tab, 2)
   wait(2s)
   tab.click("Pause")
   paused = tab.value("Time")
@@ -145,8 +137,7 @@ test "a replay plays, pauses and stops at dawn, and the enclosure can't be chang
 test "starting over asks first, and closes a replay" {
   set_time_limit(2m)
   tab = open_game(after_glimpse())
-  tab.click("Journal")
-  tab.click("Replay night 3")
+  replay_night(tab, 3)
   tab.click("Start over")
   tab.press("escape")
   expect saved_game(tab) == after_glimpse()

@@ -1,32 +1,17 @@
 // What the page leaves in the browser's store.
 import json
-import test_tabs { BrowserTab, TabStorageArea, open_blank_tab, role }
-import ./helpers { guess, saved_game }
+import test_tabs { BrowserTab, TabStorageArea, role }
 import ./rules/game { Game }
+import ./support/page { guess, start_over }
 import ./support/pinned { before_keeping, before_shedding, older_journal }
+import ./support/store { draft_key, game_key, open_game, open_save, open_with, saved_game }
 
 with test_tabs
 
-const older_games: List<Text> = [
-  before_keeping.utf8_lossy(), before_shedding.utf8_lossy(), older_journal.utf8_lossy(),
-]
-
-fn open_with(stored: [(Str, Str)]) -> BrowserTab {
-  tab = open_blank_tab()
-  for key in tab.stored_keys(:local) { tab.store(:local, key, none) }
-  for (key, text) in stored { tab.store(:local, key, text) }
-  tab.visit("/")
-  tab
-}
+const older_games: List<Text> = [before_keeping, before_shedding, older_journal]
 
 fn make_a_move(tab: BrowserTab) {
   if tab.is_visible("Write it down") { guess(tab, "Nothing") } else { tab.click("Add brush") }
-}
-
-fn start_over(tab: BrowserTab) {
-  tab.click("Journal")
-  tab.click("Start over")
-  tab.click("Erase it all")
 }
 
 // Stet notes its own build in the store too.
@@ -36,23 +21,23 @@ fn keys(tab: BrowserTab) -> List<Text> {
 
 test "starting over leaves nothing of an older game" {
   set_time_limit(2m)
-  tab = open_with([("shy-snake", older_games[each(0..3)])])
+  tab = open_save(older_games[each(0..3)])
   make_a_move(tab)
   start_over(tab)
-  expect keys(tab) == ["shy-snake"] and saved_game(tab) == Game()
+  expect keys(tab) == [game_key] and saved_game(tab) == Game()
 }
 
 test "a save that's cut short is set aside until starting over" {
   set_time_limit(2m)
   cut_short = older_games[0].first_bytes(900)
-  tab = open_with([("shy-snake", cut_short)])
+  tab = open_save(cut_short)
   expect tab.texts(role(:alert)) == ["Your saved game couldn't be read, so this is a new one."]
   guess(tab, "Warmth")
   tab.reload()
   make_a_move(tab)
-  expect tab.stored(:local, "shy-snake.unread") == cut_short
+  expect tab.stored(:local, "{game_key}.unread") == cut_short
   start_over(tab)
-  expect keys(tab) == ["shy-snake"] and saved_game(tab) == Game()
+  expect keys(tab) == [game_key] and saved_game(tab) == Game()
 }
 
 // Every text that the page keeps, for good or for this tab.
@@ -71,23 +56,23 @@ type Arrival = before_opening | with_its_copy | from_another_tab | unheard
 
 test "however an older game arrives, a move leaves the store as if it had been begun today" {
   set_time_limit(5m)
-  older = older_games[each(0..3)]
-  today = open_with([("shy-snake", json.encode(json.decode<Game>(older)))])
+  older_game = older_games[each(0..3)]
+  today = open_game(json.decode<Game>(older_game))
   make_a_move(today)
   expected = store_of(today)
   today.close()
 
   for arrival in Arrival.all {
     tab = open_with(match arrival {
-      :before_opening => [("shy-snake", older[..])][..]
-      :with_its_copy => [("shy-snake", older[..]), ("shy-snake.replaced", older[..])]
+      :before_opening => [(game_key, older_game[..])][..]
+      :with_its_copy => [(game_key, older_game[..]), ("{game_key}.replaced", older_game[..])]
       :from_another_tab | :unheard => []
     })
 
     if arrival is :from_another_tab | :unheard {
       guess(tab, "Warmth")
-      tab.store(:local, "shy-snake-draft", none)
-      tab.store(:local, "shy-snake", older, is_heard: arrival != :unheard)
+      tab.store(:local, draft_key, none)
+      tab.store(:local, game_key, older_game, is_heard: arrival != :unheard)
     }
 
     // A tab's first move after one that it didn't hear of only brings it up to date.
@@ -101,20 +86,20 @@ test "however an older game arrives, a move leaves the store as if it had been b
 test "whatever earlier games left in the store, starting over leaves only a new game" {
   set_time_limit(5m)
   tab = open_with([
-    ("shy-snake", older_games[each(0..3)]),
-    ("shy-snake.replaced", older_games[0]),
-    ("shy-snake.unread", older_games[1].first_bytes(900)),
-    ("shy-snake.unread.2", older_games[2].first_bytes(900)),
-    ("shy-snake-draft", `{"day":5,"note":"three coils"}`),
-    ("shy-snake-draft.unread", `{"day":4,"note":"two zig`),
+    (game_key, older_games[each(0..3)]),
+    ("{game_key}.replaced", older_games[0]),
+    ("{game_key}.unread", older_games[1].first_bytes(900)),
+    ("{game_key}.unread.2", older_games[2].first_bytes(900)),
+    (draft_key, `{"day":5,"note":"three coils"}`),
+    ("{draft_key}.unread", `{"day":4,"note":"two zig`),
   ])
   start_over(tab)
-  expect store_of(tab) == [("shy-snake", json.encode(Game()))]
+  expect store_of(tab) == [(game_key, json.encode(Game()))]
 }
 
 test "starting over erases only this game's texts" {
   set_time_limit(2m)
-  tab = open_with([("shy-snake", older_games[0]), ("birds", "wren")])
+  tab = open_with([(game_key, older_games[0]), ("birds", "wren")])
   start_over(tab)
-  expect keys(tab) == ["birds", "shy-snake"]
+  expect keys(tab) == ["birds", game_key]
 }

@@ -1,6 +1,7 @@
 // Getting about the page with a finger, on screens of every shape.
 import test_tabs { BrowserTab, css, open_blank_tab }
-import ./helpers { caption, guess, pixels_per_grain, sand, saved_game }
+import ./support/page { caption, guess, pixels_per_grain, sand }
+import ./support/store { saved_game }
 
 with test_tabs
 

@@ -1,14 +1,16 @@
 // A shed, as the keeper sees it.
 import json
 import test_tabs { BrowserTab, TestColor, becomes_true, css, role }
-import ./helpers { caption, click_at, color_at, guess, open_game, pass_the_night, saved_game }
-import ./keyboard { use }
 import ./paint/film
 import ./rules/game { Game }
 import ./rules/glimpse
 import ./rules/night { Night, Skin }
 import ./rules/spot { Spot }
 import ./support/games { moss, mouse, pass_a_day, read_and_care, sixth_morning, tenth_morning }
+import ./support/page {
+  box, caption, click_at, color_at, guess, pass_the_night, replay_night, trail, use,
+}
+import ./support/store { open_game, save_elsewhere, saved_game }
 
 with test_tabs
 
@@ -21,25 +23,12 @@ fn along(tab: BrowserTab, cast: Skin) -> List<TestColor> {
 // Sand is far redder than it's blue, and a skin isn't.
 fn pale_count(colors: [TestColor]) -> Int { colors.count(it => Int(it.r) - Int(it.b) < 58) }
 
-fn trail(tab: BrowserTab) -> List<Text> {
-  var names = List<Text>()
-  loop {
-    tab.click("Follow the trail")
-    (name, place) = caption(tab)[0].cut_text(" mark ")
-    if place is some(number) and number.starts_with("1 of") and not names.is_empty() {
-      return names
-    }
-
-    names.push(name)
-  }
-}
-
 test "the lens names a shed's first marks, and Damp leaves trust where it was" {
   set_time_limit(2m)
   var played = sixth_morning()
   pass_a_day(edit played, 0)
   tab = open_game(played)
-  names = trail(tab)
+  names = trail(tab).map(((name, _)) => name)
   expect names.has("Halting strides") and names.count(it => it == "Scrape") >= 2
   guess(tab, "Damp")
   expect tab.texts(css(".trust")) == ["Trust 4 of 6"]
@@ -73,7 +62,7 @@ test "a whole skin lies on the sand until the guess is written, and the lens fin
   click_at(tab, cast.pose[6].x, cast.pose[6].y)
   expect caption(tab)[0].starts_with("Whole skin mark")
   tab.press("escape")
-  names = trail(tab)
+  names = trail(tab).map(((name, _)) => name)
   expect names.count(it => it == "Whole skin") == 1 and names.count(it => it == "Curl") == 1
   guess(tab, "Nothing")
   expect pale_count(along(tab, cast)) == 0
@@ -83,9 +72,9 @@ test "the Imprint that a skin leaves on kept sand is in the field guide, under S
   set_time_limit(3m)
   tab = open_game(tenth_morning([8, 9, 10]))
   guess(tab, "Nothing")
-  tab.click("Keep these tracks tonight")
+  tab.click(box)
   pass_the_night(tab)
-  expect trail(tab).has("Imprint")
+  expect trail(tab).has(("Imprint", true))
   tab.click("Field guide")
   entry = css(".guide li", showing: "Imprint")
   expect tab.texts(entry)
@@ -183,9 +172,8 @@ test "a replay has the skin from the moment that it comes off, and winding back 
   (tab, cast, end) = (open_game(played), skin_of(played), Night(played.last_evening()).end())
   morning = along(tab, cast)
   for night in 11..=12 { pass_a_day(edit played, night) }
-  tab.store(:local, "shy-snake", json.encode(played))
-  tab.click("Journal")
-  tab.click("Replay night 10")
+  save_elsewhere(tab, played)
+  replay_night(tab, 10)
   tab.type("Time", "0")
   bare = along(tab, cast)
   tab.type("Time", "{cast.tick - 1}")
@@ -211,14 +199,14 @@ test "an added segment is drawn past the tip of the tail" {
   past = Spot.at(tip + (tip - before).normalize_or_zero() * 2.0)
 
   tab = open_game(played)
-  tab.click("Journal")
-  tab.click("Replay night 11")
+  replay_night(tab, 11)
   tab.type("Time", "{12 * (rest + 3)}")
   (longer, middle) = (color_at(tab, past.x, past.y), steps[rest].pose[12])
   body = color_at(tab, middle.x, middle.y)
 
   // The first of them is the eleventh night's.
   (start, others) = json.encode(played).cut_text(`"segments":1`)
-  tab.store(:local, "shy-snake", start + `"segments":0` + (others else panic("it has a segment")))
+  shorter = start + `"segments":0` + (others else panic("it has a segment"))
+  save_elsewhere(tab, json.decode<Game>(shorter))
   expect color_at(tab, past.x, past.y) != longer and color_at(tab, middle.x, middle.y) == body
 }

@@ -1,9 +1,10 @@
 import test_tabs { BrowserTab, css, open_tab }
-import ./helpers {
-  caption, color_at, drag, guess, open_afternoon, pixels_per_grain, point_at, sand, saved_game,
-}
 import ./rules/game { Game }
 import ./rules/spot { Spot }
+import ./support/page {
+  caption, color_at, drag, guess, open_afternoon, pixels_per_grain, point_at, sand,
+}
+import ./support/store { saved_game }
 
 with test_tabs
 

@@ -1,17 +1,13 @@
 // What one tab does when the game changes in another.
-import json
-import test_tabs { BrowserTab }
-import ./helpers { caption, click_at, open_afternoon, open_game, saved_game }
+import test_tabs
 import ./rules/game { Game }
 import ./rules/raking { Stroke }
 import ./rules/spot { Spot }
 import ./support/games { after_glimpse, first_afternoon, trusting_game }
+import ./support/page { caption, click_at, open_afternoon, replay_night }
+import ./support/store { open_game, save_elsewhere, saved_game }
 
 with test_tabs
-
-fn save_elsewhere(tab: BrowserTab, played: Game) {
-  tab.store(:local, "shy-snake", json.encode(played))
-}
 
 test "a thing stays selected when another tab puts a different one away" {
   set_time_limit(2m)
@@ -27,8 +23,7 @@ test "a thing stays selected when another tab puts a different one away" {
 test "a replay that's closed by starting over elsewhere doesn't open again by itself" {
   set_time_limit(2m)
   tab = open_game(after_glimpse())
-  tab.click("Journal")
-  tab.click("Replay night 2")
+  replay_night(tab, 2)
   save_elsewhere(tab, Game())
   save_elsewhere(tab, after_glimpse())
   expect caption(tab)[0] == "It came out in the night"
@@ -69,10 +64,7 @@ test "whatever is open is put away when the night that it belongs to is replaced
       :lens => tab.click("Follow the trail")
       :selection => tab.click("Select next")
       :glimpse => tab.click("see the glimpse again")
-      :replay => {
-        tab.click("Journal")
-        tab.click("Replay night 2")
-      }
+      :replay => replay_night(tab, 2)
     }
 
     expect caption(tab) != at_rest
@@ -81,16 +73,11 @@ test "whatever is open is put away when the night that it belongs to is replaced
   }
 }
 
-// A tab that's frozen in the background doesn't hear of what's saved meanwhile.
-fn save_unheard(tab: BrowserTab, played: Game) {
-  tab.store(:local, "shy-snake", json.encode(played), is_heard: false)
-}
-
 test "a tab that has fallen behind doesn't file its guess under a night that it never showed" {
   set_time_limit(2m)
   tab = open_game(Game())
   tab.click("Warmth")
-  save_unheard(tab, after_glimpse())
+  save_elsewhere(tab, after_glimpse(), is_heard: false)
   tab.click("Write it down")
   expect saved_game(tab) == after_glimpse() and tab.is_visible("Morning 5")
 }
@@ -106,7 +93,7 @@ test "any chore from a tab that has fallen behind only brings it up to date" {
 
   var later = after_another_night(played, is_same_game: true)
   later.tend(:rake(stroke))
-  save_unheard(tab, later)
+  save_elsewhere(tab, later, is_heard: false)
   tab.click(chore)
   expect saved_game(tab) == later and tab.is_visible("Afternoon 2")
 }

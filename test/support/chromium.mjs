@@ -9,6 +9,8 @@ import { setTimeout as sleep } from "node:timers/promises";
 
 const types = { ".html": "text/html", ".js": "text/javascript", ".css": "text/css" };
 
+export const gameKey = "shy-snake";
+
 export const pinned = name => readFileSync(`site/src/golden/${name}.json`, "utf8");
 
 // Returns whether `condition` came true within a minute.
@@ -58,6 +60,8 @@ class Tab {
   }
 
   text() { return this.run(() => document.body?.innerText ?? ""); }
+
+  savedGame() { return this.run(key => JSON.parse(localStorage[key]), gameKey); }
 
   async waitFor(words) {
     if (await becomesTrue(async () => (await this.text()).includes(words))) return;

@@ -4,12 +4,12 @@ import ../rules/game { Game }
 
 // Verdicts went by the unmet needs alone then. Four hard nights have been read and opened, and a
 // fifth is still to be read.
-pub const older_journal: [u8] = embed "../golden/older_journal.json"
+pub const older_journal: Str = embed "../golden/older_journal.json"
 
 // Nine nights, saved before there were sheds. It ate on the third, the sixth and the ninth.
-pub const before_shedding: [u8] = embed "../golden/before_shedding.json"
+pub const before_shedding: Str = embed "../golden/before_shedding.json"
 
 // The second afternoon of good care, saved before the tracks could be kept.
-pub const before_keeping: [u8] = embed "../golden/before_keeping.json"
+pub const before_keeping: Str = embed "../golden/before_keeping.json"
 
 pub fn game_before_shedding() -> Game { json.decode<Game>(before_shedding) }
