@@ -1,6 +1,7 @@
+// The morning's guess, and its note.
 import test_tabs { css, open_tab }
 import ./rules/game { Reading }
-import ./support/page { pass_the_night, start_over }
+import ./support/page { pass_the_night }
 import ./support/store { saved_game }
 
 with test_tabs
@@ -44,12 +45,13 @@ test "a half written guess outlasts a reload and a closed tab, but not its own m
   expect tab.is_disabled("Write it down") and tab.value("Because…") == ""
 }
 
-test "a new game's first morning has a clean page" {
+test "a double click on the guess doesn't also end the day" {
   set_time_limit(2m)
   tab = open_tab("/")
-  tab.click("Food")
-  tab.type("Because…", "three coils")
-  tab.click("Write it down")
-  start_over(tab)
-  expect tab.is_disabled("Write it down") and tab.value("Because…") == ""
+  tab.resize(1280, 660)
+  tab.click("Warmth")
+  write = tab.bounding_box("Write it down")
+  tab.double_click("Write it down")
+  expect tab.bounding_box("Leave for the night").overlaps(write)
+  expect saved_game(tab).evenings.size == 1
 }

@@ -1,9 +1,11 @@
-// The verdicts and the words that a glimpse opens.
+// The journal's entries, and the verdicts that a glimpse opens.
 import test_tabs { BrowserTab, css }
 import ./rules/game { Game }
 import ./rules/night { Evening }
 import ./rules/vitals { Need }
-import ./support/games { first_afternoon, kept_overnight, read_and_care, to_a_glimpse }
+import ./support/games {
+  after_glimpse, first_afternoon, kept_overnight, read_and_care, to_a_glimpse, trusting_game,
+}
 import ./support/hard_nights {
   bare_shed_night, cold_lost_burrow_night, hungry_night, lost_burrow_night, morning_after,
   thirsty_night, wretched_night,
@@ -114,4 +116,28 @@ test "an older game keeps its trust, its verdicts and its count, even once it's 
     "Misread. It needed nothing.",
     "Misread. It needed warmth and food.",
   ]
+}
+
+test "before a glimpse, the journal gives nothing away" {
+  set_time_limit(2m)
+  tab = open_game(trusting_game())
+  tab.click("Journal")
+  expect tab.texts(css(".verdict")) == List.filled(4, "Sealed until a glimpse")
+  expect tab.count(css(".journal button")) == 0
+}
+
+test "a glimpse opens the nights before it, and no later one" {
+  set_time_limit(2m)
+  tab = open_game(after_glimpse())
+  guess(tab, "Nothing")
+  tab.click("Journal")
+  expect tab.texts(css(".written")) == ["You read 3 of 4 nights right. Each glimpse opens more."]
+  expect tab.texts(css(".journal li")) == [
+    "Night 5: Hot, 31 °C Full moon You wrote: Nothing Sealed until a glimpse",
+    "Night 4: Mild, 24 °C Half moon You wrote: Nothing Well read. It needed nothing.",
+    "Night 3: Cool, 20 °C Half moon You wrote: Water Misread. It needed nothing.",
+    "Night 2: Cool, 20 °C No moon You wrote: Nothing Well read. It needed nothing.",
+    "Night 1: Cool, 20 °C No moon You wrote: Warmth Three tight coils Well read. It needed warmth.",
+  ]
+  expect tab.count(css(".journal button")) == 4
 }

@@ -1,5 +1,5 @@
 // Keeping the tracks, as the keeper sees it.
-import test_tabs { BrowserTab, TestColor, css, open_tab, wait }
+import test_tabs { BrowserTab, TestColor, css, wait }
 import ./rules/clue { Clues }
 import ./rules/game { Game }
 import ./rules/night { Night }
@@ -230,22 +230,4 @@ test "a glimpse begins on the kept sand" {
   })
 
   expect seen[0] != seen[1]
-}
-
-test "two tabs share the box, and a tick in one that has fallen behind only brings it up to date" {
-  set_time_limit(3m)
-  tab = open_game(second_afternoon())
-  other = open_tab("/")
-  tab.click(box)
-  expect other.is_checked(box)
-  other.click(box)
-  expect not tab.is_checked(box) and saved_game(tab) == second_afternoon()
-
-  var later = second_afternoon()
-  pass_a_day(edit later, 2)
-  later.write(none, "")
-  other.close()
-  save_elsewhere(tab, later, is_heard: false)
-  tab.click(box)
-  expect saved_game(tab) == later and tab.is_visible("Afternoon 3") and not tab.is_checked(box)
 }

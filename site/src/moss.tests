@@ -1,3 +1,4 @@
+// The damp moss, outside a shed.
 import test_tabs { css }
 import ./rules/game { Game }
 import ./rules/layout { Thing }

@@ -1,25 +1,16 @@
+// Leaving for the night, and the glimpse.
 import json
-import test_tabs { BrowserTab, TestColor, becomes_true, css, open_tab, wait }
+import test_tabs { BrowserTab, TestColor, becomes_true, css, wait }
 import ./rules/game { Game }
 import ./rules/night { Evening }
 import ./support/games { after_glimpse, trusting_game }
-import ./support/page { caption, color_at, drag, guess, open_afternoon, pass_the_night, point_at }
+import ./support/page { caption, color_at, drag, guess, open_afternoon, pass_the_night }
 import ./support/store { open_game, saved_game }
 
 with test_tabs
 
 fn across_the_raking(tab: BrowserTab) -> List<TestColor> {
   List.filled_by(6, i => color_at(tab, 1200, 760 + 3 * i))
-}
-
-test "the rake covers a track, and can be undone" {
-  set_time_limit(2m)
-  tab = open_afternoon()
-  coil = color_at(tab, 933, 143)
-  drag(tab, (760, 137), (960, 137))
-  expect color_at(tab, 933, 143).g > coil.g + 20
-  tab.click("Undo raking")
-  expect color_at(tab, 933, 143) == coil and tab.is_disabled("Undo raking")
 }
 
 test "a night with the stone in the sun brings a fresh page, and earns trust" {
@@ -41,39 +32,6 @@ test "a night with the stone in the sun brings a fresh page, and earns trust" {
   expect tab.texts(css(".trust")) == ["Trust 2 of 6"] and tab.count(css(".rattle .earned")) == 2
   expect tab.texts(css(".sky")) == ["Tonight: Cool, 20 °C Half moon"]
   expect tab.is_visible("A third full")
-}
-
-test "a reload in the night, or a second tab, wakes to the same morning" {
-  set_time_limit(2m)
-  tab = open_afternoon()
-  other = open_tab("/")
-  tab.set_frame_rate(2)
-  tab.click("Leave for the night")
-  wait(500ms)
-  tab.reload()
-  expect tab.is_visible("Morning 2") and other.is_visible("Morning 2")
-}
-
-test "two tabs that tend at once both count, and a drag that outlasts the day changes nothing" {
-  set_time_limit(2m)
-  tab = open_afternoon()
-  other = open_tab("/")
-  point_at(tab, 1000, 750)
-  tab.pointer_down()
-  point_at(tab, 1250, 750)
-  drag(other, (200, 60), (400, 60))
-  tab.pointer_up()
-  other.click("Add mouse")
-  var expected = saved_game(tab)
-  expect expected.raking.size == 2 and expected.layout.things.size == 6
-
-  point_at(tab, 1030, 190)
-  tab.pointer_down()
-  point_at(tab, 700, 120)
-  pass_the_night(other)
-  tab.pointer_up()
-  _ = expected.leave(saved_game(tab).last_evening().seed)
-  expect saved_game(tab) == expected and tab.is_visible("Morning 2")
 }
 
 test "full trust brings a glimpse, which lasts until you slip away, and isn't lost by a reload" {

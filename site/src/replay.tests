@@ -1,9 +1,10 @@
+// Watching a past night again.
 import test_tabs { BrowserTab, TestColor, css, wait }
 import ./rules/game { Game }
 import ./rules/raking { Stroke }
 import ./rules/spot { Spot }
-import ./support/games { after_glimpse, second_morning, to_a_glimpse, trusting_game }
-import ./support/page { caption, color_at, colors_at, drag, guess, replay_night }
+import ./support/games { after_glimpse, second_morning, to_a_glimpse }
+import ./support/page { caption, color_at, colors_at, drag, replay_night }
 import ./support/store { open_game, save_elsewhere, saved_game }
 
 with test_tabs
@@ -11,30 +12,6 @@ with test_tabs
 // The colors along a line that crosses three trails and a coil of the first night.
 fn transect(tab: BrowserTab) -> List<TestColor> {
   List.filled_by(24, i => color_at(tab, 545, 140 + 15 * i))
-}
-
-test "before a glimpse, the journal gives nothing away" {
-  set_time_limit(2m)
-  tab = open_game(trusting_game())
-  tab.click("Journal")
-  expect tab.texts(css(".verdict")) == List.filled(4, "Sealed until a glimpse")
-  expect tab.count(css(".journal button")) == 0
-}
-
-test "a glimpse opens the nights before it, and no later one" {
-  set_time_limit(2m)
-  tab = open_game(after_glimpse())
-  guess(tab, "Nothing")
-  tab.click("Journal")
-  expect tab.texts(css(".written")) == ["You read 3 of 4 nights right. Each glimpse opens more."]
-  expect tab.texts(css(".journal li")) == [
-    "Night 5: Hot, 31 °C Full moon You wrote: Nothing Sealed until a glimpse",
-    "Night 4: Mild, 24 °C Half moon You wrote: Nothing Well read. It needed nothing.",
-    "Night 3: Cool, 20 °C Half moon You wrote: Water Misread. It needed nothing.",
-    "Night 2: Cool, 20 °C No moon You wrote: Nothing Well read. It needed nothing.",
-    "Night 1: Cool, 20 °C No moon You wrote: Warmth Three tight coils Well read. It needed warmth.",
-  ]
-  expect tab.count(css(".journal button")) == 4
 }
 
 test "a replay ends on the very sand that was read, however it's wound, and whatever has moved since" {
@@ -132,16 +109,4 @@ test "a replay plays, pauses and stops at dawn, and the enclosure can't be chang
   expect tab.value("Time") == "{last}" and tab.is_visible("Play")
   tab.click("Today")
   expect caption(tab)[0] == "Make ready for tonight"
-}
-
-test "starting over asks first, and closes a replay" {
-  set_time_limit(2m)
-  tab = open_game(after_glimpse())
-  replay_night(tab, 3)
-  tab.click("Start over")
-  tab.press("escape")
-  expect saved_game(tab) == after_glimpse()
-  tab.click("Start over")
-  tab.click("Erase it all")
-  expect tab.is_visible("Morning 1") and caption(tab)[0] == "It came out in the night"
 }

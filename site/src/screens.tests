@@ -1,6 +1,6 @@
-// Getting about the page with a finger, on screens of every shape.
-import test_tabs { BrowserTab, css, open_blank_tab }
-import ./support/page { caption, guess, pixels_per_grain, sand }
+// The page on screens of every shape, and getting about it with a finger.
+import test_tabs { BrowserTab, css, open_blank_tab, open_tab }
+import ./support/page { caption, click_at, guess, pixels_per_grain, sand }
 import ./support/store { saved_game }
 
 with test_tabs
@@ -102,4 +102,17 @@ test "a desktop and an upright phone have as large an enclosure as the notebook 
   tab.resize(width, height)
   tab.visit("/")
   expect tab.bounding_box(css(".enclosure")).width.round() == across
+}
+
+test "it fits a phone, where a mark can still be picked" {
+  set_time_limit(2m)
+  tab = open_tab("/")
+  tab.resize(360, 740)
+  click_at(tab, 950, 150)
+  expect caption(tab)[0].starts_with("Tight spiral")
+  guess(tab, "Warmth")
+  for section in ["Today", "Field guide", "Journal"] {
+    tab.click(section)
+    expect not tab.overflows_horizontally(css("html"))
+  }
 }

@@ -1,15 +1,13 @@
 // A shed, as the keeper sees it.
 import json
-import test_tabs { BrowserTab, TestColor, becomes_true, css, role }
+import test_tabs { BrowserTab, TestColor, becomes_true, css }
 import ./paint/film
 import ./rules/game { Game }
 import ./rules/glimpse
 import ./rules/night { Night, Skin }
 import ./rules/spot { Spot }
 import ./support/games { moss, mouse, pass_a_day, read_and_care, sixth_morning, tenth_morning }
-import ./support/page {
-  box, caption, click_at, color_at, guess, pass_the_night, replay_night, trail, use,
-}
+import ./support/page { caption, click_at, color_at, guess, replay_night, trail, use }
 import ./support/store { open_game, save_elsewhere, saved_game }
 
 with test_tabs
@@ -46,14 +44,6 @@ test "a reload never changes the night that may have begun a shed" {
   expect tab.is_visible("Morning 7") and saved_game(tab) == begun and begun == played
 }
 
-test "the field guide pictures the new marks, and explains shedding" {
-  set_time_limit(2m)
-  tab = open_game(Game())
-  tab.click("Field guide")
-  expect ["Halting strides", "Scrape", "Curl"].all(it => tab.texts(css(".guide h3")).has(it))
-  expect tab.is_visible("Shedding") and tab.has_text(css(".notebook"), "damp moss")
-}
-
 test "a whole skin lies on the sand until the guess is written, and the lens finds it" {
   set_time_limit(2m)
   played = tenth_morning([8, 9, 10])
@@ -66,21 +56,6 @@ test "a whole skin lies on the sand until the guess is written, and the lens fin
   expect names.count(it => it == "Whole skin") == 1 and names.count(it => it == "Curl") == 1
   guess(tab, "Nothing")
   expect pale_count(along(tab, cast)) == 0
-}
-
-test "the Imprint that a skin leaves on kept sand is in the field guide, under Shedding" {
-  set_time_limit(3m)
-  tab = open_game(tenth_morning([8, 9, 10]))
-  guess(tab, "Nothing")
-  tab.click(box)
-  pass_the_night(tab)
-  expect trail(tab).has(("Imprint", true))
-  tab.click("Field guide")
-  entry = css(".guide li", showing: "Imprint")
-  expect tab.texts(entry)
-    == ["Imprint Where a skin came off. It shows on kept sand, once you've picked the skin up."]
-  expect tab.bounding_box(entry).y > tab.bounding_box(role(:heading, "Shedding")).y
-  expect tab.texts(css(".notebook h2")).last() == "Shedding"
 }
 
 test "a tattered skin has gaps, and the keys alone find it" {

@@ -1,3 +1,4 @@
+// The afternoon: the things, the rake and the news.
 import test_tabs { BrowserTab, css, open_tab }
 import ./rules/game { Game }
 import ./rules/spot { Spot }
@@ -94,4 +95,14 @@ test "things can be added, moved by keys, filled and put away" {
     "1 out, 3 spare", "1 out, 1 spare", "1 out, 3 spare", "Full", "1 out, 0 spare",
     "0 out, 1 spare",
   ]
+}
+
+test "the rake covers a track, and can be undone" {
+  set_time_limit(2m)
+  tab = open_afternoon()
+  coil = color_at(tab, 933, 143)
+  drag(tab, (760, 137), (960, 137))
+  expect color_at(tab, 933, 143).g > coil.g + 20
+  tab.click("Undo raking")
+  expect color_at(tab, 933, 143) == coil and tab.is_disabled("Undo raking")
 }

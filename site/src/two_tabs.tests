@@ -1,10 +1,14 @@
 // What one tab does when the game changes in another.
-import test_tabs
+import test_tabs { open_tab, wait }
 import ./rules/game { Game }
 import ./rules/raking { Stroke }
 import ./rules/spot { Spot }
-import ./support/games { after_glimpse, first_afternoon, trusting_game }
-import ./support/page { caption, click_at, open_afternoon, replay_night }
+import ./support/games {
+  after_glimpse, first_afternoon, pass_a_day, second_afternoon, trusting_game,
+}
+import ./support/page {
+  box, caption, click_at, drag, open_afternoon, pass_the_night, point_at, replay_night,
+}
 import ./support/store { open_game, save_elsewhere, saved_game }
 
 with test_tabs
@@ -96,4 +100,55 @@ test "any chore from a tab that has fallen behind only brings it up to date" {
   save_elsewhere(tab, later, is_heard: false)
   tab.click(chore)
   expect saved_game(tab) == later and tab.is_visible("Afternoon 2")
+}
+
+test "a reload in the night, or a second tab, wakes to the same morning" {
+  set_time_limit(2m)
+  tab = open_afternoon()
+  other = open_tab("/")
+  tab.set_frame_rate(2)
+  tab.click("Leave for the night")
+  wait(500ms)
+  tab.reload()
+  expect tab.is_visible("Morning 2") and other.is_visible("Morning 2")
+}
+
+test "two tabs that tend at once both count, and a drag that outlasts the day changes nothing" {
+  set_time_limit(2m)
+  tab = open_afternoon()
+  other = open_tab("/")
+  point_at(tab, 1000, 750)
+  tab.pointer_down()
+  point_at(tab, 1250, 750)
+  drag(other, (200, 60), (400, 60))
+  tab.pointer_up()
+  other.click("Add mouse")
+  var expected = saved_game(tab)
+  expect expected.raking.size == 2 and expected.layout.things.size == 6
+
+  point_at(tab, 1030, 190)
+  tab.pointer_down()
+  point_at(tab, 700, 120)
+  pass_the_night(other)
+  tab.pointer_up()
+  _ = expected.leave(saved_game(tab).last_evening().seed)
+  expect saved_game(tab) == expected and tab.is_visible("Morning 2")
+}
+
+test "two tabs share the box, and a tick in one that has fallen behind only brings it up to date" {
+  set_time_limit(3m)
+  tab = open_game(second_afternoon())
+  other = open_tab("/")
+  tab.click(box)
+  expect other.is_checked(box)
+  other.click(box)
+  expect not tab.is_checked(box) and saved_game(tab) == second_afternoon()
+
+  var later = second_afternoon()
+  pass_a_day(edit later, 2)
+  later.write(none, "")
+  other.close()
+  save_elsewhere(tab, later, is_heard: false)
+  tab.click(box)
+  expect saved_game(tab) == later and tab.is_visible("Afternoon 3") and not tab.is_checked(box)
 }

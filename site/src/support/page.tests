@@ -89,3 +89,8 @@ pub fn replay_night(tab: BrowserTab, number: Int) {
   tab.click("Journal")
   tab.click("Replay night {number}")
 }
+
+// Writes a guess if it's morning, and otherwise adds a thing.
+pub fn make_a_move(tab: BrowserTab) {
+  if tab.is_visible("Write it down") { guess(tab, "Nothing") } else { tab.click("Add brush") }
+}

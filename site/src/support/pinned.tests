@@ -12,4 +12,6 @@ pub const before_shedding: Str = embed "../golden/before_shedding.json"
 // The second afternoon of good care, saved before the tracks could be kept.
 pub const before_keeping: Str = embed "../golden/before_keeping.json"
 
+pub const older_games: List<Text> = [before_keeping, before_shedding, older_journal]
+
 pub fn game_before_shedding() -> Game { json.decode<Game>(before_shedding) }

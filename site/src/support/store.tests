@@ -1,6 +1,6 @@
 // The browser's store, as the page tests fill it and read it.
 import json
-import test_tabs { BrowserTab, open_blank_tab }
+import test_tabs { BrowserTab, TabStorageArea, open_blank_tab }
 import ../rules/game { Game }
 
 // These aren't taken from the page's code, since changing one there would lose people's games.
@@ -30,4 +30,16 @@ pub fn save_elsewhere(tab: BrowserTab, played: Game, is_heard: Bool = true) {
 
 pub fn saved_game(tab: BrowserTab) -> Game {
   json.decode<Game>(tab.stored(:local, game_key) else "")
+}
+
+// Every text that the page keeps, for good or for this tab. Stet notes its own build there too.
+pub fn store_of(tab: BrowserTab) -> List<(Text, Text)> {
+  var texts = List<(Text, Text)>()
+  for area in [TabStorageArea.local, TabStorageArea.session] {
+    for key in tab.stored_keys(area).filter(it => not it.starts_with("stet:")) {
+      texts.push((copy key, tab.stored(area, key) else panic("it's listed")))
+    }
+  }
+
+  texts
 }

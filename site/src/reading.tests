@@ -1,0 +1,35 @@
+// The lens and the trail.
+import test_tabs { open_tab }
+import ./support/page { caption, click_at, color_at }
+
+with test_tabs
+
+test "picking a mark describes it, and picking it again or bare sand puts the lens away" {
+  set_time_limit(2m)
+  tab = open_tab("/")
+  unread = caption(tab)
+  for (x, y) in [(950, 150), (300, 720)] {
+    click_at(tab, 950, 150)
+    expect caption(tab)[0].starts_with("Tight spiral")
+
+    // The lens magnifies the coil, which pushes the edge of the stone beside it out of the way.
+    expect color_at(tab, 992, 185).g > 130
+    click_at(tab, x, y)
+    expect caption(tab) == unread and color_at(tab, 992, 185).g < 130
+  }
+}
+
+test "the trail can be followed from the den, in either direction" {
+  set_time_limit(2m)
+  tab = open_tab("/")
+  tab.click("Follow the trail")
+  expect caption(tab) == [
+    "Even strides mark 1 of 15",
+    "The tracks are clean and regular, each with its hook. 12 strides of 17 cm.",
+  ]
+  tab.click("Follow the trail")
+  expect caption(tab)[0] == "Loose S mark 2 of 15"
+  tab.click("Previous mark")
+  tab.click("Previous mark")
+  expect caption(tab)[0] == "Cramped strides mark 15 of 15"
+}
