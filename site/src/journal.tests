@@ -1,5 +1,5 @@
 // The journal's entries, and the verdicts that a glimpse opens.
-import test_tabs { BrowserTab, css }
+import test_tabs { BrowserTab, css, open_tab }
 import ./rules/game { Game }
 import ./rules/night { Evening }
 import ./rules/vitals { Need }
@@ -31,6 +31,23 @@ fn verdict_on(dusk: Evening, written: Need?) -> Text {
   var played = morning_after(dusk)
   played.write(written, "")
   first_verdict(open_journal(played))
+}
+
+test "a new journal is empty, and its first entry is sealed and brings Start over" {
+  set_time_limit(2m)
+  tab = open_tab("/")
+  tab.click("Journal")
+  expect tab.is_visible("Nothing yet. Each morning's guess will be kept here.")
+  expect not tab.is_visible("Start over")
+
+  tab.click("Today")
+  guess(tab, "Warmth")
+  tab.click("Journal")
+  expect tab.texts(css(".written"))
+    == ["Earn a glimpse, and you can replay these nights to see whether you read them right."]
+  expect tab.texts(css(".verdict")) == ["Sealed until a glimpse"]
+  tops = [css(".written"), css(".journal li"), "Start over"].map(it => tab.bounding_box(it).y)
+  expect tops[0] < tops[1] < tops[2]
 }
 
 test "an entry tells of a thirst or a hunger that was crowded out" {

@@ -5,7 +5,8 @@ import ./rules/game { Game }
 import ./rules/night { Evening }
 import ./support/games { after_glimpse, trusting_game }
 import ./support/page { caption, color_at, drag, guess, open_afternoon, pass_the_night }
-import ./support/store { open_game, saved_game }
+import ./support/pinned { with_a_skin }
+import ./support/store { open_game, open_save, saved_game }
 
 with test_tabs
 
@@ -70,4 +71,24 @@ test "the glimpse is of the night that's beginning, and not of the one before" {
   seen = glimpse_in(played)
   expect glimpse_in(with_seed_changed(played, 3)) == seen
   expect glimpse_in(with_seed_changed(played, 4)) != seen
+}
+
+test "the meter stays full through a glimpse, and the journal's buttons wait for the morning" {
+  set_time_limit(3m)
+  tab = open_save(with_a_skin.replace(`"trust":2`, `"trust":6`))
+  expect tab.texts(css(".written"))
+    == ["You wrote: Nothing. It's used to you now. Keep still at dusk, and watch the ledge."]
+  tab.click("Leave for the night")
+  expect caption(tab)[0] == "Lights out" and tab.texts(css(".notebook h2")) == ["Night 13"]
+
+  expect becomes_true(10s, () => tab.is_visible("Slip away"))
+  expect tab.texts(css(".trust")) == ["Trust 6 of 6"]
+  expect tab.texts(css(".written"))[0].starts_with("Crotalus cerastes.")
+  tab.click("Journal")
+  expect tab.is_disabled("Start over") and tab.is_disabled("Replay night 1")
+
+  tab.click("Slip away")
+  expect becomes_true(10s, () => caption(tab)[0] == "It came out in the night")
+  expect tab.is_enabled("Start over") and tab.is_enabled("Replay night 1")
+  expect tab.texts(css(".trust")) == ["Trust 0 of 6"]
 }

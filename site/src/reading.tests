@@ -1,6 +1,10 @@
 // The lens and the trail.
+import json
 import test_tabs { open_tab }
+import ./rules/game { Game }
 import ./support/page { caption, click_at, color_at }
+import ./support/pinned { with_a_skin }
+import ./support/store { open_game }
 
 with test_tabs
 
@@ -32,4 +36,34 @@ test "the trail can be followed from the den, in either direction" {
   tab.click("Previous mark")
   tab.click("Previous mark")
   expect caption(tab)[0] == "Cramped strides mark 15 of 15"
+}
+
+fn pinned_tenth_morning() -> Game {
+  later = json.decode<Game>(with_a_skin)
+  text = json.fill(
+    `{"evenings": ?, "readings": ?, "layout": ?, "replays": 9}`,
+    later.evenings[..10],
+    later.readings[..9],
+    later.layout,
+  )
+  json.decode<Game>(text)
+}
+
+test "the lens counts halting strides, and offers a whole skin" {
+  set_time_limit(2m)
+  tab = open_game(pinned_tenth_morning())
+  tab.click("Follow the trail")
+  expect caption(tab) == [
+    "Halting strides mark 1 of 17",
+    "The tracks are pitted, and come in close pairs. 1 stride of up to 26 cm.",
+  ]
+  for _ in 2..=7 { tab.click("Follow the trail") }
+  expect caption(tab)[0].ends_with("mark 7 of 17")
+  expect caption(tab)[1].ends_with(" 9 strides of up to 26 cm.")
+  for _ in 8..=16 { tab.click("Follow the trail") }
+  expect caption(tab) == [
+    "Whole skin mark 16 of 17",
+    "The snake worked its old skin off here. It came away in one piece. "
+      + "Write your guess, and it's yours to keep.",
+  ]
 }

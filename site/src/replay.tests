@@ -5,7 +5,8 @@ import ./rules/raking { Stroke }
 import ./rules/spot { Spot }
 import ./support/games { after_glimpse, second_morning, to_a_glimpse }
 import ./support/page { caption, color_at, colors_at, drag, replay_night }
-import ./support/store { open_game, save_elsewhere, saved_game }
+import ./support/pinned { with_a_skin }
+import ./support/store { open_game, open_save, save_elsewhere, saved_game }
 
 with test_tabs
 
@@ -109,4 +110,24 @@ test "a replay plays, pauses and stops at dawn, and the enclosure can't be chang
   expect tab.value("Time") == "{last}" and tab.is_visible("Play")
   tab.click("Today")
   expect caption(tab)[0] == "Make ready for tonight"
+}
+
+test "Closer zooms in and out until the night's end, and Play there starts it again" {
+  set_time_limit(3m)
+  tab = open_save(with_a_skin)
+  replay_night(tab, 1)
+  tab.type("Time", "300")
+  wide = transect(tab)
+  tab.click("Closer")
+  expect transect(tab) != wide
+  tab.click("Closer")
+  expect transect(tab) == wide
+
+  expect tab.attribute("Time", "max") == "1716"
+  tab.type("Time", "1716")
+  at_dawn = transect(tab)
+  tab.click("Closer")
+  expect tab.attribute("Closer", "aria-pressed") == "true" and transect(tab) == at_dawn
+  tab.click("Play")
+  expect caption(tab)[0] == "Night 1 8:00 pm" and tab.is_visible("Pause")
 }

@@ -4,7 +4,7 @@ import test_tabs { BrowserTab, open_tab, role }
 import ./rules/game { Game }
 import ./support/games { after_glimpse }
 import ./support/page { caption, guess, make_a_move, replay_night, start_over }
-import ./support/pinned { older_games }
+import ./support/pinned { older_games, with_a_skin }
 import ./support/store {
   draft_key, game_key, open_game, open_save, open_with, saved_game, store_of,
 }
@@ -75,4 +75,13 @@ test "starting over erases only this game's texts" {
   tab = open_with([(game_key, older_games[0]), ("birds", "wren")])
   start_over(tab)
   expect keys(tab) == ["birds", game_key]
+}
+
+test "once it has started over, the page no longer says that a save couldn't be read" {
+  set_time_limit(2m)
+  tab = open_save(with_a_skin.first_bytes(900))
+  expect tab.texts(role(:alert)) == ["Your saved game couldn't be read, so this is a new one."]
+  guess(tab, "Warmth")
+  start_over(tab)
+  expect tab.is_visible("Morning 1") and tab.count(role(:alert)) == 0
 }

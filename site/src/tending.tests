@@ -1,11 +1,12 @@
 // The afternoon: the things, the rake and the news.
-import test_tabs { BrowserTab, css, open_tab }
+import test_tabs { BrowserTab, css, in_row, open_tab }
 import ./rules/game { Game }
 import ./rules/spot { Spot }
+import ./support/hard_nights { morning_after, wretched_night }
 import ./support/page {
-  caption, color_at, drag, guess, open_afternoon, pixels_per_grain, point_at, sand,
+  caption, click_at, color_at, drag, guess, open_afternoon, pixels_per_grain, point_at, sand,
 }
-import ./support/store { saved_game }
+import ./support/store { open_game, saved_game }
 
 with test_tabs
 
@@ -105,4 +106,45 @@ test "the rake covers a track, and can be undone" {
   expect color_at(tab, 933, 143).g > coil.g + 20
   tab.click("Undo raking")
   expect color_at(tab, 933, 143) == coil and tab.is_disabled("Undo raking")
+}
+
+test "Select next goes round the things, and says what each is good for" {
+  set_time_limit(2m)
+  tab = open_afternoon()
+  var captions = List<List<Text>>()
+  for _ in 0..6 {
+    tab.click("Select next")
+    captions.push(caption(tab))
+  }
+
+  expect captions.map(it => it[0])
+    == ["Brush", "Bark shelter", "Warm stone", "Brush", "Water dish", "Brush"]
+  expect captions[0][1] == "The snake feels safe inside the dotted rings."
+  expect captions[1][1] == "It gives wide cover, and cool sand on a hot night."
+  expect captions[4][1] == "It's in the open, so a drink will take some nerve."
+}
+
+test "the dish says when it has been moved near cover, and comes back full once it's put away" {
+  set_time_limit(2m)
+  tab = open_afternoon()
+  click_at(tab, 900, 610)
+  for _ in 0..2 { tab.press("left") }
+  expect caption(tab) == ["Water dish", "It's in the open, so a drink will take some nerve."]
+  tab.press("left")
+  expect caption(tab) == ["Water dish", "It's near cover, so the snake can drink in peace."]
+
+  row = in_row("Water dish", css("small"))
+  tab.press("backspace")
+  expect tab.texts(row) == ["0 out, 1 spare"]
+  tab.click("Add water dish")
+  expect tab.texts(row) == ["Full"] and tab.is_disabled("Fill")
+}
+
+test "a night with several unmet needs costs trust, and the news says so" {
+  set_time_limit(2m)
+  tab = open_game(morning_after(wretched_night, trust: 3))
+  guess(tab, "Food")
+  expect tab.texts(css(".trust")) == ["Trust 2 of 6"]
+  expect tab.texts(css(".written"))
+    == ["You wrote: Food. More than one thing was amiss, which makes it wary."]
 }

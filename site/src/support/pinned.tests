@@ -12,6 +12,10 @@ pub const before_shedding: Str = embed "../golden/before_shedding.json"
 // The second afternoon of good care, saved before the tracks could be kept.
 pub const before_keeping: Str = embed "../golden/before_keeping.json"
 
+// The twelfth afternoon, with 2 trust and eleven replays. A whole skin came off on the tenth night.
+pub const with_a_skin: Str = embed "../golden/with_a_skin.json"
+
+// The saves from before tracks could be kept.
 pub const older_games: List<Text> = [before_keeping, before_shedding, older_journal]
 
 pub fn game_before_shedding() -> Game { json.decode<Game>(before_shedding) }
