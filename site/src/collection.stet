@@ -20,15 +20,15 @@ pub view Collection() {
   if not @skins.is_empty() {
     // A long collection scrolls, so the keys have to be able to reach it.
     <ul class="skins" aria-label="Skins" tabindex="0">
-      for kept in reverse @skins key kept {
+      for keepsake in reverse @skins key keepsake {
         <li>
           <canvas
             width={across * sharpness}
             height={down * sharpness}
             aria-hidden="true"
-            on.mount={await keep_painted(element, pen => paint(pen, kept.condition))}
+            on.mount={await keep_painted(element, pen => paint(pen, keepsake.condition))}
           ></canvas>
-          <b>{words.skin_name(kept.condition)}</b> " " <small>"Night {kept.night}"</small>
+          <b>{words.skin_name(keepsake.condition)}</b> " " <small>"Night {keepsake.night}"</small>
         </li>
       }
     </ul>

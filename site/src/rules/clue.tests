@@ -51,10 +51,10 @@ test "a burrow that's all but wiped out isn't found" {
 }
 
 test "a mark is found while ten of its prints show, and not with nine" {
-  coil = Clues(first_night).all.first_where(it => it.act == :huddle) else panic("there's a coil")
-  own = first_night.prints.filter(it => coil.first <= it.step <= coil.last)
-  expect clue_of(first_night, own[..10], coil.first, coil.last) is not none
-  expect clue_of(first_night, own[..9], coil.first, coil.last) is none
+  coil = runs_of(first_night).first_where(it => it.act == :huddle) else panic("there's a coil")
+  own = Clues(first_night).showing.filter(it => coil.first <= it.step <= coil.last)
+  expect clue_of(coil, own[..10]) is not none
+  expect clue_of(coil, own[..9]) is none
 }
 
 test "a print shows only if its own step was the last to touch that grain" {
@@ -65,7 +65,9 @@ test "a print shows only if its own step was the last to touch that grain" {
     top?.step == print.step and not is_under_something(morning, place)
   })
 
-  expect showing_prints(first_night, morning) == plainly and plainly.size < first_night.prints.size
+  expect Clues(first_night).showing.map(it => (it.spot, it.step))
+    == plainly.map(it => (it.mark.to, it.step))
+  expect plainly.size < first_night.prints.size
 }
 
 // How many times the snake made a sign that still has ten prints in plain sight.

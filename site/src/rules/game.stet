@@ -149,8 +149,9 @@ pub data Keepsake { night: Int, condition: Condition }
 
 // The skins of all the mornings that have been read, sealed or not, oldest first.
 pub fn Game.skins(self) -> List<Keepsake> {
-  claim every kept in result {
-    1 <= kept.night <= @readings.size and @readings[kept.night - 1].skin == kept.condition
+  claim every keepsake in result {
+    1 <= keepsake.night <= @readings.size
+      and @readings[keepsake.night - 1].skin == keepsake.condition
   }
 
   claim every index, written in @readings {

@@ -29,12 +29,12 @@ fn night(
 }
 
 test "a well kept snake wants for nothing" {
-  kept =
+  lived =
     night(cover + [stone, dish, mouse], each(Weather.cool, :mild, :hot), each(1..=4), hunger: 600)
-  expect kept.unmet_needs().is_empty()
-  expect kept.times(:feed) == 1 and kept.times(:drink) >= 1
-  expect kept.layout_at(0).find(:mouse) is not none
-  expect kept.layout_at(kept.end()).find(:mouse) is none
+  expect lived.unmet_needs().is_empty()
+  expect lived.times(:feed) == 1 and lived.times(:drink) >= 1
+  expect lived.layout_at(0).find(:mouse) is not none
+  expect lived.layout_at(lived.end()).find(:mouse) is none
 }
 
 test "each thing that's left out shows in the sand" {

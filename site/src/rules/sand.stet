@@ -87,47 +87,47 @@ fn area_of(marks: [Mark]) -> Area? {
   area
 }
 
-// Takes away all but the first `kept` marks.
-fn Sand.wind_back(edit self, kept: Size) {
-  require kept <= @marks.size
-  claim @marks == (old @marks)[..kept] and @width == old @width and @rows.size == old @rows.size
+// Takes away all but the first `staying` marks.
+fn Sand.wind_back(edit self, staying: Size) {
+  require staying <= @marks.size
+  claim @marks == (old @marks)[..staying] and @width == old @width and @rows.size == old @rows.size
 
   for y in 0..@rows.size {
     invariant every row in 0..@rows.size {
       @rows[row].size == @width and every x in 0..@width {
-        @rows[row][x] == surface(if row < y { @marks[..kept] } else { @marks[..] }, x, row)
+        @rows[row][x] == surface(if row < y { @marks[..staying] } else { @marks[..] }, x, row)
       }
     }
 
-    wind_back_row(edit @rows[y], y, @marks, kept)
+    wind_back_row(edit @rows[y], y, @marks, staying)
   }
 
-  @marks.truncate(kept)
+  @marks.truncate(staying)
 }
 
-// Bares the grains under the marks that go, and looks back for the last kept mark to cover each.
-fn wind_back_row(edit row: List<Int>, y: Down, marks: [Mark], kept: Size) {
-  require row.size <= spot.width and kept <= marks.size
+// Bares the grains under the marks that go, and looks back for the last other mark to cover each.
+fn wind_back_row(edit row: List<Int>, y: Down, marks: [Mark], staying: Size) {
+  require row.size <= spot.width and staying <= marks.size
   proved require every x in 0..row.size { row[x] == surface(marks, x, y) }
   claim row.size == old row.size
-  claim every x in 0..row.size { row[x] == surface(marks[..kept], x, y) }
+  claim every x in 0..row.size { row[x] == surface(marks[..staying], x, y) }
 
-  var is_bare = under(marks[kept..], y, row.size)
-  prove every x in 0..row.size { is_bare[x] or row[x] == surface(marks[..kept], x, y) } by {
-    if not is_bare[x] { misses_change_nothing(marks, x, y, kept) }
+  var is_bare = under(marks[staying..], y, row.size)
+  prove every x in 0..row.size { is_bare[x] or row[x] == surface(marks[..staying], x, y) } by {
+    if not is_bare[x] { misses_change_nothing(marks, x, y, staying) }
   }
 
   if not is_bare.has(true) { return }
-  for index in reverse 0..kept {
+  for index in reverse 0..staying {
     invariant is_bare.size == row.size and row.size == old row.size
     invariant every x in 0..row.size {
-      surface(marks[..kept], x, y)
+      surface(marks[..staying], x, y)
         == if is_bare[x] { surface(marks[..index], x, y) } else { row[x] }
     }
 
     invariant every x in 0..row.size {
       if is_bare[x] {
-        any gone in marks[kept..] { gone.area().has(x, y) }
+        any gone in marks[staying..] { gone.area().has(x, y) }
       }
     }
 
