@@ -2,13 +2,12 @@
 import browser
 import ./activity
 import ./hands
-import ./keeper
 import ./nightfall
-import ./paint/scene { Painter, Scene }
+import ./paint/scene { Painter }
 import ./reading
 import ./replay
-import ./rules/raking
 import ./rules/spot { Spot }
+import ./tending
 
 // A restart of the browser's graphics wipes the canvas, resets its pen and spoils the painter.
 var is_wiped = false
@@ -25,29 +24,10 @@ task follow_the_zoom {
 }
 
 live shown = match activity.now {
-  :reading => morning()
-  :tending => afternoon()
+  :reading => reading.picture()
+  :tending => tending.picture()
   :leaving => nightfall.picture()
   :replaying => replay.picture()
-}
-
-fn morning() -> Scene {
-  Scene {
-    marks: keeper.morning_sand,
-    layout: keeper.current.layout,
-    skin: keeper.morning_skin,
-    lens: reading.examined?.spot,
-  }
-}
-
-fn afternoon() -> Scene {
-  Scene {
-    marks: keeper.morning_sand + raking.marks_of(keeper.current.raking) + hands.raked,
-    rake: hands.rake,
-    layout: hands.arranged,
-    has_tags: true,
-    selected: hands.selected,
-  }
 }
 
 fn keep_painted(canvas: HTMLCanvasElement) {

@@ -20,8 +20,11 @@ pub live has_read = @current.has_read()
 
 // Another tab may replace this at any time, and whatever was opened for it then has to close.
 pub live last_evening = @current.last_evening()
-live kept_evening = @current.kept_under(@day - 1)
-pub live last_night = Night(@last_evening, kept: @kept_evening)
+
+// This is `Game.last_night` in two steps. Every chore changes the game but not the outset, so the
+// night isn't worked out again at each pull of the rake.
+live last_outset = @current.last_outset()
+pub live last_night = Night(@last_outset)
 pub live morning_sand = @last_night.sand_at(@last_night.end())
 
 // Writing the guess takes a skin off the sand.

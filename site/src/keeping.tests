@@ -6,7 +6,7 @@ import ./rules/night { Night }
 import ./rules/spot { Spot }
 import ./words
 import ./support/games {
-  first_stroke, kept_overnight, pass_a_day, read_and_care, second_afternoon, to_a_glimpse,
+  first_stroke, kept_overnight, night_of, pass_a_day, read_and_care, second_afternoon, to_a_glimpse,
 }
 import ./support/hard_nights { morning_after }
 import ./support/page {
@@ -64,7 +64,7 @@ fn expect_both_nights(tab: BrowserTab) {
   pass_the_night(tab)
   expect tab.is_visible("Morning 3")
 
-  (second, third) = (afternoon.last_night(), Night(saved_game(tab).last_evening()))
+  (second, third) = (afternoon.last_night(), saved_game(tab).last_night())
   var leveled = copy afternoon
   _ = leveled.leave(third.evening.seed)
   (old_tracks, new_tracks) = (only_in(second, third), only_in(third, second))
@@ -94,12 +94,12 @@ test "the trail takes the older night's marks, then last night's, and starts aga
   set_time_limit(3m)
   played = kept_overnight(second_afternoon())
   marks = trail(open_game(played))
-  last_night = names_in(Night(played.evenings[2]))
+  last_night = names_in(Night.on_level_sand(played.last_evening()))
   expect last_night.has("Scuffle") and marks.size > last_night.size
   expect marks[marks.size - last_night.size..] == last_night.map(it => (copy it, false))
 
   // The older ones are in the second night's order, less any that have been covered.
-  var to_come = names_in(Night(played.evenings[1]))
+  var to_come = names_in(night_of(played, 2))
   for (name, is_older) in marks[..marks.size - last_night.size] {
     expect is_older
     to_come.remove_range(0, (to_come.find(name) else panic("it comes later")) + 1)
@@ -147,8 +147,8 @@ test "the box is disabled after a kept night, whose sand is then leveled, and it
   expect tab.is_visible(needs_leveling) and tab.is_visible(leveled_words)
   pass_the_night(tab)
 
-  fourth = Night(saved_game(tab).last_evening())
-  places = played.evenings[1..].flat_map(it => only_in(Night(it), fourth))
+  fourth = Night.on_level_sand(saved_game(tab).last_evening())
+  places = only_in(night_of(played, 2), fourth) + only_in(night_of(played, 3), fourth)
   expect colors_at(tab, places) == colors_in(morning_after(fourth.evening), places)
   expect colors_at(tab, places) != colors_in(played, places)
   expect trail(tab) == names_in(fourth).map(it => (copy it, false))
@@ -168,7 +168,8 @@ test "the box can be ticked by keyboard, outlasts a reload, and can be unticked 
   pass_the_night(tab)
   _ = played.leave(saved_game(tab).last_evening().seed)
   expect saved_game(tab) == played
-  expect trail(tab) == names_in(Night(played.last_evening())).map(it => (copy it, false))
+  leveled = Night.on_level_sand(played.last_evening())
+  expect trail(tab) == names_in(leveled).map(it => (copy it, false))
 }
 
 test "the box is above the way out, and fits a phone" {
@@ -196,7 +197,7 @@ test "no board crosses the sand on an evening when the tracks are kept" {
 test "a kept night's replay has the older tracks from dusk, and ends on that morning's sand" {
   set_time_limit(3m)
   played = kept_overnight(second_afternoon(raked: [first_stroke]))
-  (second, third) = (Night(played.evenings[1]), Night(played.evenings[2]))
+  (second, third) = (night_of(played, 2), night_of(played, 3))
   kept = only_in(second, third) + List.filled_by(4, i => Spot.nearest(1150, 700 + 3 * i))
   places = kept + List.filled_by(24, i => Spot.nearest(700, 140 + 20 * i))
   tab = open_game(to_a_glimpse(played))
@@ -218,7 +219,7 @@ test "a glimpse begins on the kept sand" {
   pass_a_day(edit afternoon, 3)
   read_and_care(edit afternoon)
   (kept, leveled) = (kept_overnight(afternoon, seed: 4), to_a_glimpse(afternoon))
-  places = only_in(Night(kept.evenings[3]), Night(kept.evenings[4]))
+  places = only_in(night_of(kept, 4), night_of(kept, 5))
   seen = [kept, leveled].map(played => {
     expect played.replays == 4
     tab = open_game(played)

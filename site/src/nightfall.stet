@@ -5,6 +5,7 @@ import ./keeper
 import ./paint/film
 import ./paint/light
 import ./paint/scene { Scene }
+import ./reading
 import ./rules/glimpse
 import ./rules/night { Evening }
 
@@ -97,12 +98,7 @@ pub fn picture() -> Scene {
       tint: light.noon.mix(light.sunset, @progress),
     }
     :glimpse | :dusk => Scene { ..evening(), tint: light.sunset.mix(light.pitch_dark, @progress) }
-    :dawn | :day => Scene {
-      marks: keeper.morning_sand,
-      layout: keeper.current.layout,
-      skin: keeper.morning_skin,
-      tint: light.daybreak(@progress),
-    }
+    :dawn | :day => Scene { ..reading.morning(), tint: light.daybreak(@progress) }
   }
 }
 

@@ -2,6 +2,7 @@
 import icons { Icon }
 import ./keeper
 import ./paint/lens
+import ./paint/scene { Scene }
 import ./rules/clue { Clue, Clues }
 import ./rules/spot { Spot }
 import ./words
@@ -10,7 +11,7 @@ import ./words
 var position: Int? = none
 
 live clues = Clues(keeper.last_night)
-pub live examined: Clue? = if @position is some(index) { @clues.all.get(index) } else { none }
+live examined: Clue? = if @position is some(index) { @clues.all.get(index) } else { none }
 
 task put_the_lens_away {
   restart on keeper.last_evening, keeper.has_read
@@ -34,6 +35,13 @@ fn follow(by: Int) {
   from = @position else (if by > 0 { -1 } else { 0 })
   @position = (from + by).floor_mod(@clues.all.size)
 }
+
+// The enclosure as the snake left it, which is also what the dawn comes up on.
+pub fn morning() -> Scene {
+  Scene { marks: keeper.morning_sand, layout: keeper.current.layout, skin: keeper.morning_skin }
+}
+
+pub fn picture() -> Scene { Scene { ..morning(), lens: @examined?.spot } }
 
 pub view ClueBar() {
   <div class="bar">

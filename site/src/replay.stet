@@ -24,9 +24,9 @@ var is_playing = false
 var is_fast = false
 var is_close = false
 
-live evening = if @chosen is some(index) { keeper.current.replay(index) } else { none }
-live kept_evening = if @chosen is some(index) { keeper.current.kept_under(index) } else { none }
-pub live watched: Night? = @evening.map(it => Night(it, kept: @kept_evening))
+// The outset has its own step, so that the night is worked out again only when that changes.
+live outset = if @chosen is some(index) { keeper.current.replay(index) } else { none }
+pub live watched: Night? = @outset.map(it => Night(it))
 live end = F64(@watched?.end() else 0)
 live tick = @time.floor().to_int_clamped(0, 1_000_000)
 

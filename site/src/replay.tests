@@ -3,7 +3,7 @@ import test_tabs { BrowserTab, TestColor, css, wait }
 import ./rules/game { Game }
 import ./rules/raking { Stroke }
 import ./rules/spot { Spot }
-import ./support/games { after_glimpse, second_morning, to_a_glimpse }
+import ./support/games { after_glimpse, night_of, second_morning, to_a_glimpse }
 import ./support/page { caption, color_at, colors_at, drag, replay_night }
 import ./support/pinned { with_a_skin }
 import ./support/store { open_game, open_save, save_elsewhere, saved_game }
@@ -40,7 +40,7 @@ test "a raked night's replay ends on its own morning, and has the tracks on top 
   })
 
   (raked, level) = (second_morning(raked: all_over), second_morning())
-  lived = Night(raked.last_evening())
+  lived = raked.last_night()
   rest = lived.steps.first_where(it => it.act == :lounge) else panic("it rested")
   hollow = [6, 12, 18].map(joint => rest.pose[joint])
   untrodden = List.filled_by(4, i => Spot.nearest(1200, 60 + 3 * i))
@@ -78,7 +78,7 @@ test "a replay draws the snake where it was" {
   set_time_limit(2m)
   tab = open_game(after_glimpse())
   replay_night(tab, 1)
-  steps = Night(Game().last_evening()).steps
+  steps = Game().last_night().steps
   drink = steps.find_where(it => it.act == :drink) else panic("it drank")
   head = steps[drink].pose[0]
 
@@ -102,7 +102,7 @@ test "a replay plays, pauses and stops at dawn, and the enclosure can't be chang
   wait(1s)
   expect paused != "0" and tab.value("Time") == paused and saved_game(tab) == played
 
-  last = Night(played.evenings[1]).end()
+  last = night_of(played, 2).end()
   tab.type("Time", "{last - 60}")
   tab.click("Faster")
   tab.click("Play")

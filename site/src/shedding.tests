@@ -6,13 +6,15 @@ import ./rules/game { Game }
 import ./rules/glimpse
 import ./rules/night { Night, Skin }
 import ./rules/spot { Spot }
-import ./support/games { moss, mouse, pass_a_day, read_and_care, sixth_morning, tenth_morning }
+import ./support/games {
+  moss, mouse, night_of, pass_a_day, read_and_care, sixth_morning, tenth_morning,
+}
 import ./support/page { caption, click_at, color_at, guess, replay_night, trail, use }
 import ./support/store { open_game, save_elsewhere, saved_game }
 
 with test_tabs
 
-fn skin_of(played: Game) -> Skin { Night(played.evenings[9]).skin() else panic("it shed") }
+fn skin_of(played: Game) -> Skin { night_of(played, 10).skin() else panic("it shed") }
 
 fn along(tab: BrowserTab, cast: Skin) -> List<TestColor> {
   cast.pose[..22].map(it => color_at(tab, it.x, it.y))
@@ -117,7 +119,7 @@ test "a shed doesn't delay a glimpse, which shows a dull snake and opens the she
   expect becomes_true(1m, () => caption(tab)[0] == "It settles in front of you")
 
   // A gray body takes the sunset's color, and is far less red than the sand or a bright snake.
-  lived = Night(played.last_evening())
+  lived = played.last_night()
   body = film.frame(lived, F64(glimpse.last_tick(lived.steps))).snake else panic("it's there")
   corner = (body.middle() - spot.point(200.0, 125.0)).max(spot.point(0.0, 0.0))
   for link in body.links[4..16] {
@@ -144,7 +146,7 @@ test "a shed doesn't delay a glimpse, which shows a dull snake and opens the she
 test "a replay has the skin from the moment that it comes off, and winding back takes it away" {
   set_time_limit(3m)
   var played = tenth_morning([8, 9, 10])
-  (tab, cast, end) = (open_game(played), skin_of(played), Night(played.last_evening()).end())
+  (tab, cast, end) = (open_game(played), skin_of(played), played.last_night().end())
   morning = along(tab, cast)
   for night in 11..=12 { pass_a_day(edit played, night) }
   save_elsewhere(tab, played)
@@ -168,7 +170,7 @@ test "an added segment is drawn past the tip of the tail" {
   set_time_limit(3m)
   var played = tenth_morning([8, 9, 10])
   for night in 11..=12 { pass_a_day(edit played, night) }
-  steps = Night(played.evenings[10]).steps
+  steps = night_of(played, 11).steps
   rest = steps.find_where(it => it.act == :bask) else panic("it basked")
   (before, tip) = (steps[rest].pose[23].point(), steps[rest].pose[24].point())
   past = Spot.at(tip + (tip - before).normalize_or_zero() * 2.0)

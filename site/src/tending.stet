@@ -4,8 +4,10 @@ import widgets/shortcuts { Command }
 import ./hands
 import ./keeper
 import ./nightfall
+import ./paint/scene { Scene }
 import ./rules/game { Reading, full_trust }
 import ./rules/layout { Kind, full_dish }
+import ./rules/raking
 import ./sky { SkyLine }
 import ./words
 
@@ -41,6 +43,16 @@ pub fn press_key(event: KeyEvent) {
     some(:put_away) => hands.put_away()
     some(:cancel) => hands.cancel()
     none => return
+  }
+}
+
+pub fn picture() -> Scene {
+  Scene {
+    marks: keeper.morning_sand + raking.marks_of(keeper.current.raking) + hands.raked,
+    rake: hands.rake,
+    layout: hands.arranged,
+    has_tags: true,
+    selected: hands.selected,
   }
 }
 

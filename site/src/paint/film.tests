@@ -3,11 +3,11 @@ import ../rules/habitat { Weather }
 import ../rules/night { Evening }
 import ../rules/raking { Stroke }
 import ../rules/spot { Spot }
-import ../support/games { pass_a_day, tenth_morning }
+import ../support/games { night_of, pass_a_day, tenth_morning }
 import ../support/sample_nights { sample_nights }
 
 test "each mark appears under the snake that's drawn, in the frame in which it's made" {
-  lived = Night(almanac.first_evening())
+  lived = Night.on_level_sand(almanac.first_evening())
   var made = 0
   for tick in 0..=lived.end() {
     shown = frame(lived, F64(tick))
@@ -24,7 +24,7 @@ test "each mark appears under the snake that's drawn, in the frame in which it's
 
 test "every frame has the raking at the bottom, and then the prints so far" {
   stroke = Stroke { spots: [Spot { x: 300, y: 100 }, Spot { x: 300, y: 700 }] }
-  lived = Night(Evening { ..almanac.first_evening(), raking: [stroke] })
+  lived = Night.on_level_sand(Evening { ..almanac.first_evening(), raking: [stroke] })
   for tick in 0..=lived.end() {
     made = lived.prints.filter(it => it.tick <= tick).map(it => it.mark)
     expect frame(lived, F64(tick) + 0.75).marks == stroke.marks() + made
@@ -55,7 +55,7 @@ test "a mouse is drawn until the snake's head is on it, and only a meal stills i
 }
 
 test "a skin appears under the snake as it works that off, and stays where the morning has it" {
-  lived = Night(tenth_morning([8, 9, 10]).last_evening())
+  lived = tenth_morning([8, 9, 10]).last_night()
   cast = lived.skin() else panic("it shed")
   for tick in 0..=lived.end() {
     expect frame(lived, F64(tick)).skin == (if tick < cast.tick { none } else { some(cast) })
@@ -76,7 +76,7 @@ test "the snake is dull from a shed's first dusk until the skin is off, when a w
   gained = if is_whole { 1 } else { 0 }
   var played = tenth_morning(if is_whole { [8, 9, 10][..] } else { [9, 10][..] })
   pass_a_day(edit played, 1)
-  nights = played.evenings.map(it => Night(it))
+  nights = List.filled_by(played.evenings.size, i => night_of(played, i + 1))
   off = nights[9].skin()?.tick else panic("it shed")
   expect nights.map(it => look_at(it, 0))
     == List.filled(6, (false, 0)) + List.filled(4, (true, 0)) + [(false, gained)]

@@ -69,7 +69,7 @@ fn kept_clues(night: Night) -> Clues {
   claim every clue in result.all { clue.is_kept and clue.skin is none }
   claim is_a_trail(result.all)
 
-  before = Night(night.kept else return Clues { all: [], showing: [] })
+  before = Night.on_level_sand(night.kept else return Clues { all: [], showing: [] })
   on_top = raking.marks_of(night.evening.raking) + night.marks()
   showing = traces_of(before, night.layout_at(night.end()), on_top).filter(it => not it.is_covered)
   found = runs_of(before).filter_map(it => clue_of(it, showing))

@@ -2,14 +2,14 @@ import ./almanac
 import ./game { Game }
 import ./habitat { Habitat, Sky, Weather }
 import ./layout { Layout, Thing }
-import ./night { Evening }
+import ./night { Evening, Outset }
 import ./raking { Stroke }
 import ./vitals { Vitals }
 import ../support/games { first_afternoon, kept_overnight, second_afternoon, tenth_morning }
 import ../support/hard_nights { cold_lost_burrow_night, lost_burrow_night }
 import ../support/sample_nights { sample_nights, sample_sheds }
 
-const first_night = Night(almanac.first_evening())
+const first_night = Night.on_level_sand(almanac.first_evening())
 
 test "the clues tell the night in order" {
   pauses = Clues(first_night).all.filter(it => it.act.is_pause())
@@ -28,7 +28,7 @@ test "a mouse that has been eaten doesn't hide the marks of the meal" {
   mouse = Thing(:mouse, Spot { x: 599, y: 637 })
   layout =
     Layout([mouse, Thing(:stone, Spot { x: 284, y: 243 }), Thing(:brush, Spot { x: 654, y: 530 })])
-  clues = Clues(Night(Evening {
+  clues = Clues(Night.on_level_sand(Evening {
     habitat: Habitat { layout, sky: Sky { weather: :bitter, moon: :full } },
     snake: Vitals { thirst: 621, hunger: 860 },
     seed: 4318,
@@ -38,13 +38,13 @@ test "a mouse that has been eaten doesn't hide the marks of the meal" {
 }
 
 test "the snake goes round its own hollows, so a cold night's signs can all be found" {
-  night = Night(Evening { ..almanac.first_evening(), seed: each(1..=20) })
+  night = Night.on_level_sand(Evening { ..almanac.first_evening(), seed: each(1..=20) })
   expect Clues(night).all.count(it => it.act == :huddle) == night.times(:huddle)
 }
 
 test "a burrow that's all but wiped out isn't found" {
   (evening, spirals) = each((lost_burrow_night, 0), (cold_lost_burrow_night, 3))
-  lived = Night(evening)
+  lived = Night.on_level_sand(evening)
   found = Clues(lived).all.map(it => it.act)
   expect lived.times(:burrow) == 2 and found.count(it => it == :burrow) == 1
   expect found.count(it => it == :huddle) == spirals
@@ -92,7 +92,7 @@ fn plainly_found(lived: Night, sign: Act) -> Int {
 test "the lens finds just the signs that a plain search does" {
   set_time_limit(2m)
   weather = each(Weather.all)
-  hard = [Night(lost_burrow_night), Night(cold_lost_burrow_night)]
+  hard = [Night.on_level_sand(lost_burrow_night), Night.on_level_sand(cold_lost_burrow_night)]
   for lived in sample_nights(weather, :full) + sample_sheds(weather, :full) + hard {
     clues = Clues(lived)
     for need in Need.all {
@@ -106,7 +106,7 @@ test "through a fortnight of neglect, every unmet need can be read from the sand
   seed = each(1..=4) * 1000
   var played = Game()
   for day in 1..=14 {
-    lived = Night(played.last_evening())
+    lived = played.last_night()
     clues = Clues(lived).all
     for need in lived.unmet_needs() { expect clues.count(it => it.act == need.sign) >= 2 }
     played.write(none, "")
@@ -166,7 +166,7 @@ test "on kept sand, the lens finds the older marks that a plain search does, and
   var found = 0, lost = 0
   for index in 0..earlier.size by 4 {
     (before, alone) = (earlier[index], later[index + 3])
-    lived = Night(alone.evening, kept: before.evening)
+    lived = Night(Outset { evening: alone.evening, kept: before.evening })
     older = plainly_marks(before, raking.marks_of(before.evening.raking).size, lived)
     clues = Clues(lived)
     expect clues.all[..older.size].map(it => (it.act, Int(it.first))) == older
@@ -188,7 +188,7 @@ test "each mark of either night can be pointed at" {
 }
 
 test "a night that goes the very same way leaves nothing of the kept one to find" {
-  again = Night(first_night.evening, kept: first_night.evening)
+  again = Night(Outset { evening: first_night.evening, kept: first_night.evening })
   expect Clues(again).all == Clues(first_night).all
 }
 
@@ -220,7 +220,7 @@ test "the lens finds a new skin from any point along it, on kept sand too" {
   sheds = sample_sheds(each(Weather.cool, :hot), :half).filter(it => it.skin() is not none)
   expect sheds.size > 1
   for index in 1..sheds.size {
-    lived = Night(sheds[index].evening, kept: sheds[index - 1].evening)
+    lived = Night(Outset { evening: sheds[index].evening, kept: sheds[index - 1].evening })
     (clues, cast) = (Clues(lived), lived.skin() else panic("it shed"))
     expect clues.all.filter_map(it => it.skin) == [cast.condition]
     for place in cast.pose {

@@ -5,7 +5,7 @@ import ./clue { Clues }
 import ./edition { latest_edition }
 import ./habitat { Habitat }
 import ./layout { Layout, Thing, full_dish }
-import ./night { Evening, Night }
+import ./night { Evening, Night, Outset }
 import ./raking { Stroke }
 import ./shed { Condition }
 import ./spot { Spot }
@@ -101,24 +101,31 @@ pub fn Game.new() -> Game {
 }
 
 fn layout_after(evening: Evening) -> Layout {
-  night = Night(evening)
+  night = Night.on_level_sand(evening)
   night.layout_at(night.end())
 }
 
 pub fn Game.last_evening(self) -> Evening { @evenings[@evenings.size - 1] }
 
-// The evening whose tracks lie under a night's own, if they were kept.
-pub fn Game.kept_under(self, index: Int) -> Evening? {
-  claim (result is not none) == (0 <= index < @evenings.size and @evenings[index].keeps_tracks)
-  claim if result is some(before) { before == @evenings[index - 1] and not before.keeps_tracks }
+// What a night is worked out from. The morning, the glimpse and the replays all get theirs here.
+pub fn Game.outset(self, index: Int) -> Outset {
+  require 0 <= index < @evenings.size
+  claim result.evening == @evenings[index]
+  claim (result.kept is not none) == @evenings[index].keeps_tracks
+  claim if result.kept is some(before) {
+    before == @evenings[index - 1] and not before.keeps_tracks
+  }
 
-  if (try @evenings.get(index)).keeps_tracks { @evenings[index - 1] } else { none }
+  evening = @evenings[index]
+  Outset { evening, kept: if evening.keeps_tracks { @evenings[index - 1] } else { none } }
 }
 
-pub fn Game.last_night(self) -> Night {
-  claim result.evening == @last_evening() and result.kept == @kept_under(@evenings.size - 1)
+pub fn Game.last_outset(self) -> Outset { @outset(@evenings.size - 1) }
 
-  Night(@last_evening(), kept: @kept_under(@evenings.size - 1))
+pub fn Game.last_night(self) -> Night {
+  claim result.evening == @last_evening() and result.kept == @outset(@evenings.size - 1).kept
+
+  Night(@last_outset())
 }
 
 pub fn Game.needs_leveling(self) -> Bool { @last_evening().keeps_tracks }
@@ -133,12 +140,12 @@ pub fn Game.tonight(self) -> Habitat {
   Habitat { layout: @layout, sky: almanac.sky(@evenings.size) }
 }
 
-// The evening from which to replay a night, if that has been earned.
-pub fn Game.replay(self, index: Int) -> Evening? {
+// What to replay a night from, if that has been earned.
+pub fn Game.replay(self, index: Int) -> Outset? {
   claim (result is not none) == (0 <= index < @replays)
-  claim if result is some(evening) { index < @readings.size and evening == @evenings[index] }
+  claim if result is some(outset) { index < @readings.size and outset == @outset(index) }
 
-  if 0 <= index < @replays { @evenings[index] } else { none }
+  if 0 <= index < @replays { @outset(index) } else { none }
 }
 
 // Sealed nights aren't counted, since that would give them away.
@@ -358,7 +365,7 @@ pub fn Game.leave(edit self, seed: Int) -> Bool {
       and added.habitat.sky == almanac.sky(nights)
       and added.raking == old @raking
       and added.keeps_tracks == old @keeps_tracks
-      and added.snake == Night(@evenings[nights - 1]).snake_next_dusk(seed)
+      and added.snake == Night.on_level_sand(@evenings[nights - 1]).snake_next_dusk(seed)
       and added.seed == seed
       and added.edition == latest_edition
   }
@@ -366,15 +373,15 @@ pub fn Game.leave(edit self, seed: Int) -> Bool {
   // It lies on last night's sand if the box was ticked, and on no older night's.
   claim if old @has_read() {
     if old @keeps_tracks {
-      @kept_under(nights) == old @last_evening() and @kept_under(nights - 1) is none
+      @outset(nights).kept == old @last_evening() and @outset(nights - 1).kept is none
     } else {
-      @kept_under(nights) is none
+      @outset(nights).kept is none
     }
   }
 
   // The morning finds the things as that night's replay leaves them.
   claim if old @has_read() {
-    lived = Night(@evenings[@evenings.size - 1])
+    lived = Night.on_level_sand(@evenings[@evenings.size - 1])
     @layout == lived.layout_at(lived.end()) and @raking.is_empty()
   }
 
@@ -394,7 +401,7 @@ pub fn Game.leave(edit self, seed: Int) -> Bool {
 }
 
 fn Game.next_evening(self, seed: Int) -> Evening {
-  snake = Night(@last_evening()).snake_next_dusk(seed)
+  snake = Night.on_level_sand(@last_evening()).snake_next_dusk(seed)
   Evening {
     habitat: @tonight(),
     raking: @raking,

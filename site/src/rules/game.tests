@@ -10,7 +10,7 @@ import ../support/hard_nights {
 }
 
 test "the first night is a cold one, and nothing else is wrong" {
-  expect Night(almanac.first_evening()).unmet_needs() == [:warmth]
+  expect Night.on_level_sand(almanac.first_evening()).unmet_needs() == [:warmth]
 }
 
 test "good care earns a glimpse after every third night, in all weathers" {
@@ -43,7 +43,7 @@ test "two stones in the sun see it through a bitter night, wherever they stand" 
   for _ in 0..game.layout.things.size { game.tend(:remove(0)) }
   for (x, y) in [(628, 119), (421, 578)] { game.tend(:add(Thing(Kind.stone, Spot { x, y }))) }
   _ = game.leave(1)
-  lived = Night(game.last_evening())
+  lived = game.last_night()
   expect lived.times(:huddle) == 0 and lived.times(:bask) > 0
 }
 
@@ -71,7 +71,7 @@ test "today's raking lies under tonight's tracks" {
 test "the snake wakes calm and warm, and a day emptier than it went to bed" {
   var game = Game()
   for day in 1..=3 {
-    bedtime = Night(game.last_evening()).steps.last() else panic("a night has steps")
+    bedtime = game.last_night().steps.last() else panic("a night has steps")
     game.write(none, "")
     _ = game.leave(day)
     expect game.last_evening().snake

@@ -1,6 +1,5 @@
 import ./game { Game }
 import ./habitat { Moon, Weather }
-import ./night { Night }
 import ../support/games { pass_a_day }
 import ../support/sample_nights { sample_nights, sample_sheds }
 
@@ -8,7 +7,7 @@ test "a snake that's just leaving a pause is watched until its next one" {
   var played = Game()
   for seed in [1, 2, 3, 31] { pass_a_day(edit played, seed) }
 
-  steps = Night(played.last_evening()).steps
+  steps = played.last_night().steps
   expect played.was_glimpsed_last_night() and steps[fewest_steps].act.is_pause()
   for joint in 0..joint_count {
     expect not joint_at(steps, last_tick(steps), joint).is_lifted

@@ -13,7 +13,7 @@ import ./shed { Condition, Segments, Shed, rattle_after }
 import ./spot { Across, Down }
 import ./vitals { Craving, Need, Vitals, pressing }
 
-// All that the snake's night depends on. This is what's saved, and the night is worked out from it.
+// All that the snake's night depends on, which is what's saved about it.
 pub data Evening {
   habitat: Habitat,
   raking: List<Stroke> = [],
@@ -26,6 +26,9 @@ pub data Evening {
 }
 
 pub Evening is Json { omits_defaults = true }
+
+// All that a night is worked out from: its evening, and the one before if those tracks were kept.
+pub data Outset { evening: Evening, kept: Evening? }
 
 pub type Night {
   pub readonly evening: Evening,
@@ -42,27 +45,25 @@ pub type Night {
   claim is_same_shed(@evening.snake, @steps[@steps.size - 1].snake, has_any(@steps, :soak))
   claim sloughs_on_time(@steps, @evening.snake)
 
-pub fn Night.new(evening: Evening, kept: Evening? = none) -> Night {
-  claim result.evening == evening and result.kept == kept
-  claim if kept is none { result.kept_sand.is_empty() }
+pub fn Night.new(outset: Outset) -> Night {
+  spec evening = outset.evening
+  claim result.evening == evening and result.kept == outset.kept
+  claim if outset.kept is none { result.kept_sand.is_empty() }
   claim result.steps
     == prowl.steps_of(evening.habitat, evening.snake, evening.seed, evening.edition)
   claim result.prints == motion.prints_of(result.steps, evening.habitat.layout)
 
-  steps = prowl.steps_of(evening.habitat, evening.snake, evening.seed, evening.edition)
-  Night {
-    evening,
-    steps,
-    prints: motion.prints_of(steps, evening.habitat.layout),
-    kept,
-    kept_sand: if kept is some(before) { sand_left_by(before) } else { [] },
-  }
+  night = Night.on_level_sand(outset.evening)
+  before = Night.on_level_sand(outset.kept else return night)
+  Night { ..night, kept: outset.kept, kept_sand: before.sand_at(before.end()) }
 }
 
-fn sand_left_by(evening: Evening) -> List<Mark> {
+// A night with no kept tracks under it. The snake ignores those, so this will do for any question
+// that isn't about the sand, and takes half the work.
+pub fn Night.on_level_sand(evening: Evening) -> Night {
   steps = prowl.steps_of(evening.habitat, evening.snake, evening.seed, evening.edition)
-  raking.marks_of(evening.raking)
-    + motion.prints_of(steps, evening.habitat.layout).map(it => it.mark)
+  prints = motion.prints_of(steps, evening.habitat.layout)
+  Night { evening, steps, prints, kept: none, kept_sand: [] }
 }
 
 pub fn Night.end(self) -> Size { last_tick(@steps) }
@@ -91,13 +92,15 @@ pub fn Night.sand_at(self, tick: Int) -> List<Mark> {
 
 // A kept night has every mark of the morning before under its raking.
 pub proof fn nothing_kept_is_leveled(before: Night, night: Night) {
-  require before == Night(before.evening) and night == Night(night.evening, kept: before.evening)
+  require before == Night.on_level_sand(before.evening)
+  require night == Night(Outset { evening: night.evening, kept: before.evening })
   claim night.kept_sand == before.sand_at(before.end())
 }
 
 // Neither the kept tracks nor the raking changes what the snake does.
 pub proof fn the_snake_ignores_the_sand(a: Night, b: Night) {
-  require a == Night(a.evening, kept: a.kept) and b == Night(b.evening, kept: b.kept)
+  require a == Night(Outset { evening: a.evening, kept: a.kept })
+  require b == Night(Outset { evening: b.evening, kept: b.kept })
   require identical(a.evening, Evening {
     ..b.evening,
     raking: a.evening.raking,

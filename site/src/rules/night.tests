@@ -25,7 +25,12 @@ fn night(
   hunger: Int = 0,
 ) -> Night {
   habitat = Habitat { layout: Layout(things), sky: Sky { weather, moon } }
-  Night(Evening { habitat, snake: Vitals { thirst: 400, hunger }, seed, edition: latest_edition })
+  Night.on_level_sand(Evening {
+    habitat,
+    snake: Vitals { thirst: 400, hunger },
+    seed,
+    edition: latest_edition,
+  })
 }
 
 test "a well kept snake wants for nothing" {
@@ -101,19 +106,19 @@ test "every night runs from the den to the den in short steps, and is the same o
 ) {
   var layout = Layout([])
   for (kind, place) in things { _ = layout.add(Thing(kind, place)) }
-  lived = Night(Evening { habitat: Habitat { layout, sky }, snake, seed, edition })
+  lived = Night.on_level_sand(Evening { habitat: Habitat { layout, sky }, snake, seed, edition })
   for step in [0, lived.steps.size - 1] {
     expect lived.steps[step].pose.all(it => it.is_within(den_radius / 2, den))
   }
 
   expect_short_steps(lived)
-  expect Night(json.decode<Evening>(json.encode(lived.evening))) == lived
+  expect Night.on_level_sand(json.decode<Evening>(json.encode(lived.evening))) == lived
 }
 
 // A saved night is worked out again for its replay. So a change that fails this would also change
 // the nights in people's journals, and needs a new edition.
 test "the first night's prints stay where they are" {
-  prints = Night(almanac.first_evening()).prints
+  prints = Night.on_level_sand(almanac.first_evening()).prints
   expect (prints.size, prints.sum(it => it.tick * (it.mark.to.x + it.mark.to.y)))
     == (2622, 1908125467)
 }

@@ -6,7 +6,7 @@ import ./edition { Edition }
 import ./game { Game }
 import ./habitat { Moon, Weather }
 import ./night { Evening, Night }
-import ../support/games { second_afternoon }
+import ../support/games { night_of, second_afternoon }
 import ../support/pinned { before_keeping, game_before_shedding }
 import ../support/sample_nights { sample_nights, sample_sheds }
 
@@ -119,8 +119,9 @@ const old_save = `{"habitat": {"sky": {"weather": "bitter", "moon": "dark"}, "la
 
 test "a night that was saved by an earlier edition is replayed by that one" {
   saved = json.decode<Evening>(old_save)
-  expect Night(saved).unmet_needs().has(:warmth) and checksum_of([Night(saved)]) == 139908709
-  expect checksum_of([Night(Evening { ..saved, edition: :second })]) == 85476367
+  expect Night.on_level_sand(saved).unmet_needs().has(:warmth)
+    and checksum_of([Night.on_level_sand(saved)]) == 139908709
+  expect checksum_of([Night.on_level_sand(Evening { ..saved, edition: :second })]) == 85476367
 }
 
 test "a game from before there were sheds has the same trust, verdicts and replays" {
@@ -128,7 +129,7 @@ test "a game from before there were sheds has the same trust, verdicts and repla
   expect older.trust == 2 and older.replays == 7
   expect older.readings.map(it => it.is_right()) == [false] + List.filled(7, true)
   expect older.readings.map(it => it.trust_earned()) == [0] + List.filled(7, 2)
-  expect checksum_of(older.evenings.map(it => Night(it))) == 598294600
+  expect checksum_of(List.filled_by(older.evenings.size, i => night_of(older, i + 1))) == 598294600
 }
 
 test "good care reaches the same second afternoon as it did before tracks could be kept" {

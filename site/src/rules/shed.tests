@@ -7,16 +7,14 @@ import ./motion { joint_at, joint_count }
 import ./night { Night }
 import ./spot { Spot }
 import ../support/games {
-  moss, mouse, pass_a_day, second_morning, sixth_morning, tenth_morning, will_shed,
+  moss, mouse, night_of, pass_a_day, second_morning, sixth_morning, tenth_morning, will_shed,
 }
 import ../support/pinned { game_before_shedding }
 import ../support/sample_nights { sample_sheds }
 
 // The numbers of the nights that pass a test.
 fn nights_where(game: Game, passes: fn(Night) -> Bool) -> List<Int> {
-  List
-    .filled_by(game.evenings.size, it => it + 1)
-    .filter(it => passes(Night(game.evenings[it - 1])))
+  List.filled_by(game.evenings.size, it => it + 1).filter(it => passes(night_of(game, it)))
 }
 
 fn meals_of(game: Game) -> List<Int> { nights_where(game, it => it.times(:feed) > 0) }
@@ -81,14 +79,14 @@ test "without moss it scrapes, and with moss it soaks once a night and is conten
   seed = each(1..=6) * 300
   var game = sixth_morning(seed: seed)
   pass_a_day(edit game, seed)
-  found = Clues(Night(game.last_evening()))
+  found = Clues(game.last_night())
   expect found.times(:halt) > 0 and found.times(:scrape) >= 2 and found.times(:soak) == 0
   game.write(:damp, "")
   expect game.readings[6].is_right() and game.trust == 4
 
   for night in 8..=10 {
     pass_a_day(edit game, seed + night, extras: [moss])
-    lived = Night(game.last_evening())
+    lived = game.last_night()
     expect Clues(lived).times(:soak) == 1 and lived.times(:soak) == 1 and lived.times(:scrape) == 0
     soak = lived.steps.first_where(it => it.act == :soak) else panic("it soaked")
     expect soak.pose[0].is_within(moss.kind.radius + 6, moss.spot)
@@ -99,7 +97,7 @@ test "without moss it scrapes, and with moss it soaks once a night and is conten
 
 test "outside a shed, moss draws no mark of shedding, and Damp is a misreading" {
   var game = second_morning(seed: each(1..=4), extras: [moss])
-  expect not Night(game.last_evening()).steps.any(it => it.act is :halt | :scrape | :soak)
+  expect not game.last_night().steps.any(it => it.act is :halt | :scrape | :soak)
   game.write(:damp, "")
   expect not game.readings[1].is_right() and game.readings[1].unmet.is_empty()
 }
@@ -120,7 +118,7 @@ test "moss in the open gives scrapes, no curl and a tattered skin" {
   game = tenth_morning([7, 8, 9, 10], laid: Thing(:moss, Spot { x: 1150, y: 680 }))
   expect nights_where(game, it => it.times(:scrape) > 0) == [7, 8, 9, 10]
   expect nights_where(game, it => it.times(:soak) > 0).is_empty()
-  expect Night(game.last_evening()).skin()?.condition == :tattered
+  expect game.last_night().skin()?.condition == :tattered
 }
 
 test "with everything put away it's itchy to the end, and a tattered skin still comes off" {
@@ -174,6 +172,6 @@ test "the rattle gains six segments at most, and earlier nights keep the one tha
 
   expect game.skins().map(it => it.night) == [10, 20, 30, 40, 50, 60, 70, 80]
   expect game.skins().all(it => it.condition == :whole)
-  expect [1, 11, 21, 51, 61, 71, 81].map(it => Int(Night(game.evenings[it - 1]).segments_at(0)))
+  expect [1, 11, 21, 51, 61, 71, 81].map(it => Int(night_of(game, it).segments_at(0)))
     == [0, 1, 2, 5, 6, 6, 6]
 }

@@ -27,7 +27,7 @@ fn good_things(night: Size) -> List<Thing> {
 
 // Whether the snake will be shedding tonight, if the keeper leaves with this seed.
 pub fn will_shed(game: Game, seed: Int) -> Bool {
-  Night(game.last_evening()).snake_next_dusk(seed).shed is not none
+  game.last_night().snake_next_dusk(seed).shed is not none
 }
 
 // A mouse goes out when the snake will be hungry, which is on the third night after a meal or a
@@ -35,7 +35,7 @@ pub fn will_shed(game: Game, seed: Int) -> Bool {
 pub fn care_well(edit game: Game, extras: [Thing] = []) {
   for _ in 0..game.layout.things.size { game.tend(:remove(0)) }
   for thing in good_things(game.evenings.size) + extras { game.tend(:add(thing)) }
-  if Night(game.last_evening()).snake_at_dawn().hunger >= 360 { game.tend(:add(mouse)) }
+  if game.last_night().snake_at_dawn().hunger >= 360 { game.tend(:add(mouse)) }
 }
 
 // Writes a guess, unless the morning has one already, and sets out good care.
@@ -124,3 +124,6 @@ pub fn tenth_morning(moss_nights: [Int], laid: Thing = moss, seed: Int = 0) -> G
 
   game
 }
+
+// A game's night, with any kept tracks under it. Nights count from 1, as they do on the page.
+pub fn night_of(game: Game, number: Int) -> Night { Night(game.outset(number - 1)) }

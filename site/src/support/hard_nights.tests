@@ -52,7 +52,7 @@ fn evening(moon: Moon, things: [(Kind, Across, Down)], snake: Vitals, seed: Int)
 
 // A game whose only night is this one, and is still to be read.
 pub fn morning_after(dusk: Evening, trust: Int = 0) -> Game {
-  lived = Night(dusk)
+  lived = Night.on_level_sand(dusk)
   things = lived.layout_at(lived.end())
   json.decode<Game>(json.fill(`{"evenings": [?], "layout": ?, "trust": ?}`, dusk, things, trust))
 }

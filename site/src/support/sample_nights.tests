@@ -25,7 +25,7 @@ pub fn sample_nights(
     }
 
     things.change_water(-i8(rng.below(4)))
-    nights.push(Night(Evening {
+    nights.push(Night.on_level_sand(Evening {
       habitat: Habitat { layout: things, sky: Sky { weather, moon } },
       raking: [Stroke { spots: [anywhere(edit rng), anywhere(edit rng), anywhere(edit rng)] }],
       snake: Vitals { thirst: rng.below(1001), hunger: rng.below(1001) },
@@ -49,7 +49,7 @@ pub fn sample_sheds(weather: Weather, moon: Moon) -> List<Night> {
     dusk.snake.hunger = 0
     night = 1 + rng.below(4)
     dusk.snake.shed = Shed { night, soaks: rng.below(night) }
-    nights.push(Night(dusk))
+    nights.push(Night.on_level_sand(dusk))
   }
 
   nights
