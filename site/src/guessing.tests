@@ -1,6 +1,6 @@
 // The morning's guess, and its note.
 import test_tabs { css, open_tab }
-import ./rules/game { Reading }
+import ./rules/entry { Reading }
 import ./support/page { pass_the_night }
 import ./support/store { saved_game }
 

@@ -5,7 +5,7 @@ import ./collection { Collection }
 import ./keeper
 import ./nightfall
 import ./replay
-import ./rules/game { Reading }
+import ./rules/entry { Reading }
 import ./sky { SkyLine }
 import ./words
 

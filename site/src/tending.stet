@@ -5,7 +5,8 @@ import ./hands
 import ./keeper
 import ./nightfall
 import ./paint/scene { Scene }
-import ./rules/game { Reading, full_trust }
+import ./rules/entry { Reading }
+import ./rules/game { full_trust }
 import ./rules/layout { Kind, full_dish }
 import ./rules/raking
 import ./sky { SkyLine }

@@ -1,7 +1,7 @@
 // How the page puts things into words.
 import ./rules/act { Act }
 import ./rules/clue { Clue }
-import ./rules/game { Reading }
+import ./rules/entry { Reading }
 import ./rules/habitat { is_covered, is_shaded }
 import ./rules/layout { Layout, Thing }
 import ./rules/shed { Condition }

@@ -1,57 +1,19 @@
 // The keeper's days: reading the sand, tending the enclosure, and earning the snake's trust.
 import json { Json }
 import ./almanac
-import ./clue { Clues }
 import ./edition { latest_edition }
+import ./entry { Reading }
 import ./habitat { Habitat }
 import ./layout { Layout, Thing, full_dish }
 import ./night { Evening, Night, Outset }
 import ./raking { Stroke }
 import ./shed { Condition }
 import ./spot { Spot }
-import ./vitals { Craving, Need, pressing }
+import ./vitals { Need }
 
 pub const full_trust = 6
 
 pub type Trust = Int where 0 <= it <= full_trust
-
-// What the keeper made of a night, and the truth of it. A guess of none is "it needed nothing".
-pub data Reading {
-  guess: Need?,
-  note: Text,
-  unmet: List<Need>,
-  // Older entries don't record these two, and so they keep the verdicts that they were given.
-  hidden: List<Need> = [],
-  crowded_out: List<Craving> = [],
-  // The needs that weren't unmet, but that the sand showed with the help of kept tracks.
-  lingering: List<Need> = [],
-  left_mouse: Bool,
-  minded_moss: Bool = false,
-  was_shedding: Bool = false,
-  // The skin that was picked up that morning.
-  skin: Condition? = none,
-}
-
-pub Reading is Json { omits_defaults = true }
-
-pub fn Reading.is_right(self) -> Bool {
-  need = @guess else return @unmet.all(it => @hidden.has(it))
-  @unmet.has(need) or @crowded_out.any(it => it.need == need) or @lingering.has(need)
-}
-
-pub spec fn Reading.needed_nothing(self) -> Bool {
-  @unmet.is_empty() and @hidden.is_empty() and @crowded_out.is_empty()
-}
-
-// The snake can't read the notebook, so only the care counts.
-pub fn Reading.trust_earned(self) -> Int {
-  match @unmet.size {
-    0 if @minded_moss => 0
-    0 => if @left_mouse { 1 } else { 2 }
-    1 => 0
-    else => -1
-  }
-}
 
 pub type Chore =
   | add(Thing)
@@ -175,108 +137,37 @@ pub fn Game.skins(self) -> List<Keepsake> {
   skins
 }
 
+// A morning gets one entry, which moves trust. entry.stet says what's in it.
 pub fn Game.write(edit self, guess: Need?, note: Str) {
-  claim @evenings == old @evenings and @replays == old @replays and @has_read()
-  claim if old @has_read() { identical(self, old self) }
-  claim @readings[..old @readings.size] == old @readings
-
-  // A night without want or unwanted moss always brings a glimpse nearer, and no other night does.
-  claim if not old @has_read() and old @trust < full_trust {
-    written = @readings[@readings.size - 1]
-    (@trust > old @trust) == (written.unmet.is_empty() and not written.minded_moss)
+  spec written = Reading(old @last_night(), old @layout, guess, note)
+  claim identical(self, Game { ..old self, readings: @readings, trust: @trust })
+  claim if old @has_read() {
+    identical(self, old self)
+  } else {
+    @readings == old @readings + [written] and @trust == trust_after(old @trust, written)
   }
-
-  // The journal gets the keeper's own words, beside the truth of last night.
-  claim if not old @has_read() {
-    written = @readings[@readings.size - 1]
-    lived = @last_night()
-    written.guess == guess
-      and written.note == note
-      and written.unmet == lived.unmet_needs()
-      and written.hidden == clue.hidden_needs(lived)
-      and written.crowded_out == lived.crowded_out()
-      and written.lingering == clue.lingering_needs(lived)
-      and written.left_mouse == (any thing in @layout.things { thing.kind == :mouse })
-      and written.was_shedding == (lived.evening.snake.shed is not none)
-      and written.skin == lived.skin()?.condition
-      and written.minded_moss
-        == (not written.was_shedding and any thing in @layout.things { thing.kind == :moss })
-  }
-
-  // These guesses are well read, and any other is misread.
-  claim if not old @has_read() {
-    lived = @last_night()
-    @readings[@readings.size - 1].is_right() == match guess {
-      some(need) => lived.times(need.sign) >= 2
-        or (lived.evening.keeps_tracks and Clues(lived).times(need.sign) >= 2)
-        or (need is :water | :food | :damp
-          and every step in lived.steps { step.snake.urgency(need) >= pressing })
-      none => every need: Need {
-        lived.times(need.sign) < 2 or Clues(lived).fresh_times(need.sign) < 2
-      }
-    }
-  }
-
-  // Whoever goes by the lens, as the field guide says to, has read the night well. That's so
-  // whether they count the kept marks or pass over them.
-  claim if not old @has_read() {
-    found = Clues(@last_night()).all
-    is_fair = match guess {
-      some(need) => found.count(it => it.act == need.sign) >= 2
-        or found.count(it => it.act == need.sign and not it.is_kept) >= 2
-      none => (every need: Need { found.count(it => it.act == need.sign) < 2 })
-        or every need: Need {
-          found.count(it => it.act == need.sign and not it.is_kept) < 2
-        }
-    }
-
-    if is_fair { @readings[@readings.size - 1].is_right() }
-  }
-
-  // A thirst, a hunger or an itch that lasted all night is never denied, and whoever names it is
-  // right.
-  claim if not old @has_read() {
-    (written, steps) = (@readings[@readings.size - 1], @last_night().steps)
-    was_thirsty = every step in steps { step.snake.thirst >= pressing }
-    was_hungry = every step in steps { step.snake.hunger >= pressing }
-    was_itchy = every step in steps { step.snake.is_itchy() }
-    (if was_thirsty or was_hungry or was_itchy { not written.needed_nothing() })
-      and (if was_itchy and guess == :damp { written.is_right() })
-      and if (was_thirsty and guess == :water) or (was_hungry and guess == :food) {
-        written.is_right()
-      }
-  }
-
-  // Trust follows the care alone, whatever the guess.
-  claim if not old @has_read() {
-    written = @readings[@readings.size - 1]
-    @trust == match written.unmet.size {
-      0 if written.minded_moss => old @trust
-      0 => min(old @trust + (if written.left_mouse { 1 } else { 2 }), full_trust)
-      1 => old @trust
-      else => max(old @trust - 1, 0)
-    }
-  }
-
-  claim @layout == old @layout and @raking == old @raking and @keeps_tracks == old @keeps_tracks
 
   if @has_read() { return }
-  lived = @last_night()
-  reading = Reading {
-    guess,
-    note,
-    unmet: lived.unmet_needs(),
-    hidden: clue.hidden_needs(lived),
-    crowded_out: lived.crowded_out(),
-    lingering: clue.lingering_needs(lived),
-    left_mouse: @layout.find(:mouse) is not none,
-    minded_moss: @layout.find(:moss) is not none and not lived.is_of_a_shed(),
-    was_shedding: lived.is_of_a_shed(),
-    skin: lived.skin()?.condition,
-  }
-
+  reading = Reading(@last_night(), @layout, guess, note)
   @trust = (@trust + reading.trust_earned()).clamp(0, full_trust)
   @readings.push(reading)
+}
+
+// The rule of trust. It follows the care alone, whatever the guess.
+spec fn trust_after(trust: Trust, written: Reading) -> Int {
+  match written.unmet.size {
+    0 if written.minded_moss => trust
+    0 => min(trust + (if written.left_mouse { 1 } else { 2 }), full_trust)
+    1 => trust
+    else => max(trust - 1, 0)
+  }
+}
+
+// So a night without want or unwanted moss always brings a glimpse nearer, and no other night does.
+pub proof fn only_an_easy_night_earns_trust(trust: Trust, written: Reading) {
+  require trust < full_trust
+  claim (trust_after(trust, written) > trust)
+    == (written.unmet.is_empty() and not written.minded_moss)
 }
 
 // Nothing can be touched until the sand has been read.
@@ -352,8 +243,7 @@ pub fn Game.leave(edit self, seed: Int) -> Bool {
     @replays == old @replays and @trust == old @trust
   }
 
-  claim @evenings[..old @evenings.size] == old @evenings and @readings == old @readings
-  claim not @has_read() and not @keeps_tracks
+  claim @readings == old @readings and not @has_read() and not @keeps_tracks
   claim if not old @has_read() { identical(self, old self) }
 
   // One evening is added. It has today's enclosure, raking and sky, and last night's snake.
