@@ -9,9 +9,6 @@ import ./replay
 import ./rules/spot { Spot }
 import ./tending
 
-// A restart of the browser's graphics wipes the canvas, resets its pen and spoils the painter.
-var is_wiped = false
-
 // A page that's been pinched larger may be all sand, so two fingers then have to move the page.
 var is_zoomed = false
 
@@ -30,27 +27,35 @@ live shown = match activity.now {
   :replaying => replay.picture()
 }
 
-fn keep_painted(canvas: HTMLCanvasElement) {
+// Gives the canvas as many pixels as the screen can show, and returns how many there are to a
+// grain.
+fn fit_to_screen(canvas: HTMLCanvasElement) -> F64 {
   sharpness =
     (F64(canvas.client_width) * window.device_pixel_ratio / F64(spot.width)).clamp(1.0, 2.0)
   canvas.width = (F64(spot.width) * sharpness).to_int_clamped()
   canvas.height = (F64(spot.height) * sharpness).to_int_clamped()
-  pen = canvas.get_context("2d") else return
-  canvas.on_contextrestored(_ => @is_wiped = true)
+  sharpness
+}
 
-  // Ahead of the board is the sand that was last painted, which a new painter has yet to see.
-  var before_sweep = @shown
+// A restart of the browser's graphics wipes the canvas, resets its pen and spoils the painter, so
+// the painting then begins again.
+fn run_canvas(canvas: HTMLCanvasElement) {
+  sharpness = fit_to_screen(canvas)
+  pen = canvas.get_context("2d") else return
   loop {
-    @is_wiped = false
     pen.scale(sharpness, sharpness)
-    var painter = Painter(pen)
-    if @shown.swept is not none { painter.paint(before_sweep) }
-    while not @is_wiped {
-      painted = @shown
-      painter.paint(painted)
-      await until @shown != painted or @is_wiped
-      if painted.swept is none { before_sweep = painted }
-    }
+    await race(
+      () => await paint_each_scene(Painter(pen)),
+      () => _ = await canvas.next_contextrestored(),
+    )
+  }
+}
+
+fn paint_each_scene(take painter: Painter) {
+  loop {
+    painted = @shown
+    painter.paint(painted)
+    await until @shown != painted
   }
 }
 
@@ -72,7 +77,7 @@ pub view Enclosure() {
       class="{activity.now.name}"
       class.zoomed={@is_zoomed}
       aria-label="The enclosure"
-      on.mount={await keep_painted(element)}
+      on.mount={await run_canvas(element)}
       on.pointerdown={
         if activity.now == :tending and event.button == 0 { hands.press(place_of(event), event.id) }
       }

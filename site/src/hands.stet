@@ -28,7 +28,10 @@ pub live selected: Thing? = if @selected_index is some(index) {
 }
 
 // The marks of the stroke that's being raked.
-pub live raked: List<Mark> = if @hand is :raking(stroke) { stroke.marks() } else { [] }
+live raked: List<Mark> = if @hand is :raking(stroke) { stroke.marks() } else { [] }
+
+// The sand with all of today's raking on it.
+pub live sand = keeper.morning_sand + raking.marks_of(keeper.current.raking) + @raked
 
 pub live is_rake_selected = @selection is :rake(_, _)
 

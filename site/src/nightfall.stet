@@ -1,12 +1,14 @@
 // The passage from one day to the next, and the glimpse that may come with it. The night is
 // already saved by then, so all of this is for show.
 import ./frames
+import ./hands
 import ./keeper
 import ./paint/film
 import ./paint/light
-import ./paint/scene { Scene }
+import ./paint/scene { Scene, Sweep }
 import ./reading
 import ./rules/glimpse
+import ./rules/mark { Mark }
 import ./rules/night { Evening }
 
 const glimpse_ticks_per_second = 13.0
@@ -22,6 +24,9 @@ pub var hour = Hour.day
 // The night that's passing.
 var passing: Evening? = none
 
+// The sand as the keeper left it, for the board to level.
+var afternoon_sand: List<Mark> = []
+
 // How far through the hour it is, from 0 to 1.
 var progress = 0.0
 
@@ -36,6 +41,7 @@ pub live is_glimpse_night = @hour != :day and keeper.current.was_glimpsed_last_n
 pub action leave() {
   skip if running
 
+  @afternoon_sand = hands.sand
   if not keeper.leave() { return }
   @passing = keeper.last_evening
   Window.focus("sand")
@@ -94,7 +100,11 @@ pub fn picture() -> Scene {
   match @hour {
     :sweeping => Scene {
       ..evening(),
-      swept: if keeper.last_evening.keeps_tracks { none } else { @progress },
+      sweep: if keeper.last_evening.keeps_tracks {
+        none
+      } else {
+        Sweep { share: @progress, ahead: @afternoon_sand }
+      },
       tint: light.noon.mix(light.sunset, @progress),
     }
     :glimpse | :dusk => Scene { ..evening(), tint: light.sunset.mix(light.pitch_dark, @progress) }

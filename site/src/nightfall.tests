@@ -35,6 +35,19 @@ test "a night with the stone in the sun brings a fresh page, and earns trust" {
   expect tab.is_visible("A third full")
 }
 
+test "ahead of the board, the sand is as the keeper left it" {
+  set_time_limit(2m)
+  is_raked_over = each(true, false)
+  tab = open_afternoon()
+  if is_raked_over { drag(tab, (760, 137), (960, 137)) }
+  tab.set_frame_rate(4)
+  tab.click("Leave for the night")
+  wait(750ms)
+
+  // A coil is darker than the bare sand above it.
+  expect (color_at(tab, 933, 143).g < color_at(tab, 933, 60).g - 25) != is_raked_over
+}
+
 test "full trust brings a glimpse, which lasts until you slip away, and isn't lost by a reload" {
   set_time_limit(3m)
   tab = open_game(trusting_game())

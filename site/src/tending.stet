@@ -8,7 +8,6 @@ import ./paint/scene { Scene }
 import ./rules/entry { Reading }
 import ./rules/game { full_trust }
 import ./rules/layout { Kind, full_dish }
-import ./rules/raking
 import ./sky { SkyLine }
 import ./words
 
@@ -49,7 +48,7 @@ pub fn press_key(event: KeyEvent) {
 
 pub fn picture() -> Scene {
   Scene {
-    marks: keeper.morning_sand + raking.marks_of(keeper.current.raking) + hands.raked,
+    marks: hands.sand,
     rake: hands.rake,
     layout: hands.arranged,
     has_tags: true,

@@ -28,10 +28,14 @@ pub data Scene {
   selected: Thing? = none,
   // The mark that the rake is making.
   rake: Mark? = none,
-  // How far the board has come, from 0 to 1. Ahead of it, the sand is as it was last painted.
-  swept: F64? = none,
+  sweep: Sweep? = none,
 }
 
+// The board that levels the sand: how far it has come, from 0 to 1, and the marks ahead of it.
+pub data Sweep { share: F64, ahead: List<Mark> }
+
+// A scene says all that's to be drawn. The painter holds pictures only to save work, and `unswept`
+// is that of the sand ahead of the board.
 pub type Painter { pen: Pen, sand: Relief, sprites: Sprites, unswept: HTMLCanvasElement? = none }
 
 pub fn Painter.new(pen: Pen) -> Painter {
@@ -39,12 +43,10 @@ pub fn Painter.new(pen: Pen) -> Painter {
 }
 
 pub fn Painter.paint(edit self, scene: Scene) {
-  if scene.swept is none {
+  if scene.sweep is some(sweep) {
+    if @unswept is none { @unswept = @picture_of(sweep.ahead) }
+  } else {
     @unswept = none
-  } else if @unswept is none {
-    copier = shapes.spare(width, height)
-    copier.draw_image(@sand.picture, 0, 0)
-    @unswept = copier.canvas
   }
 
   @sand.show(scene.marks)
@@ -60,6 +62,13 @@ pub fn Painter.paint(edit self, scene: Scene) {
   @pen.restore()
 }
 
+fn Painter.picture_of(edit self, marks: [Mark]) -> HTMLCanvasElement {
+  @sand.show(marks)
+  copier = shapes.spare(width, height)
+  copier.draw_image(@sand.picture, 0, 0)
+  copier.canvas
+}
+
 // Centers the view on a place, as nearly as it can without looking past the walls.
 fn Painter.close_in(self, place: Point, zoom: F64) {
   whole = point(F64(width), F64(height))
@@ -70,7 +79,7 @@ fn Painter.close_in(self, place: Point, zoom: F64) {
 
 fn Painter.paint_world(self, scene: Scene) {
   @pen.draw_image(@sand.picture, 0, 0)
-  if scene.swept is some(share) { @paint_sweep(share * F64(width + 40)) }
+  if scene.sweep is some(sweep) { @paint_sweep(sweep.share * F64(width + 40)) }
   if scene.selected is not none { plan.draw_reaches(@pen, scene.layout) }
   for thing in scene.layout.things.filter(it => it.kind.cover == 0) { @sprites.draw(@pen, thing) }
   if scene.skin is some(cast) { skin.draw(@pen, cast.condition, cast.pose) }
