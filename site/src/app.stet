@@ -2,6 +2,7 @@
 import widgets/dialog
 import ./activity
 import ./enclosure { Enclosure }
+import ./housekeeping
 import ./keeper
 import ./nightfall { NightBar }
 import ./notebook { Notebook }
@@ -12,6 +13,7 @@ import ./tending { TendingBar }
 
 // Starting over erases the journal, so no handler may do that without asking.
 claim before keeper.start_over() { dialog.confirm returned true }
+claim before housekeeping.erase_all() { dialog.confirm returned true }
 
 // This hears every key that the notebook or a dialog doesn't keep, even when nothing has the focus.
 fn press_key(event: KeyEvent) {

@@ -1,6 +1,7 @@
 // The morning's page of the notebook, where the keeper writes down a guess.
 import json { Json }
 import storage
+import ./housekeeping
 import ./keeper
 import ./nightfall
 import ./rules/vitals { Need }
@@ -15,7 +16,7 @@ Guess is Json
 data Draft { day: Int, guess: Guess = :blank, note: Text = "" }
 Draft is Json
 
-live saved = storage.slot("shy-snake-draft", Draft { day: 0 })
+live saved = storage.slot(housekeeping.draft_key, Draft { day: 0 })
 live draft = if @saved.value.day == keeper.day { @saved.value } else { Draft { day: keeper.day } }
 
 fn write_down() {

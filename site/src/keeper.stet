@@ -1,17 +1,11 @@
 // The game that's being played, which is saved after every change.
-import json
 import storage
+import ./housekeeping
 import ./rules/game { Chore, Game }
 import ./rules/night { Night, Skin }
 import ./rules/vitals { Need }
 
-// All that's stored for a game has a key that begins with this, so that starting over finds it.
-const game_key = "shy-snake"
-
-live saved = storage.slot(game_key, Game())
-
-// What this tab's last move left in the store.
-var own_text: Text? = none
+live saved = storage.slot(housekeeping.game_key, Game())
 
 pub live current = @saved.value
 pub live is_save_lost = @saved.is_unreadable
@@ -45,36 +39,15 @@ pub fn leave() -> Bool {
 // only catches up, and returns false.
 fn play(move: pure fn(edit Game)) -> Bool {
   seen = @current
-  make_room()
-  is_played = @saved.change(newest => {
+  housekeeping.with_room(() => @saved.change(newest => {
     if newest != seen { return false }
     move(edit newest)
     true
-  })
-
-  @own_text = Storage.get(:local, game_key)
-  is_played
+  }))
 }
-
-// Before a slot saves, it copies any text that it wouldn't have written the same way, such as an
-// older build's. The store has no room for two games, so that text is rewritten first.
-fn make_room() {
-  drop_copy()
-  text = Storage.get(:local, game_key) else return
-  if text == @own_text { return }
-  stored = json.try_decode<Game>(text) else return
-  _ = Storage.set_if_unchanged(:local, game_key, text, json.encode(stored))
-}
-
-fn drop_copy() { _ = Storage.set(:local, "{game_key}.replaced", none) }
-
-task drop_an_earlier_builds_copy { drop_copy() }
 
 // The old texts go first, or the slot would set them aside.
 pub fn start_over() {
-  for key in Storage.keys(:local) {
-    if key.starts_with(game_key) { _ = Storage.set(:local, key, none) }
-  }
-
+  housekeeping.erase_all()
   @saved.set(Game())
 }
