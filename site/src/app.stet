@@ -4,6 +4,7 @@ import ./activity
 import ./enclosure { Enclosure }
 import ./housekeeping
 import ./keeper
+import ./keys
 import ./nightfall { NightBar }
 import ./notebook { Notebook }
 import ./reading { ClueBar }
@@ -15,14 +16,8 @@ import ./tending { TendingBar }
 claim before keeper.start_over() { dialog.confirm returned true }
 claim before housekeeping.erase_all() { dialog.confirm returned true }
 
-// This hears every key that the notebook or a dialog doesn't keep, even when nothing has the focus.
-fn press_key(event: KeyEvent) {
-  reading.press_key(event)
-  if activity.now == :tending or event.key == "Escape" { tending.press_key(event) }
-}
-
 view Page() {
-  <main class="dark" on.keydown={press_key(event)}>
+  <main class="dark" on.keydown={keys.press(event)}>
     <header>
       <h1>"Tracks of a Shy Snake"</h1>
       <TrustMeter/>

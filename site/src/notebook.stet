@@ -4,6 +4,7 @@ import ./guessing { GuessForm }
 import ./guide { FieldGuide }
 import ./journal { Journal }
 import ./keeper
+import ./keys
 import ./nightfall
 import ./replay
 import ./sky { SkyLine }
@@ -15,11 +16,6 @@ table Section | title: Str {
   journal     | "Journal"
 }
 
-// The tabs, the field guide and the journal keep every key but Escape from the enclosure.
-fn keep_key(event: KeyEvent) {
-  if event.key != "Escape" { event.stop_propagation() }
-}
-
 pub view Notebook() {
   var open = Section.today
 
@@ -28,11 +24,12 @@ pub view Notebook() {
     if section == :today { replay.close() }
   }
 
+  // The tabs, the field guide and the journal keep their own keys.
   <aside
     class="notebook light"
     aria-label="Notebook"
     tabindex="-1"
-    on.keydown={if @open != :today { keep_key(event) }}
+    on.keydown={if @open != :today { keys.stop_all_but_escape(event) }}
   >
     <tabs.Tabs
       id="notebook"
@@ -40,7 +37,7 @@ pub view Notebook() {
       items={Section.all}
       selected={@open}
       on.select={turn_to(value)}
-      on.keydown={keep_key(event)}
+      on.keydown={keys.stop_all_but_escape(event)}
     >
       view label(section) { {section.title} }
     </tabs.Tabs>

@@ -13,10 +13,10 @@ var position: Int? = none
 live clues = Clues(keeper.last_night)
 live examined: Clue? = if @position is some(index) { @clues.all.get(index) } else { none }
 
-task put_the_lens_away {
+task begin_each_morning_afresh {
   restart on keeper.last_evening, keeper.has_read
 
-  @position = none
+  put_lens_away()
 }
 
 // Pointing at the mark that's already under the lens puts the lens away.
@@ -26,9 +26,7 @@ pub fn examine(place: Spot) {
   @position = if index == @position { none } else { index }
 }
 
-pub fn press_key(event: KeyEvent) {
-  if event.key == "Escape" { @position = none }
-}
+pub fn put_lens_away() { @position = none }
 
 fn follow(by: Int) {
   if @clues.all.is_empty() { return }

@@ -1,6 +1,5 @@
 // The afternoon's page of the notebook, and the controls under the enclosure.
 import icons { Icon }
-import widgets/shortcuts { Command }
 import ./hands
 import ./keeper
 import ./nightfall
@@ -10,41 +9,6 @@ import ./rules/game { full_trust }
 import ./rules/layout { Kind, full_dish }
 import ./sky { SkyLine }
 import ./words
-
-const nudge = 20
-const rake_nudge = 40
-
-type Key = move(across: Int, down: Int) | pull(across: Int, down: Int) | put_away | cancel
-
-const commands: List<Command<Key>> = [
-  Command { id: :move(-1, 0), label: "Move left", keys: "left" },
-  Command { id: :move(1, 0), label: "Move right", keys: "right" },
-  Command { id: :move(0, -1), label: "Move up", keys: "up" },
-  Command { id: :move(0, 1), label: "Move down", keys: "down" },
-  Command { id: :pull(-1, 0), label: "Rake left", keys: "shift+left" },
-  Command { id: :pull(1, 0), label: "Rake right", keys: "shift+right" },
-  Command { id: :pull(0, -1), label: "Rake up", keys: "shift+up" },
-  Command { id: :pull(0, 1), label: "Rake down", keys: "shift+down" },
-  Command { id: :put_away, label: "Put away", keys: "delete" },
-  Command { id: :put_away, label: "Put away", keys: "backspace" },
-  Command { id: :cancel, label: "Let go", keys: "escape" },
-]
-
-var listener = shortcuts.Listener()
-
-pub fn press_key(event: KeyEvent) {
-  if hands.selected is none and not hands.is_rake_selected { return }
-  match @listener.press(event, commands) {
-    some(:move(across, down)) if hands.is_rake_selected =>
-      hands.nudge_rake(across * rake_nudge, down * rake_nudge)
-    some(:move(across, down)) => hands.nudge(across * nudge, down * nudge)
-    some(:pull(across, down)) =>
-      hands.nudge_rake(across * rake_nudge, down * rake_nudge, is_pulled: true)
-    some(:put_away) => hands.put_away()
-    some(:cancel) => hands.cancel()
-    none => return
-  }
-}
 
 pub fn picture() -> Scene {
   Scene {
