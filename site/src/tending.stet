@@ -4,8 +4,6 @@ import ./hands
 import ./keeper
 import ./nightfall
 import ./paint/scene { Scene }
-import ./rules/entry { Reading }
-import ./rules/game { full_trust }
 import ./rules/layout { Kind, full_dish }
 import ./sky { SkyLine }
 import ./words
@@ -25,7 +23,8 @@ pub view Chores() {
   <SkyLine when="Tonight" sky={keeper.current.tonight().sky}/>
   if keeper.current.readings.last() is some(written) {
     <p class="written" role="status">
-      "You wrote: " <b>{words.need_name(written.guess)}</b> ". {news(written)}"
+      "You wrote: " <b>{words.need_name(written.guess)}</b>
+      ". {words.news(keeper.current.trust, written.outcome())}"
     </p>
   }
   <ul class="stock">
@@ -54,21 +53,6 @@ pub view Chores() {
   <button class="primary" on.click={nightfall.leave()}>
     <Icon name={icons.moon}/>"Leave for the night"
   </button>
-}
-
-// This tells how the night went, but never whether the guess was right.
-fn news(written: Reading) -> Str {
-  if keeper.current.trust == full_trust {
-    return "It's used to you now. Keep still at dusk, and watch the ledge."
-  }
-
-  match written.trust_earned() {
-    2 => "It had an easy night, and trusts you more."
-    1 => "It had an easy night, but the mouse that it left bothered it."
-    0 if written.unmet.is_empty() => "It had an easy night, but the damp moss bothered it."
-    0 => "Something was amiss, and it's no bolder today."
-    else => "More than one thing was amiss, which makes it wary."
-  }
 }
 
 table icon_of(kind: Kind) -> icons.Drawing {

@@ -1,7 +1,8 @@
 // How the page puts things into words.
 import ./rules/act { Act }
 import ./rules/clue { Clue }
-import ./rules/entry { Reading }
+import ./rules/entry { Outcome, Reading }
+import ./rules/game { Trust, full_trust }
 import ./rules/habitat { is_covered, is_shaded }
 import ./rules/layout { Layout, Thing }
 import ./rules/shed { Condition }
@@ -93,6 +94,21 @@ fn details(found: Clue) -> Text {
   "{appearance(found.act)} {strides} of {limit}{centimeters.to_fixed(0)} cm."
 }
 
+// The afternoon's news tells how the night went, but never whether the guess was right.
+pub fn news(trust: Trust, outcome: Outcome) -> Str {
+  if trust == full_trust {
+    return "It's used to you now. Keep still at dusk, and watch the ledge."
+  }
+
+  match outcome {
+    :easy => "It had an easy night, and trusts you more."
+    :left_mouse => "It had an easy night, but the mouse that it left bothered it."
+    :minded_moss => "It had an easy night, but the damp moss bothered it."
+    :one_need => "Something was amiss, and it's no bolder today."
+    :several_needs => "More than one thing was amiss, which makes it wary."
+  }
+}
+
 pub fn water_left(water: Int) -> Str { ["Dry", "A third full", "Two thirds full", "Full"][water] }
 
 // What a thing is good for, where it stands.
@@ -175,6 +191,10 @@ pub fn truth(written: Reading) -> Text {
 
 fn wants(written: Reading) -> Text {
   claim (result == "It needed nothing.") == written.needed_nothing()
+
+  // `truth` adds more text, and its proof has to know that this can't complete "It needed nothing."
+  // No need's name begins with "no", and the shortest answer, "It needed food.", has 15 bytes. So
+  // any other answer has already parted from those words before it ends.
   claim result.size >= 15 and result.starts_with("It needed no") == written.needed_nothing()
 
   var sentences = List<Text>()

@@ -59,8 +59,8 @@ fn draw_whole(pen: Pen, spine: [Point]) {
 
   // The face comes away too, with a clear cap for each eye.
   way = (spine[0] - spine[7]).normalize_or_zero()
-  half = [(-8.0, 4.0), (-4.0, 8.6), (4.0, 6.0), (10.0, 2.6)]
-  head = half.map(it => it) + half.reversed().map(((x, y)) => (x, -y))
+  half: List<(F64, F64)> = [(-8.0, 4.0), (-4.0, 8.6), (4.0, 6.0), (10.0, 2.6)]
+  head = half + half.reversed().map(((x, y)) => (x, -y))
   lay(pen, head.map(((x, y)) => spine[0] + way * x + way.perpendicular() * y), paper, seam)
   for side in [-3.6, 3.6] {
     disc(pen, spine[0] + way * 3.0 + way.perpendicular() * side, 1.8, "#cfe0e2")

@@ -147,8 +147,8 @@ fn draw_head(pen: Pen, place: Point, angle: F64, tongue: F64, coat: Coat) {
     line(pen, fork, 0.7, "#3a1420")
   }
 
-  half = [point(-8.0, 2.6), point(-4.5, 7.6), point(3.5, 5.2), point(9.5, 2.4)]
-  blob(pen, half.map(it => it) + half.reversed().map(it => point(it.x, -it.y)))
+  half: List<Point> = [point(-8.0, 2.6), point(-4.5, 7.6), point(3.5, 5.2), point(9.5, 2.4)]
+  blob(pen, half + half.reversed().map(it => point(it.x, -it.y)))
   pen.fill_style = coat.skin
   pen.fill()
   outline(pen, 0.7, coat.edge)

@@ -53,15 +53,26 @@ pub spec fn Reading.needed_nothing(self) -> Bool {
   @unmet.is_empty() and @hidden.is_empty() and @crowded_out.is_empty()
 }
 
+// How a night went for the snake.
+pub table Outcome | trust_earned: Int {
+  easy            | 2
+  left_mouse      | 1
+  minded_moss     | 0
+  one_need        | 0
+  several_needs   | -1
+}
+
 // The snake can't read the notebook, so only the care counts.
-pub fn Reading.trust_earned(self) -> Int {
+pub fn Reading.outcome(self) -> Outcome {
   match @unmet.size {
-    0 if @minded_moss => 0
-    0 => if @left_mouse { 1 } else { 2 }
-    1 => 0
-    else => -1
+    0 if @minded_moss => :minded_moss
+    0 => if @left_mouse { :left_mouse } else { :easy }
+    1 => :one_need
+    else => :several_needs
   }
 }
+
+pub fn Reading.trust_earned(self) -> Int { @outcome().trust_earned }
 
 // The rules. These two spell them out apart from the code, so that a slip in either is caught.
 

@@ -11,6 +11,10 @@ import ../rules/vitals { Vitals }
 
 const nights_per_sky = 24
 
+// These nights' checksums were pinned before there was moss, and another kind would change every
+// draw. `sample_sheds` adds the moss.
+const kinds: List<Kind> = [:stone, :shelter, :brush, :dish, :mouse]
+
 pub fn sample_nights(
   weather: Weather,
   moon: Moon,
@@ -20,7 +24,7 @@ pub fn sample_nights(
   for tries in 0..nights_per_sky {
     var things = Layout([])
     for _ in 0..tries {
-      kind = Kind.all[rng.below(5)]
+      kind = kinds[rng.below(kinds.size)]
       _ = things.add(Thing(kind, off_the_walls(anywhere(edit rng))))
     }
 
